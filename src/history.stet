@@ -1,0 +1,250 @@
+// A magazine's numbering history, and the issues that it stands for.
+
+import ./issue { Issue, are_in_order }
+import ./problem { Problem }
+
+// A run of volumes that came out at one frequency.
+pub data Period {
+  first_volume: Int,
+  last_volume: Int,
+  numbers_per_volume: Int,
+  // If the numbering runs on from one volume to the next, this is the period's first number.
+  // Otherwise each volume begins at no.1.
+  continuous_from: Int? = none,
+}
+
+// The regular numbers of one volume from `first` to `last`.
+pub data Numbers { volume: Int, first: Int, last: Int }
+
+pub data History {
+  periods: List<Period>,
+  // Combined issues, supplements and extras. Each replaces any numbers of a period that it carries.
+  special_issues: List<Issue> = [],
+  // Numbers that were skipped.
+  unpublished: List<Numbers> = [],
+}
+
+// Whether the history says that this very issue came out. It's the meaning of a History.
+pub spec fn was_published(history: History, issue: Issue) -> Bool {
+  history.special_issues.has(issue)
+    or (is_single_number(issue)
+      and (any period in history.periods { is_scheduled(period, issue.volume, issue.first) })
+      and not is_excepted(history, issue.volume, issue.first))
+}
+
+spec fn is_single_number(issue: Issue) -> Bool {
+  issue.series is :regular and issue.first == issue.last
+}
+
+spec fn is_scheduled(period: Period, volume: Int, number: Int) -> Bool {
+  period.first_volume <= volume <= period.last_volume
+    and 0 <= number - opening_number(period, volume) < period.numbers_per_volume
+}
+
+spec fn opening_number(period: Period, volume: Int) -> Int {
+  start = period.continuous_from else return 1
+  start + (volume - period.first_volume) * period.numbers_per_volume
+}
+
+spec fn is_excepted(history: History, volume: Int, number: Int) -> Bool {
+  is_among(history.unpublished, volume, number) or any issue in history.special_issues {
+    issue.series is :regular and issue.volume == volume and issue.first <= number <= issue.last
+  }
+}
+
+spec fn is_among(runs: [Numbers], volume: Int, number: Int) -> Bool {
+  any run in runs { run.volume == volume and run.first <= number <= run.last }
+}
+
+// Returns every issue that was published, in shelf order.
+pub fn History.issues(self) -> List<Issue> fails Problem {
+  claim if succeeds { are_in_order(result) }
+  claim if succeeds {
+    every issue: Issue { result.has(issue) == was_published(self, issue) }
+  }
+
+  @check_exceptions()
+  in_shelf_order(@special_issues + single_issues(@periods, @exceptions()))
+}
+
+fn History.check_exceptions(self) fails Problem {
+  for skipped in @unpublished {
+    if not (0 <= skipped.volume and 0 <= skipped.first <= skipped.last) {
+      numbers = "v.{skipped.volume} no.{skipped.first}-{skipped.last}"
+      fail bad_history("skips {numbers}, which is negative or backwards")
+    }
+  }
+
+  skips_by_volume = @unpublished.group_by(skipped => skipped.volume)
+  for issue in @special_issues {
+    if issue.series is :regular and skips_by_volume.get(issue.volume) is some(skips) {
+      if skips.any(skipped => skipped.first <= issue.last and issue.first <= skipped.last) {
+        fail bad_history("has {issue}, but also lists a number of it as unpublished")
+      }
+    }
+  }
+}
+
+// Returns the regular numbers that didn't come out as a period's single issues.
+fn History.exceptions(self) -> List<Numbers> {
+  claim every volume: Int {
+    every number: Int {
+      is_among(result, volume, number) == is_excepted(self, volume, number)
+    }
+  }
+
+  @unpublished + @special_issues
+    .filter(issue => issue.series is :regular)
+    .map(issue => Numbers { volume: issue.volume, first: issue.first, last: issue.last })
+}
+
+// Returns an issue for each number of the periods that isn't an exception.
+fn single_issues(periods: [Period], exceptions: [Numbers]) -> List<Issue> fails Problem {
+  claim if succeeds {
+    every issue: Issue {
+      result.has(issue)
+        == (is_single_number(issue)
+          and (any period in periods { is_scheduled(period, issue.volume, issue.first) })
+          and not is_among(exceptions, issue.volume, issue.first))
+    }
+  }
+
+  exceptions_by_volume = exceptions.group_by(numbers => numbers.volume)
+  var issues = List<Issue>()
+  for at, period in periods {
+    invariant every issue: Issue {
+      issues.has(issue)
+        == (is_single_number(issue)
+          and (any done in periods[..at] { is_scheduled(done, issue.volume, issue.first) })
+          and not is_among(exceptions, issue.volume, issue.first))
+    }
+
+    period.check()
+    spec before = issues
+    for offset in 0..period.last_volume - period.first_volume + 1 {
+      invariant every issue: Issue {
+        issues.has(issue)
+          == (before.has(issue)
+            or (is_single_number(issue)
+              and issue.volume < period.first_volume + offset
+              and is_scheduled(period, issue.volume, issue.first)
+              and not is_among(exceptions, issue.volume, issue.first)))
+      }
+
+      volume = period.first_volume + offset
+      issues.append(period.numbers_in(volume).except(exceptions_by_volume.get(volume) else []))
+    }
+  }
+
+  issues
+}
+
+spec fn is_sound(period: Period) -> Bool {
+  0 <= period.first_volume <= period.last_volume
+    and period.numbers_per_volume >= 1
+    and period.last_volume - period.first_volume < Int.max_value()
+    and opening_number(period, period.first_volume) >= 0
+    and opening_number(period, period.last_volume) + period.numbers_per_volume - 1
+      <= Int.max_value()
+}
+
+fn Period.check(self) fails Problem {
+  claim succeeds == is_sound(self)
+
+  if not 0 <= @first_volume <= @last_volume { fail @problem("is negative or backwards") }
+  if @numbers_per_volume < 1 { fail @problem("needs at least one number per volume") }
+  volumes = (@last_volume - @first_volume).checked_add(1) else fail @problem("is too long")
+  if @continuous_from is some(start) {
+    if start < 0 { fail @problem("begins at a negative number") }
+    if i128(start) + i128(volumes) * i128(@numbers_per_volume) - 1 > i128(Int.max_value()) {
+      fail @problem("has numbers that are too large")
+    }
+  }
+}
+
+fn Period.problem(self, fault: Str) -> Problem {
+  bad_history("has a period v.{@first_volume}-{@last_volume} that {fault}")
+}
+
+fn Period.numbers_in(self, volume: Int) -> Numbers {
+  proved require is_sound(self) and @first_volume <= volume <= @last_volume
+  claim result.volume == volume and result.first == opening_number(self, volume)
+  claim 0 <= result.first and result.last == result.first + @numbers_per_volume - 1
+
+  first = match @continuous_from {
+    some(start) => start + (volume - @first_volume) * @numbers_per_volume
+    none => 1
+  }
+
+  Numbers { volume, first, last: first + (@numbers_per_volume - 1) }
+}
+
+// Returns an issue for each of these numbers that isn't an exception.
+fn Numbers.except(self, exceptions: [Numbers]) -> List<Issue> {
+  proved require 0 <= @first <= @last
+  proved require every exception in exceptions { exception.volume == @volume }
+  claim every issue: Issue {
+    result.has(issue)
+      == (is_single_number(issue)
+        and issue.volume == @volume
+        and @first <= issue.first <= @last
+        and not is_among(exceptions, @volume, issue.first))
+  }
+
+  var is_left_out = List.filled(@last - @first + 1, false)
+  for at, exception in exceptions {
+    invariant is_left_out.size == @last - @first + 1
+    invariant every offset, is_out in is_left_out {
+      is_out == is_among(exceptions[..at], @volume, @first + offset)
+    }
+
+    first = max(exception.first, @first)
+    last = min(exception.last, @last)
+    if first <= last { is_left_out[first - @first..last - @first + 1].fill(true) }
+  }
+
+  var issues = List<Issue>()
+  for offset, is_out in is_left_out {
+    invariant every issue: Issue {
+      issues.has(issue)
+        == (is_single_number(issue)
+          and issue.volume == @volume
+          and @first <= issue.first < @first + offset
+          and not is_among(exceptions, @volume, issue.first))
+    }
+
+    number = @first + offset
+    if not is_out {
+      issues.push(Issue { volume: @volume, first: number, last: number })
+    }
+  }
+
+  issues
+}
+
+// Sorts the issues, and fails unless each is well formed and has its numbers to itself.
+fn in_shelf_order(take issues: List<Issue>) -> List<Issue> fails Problem {
+  claim if succeeds { are_in_order(result) }
+  claim if succeeds {
+    every issue: Issue { result.has(issue) == (old issues).has(issue) }
+  }
+
+  issues.sort_by(issue => (issue.volume, Int(issue.series), issue.first))
+  for at, issue in issues {
+    invariant are_in_order(issues[..at])
+
+    if not issue.is_well_formed() {
+      fail bad_history("has {issue}, which is negative or backwards")
+    }
+
+    if at > 0 and not issues[at - 1].precedes(issue) {
+      fail bad_history("has both {issues[at - 1]} and {issue}, which share a number")
+    }
+  }
+
+  issues
+}
+
+fn bad_history(fault: Str) -> Problem {
+  Problem { reason: :bad_history, message: "the history {fault}" }
+}

@@ -1,0 +1,73 @@
+import ./samples { combined, names, number, period, skip, supplement }
+
+fn listed(history: History) -> Text { names(history.issues()) }
+
+test "the frequency can change, and periods can come in any order" {
+  expect listed(History { periods: [period(4, 4, 3), period(1, 2, 1)] })
+    == "v.1 no.1, v.2 no.1, v.4 no.1, v.4 no.2, v.4 no.3"
+}
+
+test "numbering can run on from one volume to the next" {
+  history = History { periods: [Period { ..period(3, 4, 2), continuous_from: 25 }] }
+  expect listed(history) == "v.3 no.25, v.3 no.26, v.4 no.27, v.4 no.28"
+}
+
+test "special issues replace their numbers, and supplements come last" {
+  history = History {
+    periods: [period(1, 1, 4)],
+    special_issues: [supplement(1, 1), combined(1, 4, 5), combined(1, 1, 2), number(1, 0)],
+  }
+
+  expect listed(history) == "v.1 no.0, v.1 no.1/2, v.1 no.3, v.1 no.4/5, v.1 suppl.1"
+}
+
+test "unpublished numbers are left out, even if they overlap or run past the volume" {
+  history = History {
+    periods: [period(1, 2, 4)],
+    special_issues: [supplement(1, 2)],
+    unpublished: [skip(2, 2, Int.max_value()), skip(1, 2, 3), skip(1, 3, 3), skip(7, 1, 1)],
+  }
+
+  expect listed(history) == "v.1 no.1, v.1 no.4, v.1 suppl.2, v.2 no.1"
+}
+
+test "an empty history has no issues" { expect listed(History { periods: [] }) == "" }
+
+test "the last volume can be the largest number" {
+  top = Int.max_value()
+  expect History { periods: [period(top, top, 1)] }.issues() == [number(top, 1)]
+}
+
+fn complaint(periods: [Period], special_issues: [Issue], unpublished: [Numbers]) -> Text {
+  _ = History { periods, special_issues, unpublished }.issues() catch problem {
+    expect problem.reason == :bad_history
+    return problem.message.trim_prefix("the history ")
+  }
+
+  "accepted"
+}
+
+test "a malformed history is refused" {
+  expect complaint([period(3, 2, 4)], [], []) == "has a period v.3-2 that is negative or backwards"
+  expect complaint([period(-1, 2, 4)], [], [])
+    == "has a period v.-1-2 that is negative or backwards"
+  expect complaint([period(1, 2, 0)], [], [])
+    == "has a period v.1-2 that needs at least one number per volume"
+  expect complaint([Period { ..period(1, 2, 4), continuous_from: -1 }], [], [])
+    == "has a period v.1-2 that begins at a negative number"
+  expect complaint([Period { ..period(1, 2, 4), continuous_from: Int.max_value() - 6 }], [], [])
+    == "has a period v.1-2 that has numbers that are too large"
+  expect complaint([period(0, Int.max_value(), 1)], [], [])
+    == "has a period v.0-9223372036854775807 that is too long"
+  expect complaint([], [combined(1, 5, 4)], []) == "has v.1 no.5/4, which is negative or backwards"
+  expect complaint([], [], [skip(1, 5, 0)]) == "skips v.1 no.5-0, which is negative or backwards"
+}
+
+test "a history that contradicts itself is refused" {
+  expect complaint([period(1, 3, 4), period(3, 5, 12)], [], [])
+    == "has both v.3 no.1 and v.3 no.1, which share a number"
+  expect complaint([], [combined(1, 2, 3), combined(1, 1, 2)], [])
+    == "has both v.1 no.1/2 and v.1 no.2/3, which share a number"
+  expect complaint([], [combined(1, 2, 3)], [skip(1, 3, 4)])
+    == "has v.1 no.2/3, but also lists a number of it as unpublished"
+}

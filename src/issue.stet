@@ -1,0 +1,37 @@
+// One issue of a magazine, and the order in which issues are shelved.
+
+// Each volume has two series, which are numbered separately.
+pub table Series | caption: Str {
+  regular        | "no."
+  supplement     | "suppl."
+}
+
+// A combined issue, such as no.9/10, carries all the numbers from `first` to `last`. In any other,
+// the two are equal.
+pub data Issue { volume: Int, series: Series = :regular, first: Int, last: Int }
+
+pub Issue is Shown {
+  fn text(self) -> Text { "v.{@volume} {@series.caption}{@numbers()}" }
+}
+
+// Returns "9", or "9/10" for a combined issue.
+pub fn Issue.numbers(self) -> Text {
+  if @first == @last { "{@first}" } else { "{@first}/{@last}" }
+}
+
+pub fn Issue.is_well_formed(self) -> Bool { 0 <= @volume and 0 <= @first <= @last }
+
+// Whether this is shelved before `other`, with no number in common. A volume's supplements are
+// shelved after its regular issues.
+pub fn Issue.precedes(self, other: Issue) -> Bool {
+  if @volume != other.volume { return @volume < other.volume }
+  if @series != other.series { return @series is :regular }
+  @last < other.first
+}
+
+// Whether the issues are in shelf order, and no number belongs to two of them.
+pub spec fn are_in_order(issues: [Issue]) -> Bool {
+  (every issue in issues { issue.is_well_formed() }) and every j in 0..issues.size {
+    every i in 0..j { issues[i].precedes(issues[j]) }
+  }
+}

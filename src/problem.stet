@@ -1,0 +1,12 @@
+// The one way in which a call is refused.
+
+pub type Reason =
+  | bad_history    // The numbering history is malformed, or contradicts itself.
+  | bad_statement  // The statement can't be read.
+  | not_published  // A statement or a shelf list names something that the history doesn't have.
+
+pub data Problem { reason: Reason, message: Text }
+
+pub Problem is Shown {
+  fn text(self) -> Text { @message }
+}

@@ -1,0 +1,28 @@
+// What the tests share.
+
+import ./history { History, Numbers, Period }
+import ./issue { Issue }
+
+pub fn number(volume: Int, first: Int) -> Issue { Issue { volume, first, last: first } }
+pub fn combined(volume: Int, first: Int, last: Int) -> Issue { Issue { volume, first, last } }
+
+pub fn supplement(volume: Int, first: Int) -> Issue {
+  Issue { volume, series: :supplement, first, last: first }
+}
+
+pub fn period(first_volume: Int, last_volume: Int, numbers_per_volume: Int) -> Period {
+  Period { first_volume, last_volume, numbers_per_volume }
+}
+
+pub fn skip(volume: Int, first: Int, last: Int) -> Numbers { Numbers { volume, first, last } }
+
+pub fn names(issues: [Issue]) -> Text { issues.map(issue => "{issue}").join(", ") }
+
+// A quarterly that went monthly in v.8. It had no v.10, and is three issues into v.12.
+pub fn gazette() -> History {
+  History {
+    periods: [period(1, 7, 4), period(8, 9, 12), period(11, 11, 12), period(12, 12, 3)],
+    special_issues: [combined(8, 9, 10), supplement(5, 1), supplement(9, 1), supplement(9, 2)],
+    unpublished: [skip(9, 6, 6)],
+  }
+}
