@@ -1,0 +1,118 @@
+// Reads the text of a statement as ranges. Whether those were published is for Magazine to say.
+
+import scan { Scanner }
+import ./issue { Issue, Series }
+import ./problem { Problem }
+import ./range { Place, Range }
+
+const digits = ascii_set("0123456789")
+const letters = ascii_set_where(c => c is 'a'..='z' | 'A'..='Z')
+
+type Caption = volume | series(Series)
+
+table caption_for(word: Str) -> Caption? {
+  "v" or "vol" or "vols"        => :volume
+  "no" or "nos"                 => :series(:regular)
+  "suppl" or "suppls" or "supp" => :series(:supplement)
+  else                          => none
+}
+
+// A blank statement has no ranges.
+pub fn read_ranges(statement: Str) -> List<Range> fails Problem {
+  var scanner = scan.new(statement), ranges = List<Range>(), previous: Place? = none
+  if scanner.skip_to_token() is none { return ranges }
+
+  loop {
+    from = read_place(edit scanner, previous)
+    var to = from
+    if scanner.eat_token("-") or scanner.eat_token("–") {
+      if scanner.skip_to_token() is none { return ranges + [Range { from, to: none }] }
+      to = read_place(edit scanner, from)
+    }
+
+    ranges.push(Range { from, to })
+    previous = to
+    if not (scanner.eat_token(",") or scanner.eat_token(";")) { break }
+  }
+
+  _ = scanner.eat_token(".")
+  if scanner.skip_to_token() is not none { fail expected("a comma or the end", scanner) }
+  ranges
+}
+
+// Reads one end of a range. It takes whatever it leaves out from the `previous` one.
+fn read_place(edit scanner: Scanner, previous: Place?) -> Place fails Problem {
+  start = scanner
+  caption = read_caption(edit scanner)
+  if caption is some(:volume) { return read_from_volume(edit scanner) }
+
+  match previous {
+    none => fail expected(`a volume, such as "v.1",`, start)
+    some(:volume(_)) => {
+      // "v.8, no.3" may cite one issue, or list all of v.8 and then one more. A guess could tell a
+      // cardholder that we own a whole volume.
+      if caption is not none {
+        fail expected("the volume that this number belongs to", start)
+      }
+
+      read_from_volume(edit scanner)
+    }
+    some(:issue(issue)) => {
+      series = if caption is some(:series(named)) { named } else { issue.series }
+      read_issue(edit scanner, issue.volume, series)
+    }
+  }
+}
+
+// Reads "8", "8 no.3" or "8:no.3".
+fn read_from_volume(edit scanner: Scanner) -> Place fails Problem {
+  volume = read_number(edit scanner)
+  has_colon = scanner.eat_token(":")
+  start = scanner
+  match read_caption(edit scanner) {
+    some(:series(series)) => read_issue(edit scanner, volume, series)
+    some(:volume) => fail expected("a comma or the end", start)
+    none => if has_colon { fail expected(`"no." or "suppl."`, start) } else { :volume(volume) }
+  }
+}
+
+// Reads "9", "9/10" or "7/8/9".
+fn read_issue(edit scanner: Scanner, volume: Int, series: Series) -> Place fails Problem {
+  first = read_number(edit scanner)
+  var last = first
+  while scanner.eat_token("/") {
+    start = scanner
+    next = read_number(edit scanner)
+    if next <= last { fail expected("a number above {last}", start) }
+    last = next
+  }
+
+  :issue(Issue { volume, series, first, last })
+}
+
+fn read_caption(edit scanner: Scanner) -> Caption? fails Problem {
+  start = scanner
+  word = scanner.eat_word(letters)
+  if word.is_empty() { return none }
+
+  caption = caption_for(word.lower_ascii()) else fail expected(`"v.", "no." or "suppl."`, start)
+  _ = scanner.eat(".")
+  caption
+}
+
+fn read_number(edit scanner: Scanner) -> Int fails Problem {
+  start = scanner
+  word = scanner.eat_word(digits)
+  if word.is_empty() { fail expected("a number", start) }
+  word.to_int() else fail expected("a smaller number", start)
+}
+
+// Says what should have come next, and at which character, counting from 1.
+fn expected(what: Str, take scanner: Scanner) -> Problem {
+  place = match scanner.skip_to_token() {
+    none => "its end"
+    some(_) => "character {scanner.text_since(0).char_count() + 1}"
+  }
+
+  Problem { reason: :bad_statement, message: "the statement needs {what} at {place}" }
+}
