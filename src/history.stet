@@ -181,7 +181,7 @@ fn Period.numbers_in(self, volume: Int) -> Numbers {
 
 // Returns an issue for each of these numbers that isn't an exception.
 fn Numbers.except(self, exceptions: [Numbers]) -> List<Issue> {
-  proved require 0 <= @first <= @last
+  proved require 0 <= @first <= @last and @last - @first < Int.max_value()
   proved require every exception in exceptions { exception.volume == @volume }
   claim every issue: Issue {
     result.has(issue)

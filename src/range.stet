@@ -17,3 +17,27 @@ pub Place is Shown {
 // Everything that's shelved from one place to another. With no `to`, as in "v.3-", it runs to the
 // latest issue.
 pub data Range { from: Place, to: Place? }
+
+// Whether the range includes the issue. It's the meaning of a Range. A place that names one number
+// of a combined issue takes in all of it, since nobody owns half.
+pub spec fn covers(range: Range, issue: Issue) -> Bool {
+  starts_by(range.from, issue) and (range.to is not some(to) or lasts_until(to, issue))
+}
+
+pub spec fn starts_by(from: Place, issue: Issue) -> Bool {
+  match from {
+    :volume(volume) => volume <= issue.volume
+    :issue(start) => not issue.precedes(start)
+  }
+}
+
+pub spec fn lasts_until(to: Place, issue: Issue) -> Bool {
+  match to {
+    :volume(volume) => issue.volume <= volume
+    :issue(end) => not end.precedes(issue)
+  }
+}
+
+pub spec fn any_covers(ranges: [Range], issue: Issue) -> Bool {
+  any range in ranges { covers(range, issue) }
+}

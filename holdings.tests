@@ -1,0 +1,47 @@
+import ./src/samples { gazette, names }
+
+fn expanded(statement: Str) -> Text {
+  issues = expand(statement, gazette()) catch problem { return "{problem.reason}: {problem}" }
+  names(issues)
+}
+
+test "the spec's example" {
+  issues = expand("v.3-7, v.8 no.1-4, 9/10", gazette())
+  expect issues.size == 5 * 4 + 1 + 5
+  expect names(issues.first_items(2)) == "v.3 no.1, v.3 no.2"
+  expect names(issues.last_items(6))
+    == "v.7 no.4, v.8 no.1, v.8 no.2, v.8 no.3, v.8 no.4, v.8 no.9/10"
+}
+
+test expanded {
+  ""                                 => ""
+  "v.5"                              => "v.5 no.1, v.5 no.2, v.5 no.3, v.5 no.4, v.5 suppl.1"
+  "v.5 no.3-4"                       => "v.5 no.3, v.5 no.4"
+  "v.9 suppl.2"                      => "v.9 suppl.2"
+  "v.9 no.5-7"                       => "v.9 no.5, v.9 no.7"
+  "v.8 no.10"                        => "v.8 no.9/10"
+  "v.8 no.8-9"                       => "v.8 no.8, v.8 no.9/10"
+  "v.8 no.10-11"                     => "v.8 no.9/10, v.8 no.11"
+  "v.7 no.4-v.8 no.1"                => "v.7 no.4, v.8 no.1"
+  "v.9 no.12-v.11 no.1"              => "v.9 no.12, v.9 suppl.1, v.9 suppl.2, v.11 no.1"
+  "v.11 no.12-"                      => "v.11 no.12, v.12 no.1, v.12 no.2, v.12 no.3"
+  "v.2 no.2-3, v.1 no.4, v.2 no.1-2" => "v.1 no.4, v.2 no.1, v.2 no.2, v.2 no.3"
+}
+
+test "a statement that doesn't fit the history is refused" {
+  for place in ["v.10", "v.13", "v.7 no.5", "v.9 no.6", "v.8 suppl.1"] {
+    expect expanded(each(place, "v.1-{place}", "{place}-"))
+      == "not_published: the statement has {place}, but the history doesn't"
+  }
+
+  expect expanded("v.8 no.1/2")
+    == "not_published: the statement has v.8 no.1/2, but the history doesn't (it has v.8 no.1)"
+  expect expanded("v.8 no.9/11")
+    == "not_published: the statement has v.8 no.9/11, but the history doesn't (it has v.8 no.9/10)"
+}
+
+test "a range that runs backwards is refused" {
+  expect expanded("v.4-3") == "bad_statement: the statement's range from v.4 to v.3 runs backwards"
+  expect expanded("v.8 no.2-1")
+    == "bad_statement: the statement's range from v.8 no.2 to v.8 no.1 runs backwards"
+}

@@ -1,0 +1,119 @@
+// The issues that a magazine published, and which of them a statement names.
+
+import ./history { History, was_published }
+import ./issue { Issue, are_in_order }
+import ./problem { Problem }
+import ./range { Place, Range, any_covers, covers, lasts_until, starts_by }
+
+pub type Magazine { pub readonly issues: List<Issue> }
+  claim are_in_order(@issues)
+
+// The positions in `issues` from `start` up to, but not including, `end`.
+data Span { start: Size, end: Size }
+
+pub fn Magazine.new(history: History) -> Magazine fails Problem {
+  claim if succeeds {
+    every issue: Issue { result.issues.has(issue) == was_published(history, issue) }
+  }
+
+  Magazine { issues: history.issues() }
+}
+
+// Returns a mark for each issue, which is true if one of the ranges covers it.
+pub fn Magazine.mark_ranges(self, ranges: [Range]) -> List<Bool> fails Problem {
+  claim if succeeds { result.size == @issues.size }
+  claim if succeeds {
+    every at, issue in @issues { result[at] == any_covers(ranges, issue) }
+  }
+
+  var marks = List.filled(@issues.size, false)
+  for done, range in ranges {
+    invariant marks.size == @issues.size
+    invariant every at, issue in @issues { marks[at] == any_covers(ranges[..done], issue) }
+
+    span = @span_of(range)
+    marks[span.start..span.end].fill(true)
+  }
+
+  marks
+}
+
+// Returns the issues whose mark is `wanted`, in shelf order.
+pub fn Magazine.select(self, marks: [Bool], wanted: Bool) -> List<Issue> {
+  proved require marks.size == @issues.size
+  claim every at, issue in @issues { result.has(issue) == (marks[at] == wanted) }
+  claim every issue in result { @issues.has(issue) }
+  claim are_in_order(result)
+
+  var selected = List<Issue>()
+  for at, issue in @issues {
+    invariant every i in 0..@issues.size {
+      selected.has(@issues[i]) == (i < at and marks[i] == wanted)
+    }
+
+    invariant every each in selected { @issues[..at].has(each) }
+    invariant are_in_order(selected)
+
+    if marks[at] == wanted { selected.push(issue) }
+  }
+
+  selected
+}
+
+fn Magazine.span_of(self, range: Range) -> Span fails Problem {
+  claim if succeeds { result.start < result.end <= @issues.size }
+  claim if succeeds {
+    every at, issue in @issues { (result.start <= at < result.end) == covers(range, issue) }
+  }
+
+  start = @find_published(range.from).start
+  to = range.to else return Span { start, end: @issues.size }
+  end = @find_published(to).end
+  if end <= start {
+    message = "the statement's range from {range.from} to {to} runs backwards"
+    fail Problem { reason: :bad_statement, message }
+  }
+
+  Span { start, end }
+}
+
+// A statement that names what was never published has a typo, or was written for another history.
+// Either way, the rest of it can't be trusted.
+fn Magazine.find_published(self, place: Place) -> Span fails Problem {
+  claim if succeeds { result == @find(place) and result.start < result.end }
+
+  span = @find(place)
+  if span.end <= span.start or (place is :issue(named) and not names(named, @issues[span.start])) {
+    fail @not_published("the statement", place)
+  }
+
+  span
+}
+
+// A statement may name a combined issue in full, or by any one of its numbers.
+fn names(named: Issue, issue: Issue) -> Bool { named == issue or named.first == named.last }
+
+// Returns the issues that are in a volume, or that share a number with an issue.
+fn Magazine.find(self, place: Place) -> Span {
+  claim result.start <= @issues.size and result.end <= @issues.size
+  claim every at, issue in @issues { (result.start <= at) == starts_by(place, issue) }
+  claim every at, issue in @issues { (at < result.end) == lasts_until(place, issue) }
+
+  match place {
+    :volume(volume) => Span {
+      start: @issues.partition_point(issue => issue.volume < volume),
+      end: @issues.partition_point(issue => issue.volume <= volume),
+    }
+    :issue(named) => Span {
+      start: @issues.partition_point(issue => issue.precedes(named)),
+      end: @issues.partition_point(issue => not named.precedes(issue)),
+    }
+  }
+}
+
+fn Magazine.not_published(self, source: Str, place: Place) -> Problem {
+  span = @find(place)
+  hint = if span.start < span.end { " (it has {@issues[span.start]})" } else { "" }
+  message = "{source} has {place}, but the history doesn't{hint}"
+  Problem { reason: :not_published, message }
+}
