@@ -1,0 +1,90 @@
+// Package holdings reads and writes a library's statements of which issues of a magazine it owns,
+// such as "v.3-7, v.8 no.1-4, 9/10".
+//
+// It keeps nothing between calls, and any number of goroutines may call it at once.
+package holdings
+
+import (
+	"errors"
+	"fmt"
+)
+
+// History says which issues a magazine has published so far.
+type History struct {
+	// A change of frequency begins a new period, and so does a volume that's still coming out.
+	// A volume that's in no period, and has no special issue, was never published.
+	Periods []Period
+	// Combined issues, supplements and extras. Each replaces any numbers of a period that it carries.
+	SpecialIssues []Issue
+	// Numbers that were skipped.
+	Unpublished []Numbers
+}
+
+// Period is a run of volumes that came out at one frequency.
+type Period struct {
+	FirstVolume, LastVolume int
+	NumbersPerVolume        int
+	// If the numbering runs on from one volume to the next, this is the period's first number.
+	// If it's 0, each volume begins at no.1.
+	ContinuousFrom int
+}
+
+// Numbers is the regular numbers of one volume from First to Last.
+type Numbers struct {
+	Volume, First, Last int
+}
+
+// Issue is one issue. A combined one carries all the numbers from First to Last, and in any other
+// the two are equal.
+type Issue struct {
+	Volume, First, Last int
+	IsSupplement        bool
+}
+
+// Number returns an ordinary issue, such as v.8 no.3.
+func Number(volume, number int) Issue {
+	return Issue{Volume: volume, First: number, Last: number}
+}
+
+// Combined returns an issue that carries several numbers, such as v.8 no.9/10.
+func Combined(volume, first, last int) Issue {
+	return Issue{Volume: volume, First: first, Last: last}
+}
+
+// Supplement returns a supplement, such as v.8 suppl.1.
+func Supplement(volume, number int) Issue {
+	return Issue{Volume: volume, First: number, Last: number, IsSupplement: true}
+}
+
+// String names the issue as a statement would.
+func (issue Issue) String() string {
+	caption := "no."
+	if issue.IsSupplement {
+		caption = "suppl."
+	}
+	if issue.First == issue.Last {
+		return fmt.Sprintf("v.%d %s%d", issue.Volume, caption, issue.First)
+	}
+	return fmt.Sprintf("v.%d %s%d/%d", issue.Volume, caption, issue.First, issue.Last)
+}
+
+// Every error from this package wraps one of these, for errors.Is, and its text has the details.
+var (
+	// ErrBadHistory means that the history is malformed, or contradicts itself.
+	ErrBadHistory = errors.New("bad history")
+	// ErrBadStatement means that the statement can't be read.
+	ErrBadStatement = errors.New("bad statement")
+	// ErrNotPublished means that a statement or a shelf list names what the history doesn't have.
+	ErrNotPublished = errors.New("not published")
+	// ErrStopped means that the call ran out of memory, or met a bug. Later calls aren't affected.
+	ErrStopped = errors.New("call stopped")
+)
+
+// MemoryLimit is how many bytes one call may use, or 0 for no limit. It keeps a mistyped history,
+// with billions of volumes, from taking down the catalog. Only change it while no call is running.
+var MemoryLimit uint64 = 1 << 30
+
+// Expand returns the issues that a statement stands for, once each and in shelf order.
+func Expand(statement string, history History) ([]Issue, error) {
+	return expand(statement, history)
+}

@@ -1,0 +1,75 @@
+package holdings
+
+import (
+	"errors"
+	"fmt"
+	"math"
+	"testing"
+)
+
+// A quarterly that went monthly in v.8, and whose numbers run on from v.10.
+var gazette = History{
+	Periods: []Period{
+		{FirstVolume: 1, LastVolume: 7, NumbersPerVolume: 4},
+		{FirstVolume: 8, LastVolume: 9, NumbersPerVolume: 12},
+		{FirstVolume: 10, LastVolume: 11, NumbersPerVolume: 2, ContinuousFrom: 53},
+	},
+	SpecialIssues: []Issue{Combined(8, 9, 10), Supplement(5, 1)},
+	Unpublished:   []Numbers{{Volume: 9, First: 6, Last: 7}},
+}
+
+func wantError(t *testing.T, err, kind error, text string) {
+	t.Helper()
+	if !errors.Is(err, kind) || err.Error() != text {
+		t.Errorf("got %v, want %s", err, text)
+	}
+}
+
+func TestExpand(t *testing.T) {
+	for statement, want := range map[string]string{
+		"":                 "[]",
+		"v.5":              "[v.5 no.1 v.5 no.2 v.5 no.3 v.5 no.4 v.5 suppl.1]",
+		"v.8 no.1-2, 9/10": "[v.8 no.1 v.8 no.2 v.8 no.9/10]",
+		"v.9 no.5–8":       "[v.9 no.5 v.9 no.8]",
+		"v.11-":            "[v.11 no.55 v.11 no.56]",
+	} {
+		issues, err := Expand(statement, gazette)
+		if got := fmt.Sprint(issues); err != nil || got != want {
+			t.Errorf("%q: got %s, %v, want %s", statement, got, err, want)
+		}
+	}
+}
+
+func TestEachKindOfRefusal(t *testing.T) {
+	_, err := Expand("v.3-x", gazette)
+	wantError(t, err, ErrBadStatement,
+		`bad statement: the statement needs "v.", "no." or "suppl." at character 5`)
+
+	_, err = Expand("v.3\xff", gazette)
+	wantError(t, err, ErrBadStatement, "bad statement: the statement isn't UTF-8")
+
+	_, err = Expand("v.1", History{})
+	wantError(t, err, ErrNotPublished, "not published: the statement has v.1, but the history doesn't")
+
+	_, err = Expand("v.1", History{Periods: []Period{{FirstVolume: 1, LastVolume: 2}}})
+	wantError(t, err, ErrBadHistory,
+		"bad history: the history has a period v.1-2 that needs at least one number per volume")
+}
+
+func TestAHugeHistoryStopsOnlyItsOwnCall(t *testing.T) {
+	defer func(limit uint64) { MemoryLimit = limit }(MemoryLimit)
+	MemoryLimit = 1 << 20
+
+	for _, period := range []Period{
+		{FirstVolume: 1, LastVolume: math.MaxInt, NumbersPerVolume: 12},
+		{FirstVolume: 1, LastVolume: 1, NumbersPerVolume: 1 << 40},
+		{FirstVolume: 1, LastVolume: 1, NumbersPerVolume: math.MaxInt},
+	} {
+		_, err := Expand("v.1", History{Periods: []Period{period}})
+		wantError(t, err, ErrStopped, "call stopped: out of memory (MemoryLimit is 1048576 bytes)")
+	}
+
+	if issues, err := Expand("v.1", gazette); len(issues) != 4 || err != nil {
+		t.Errorf("got %v, %v", issues, err)
+	}
+}
