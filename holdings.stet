@@ -3,7 +3,7 @@
 must only panic explicitly
 
 import ./src/history { History, was_published }
-import ./src/issue { Issue, are_in_order }
+import ./src/issue { Issue, Series, are_in_order, carries }
 import ./src/magazine { Magazine }
 import ./src/problem { Problem }
 import ./src/range { any_covers }
@@ -21,4 +21,32 @@ export fn expand(statement: Str, history: History) -> List<Issue> fails Problem 
 
   magazine = Magazine(history)
   magazine.select(magazine.mark_ranges(read_ranges(statement)), true)
+}
+
+// The issue that a cardholder asks for.
+pub data Query { volume: Int, series: Series = :regular, number: Int }
+
+// The issue in an answer is the one that carries the number, and may be a combined one.
+pub type Answer = held(Issue) | missing(Issue) | not_published
+
+// Says whether the library has one issue. The whole statement has to be sound, and not just the
+// part about that issue.
+export fn look_up(statement: Str, history: History, query: Query) -> Answer fails Problem {
+  claim if succeeds and result is :held(issue) | :missing(issue) {
+    was_published(history, issue)
+      and carries(issue, query.volume, query.series, query.number)
+      and (result is :held(_)) == any_covers(read_ranges(statement), issue)
+  }
+
+  claim if succeeds and result is :not_published {
+    every issue: Issue {
+      not (was_published(history, issue)
+        and carries(issue, query.volume, query.series, query.number))
+    }
+  }
+
+  magazine = Magazine(history)
+  is_held = magazine.mark_ranges(read_ranges(statement))
+  at = magazine.find_number(query.volume, query.series, query.number) else return :not_published
+  if is_held[at] { :held(magazine.issues[at]) } else { :missing(magazine.issues[at]) }
 }

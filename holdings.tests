@@ -1,4 +1,4 @@
-import ./src/samples { gazette, names }
+import ./src/samples { combined, gazette, names, number, supplement }
 
 fn expanded(statement: Str) -> Text {
   issues = expand(statement, gazette()) catch problem { return "{problem.reason}: {problem}" }
@@ -44,4 +44,31 @@ test "a range that runs backwards is refused" {
   expect expanded("v.4-3") == "bad_statement: the statement's range from v.4 to v.3 runs backwards"
   expect expanded("v.8 no.2-1")
     == "bad_statement: the statement's range from v.8 no.2 to v.8 no.1 runs backwards"
+}
+
+fn ask(volume: Int, series: Series, wanted: Int) -> Answer {
+  look_up("v.3-7, v.8 no.1-4, 9/10", gazette(), Query { volume, series, number: wanted })
+}
+
+test ask {
+  3, :regular, 1    => :held(number(3, 1))
+  2, :regular, 4    => :missing(number(2, 4))
+  8, :regular, 5    => :missing(number(8, 5))
+  8, :regular, 9    => :held(combined(8, 9, 10))
+  8, :regular, 10   => :held(combined(8, 9, 10))
+  5, :supplement, 1 => :held(supplement(5, 1))
+  9, :supplement, 1 => :missing(supplement(9, 1))
+  4, :supplement, 1 => :not_published
+  7, :regular, 5    => :not_published
+  9, :regular, 6    => :not_published
+  10, :regular, 1   => :not_published
+  12, :regular, 4   => :not_published
+  -1, :regular, -1  => :not_published
+}
+
+test "nothing is answered from a statement that's partly wrong" {
+  expect look_up("v.1, v.99", gazette(), Query { volume: 1, number: 1 }) fails Problem {
+    reason: :not_published,
+    ..,
+  }
 }

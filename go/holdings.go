@@ -88,3 +88,33 @@ var MemoryLimit uint64 = 1 << 30
 func Expand(statement string, history History) ([]Issue, error) {
 	return expand(statement, history)
 }
+
+// Query is the issue that a cardholder asks for.
+type Query struct {
+	Volume, Number int
+	IsSupplement   bool
+}
+
+// Status says whether the library has an issue.
+type Status int
+
+const (
+	// NotPublished means that the history has no such issue. It was skipped, or isn't out yet.
+	NotPublished Status = iota
+	// Missing means that the issue was published, and the library doesn't have it.
+	Missing
+	// Held means that the library has the issue.
+	Held
+)
+
+// Answer is the reply to a Query.
+type Answer struct {
+	Status Status
+	// The issue that carries the number, which may be a combined one. It's zero for NotPublished.
+	Issue Issue
+}
+
+// LookUp says whether the library has one issue.
+func LookUp(statement string, history History, query Query) (Answer, error) {
+	return lookUp(statement, history, query)
+}

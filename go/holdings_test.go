@@ -40,6 +40,23 @@ func TestExpand(t *testing.T) {
 	}
 }
 
+func TestLookUp(t *testing.T) {
+	for query, want := range map[Query]Answer{
+		{Volume: 8, Number: 10}:                    {Held, Combined(8, 9, 10)},
+		{Volume: 5, Number: 1, IsSupplement: true}: {Held, Supplement(5, 1)},
+		{Volume: 8, Number: 5}:                     {Missing, Number(8, 5)},
+		{Volume: 9, Number: 7}:                     {Status: NotPublished},
+	} {
+		got, err := LookUp("v.3-7, v.8 no.1-4, 9/10", gazette, query)
+		if err != nil || got != want {
+			t.Errorf("%v: got %v, %v, want %v", query, got, err, want)
+		}
+	}
+
+	_, err := LookUp("v.3-", History{}, Query{Volume: 3, Number: 1})
+	wantError(t, err, ErrNotPublished, "not published: the statement has v.3, but the history doesn't")
+}
+
 func TestEachKindOfRefusal(t *testing.T) {
 	_, err := Expand("v.3-x", gazette)
 	wantError(t, err, ErrBadStatement,

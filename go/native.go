@@ -39,6 +39,25 @@ func expand(statement string, history History) ([]Issue, error) {
 	return issuesFromC(*issues), nil
 }
 
+func lookUp(statement string, history History, query Query) (Answer, error) {
+	text, err := statementToC(statement)
+	if err != nil {
+		return Answer{}, err
+	}
+
+	call := begin()
+	defer call.end()
+
+	var result C.holdings_AnswerOrProblem
+	status := C.holdings_try_look_up(call.heap, text, call.historyToC(history), queryToC(query), &result)
+	answer, err := outcome[C.holdings_Answer](
+		status, result.kind == C.holdings_AnswerOrProblem_ok, unsafe.Pointer(&result.anon0))
+	if err != nil {
+		return Answer{}, err
+	}
+	return answerFromC(answer), nil
+}
+
 // A call owns the memory of one call into the library. Its result has to be copied before it ends.
 type call struct {
 	heap   *C.holdings_Heap
@@ -140,6 +159,14 @@ func issueToC(issue Issue) C.holdings_Issue {
 	}
 }
 
+func queryToC(query Query) *C.holdings_Query {
+	return &C.holdings_Query{
+		volume: C.int64_t(query.Volume),
+		series: seriesToC(query.IsSupplement),
+		number: C.int64_t(query.Number),
+	}
+}
+
 func seriesToC(isSupplement bool) C.holdings_Series {
 	if isSupplement {
 		return C.holdings_Series_supplement
@@ -162,6 +189,17 @@ func issuesFromC(list C.holdings_IssueList) []Issue {
 		issues[i] = issueFromC(issue)
 	}
 	return issues
+}
+
+func answerFromC(answer *C.holdings_Answer) Answer {
+	issue := (*C.holdings_Issue)(unsafe.Pointer(&answer.anon0))
+	switch answer.kind {
+	case C.holdings_Answer_held:
+		return Answer{Status: Held, Issue: issueFromC(*issue)}
+	case C.holdings_Answer_missing:
+		return Answer{Status: Missing, Issue: issueFromC(*issue)}
+	}
+	return Answer{Status: NotPublished}
 }
 
 func textFromC(text C.holdings_Text) string {

@@ -35,3 +35,7 @@ pub spec fn are_in_order(issues: [Issue]) -> Bool {
     every i in 0..j { issues[i].precedes(issues[j]) }
   }
 }
+
+pub spec fn carries(issue: Issue, volume: Int, series: Series, number: Int) -> Bool {
+  issue.volume == volume and issue.series == series and issue.first <= number <= issue.last
+}

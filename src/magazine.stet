@@ -1,7 +1,7 @@
 // The issues that a magazine published, and which of them a statement names.
 
 import ./history { History, was_published }
-import ./issue { Issue, are_in_order }
+import ./issue { Issue, Series, are_in_order, carries }
 import ./problem { Problem }
 import ./range { Place, Range, any_covers, covers, lasts_until, starts_by }
 
@@ -58,6 +58,20 @@ pub fn Magazine.select(self, marks: [Bool], wanted: Bool) -> List<Issue> {
   }
 
   selected
+}
+
+// Returns the position of the issue that carries a number, or none if it was never published.
+pub fn Magazine.find_number(self, volume: Int, series: Series, number: Int) -> Size? {
+  claim if result is some(at) {
+    at < @issues.size and carries(@issues[at], volume, series, number)
+  }
+
+  claim if result is none {
+    every issue in @issues { not carries(issue, volume, series, number) }
+  }
+
+  span = @find(:issue(Issue { volume, series, first: number, last: number }))
+  if span.start < span.end { span.start } else { none }
 }
 
 fn Magazine.span_of(self, range: Range) -> Span fails Problem {
