@@ -2,12 +2,14 @@
 
 must only panic explicitly
 
+import ./src/grouping { group }
 import ./src/history { History, was_published }
 import ./src/issue { Issue, Series, are_in_order, carries }
 import ./src/magazine { Magazine }
 import ./src/problem { Problem }
-import ./src/range { any_covers }
+import ./src/range { any_covers, shows_bare }
 import ./src/reader { read_ranges }
+import ./src/writer { write_ranges }
 
 // Returns the issues that a statement stands for, once each and in shelf order.
 export fn expand(statement: Str, history: History) -> List<Issue> fails Problem {
@@ -49,4 +51,36 @@ export fn look_up(statement: Str, history: History, query: Query) -> Answer fail
   is_held = magazine.mark_ranges(read_ranges(statement))
   at = magazine.find_number(query.volume, query.series, query.number) else return :not_published
   if is_held[at] { :held(magazine.issues[at]) } else { :missing(magazine.issues[at]) }
+}
+
+pub data Summary {
+  // The compact statement, which is empty if the shelf is.
+  statement: Text,
+}
+
+// Describes a shelf list, which may be in any order, and may have several copies of an issue.
+export fn summarize(shelf: [Issue], history: History) -> Summary fails Problem {
+  // It's refused only for a bad history, or for an issue that was never published.
+  claim succeeds
+    == (history.issues() succeeds and every issue in shelf { was_published(history, issue) })
+
+  // The statement expands to exactly the issues supplied.
+  claim if succeeds {
+    every issue: Issue {
+      expand(result.statement, history).has(issue) == shelf.has(issue)
+    }
+  }
+
+  // A volume is shown without issue numbers only when every issue published in it is held.
+  claim if succeeds {
+    every range in read_ranges(result.statement) {
+      every issue: Issue {
+        if was_published(history, issue) and shows_bare(range, issue.volume) { shelf.has(issue) }
+      }
+    }
+  }
+
+  magazine = Magazine(history)
+  is_held = magazine.mark_shelf(shelf)
+  Summary { statement: write_ranges(group(magazine, is_held)) }
 }

@@ -72,3 +72,52 @@ test "nothing is answered from a statement that's partly wrong" {
     ..,
   }
 }
+
+// Expands a statement, and writes it afresh.
+fn rewritten(statement: Str) -> Text {
+  summarize(expand(statement, gazette()), gazette()).statement
+}
+
+test rewritten {
+  ""                        => ""
+  "v.3-7, v.8 no.1-4, 9/10" => "v.3-7, v.8 no.1-4, 9/10"
+  "v.1-"                    => "v.1-12"
+  "v.1 no.1-4, v.2, v.4"    => "v.1-2, v.4"
+  "v.1 no.2-v.4 no.1"       => "v.1 no.2-4, v.2-3, v.4 no.1"
+  "v.8 no.8-9, 12"          => "v.8 no.8-9/10, 12"
+  "v.8 no.8, 9/10, 11"      => "v.8 no.8-11"
+}
+
+test "a volume that lacks only a supplement keeps its numbers" {
+  expect rewritten("v.4, v.5 no.1-4, v.6") == "v.4, v.5 no.1-4, v.6"
+  expect rewritten("v.9 no.1-12, suppl.2") == "v.9 no.1-12, suppl.2"
+  expect rewritten("v.9 suppl.1-2") == "v.9 suppl.1-2"
+}
+
+test "what was never published makes no gap" {
+  expect rewritten("v.9 no.5, 7") == "v.9 no.5-7"
+  expect rewritten("v.9 no.1-5, 7-12, suppl.1-2, v.11") == "v.9-11"
+}
+
+test "a shelf list can be unsorted, and have duplicates" {
+  shelf = [number(8, 2), combined(8, 9, 10), number(8, 1), number(2, 3), number(8, 2)]
+  expect summarize(shelf, gazette()).statement == "v.2 no.3, v.8 no.1-2, 9/10"
+}
+
+fn refusal_of(issue: Issue) -> Text {
+  _ = summarize([number(1, 1), issue], gazette()) catch problem {
+    expect problem.reason == :not_published
+    return problem.message.trim_prefix("the shelf list has ")
+  }
+
+  "accepted"
+}
+
+test refusal_of {
+  number(9, 6)      => "v.9 no.6, but the history doesn't"
+  number(13, 1)     => "v.13 no.1, but the history doesn't"
+  supplement(1, 1)  => "v.1 suppl.1, but the history doesn't"
+  number(8, 9)      => "v.8 no.9, but the history doesn't (it has v.8 no.9/10)"
+  combined(8, 1, 2) => "v.8 no.1/2, but the history doesn't (it has v.8 no.1)"
+  combined(8, 3, 0) => "v.8 no.3/0, but the history doesn't"
+}

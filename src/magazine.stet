@@ -19,8 +19,46 @@ pub fn Magazine.new(history: History) -> Magazine fails Problem {
   Magazine { issues: history.issues() }
 }
 
+// Whether both ends of a range are exactly what was published, and are in order.
+pub spec fn Magazine.fits(self, range: Range) -> Bool {
+  @has(range.from)
+    and (range.to is not some(to) or @has(to))
+    and any issue in @issues { covers(range, issue) }
+}
+
+spec fn Magazine.has(self, place: Place) -> Bool {
+  match place {
+    :volume(volume) => any issue in @issues { issue.volume == volume }
+    :issue(issue) => @issues.has(issue)
+  }
+}
+
+// Returns a mark for each issue, which is true if it's on the shelf.
+pub fn Magazine.mark_shelf(self, shelf: [Issue]) -> List<Bool> fails Problem {
+  claim succeeds == every issue in shelf { @issues.has(issue) }
+  claim if succeeds { result.size == @issues.size }
+  claim if succeeds {
+    every at, issue in @issues { result[at] == shelf.has(issue) }
+  }
+
+  var marks = List.filled(@issues.size, false)
+  for done, issue in shelf {
+    invariant marks.size == @issues.size
+    invariant every at, each in @issues { marks[at] == shelf[..done].has(each) }
+    invariant every each in shelf[..done] { @issues.has(each) }
+
+    // Half of a combined issue is refused too, since no statement would expand to just that.
+    at = @find(:issue(issue)).start
+    if @issues.get(at) != issue { fail @not_published("the shelf list", :issue(issue)) }
+    marks[at] = true
+  }
+
+  marks
+}
+
 // Returns a mark for each issue, which is true if one of the ranges covers it.
 pub fn Magazine.mark_ranges(self, ranges: [Range]) -> List<Bool> fails Problem {
+  claim if every range in ranges { @fits(range) } { succeeds }
   claim if succeeds { result.size == @issues.size }
   claim if succeeds {
     every at, issue in @issues { result[at] == any_covers(ranges, issue) }
@@ -75,6 +113,7 @@ pub fn Magazine.find_number(self, volume: Int, series: Series, number: Int) -> S
 }
 
 fn Magazine.span_of(self, range: Range) -> Span fails Problem {
+  claim if @fits(range) { succeeds }
   claim if succeeds { result.start < result.end <= @issues.size }
   claim if succeeds {
     every at, issue in @issues { (result.start <= at < result.end) == covers(range, issue) }
@@ -94,6 +133,7 @@ fn Magazine.span_of(self, range: Range) -> Span fails Problem {
 // A statement that names what was never published has a typo, or was written for another history.
 // Either way, the rest of it can't be trusted.
 fn Magazine.find_published(self, place: Place) -> Span fails Problem {
+  claim if @has(place) { succeeds }
   claim if succeeds { result == @find(place) and result.start < result.end }
 
   span = @find(place)

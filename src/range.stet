@@ -41,3 +41,17 @@ pub spec fn lasts_until(to: Place, issue: Issue) -> Bool {
 pub spec fn any_covers(ranges: [Range], issue: Issue) -> Bool {
   any range in ranges { covers(range, issue) }
 }
+
+// Whether a reader sees this volume in the range with no issue numbers, at an end or between them.
+pub spec fn shows_bare(range: Range, volume: Int) -> Bool {
+  range.from == :volume(volume)
+    or range.to == :volume(volume)
+    or (volume_of(range.from) < volume and (range.to is not some(to) or volume < volume_of(to)))
+}
+
+spec fn volume_of(place: Place) -> Int {
+  match place {
+    :volume(volume) => volume
+    :issue(issue) => issue.volume
+  }
+}
