@@ -2,13 +2,14 @@
 
 must only panic explicitly
 
-import ./src/grouping { group }
+import ./src/grouping { held_ranges, missing_ranges }
 import ./src/history { History, was_published }
 import ./src/issue { Issue, Series, are_in_order, carries }
 import ./src/magazine { Magazine }
 import ./src/problem { Problem }
 import ./src/range { any_covers, shows_bare }
 import ./src/reader { read_ranges }
+import ./src/sentence { describe_gaps }
 import ./src/writer { write_ranges }
 
 // Returns the issues that a statement stands for, once each and in shelf order.
@@ -56,6 +57,10 @@ export fn look_up(statement: Str, history: History, query: Query) -> Answer fail
 pub data Summary {
   // The compact statement, which is empty if the shelf is.
   statement: Text,
+  // One plain sentence about what's missing.
+  sentence: Text,
+  // The issues that were published and aren't on the shelf, in shelf order.
+  missing: List<Issue>,
 }
 
 // Describes a shelf list, which may be in any order, and may have several copies of an issue.
@@ -80,7 +85,18 @@ export fn summarize(shelf: [Issue], history: History) -> Summary fails Problem {
     }
   }
 
+  // What's missing is all that was published and isn't held, and nothing else.
+  claim if succeeds {
+    every issue: Issue {
+      result.missing.has(issue) == (was_published(history, issue) and not shelf.has(issue))
+    }
+  }
+
   magazine = Magazine(history)
   is_held = magazine.mark_shelf(shelf)
-  Summary { statement: write_ranges(group(magazine, is_held)) }
+  Summary {
+    statement: write_ranges(held_ranges(magazine, is_held)),
+    sentence: describe_gaps(missing_ranges(magazine, is_held)),
+    missing: magazine.select(is_held, false),
+  }
 }

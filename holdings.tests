@@ -121,3 +121,32 @@ test refusal_of {
   combined(8, 1, 2) => "v.8 no.1/2, but the history doesn't (it has v.8 no.1)"
   combined(8, 3, 0) => "v.8 no.3/0, but the history doesn't"
 }
+
+// Returns the sentence's words after "The library is missing".
+fn lacking(statement: Str) -> Text {
+  sentence = summarize(expand(statement, gazette()), gazette()).sentence
+  sentence.trim_prefix("The library is missing ")
+}
+
+test lacking {
+  "v.1-"                     => "The library has every issue that was published."
+  "v.2-"                     => "all of volume 1."
+  "v.1, v.5-"                => "all of volumes 2 to 4."
+  "v.1-11, v.12 no.1-2"      => "number 3 of volume 12."
+  "v.1-v.8 no.8, v.8 no.11-" => "number 9/10 of volume 8."
+  "v.1-v.8 no.7, v.8 no.11-" => "numbers 8 and 9/10 of volume 8."
+  "v.1-v.5 no.4, v.6-"       => "supplement 1 of volume 5."
+  "v.1-v.9 no.11, v.11-"     => "number 12 of volume 9; and supplements 1 and 2 of volume 9."
+}
+
+test "the sentence for the spec's example" {
+  expect lacking("v.3-7, v.8 no.1-4, 9/10")
+    == "all of volumes 1 and 2; numbers 5 to 8, 11 and 12 of volume 8; and all of volumes 9, 11 and 12."
+}
+
+test "what was never published isn't missing, even inside a range" {
+  expect lacking("") == "all of volumes 1 to 9, 11 and 12."
+  expect lacking("v.1-v.9 no.2, v.9 no.10-") == "numbers 3 to 5 and 7 to 9 of volume 9."
+  expect names(summarize(expand("v.1-v.9 no.4, v.9 no.8-", gazette()), gazette()).missing)
+    == "v.9 no.5, v.9 no.7"
+}

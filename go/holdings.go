@@ -118,3 +118,19 @@ type Answer struct {
 func LookUp(statement string, history History, query Query) (Answer, error) {
 	return lookUp(statement, history, query)
 }
+
+// Summary describes a shelf list.
+type Summary struct {
+	// The compact statement, which expands to exactly the shelf's issues. It's empty if the shelf is.
+	Statement string
+	// One plain sentence about what's missing.
+	Sentence string
+	// The issues that were published and aren't on the shelf, in shelf order.
+	Missing []Issue
+}
+
+// Summarize describes a shelf list, which may be in any order, and may have several copies of an
+// issue. Each has to be just as it was published, so no.9 is refused if it came out as no.9/10.
+func Summarize(shelf []Issue, history History) (Summary, error) {
+	return summarize(shelf, history)
+}

@@ -4,6 +4,7 @@ import (
 	"errors"
 	"fmt"
 	"math"
+	"reflect"
 	"testing"
 )
 
@@ -55,6 +56,32 @@ func TestLookUp(t *testing.T) {
 
 	_, err := LookUp("v.3-", History{}, Query{Volume: 3, Number: 1})
 	wantError(t, err, ErrNotPublished, "not published: the statement has v.3, but the history doesn't")
+}
+
+func TestSummarize(t *testing.T) {
+	shelf, err := Expand("v.1-v.5 no.4, v.6-v.9 no.4, v.9 no.9-", gazette)
+	if err != nil {
+		t.Fatal(err)
+	}
+
+	got, err := Summarize(shelf, gazette)
+	want := Summary{
+		Statement: "v.1-4, v.5 no.1-4, v.6-8, v.9 no.1-4, 9-12, v.10-11",
+		Sentence:  "The library is missing supplement 1 of volume 5; and numbers 5 and 8 of volume 9.",
+		Missing:   []Issue{Supplement(5, 1), Number(9, 5), Number(9, 8)},
+	}
+	if err != nil || !reflect.DeepEqual(got, want) {
+		t.Errorf("got %v, %v, want %v", got, err, want)
+	}
+
+	got, err = Summarize(nil, gazette)
+	if err != nil || got.Statement != "" || got.Sentence != "The library is missing all of volumes 1 to 11." {
+		t.Errorf("got %v, %v", got, err)
+	}
+
+	_, err = Summarize([]Issue{Number(8, 9)}, gazette)
+	wantError(t, err, ErrNotPublished,
+		"not published: the shelf list has v.8 no.9, but the history doesn't (it has v.8 no.9/10)")
 }
 
 func TestEachKindOfRefusal(t *testing.T) {

@@ -58,6 +58,27 @@ func lookUp(statement string, history History, query Query) (Answer, error) {
 	return answerFromC(answer), nil
 }
 
+func summarize(shelf []Issue, history History) (Summary, error) {
+	call := begin()
+	defer call.end()
+
+	var issues C.holdings_IssueSlice
+	issues.data, issues.size = lend(call, shelf, issueToC)
+
+	var result C.holdings_SummaryOrProblem
+	status := C.holdings_try_summarize(call.heap, issues, call.historyToC(history), &result)
+	summary, err := outcome[C.holdings_Summary](
+		status, result.kind == C.holdings_SummaryOrProblem_ok, unsafe.Pointer(&result.anon0))
+	if err != nil {
+		return Summary{}, err
+	}
+	return Summary{
+		Statement: textFromC(summary.statement),
+		Sentence:  textFromC(summary.sentence),
+		Missing:   issuesFromC(summary.missing),
+	}, nil
+}
+
 // A call owns the memory of one call into the library. Its result has to be copied before it ends.
 type call struct {
 	heap   *C.holdings_Heap

@@ -1,16 +1,42 @@
 // Groups some of a magazine's issues into as few ranges as the rules allow.
 
-import ./issue { Issue }
+import ./issue { Issue, carries }
 import ./magazine { Magazine }
-import ./range { Place, Range, any_covers, covers }
+import ./range { Range, any_covers }
 
-// Returns ranges that cover exactly the marked issues, in shelf order. Each is either whole
-// volumes, or some issues of one series in one volume. A range runs across what was never
-// published, since that isn't a gap.
-pub fn group(magazine: Magazine, marks: [Bool]) -> List<Range> {
+// What a range does when it comes to a number or a volume that was never published.
+type AtUnpublished = run_across | stop
+
+// Returns the ranges of a statement. They run across what was never published, since a break there
+// would look like a gap.
+pub fn held_ranges(magazine: Magazine, is_held: [Bool]) -> List<Range> {
+  proved require is_held.size == magazine.issues.size
+  claim every at, issue in magazine.issues { any_covers(result, issue) == is_held[at] }
+  claim every range in result { is_simple(range) and magazine.fits(range) }
+
+  group(magazine, is_held, :run_across)
+}
+
+// Returns the gaps. They stop at what was never published, since "numbers 5 to 7" would report a
+// skipped number 6 as missing.
+pub fn missing_ranges(magazine: Magazine, is_held: [Bool]) -> List<Range> {
+  proved require is_held.size == magazine.issues.size
+  claim every at, issue in magazine.issues { any_covers(result, issue) == not is_held[at] }
+  claim every range in result {
+    is_simple(range) and is_all_published(magazine.issues, range)
+  }
+
+  group(magazine, is_held.map(held => not held), :stop)
+}
+
+// Returns ranges that cover exactly the marked issues, in shelf order.
+fn group(magazine: Magazine, marks: [Bool], at_unpublished: AtUnpublished) -> List<Range> {
   proved require marks.size == magazine.issues.size
   claim every at, issue in magazine.issues { any_covers(result, issue) == marks[at] }
   claim every range in result { is_simple(range) and magazine.fits(range) }
+  claim if at_unpublished is :stop {
+    every range in result { is_all_published(magazine.issues, range) }
+  }
 
   issues = magazine.issues
   partial = partial_volumes(issues, marks)
@@ -19,6 +45,9 @@ pub fn group(magazine: Magazine, marks: [Bool]) -> List<Range> {
     invariant 0 <= first <= issues.size
     invariant every at, issue in issues { any_covers(ranges, issue) == (at < first and marks[at]) }
     invariant every range in ranges { is_simple(range) and magazine.fits(range) }
+    invariant if at_unpublished is :stop {
+      every range in ranges { is_all_published(issues, range) }
+    }
 
     if not marks[first] {
       first += 1
@@ -29,7 +58,7 @@ pub fn group(magazine: Magazine, marks: [Bool]) -> List<Range> {
     var last = first
     while last + 1 < issues.size
         and marks[last + 1]
-        and joins(issues[last], issues[last + 1], partial) {
+        and joins(issues[last], issues[last + 1], partial, at_unpublished) {
       invariant first <= last < issues.size
       invariant every at in first..=last { marks[at] }
       invariant if is_whole {
@@ -38,14 +67,14 @@ pub fn group(magazine: Magazine, marks: [Bool]) -> List<Range> {
         are_alike(issues[first], issues[last])
       }
 
+      invariant if at_unpublished is :stop {
+        is_all_published(issues, range_of(issues[first], issues[last], is_whole))
+      }
+
       last += 1
     }
 
-    ranges.push(Range {
-      from: place_of(issues[first], is_whole),
-      to: place_of(issues[last], is_whole),
-    })
-
+    ranges.push(range_of(issues[first], issues[last], is_whole))
     first = last + 1
   }
 
@@ -57,6 +86,19 @@ pub spec fn is_simple(range: Range) -> Bool {
   match range.from {
     :volume(_) => range.to is some(:volume(_))
     :issue(from) => range.to is some(:issue(to)) and are_alike(from, to)
+  }
+}
+
+// Whether every volume, or every number, from one end of a simple range to the other was published.
+pub spec fn is_all_published(issues: [Issue], range: Range) -> Bool {
+  match (range.from, range.to) {
+    (:volume(from), some(:volume(to))) => every volume in from..=to {
+      any issue in issues { issue.volume == volume }
+    }
+    (:issue(from), some(:issue(to))) => every number in from.first..=to.last {
+      any issue in issues { carries(issue, from.volume, from.series, number) }
+    }
+    else => false
   }
 }
 
@@ -76,12 +118,23 @@ fn partial_volumes(issues: [Issue], marks: [Bool]) -> Set<Int> {
 }
 
 // Whether a range that has reached `issue` may go on to the marked issue that's shelved next.
-fn joins(issue: Issue, next: Issue, partial: Set<Int>) -> Bool {
-  if partial.has(issue.volume) { are_alike(issue, next) } else { not partial.has(next.volume) }
+fn joins(issue: Issue, next: Issue, partial: Set<Int>, at_unpublished: AtUnpublished) -> Bool {
+  proved require issue.is_well_formed() and next.is_well_formed()
+
+  may_skip = at_unpublished is :run_across
+  if partial.has(issue.volume) {
+    are_alike(issue, next) and (may_skip or issue.runs_into(next))
+  } else {
+    not partial.has(next.volume) and (may_skip or next.volume - issue.volume <= 1)
+  }
 }
 
 fn are_alike(a: Issue, b: Issue) -> Bool { a.volume == b.volume and a.series == b.series }
 
-fn place_of(issue: Issue, is_whole_volume: Bool) -> Place {
-  if is_whole_volume { :volume(issue.volume) } else { :issue(issue) }
+fn range_of(first: Issue, last: Issue, is_whole_volumes: Bool) -> Range {
+  if is_whole_volumes {
+    Range { from: :volume(first.volume), to: :volume(last.volume) }
+  } else {
+    Range { from: :issue(first), to: :issue(last) }
+  }
 }

@@ -1,9 +1,9 @@
 // One issue of a magazine, and the order in which issues are shelved.
 
 // Each volume has two series, which are numbered separately.
-pub table Series | caption: Str {
-  regular        | "no."
-  supplement     | "suppl."
+pub table Series | caption: Str | noun: Str {
+  regular        | "no."        | "number"
+  supplement     | "suppl."     | "supplement"
 }
 
 // A combined issue, such as no.9/10, carries all the numbers from `first` to `last`. In any other,
@@ -28,6 +28,9 @@ pub fn Issue.precedes(self, other: Issue) -> Bool {
   if @series != other.series { return @series is :regular }
   @last < other.first
 }
+
+// Whether `next` begins at the number after this one's last.
+pub fn Issue.runs_into(self, next: Issue) -> Bool { @last < next.first and @last + 1 == next.first }
 
 // Whether the issues are in shelf order, and no number belongs to two of them.
 pub spec fn are_in_order(issues: [Issue]) -> Bool {
