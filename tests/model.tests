@@ -1,0 +1,218 @@
+// Compares the library with a plain model, which lays a magazine out number by number, and calls
+// none of the library's helpers.
+
+import /holdings { Query, expand, look_up, summarize }
+import /src/history { History, Numbers, Period }
+import /src/issue { Issue, Series }
+
+type Slot = held | missing | held_double | missing_double | skipped
+type Slots = List<Slot> where it.size <= 5
+type Supplements = List<Slot> where it.size <= 3
+data Volume { regular: Slots, supplements: Supplements }
+type Volumes = List<Volume> where it.size <= 6
+
+data Entry { issue: Issue, is_held: Bool }
+data Model { history: History, entries: List<Entry> }
+
+fn lay_out(volumes: [Volume], is_continuous: Bool) -> Model {
+  var model = Model { history: History { periods: [] }, entries: [] }, start = 1
+  for index, plan in volumes {
+    volume = index + 1
+    end = add_series(edit model, volume, :regular, start, plan.regular)
+    _ = add_series(edit model, volume, :supplement, 1, plan.supplements)
+    if end == start { continue }
+
+    if edit model.history.periods.last() is some(period)
+        and period.last_volume == volume - 1
+        and period.numbers_per_volume == end - start {
+      period.last_volume = volume
+    } else {
+      model.history.periods.push(Period {
+        first_volume: volume,
+        last_volume: volume,
+        numbers_per_volume: end - start,
+        continuous_from: if is_continuous { start } else { none },
+      })
+    }
+
+    if is_continuous { start = end }
+  }
+
+  model
+}
+
+// Returns the number after the series' last.
+fn add_series(edit model: Model, volume: Int, series: Series, start: Int, slots: [Slot]) -> Int {
+  var first = start
+  for slot in slots {
+    last = if slot is :held_double | :missing_double { first + 1 } else { first }
+    issue = Issue { volume, series, first, last }
+    if slot is not :skipped {
+      model.entries.push(Entry { issue, is_held: slot is :held | :held_double })
+      if first < last or series is :supplement { model.history.special_issues.push(issue) }
+    } else if series is :regular {
+      model.history.unpublished.push(Numbers { volume, first, last })
+    }
+
+    first = last + 1
+  }
+
+  first
+}
+
+fn label(issue: Issue) -> Text {
+  if issue.first < issue.last { "{issue.first}/{issue.last}" } else { "{issue.first}" }
+}
+
+fn dashed(labels: [Text]) -> Text {
+  if labels.size == 1 { labels[0] } else { "{labels[0]}-{labels[labels.size - 1]}" }
+}
+
+// Complete volumes are bare, and there's a break only where something published is missing.
+fn plain_statement(entries: [Entry]) -> Text {
+  var parts = List<Text>(), complete = List<Text>()
+  for in_volume in entries.chunks_by(entry => entry.issue.volume) {
+    volume = in_volume[0].issue.volume
+    if in_volume.all(entry => entry.is_held) {
+      complete.push("{volume}")
+      continue
+    }
+
+    if not complete.is_empty() { parts.push("v.{dashed(complete)}") }
+    complete.clear()
+
+    var lists = List<Text>()
+    for in_series in in_volume.chunks_by(entry => entry.issue.series) {
+      runs = in_series.chunks_by(entry => entry.is_held).filter(run => run[0].is_held)
+      list = runs.map(run => dashed(run.map(entry => label(entry.issue)))).join(", ")
+      caption = if in_series[0].issue.series is :regular { "no." } else { "suppl." }
+      if not runs.is_empty() { lists.push("{caption}{list}") }
+    }
+
+    if not lists.is_empty() { parts.push("v.{volume} {lists.join(", ")}") }
+  }
+
+  if not complete.is_empty() { parts.push("v.{dashed(complete)}") }
+  parts.join(", ")
+}
+
+fn int(text: Str) -> Int { text.to_int() else panic("{text} isn't a number") }
+
+// Reads "1, 3 to 5/6 and 9" as a person would, as every number that it takes in.
+fn numbers_meant(list: Str) -> List<Int> {
+  var numbers = List<Int>()
+  for item in list.replace(" and ", ", ").split_text(", ") {
+    ends = item.replace(" to ", "/").split_text("/").map(int)
+    for number in ends[0]..=ends[ends.size - 1] { numbers.push(number) }
+  }
+
+  numbers
+}
+
+fn numbers_on(issues: [Issue]) -> List<Query> {
+  var numbers = List<Query>()
+  for issue in issues {
+    for number in issue.first..=issue.last {
+      numbers.push(Query { volume: issue.volume, series: issue.series, number })
+    }
+  }
+
+  numbers
+}
+
+// Returns each number that a reader of the sentence would think is missing.
+fn reported_missing(sentence: Str, published: [Issue]) -> List<Query> {
+  var numbers = List<Query>()
+  if sentence == "The library has every issue that was published." { return numbers }
+
+  clauses = sentence.trim_prefix("The library is missing ").trim_suffix(".")
+  for clause in clauses.replace("; and ", "; ").split_text("; ") {
+    (noun, rest) = clause.trim_prefix("all of ").cut(' ')
+    (list, of_volume) = (rest else "").cut_text(" of volume ")
+    for number in numbers_meant(list) {
+      if of_volume is some(volume) {
+        series: Series = if noun.starts_with("number") { :regular } else { :supplement }
+        numbers.push(Query { volume: int(volume), series, number })
+      } else {
+        in_volume = published.filter(issue => issue.volume == number)
+        expect not in_volume.is_empty()
+        numbers.append(numbers_on(in_volume))
+      }
+    }
+  }
+
+  numbers
+}
+
+fn compare(model: Model) {
+  published = model.entries.map(entry => entry.issue)
+  held = model.entries.filter(entry => entry.is_held).map(entry => entry.issue)
+  missing = published.filter(issue => not held.has(issue))
+
+  summary = summarize(held.reversed() + held.first_items(1), model.history)
+  expect summary.statement == plain_statement(model.entries)
+  expect expand(summary.statement, model.history) == held
+  expect summary.missing == missing
+  expect reported_missing(summary.sentence, published) == numbers_on(missing)
+}
+
+test "a summary agrees with the model" (volumes: Volumes, is_continuous: Bool) {
+  compare(lay_out(volumes, is_continuous))
+}
+
+// Random shelves seldom have runs of complete volumes, so this tries them all.
+test "every small magazine agrees with the model" {
+  var plans = List<Volume>()
+  for a in Slot.all {
+    for b in [Slot.held, :missing, :skipped] {
+      for c in [Slot.held, :missing, :skipped] {
+        plans.push(Volume { regular: [a, b], supplements: [c] })
+      }
+    }
+  }
+
+  simple = Slot.all.map(slot => Volume { regular: [slot], supplements: [] })
+  for plan in plans {
+    for a in simple {
+      for b in simple {
+        compare(lay_out([a, plan, b], false))
+        compare(lay_out([plan, a, b], true))
+      }
+    }
+  }
+}
+
+test "a lookup agrees with the model" (volumes: Volumes, is_continuous: Bool) {
+  model = lay_out(volumes, is_continuous)
+  statement = plain_statement(model.entries)
+  for volume in 0..=volumes.size + 1 {
+    for series in Series.all {
+      for number in 0..=11 {
+        query = Query { volume, series, number }
+        expect look_up(statement, model.history, query)
+          == match model.entries.first_where(entry => numbers_on([entry.issue]).has(query)) {
+            some(entry) => if entry.is_held { :held(entry.issue) } else { :missing(entry.issue) }
+            none => :not_published
+          }
+      }
+    }
+  }
+}
+
+test "a range between any two issues is all that's shelved between them" (
+  volumes: Volumes,
+  a: u8,
+  b: u8,
+) {
+  model = lay_out(volumes, false)
+  published = model.entries.map(entry => entry.issue)
+  if published.is_empty() { return }
+
+  (from, to) = (Int(a) % published.size, Int(b) % published.size)
+  statement = "{published[from]}-{published[to]}"
+  if from <= to {
+    expect expand(statement, model.history) == published[from..=to]
+  } else {
+    expect expand(statement, model.history) fails
+  }
+}
