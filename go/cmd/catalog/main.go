@@ -1,0 +1,118 @@
+// Catalog is a small caller of the holdings package. A JSON file stands in for its database.
+package main
+
+import (
+	"bytes"
+	"encoding/json"
+	"errors"
+	"fmt"
+	"io"
+	"os"
+	"strconv"
+
+	"holdings"
+)
+
+var errUsage = errors.New(`usage: catalog RECORD.json has VOLUME [suppl] NUMBER
+       catalog RECORD.json list
+       catalog RECORD.json summarize SHELF.json`)
+
+// record is what the catalog keeps about one magazine.
+type record struct {
+	Title     string
+	Statement string
+	History   holdings.History
+}
+
+func main() {
+	if err := run(os.Args[1:], os.Stdout); err != nil {
+		fmt.Fprintln(os.Stderr, err)
+		os.Exit(1)
+	}
+}
+
+func run(args []string, out io.Writer) error {
+	if len(args) < 2 {
+		return errUsage
+	}
+	var magazine record
+	if err := load(args[0], &magazine); err != nil {
+		return err
+	}
+
+	switch command, rest := args[1], args[2:]; {
+	case command == "has" && len(rest) == 2:
+		return magazine.has(rest[0], rest[1], false, out)
+	case command == "has" && len(rest) == 3 && rest[1] == "suppl":
+		return magazine.has(rest[0], rest[2], true, out)
+	case command == "list" && len(rest) == 0:
+		return magazine.list(out)
+	case command == "summarize" && len(rest) == 1:
+		return magazine.summarize(rest[0], out)
+	}
+	return errUsage
+}
+
+func (r record) has(volumeArg, numberArg string, isSupplement bool, out io.Writer) error {
+	volume, volumeErr := strconv.Atoi(volumeArg)
+	number, numberErr := strconv.Atoi(numberArg)
+	if volumeErr != nil || numberErr != nil {
+		return errUsage
+	}
+
+	query := holdings.Query{Volume: volume, Number: number, IsSupplement: isSupplement}
+	answer, err := holdings.LookUp(r.Statement, r.History, query)
+	if err != nil {
+		return err
+	}
+
+	switch answer.Status {
+	case holdings.Held:
+		_, err = fmt.Fprintf(out, "Yes, we have %s, %s.\n", r.Title, answer.Issue)
+	case holdings.Missing:
+		_, err = fmt.Fprintf(out, "No, we don't have %s, %s.\n", r.Title, answer.Issue)
+	case holdings.NotPublished:
+		_, err = fmt.Fprintf(out, "%s hasn't published that issue.\n", r.Title)
+	}
+	return err
+}
+
+func (r record) list(out io.Writer) error {
+	issues, err := holdings.Expand(r.Statement, r.History)
+	if err != nil {
+		return err
+	}
+	for _, issue := range issues {
+		if _, err := fmt.Fprintln(out, issue); err != nil {
+			return err
+		}
+	}
+	return nil
+}
+
+func (r record) summarize(shelfPath string, out io.Writer) error {
+	var shelf []holdings.Issue
+	if err := load(shelfPath, &shelf); err != nil {
+		return err
+	}
+	summary, err := holdings.Summarize(shelf, r.History)
+	if err != nil {
+		return err
+	}
+	_, err = fmt.Fprintf(out, "%s\n%s\n", summary.Statement, summary.Sentence)
+	return err
+}
+
+// load refuses unknown fields, since a misspelled one would silently change the history.
+func load(path string, value any) error {
+	data, err := os.ReadFile(path)
+	if err != nil {
+		return err
+	}
+	decoder := json.NewDecoder(bytes.NewReader(data))
+	decoder.DisallowUnknownFields()
+	if err := decoder.Decode(value); err != nil {
+		return fmt.Errorf("%s: %w", path, err)
+	}
+	return nil
+}

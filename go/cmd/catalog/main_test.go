@@ -1,0 +1,68 @@
+package main
+
+import (
+	"errors"
+	"os"
+	"path/filepath"
+	"strings"
+	"testing"
+
+	"holdings"
+)
+
+const gazette = "../../samples/gazette.json"
+
+func catalog(path, command string) (string, error) {
+	var out strings.Builder
+	err := run(append([]string{path}, strings.Fields(command)...), &out)
+	return out.String(), err
+}
+
+func TestCommands(t *testing.T) {
+	for command, want := range map[string]string{
+		"has 8 10":      "Yes, we have The Allotment Gazette, v.8 no.9/10.\n",
+		"has 5 suppl 1": "Yes, we have The Allotment Gazette, v.5 suppl.1.\n",
+		"has 8 5":       "No, we don't have The Allotment Gazette, v.8 no.5.\n",
+		"has 8 6":       "The Allotment Gazette hasn't published that issue.\n",
+		"summarize ../../samples/shelf.json": "v.7, v.8 no.1-2, 9/10\n" +
+			"The library is missing all of volumes 1 to 6; and numbers 3 to 5, 7, 8, 11 and 12 of volume 8.\n",
+	} {
+		if got, err := catalog(gazette, command); got != want || err != nil {
+			t.Errorf("%s: got %q, %v, want %q", command, got, err, want)
+		}
+	}
+}
+
+func TestList(t *testing.T) {
+	got, err := catalog(gazette, "list")
+	lines := strings.Split(strings.TrimSuffix(got, "\n"), "\n")
+	if err != nil || len(lines) != 26 || lines[0] != "v.3 no.1" || lines[25] != "v.8 no.9/10" {
+		t.Errorf("got %q, %v", got, err)
+	}
+}
+
+func TestUsage(t *testing.T) {
+	for _, command := range []string{"", "has 8", "has 8 nine", "has 8 no 1", "list all", "lend"} {
+		if _, err := catalog(gazette, command); err != errUsage {
+			t.Errorf("%q: got %v", command, err)
+		}
+	}
+}
+
+func TestBadRecords(t *testing.T) {
+	list := func(contents string) error {
+		path := filepath.Join(t.TempDir(), "record.json")
+		if err := os.WriteFile(path, []byte(contents), 0o600); err != nil {
+			t.Fatal(err)
+		}
+		_, err := catalog(path, "list")
+		return err
+	}
+
+	if err := list(`{"Statement": "v.1"}`); !errors.Is(err, holdings.ErrNotPublished) {
+		t.Errorf("got %v", err)
+	}
+	if err := list(`{"History": {"Skipped": []}}`); err == nil || !strings.Contains(err.Error(), "Skipped") {
+		t.Errorf("got %v", err)
+	}
+}
