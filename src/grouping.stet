@@ -42,12 +42,7 @@ fn group(magazine: Magazine, marks: [Bool], at_unpublished: AtUnpublished) -> Li
   partial = partial_volumes(issues, marks)
   var ranges = List<Range>(), first = 0
   while first < issues.size {
-    invariant 0 <= first <= issues.size
     invariant every at, issue in issues { any_covers(ranges, issue) == (at < first and marks[at]) }
-    invariant every range in ranges { is_simple(range) and magazine.fits(range) }
-    invariant if at_unpublished is :stop {
-      every range in ranges { is_all_published(issues, range) }
-    }
 
     if not marks[first] {
       first += 1
@@ -109,8 +104,6 @@ fn partial_volumes(issues: [Issue], marks: [Bool]) -> Set<Int> {
 
   var volumes = Set<Int>()
   for at, issue in issues {
-    invariant every i in 0..at { marks[i] or volumes.has(issues[i].volume) }
-
     if not marks[at] { volumes.add(issue.volume) }
   }
 

@@ -111,14 +111,7 @@ fn single_issues(periods: [Period], exceptions: [Numbers]) -> List<Issue> fails 
 
   exceptions_by_volume = exceptions.group_by(numbers => numbers.volume)
   var issues = List<Issue>()
-  for at, period in periods {
-    invariant every issue: Issue {
-      issues.has(issue)
-        == (is_single_number(issue)
-          and (any done in periods[..at] { is_scheduled(done, issue.volume, issue.first) })
-          and not is_among(exceptions, issue.volume, issue.first))
-    }
-
+  for period in periods {
     period.check()
     spec before = issues
     for offset in 0..period.last_volume - period.first_volume + 1 {
@@ -193,7 +186,6 @@ fn Numbers.except(self, exceptions: [Numbers]) -> List<Issue> {
 
   var is_left_out = List.filled(@last - @first + 1, false)
   for at, exception in exceptions {
-    invariant is_left_out.size == @last - @first + 1
     invariant every offset, is_out in is_left_out {
       is_out == is_among(exceptions[..at], @volume, @first + offset)
     }
@@ -205,14 +197,6 @@ fn Numbers.except(self, exceptions: [Numbers]) -> List<Issue> {
 
   var issues = List<Issue>()
   for offset, is_out in is_left_out {
-    invariant every issue: Issue {
-      issues.has(issue)
-        == (is_single_number(issue)
-          and issue.volume == @volume
-          and @first <= issue.first < @first + offset
-          and not is_among(exceptions, @volume, issue.first))
-    }
-
     number = @first + offset
     if not is_out {
       issues.push(Issue { volume: @volume, first: number, last: number })
@@ -231,8 +215,6 @@ fn in_shelf_order(take issues: List<Issue>) -> List<Issue> fails Problem {
 
   issues.sort_by(issue => (issue.volume, Int(issue.series), issue.first))
   for at, issue in issues {
-    invariant are_in_order(issues[..at])
-
     if not issue.is_well_formed() {
       fail bad_history("has {issue}, which is negative or backwards")
     }

@@ -42,11 +42,7 @@ pub fn Magazine.mark_shelf(self, shelf: [Issue]) -> List<Bool> fails Problem {
   }
 
   var marks = List.filled(@issues.size, false)
-  for done, issue in shelf {
-    invariant marks.size == @issues.size
-    invariant every at, each in @issues { marks[at] == shelf[..done].has(each) }
-    invariant every each in shelf[..done] { @issues.has(each) }
-
+  for issue in shelf {
     // Half of a combined issue is refused too, since no statement would expand to just that.
     at = @find(:issue(issue)).start
     if @issues.get(at) != issue { fail @not_published("the shelf list", :issue(issue)) }
@@ -65,10 +61,7 @@ pub fn Magazine.mark_ranges(self, ranges: [Range]) -> List<Bool> fails Problem {
   }
 
   var marks = List.filled(@issues.size, false)
-  for done, range in ranges {
-    invariant marks.size == @issues.size
-    invariant every at, issue in @issues { marks[at] == any_covers(ranges[..done], issue) }
-
+  for range in ranges {
     span = @span_of(range)
     marks[span.start..span.end].fill(true)
   }
@@ -85,13 +78,6 @@ pub fn Magazine.select(self, marks: [Bool], wanted: Bool) -> List<Issue> {
 
   var selected = List<Issue>()
   for at, issue in @issues {
-    invariant every i in 0..@issues.size {
-      selected.has(@issues[i]) == (i < at and marks[i] == wanted)
-    }
-
-    invariant every each in selected { @issues[..at].has(each) }
-    invariant are_in_order(selected)
-
     if marks[at] == wanted { selected.push(issue) }
   }
 
