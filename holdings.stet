@@ -3,7 +3,7 @@
 must only panic explicitly
 
 import ./src/grouping { held_ranges, missing_ranges }
-import ./src/history { History, was_published }
+import ./src/history { History, is_unpublished, was_published }
 import ./src/issue { Issue, Series, are_in_order, carries }
 import ./src/magazine { Magazine }
 import ./src/problem { Problem }
@@ -90,6 +90,11 @@ export fn summarize(shelf: [Issue], history: History) -> Summary fails Problem {
     every issue: Issue {
       result.missing.has(issue) == (was_published(history, issue) and not shelf.has(issue))
     }
+  }
+
+  // A number that was never published is never reported as missing.
+  claim if succeeds {
+    every issue in result.missing { not is_unpublished(history, issue) }
   }
 
   magazine = Magazine(history)

@@ -56,6 +56,13 @@ spec fn is_among(runs: [Numbers], volume: Int, number: Int) -> Bool {
   any run in runs { run.volume == volume and run.first <= number <= run.last }
 }
 
+// Whether the history lists any of the issue's numbers as unpublished.
+pub spec fn is_unpublished(history: History, issue: Issue) -> Bool {
+  issue.series is :regular and any skipped in history.unpublished {
+    skipped.volume == issue.volume and skipped.first <= issue.last and issue.first <= skipped.last
+  }
+}
+
 // Returns every issue that was published, in shelf order.
 pub fn History.issues(self) -> List<Issue> fails Problem {
   claim if succeeds { are_in_order(result) }
@@ -63,11 +70,20 @@ pub fn History.issues(self) -> List<Issue> fails Problem {
     every issue: Issue { result.has(issue) == was_published(self, issue) }
   }
 
+  // However the history is put together, no issue carries a number that it lists as unpublished.
+  claim if succeeds {
+    every issue in result { not is_unpublished(self, issue) }
+  }
+
   @check_exceptions()
   in_shelf_order(@special_issues + single_issues(@periods, @exceptions()))
 }
 
 fn History.check_exceptions(self) fails Problem {
+  claim if succeeds {
+    every issue in @special_issues { not is_unpublished(self, issue) }
+  }
+
   for skipped in @unpublished {
     if not (0 <= skipped.volume and 0 <= skipped.first <= skipped.last) {
       numbers = "v.{skipped.volume} no.{skipped.first}-{skipped.last}"

@@ -24,6 +24,9 @@ pub fn Issue.is_well_formed(self) -> Bool { 0 <= @volume and 0 <= @first <= @las
 // Whether this is shelved before `other`, with no number in common. A volume's supplements are
 // shelved after its regular issues.
 pub fn Issue.precedes(self, other: Issue) -> Bool {
+  // The claims about ranges rest on this, so it's stated a second way.
+  claim result == ((@volume, Int(@series), @last) < (other.volume, Int(other.series), other.first))
+
   if @volume != other.volume { return @volume < other.volume }
   if @series != other.series { return @series is :regular }
   @last < other.first
