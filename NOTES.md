@@ -20,3 +20,21 @@
 4. Every published issue that isn't held is reported as missing, and no issue that's held is.
 5. A cardholder is told that the library has an issue exactly when the statement covers it.
 6. What can't be read, or doesn't fit the history, is refused with the reason. Nothing is skipped.
+
+## Other rules that a user would notice
+
+- Both ends of a range have to be in the history, and in order, or the whole statement is refused.
+- A statement may name a combined issue by any one of its numbers. A shelf list has to give it in
+  full, since no statement could expand to half of it.
+- `7/8/9` is read as the combined issue `7/9`, which is how it's written.
+- `v.8, no.3` and `v.3-7, suppl.1` are refused. The comma may or may not end a whole volume, and a
+  guess could claim issues that the library doesn't own.
+- Case, spaces, and the period after a caption don't matter. `vol.`, `vols.`, `nos.`, `supp.`,
+  `suppls.`, `v.8:no.3`, an en dash, a semicolon for a comma, and a final period are all read.
+- Dates and notes in parentheses are refused, and not skipped, since a note may say "lacks no.3".
+- A supplement always has a number, so a volume's only one is `suppl.1`.
+- A blank statement means that nothing is held, and an empty shelf gives a blank statement.
+- An issue that isn't in the history yet counts as not published. A history that has a volume in
+  progress gives just the numbers that are out, and a bare volume means just those.
+- A history is refused if two of its issues share a number, or a special issue has a number that it
+  lists as unpublished. A special issue may lie outside the periods, as a pilot no.0 does.

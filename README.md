@@ -1,3 +1,104 @@
 # Magazine holdings statements
 
-A library for Go that reads and writes statements such as `v.3-7, v.8 no.1-4, 9/10`.
+A library for Go that reads statements such as `v.3-7, v.8 no.1-4, 9/10`, and writes them from shelf
+lists. The caller keeps the database, and passes the magazine's numbering history with each call.
+
+| Call | What it returns |
+|-|-|
+| `LookUp(statement, history, query)` | Whether one issue is held, is missing, or wasn't published |
+| `Expand(statement, history)` | Every issue that the statement stands for |
+| `Summarize(shelf, history)` | A compact statement, a sentence about what's missing, and the missing issues |
+
+## Build it and try it
+
+It needs Stet, Go 1.22 or later, and a C compiler for cgo, on a 64-bit machine. go/cmd/catalog is a
+small caller, with a JSON file for a database.
+
+```sh
+stet release holdings.stet --lib c -o go/native
+cd go
+go run ./cmd/catalog samples/gazette.json has 8 10
+go run ./cmd/catalog samples/gazette.json summarize samples/shelf.json
+```
+```text
+Yes, we have The Allotment Gazette, v.8 no.9/10.
+v.7, v.8 no.1-2, 9/10
+The library is missing all of volumes 1 to 6; and numbers 3 to 5, 7, 8, 11 and 12 of volume 8.
+```
+
+## Call it from Go
+
+Add `require holdings v0.0.0` and `replace holdings => PATH/go` to your go.mod, where PATH is this
+folder. go/holdings.go documents each type.
+
+```go
+package main
+
+import (
+	"fmt"
+	"log"
+
+	"holdings"
+)
+
+func main() {
+	// A quarterly that went monthly in v.8, where it skipped no.6 and combined no.9 with no.10.
+	history := holdings.History{
+		Periods: []holdings.Period{
+			{FirstVolume: 1, LastVolume: 7, NumbersPerVolume: 4},
+			{FirstVolume: 8, LastVolume: 8, NumbersPerVolume: 12},
+		},
+		SpecialIssues: []holdings.Issue{holdings.Combined(8, 9, 10), holdings.Supplement(5, 1)},
+		Unpublished:   []holdings.Numbers{{Volume: 8, First: 6, Last: 6}},
+	}
+
+	shelf, err := holdings.Expand("v.3-7, v.8 no.1-4, 9/10", history)
+	if err != nil {
+		log.Fatal(err)
+	}
+
+	summary, err := holdings.Summarize(append(shelf, holdings.Number(8, 11)), history)
+	if err != nil {
+		log.Fatal(err)
+	}
+	fmt.Println(summary.Statement) // v.3-7, v.8 no.1-4, 9/10-11
+}
+```
+
+An error wraps `ErrBadHistory`, `ErrBadStatement`, `ErrNotPublished` or `ErrStopped`, and says what's
+wrong. Goroutines may call at the same time. A call may use `MemoryLimit` bytes, which is 1 GiB unless
+you change it. A lookup takes about 0.1 ms for 200 years of a monthly, and 2 ms for a daily.
+
+## Statements
+
+| Written | Means |
+|-|-|
+| `v.3-7` | All that was published in volumes 3 to 7, supplements included |
+| `v.8 no.1-4, 9/10` | Numbers 1 to 4 of volume 8, and its combined number 9/10 |
+| `v.5 no.4, suppl.1-2` | Number 4 of volume 5, and two of its supplements |
+| `v.3 no.2-v.7 no.1` | All that's shelved from one to the other. A volume's supplements follow its numbers |
+| `v.3-` | From volume 3 to the latest issue in the history |
+
+The last two forms are read, but never written. A statement's range runs across numbers that were
+never published, so `no.5-7` is how no.5 and no.7 are written if there was no no.6. The sentence's
+ranges never do. NOTES.md has the finer points, and the open questions.
+
+## What's proved, and what isn't
+
+Proved, for every history, statement and shelf list:
+- The issues that count as published are exactly those that the history describes.
+- `Expand` and `LookUp` give exactly the published issues that a statement's ranges cover. Reading
+  the text as ranges is only tested.
+- The ranges of a written statement cover exactly the issues supplied, and have a volume without
+  issue numbers only when every issue published in it is held.
+- `Missing` has exactly the published issues that aren't on the shelf. Grouping them into gaps loses
+  none and adds none, and every number and volume inside a gap was published. Making the sentence
+  from those gaps is only tested.
+- With a history that's accepted, a shelf list is refused only if it has an unpublished issue.
+
+Checked on every call: the text of a written statement reads back as those ranges. If it didn't, the
+call would end with `ErrStopped`. So any statement that you get expands to exactly your shelf list.
+
+Only tested: that statements are compact, which histories and statements are refused, and the Go
+code. The tests compare the library with a plain model on generated magazines, and run histories of
+a million numbers through Go.
