@@ -63,8 +63,42 @@ pub spec fn is_unpublished(history: History, issue: Issue) -> Bool {
   }
 }
 
+// Whether a history is well formed, and doesn't contradict itself. Two periods may share a volume,
+// but can't both bring out one number.
+pub spec fn is_valid(history: History) -> Bool {
+  (every period in history.periods { is_sound(period) })
+    and (every skipped in history.unpublished { is_sound_skip(skipped) })
+    and (every issue in history.special_issues {
+      issue.is_well_formed() and not is_unpublished(history, issue)
+    })
+    and share_no_number(history.special_issues)
+    and every issue: Issue {
+      if is_single_number(issue) and not is_excepted(history, issue.volume, issue.first) {
+        times_scheduled(history.periods, issue) <= 1
+      }
+    }
+}
+
+spec fn is_sound_skip(skipped: Numbers) -> Bool {
+  0 <= skipped.volume and 0 <= skipped.first <= skipped.last
+}
+
+spec fn share_no_number(issues: [Issue]) -> Bool {
+  every j in 0..issues.size {
+    every i in 0..j {
+      issues[i].precedes(issues[j]) or issues[j].precedes(issues[i])
+    }
+  }
+}
+
+spec fn times_scheduled(periods: [Period], issue: Issue) -> Int {
+  periods.count(period => is_scheduled(period, issue.volume, issue.first))
+}
+
 // Returns every issue that was published, in shelf order.
 pub fn History.issues(self) -> List<Issue> fails Problem {
+  claim succeeds == is_valid(self)
+  claim if fails { fails Problem { reason: :bad_history, .. } }
   claim if succeeds { are_in_order(result) }
   claim if succeeds {
     every issue: Issue { result.has(issue) == was_published(self, issue) }
@@ -80,9 +114,10 @@ pub fn History.issues(self) -> List<Issue> fails Problem {
 }
 
 fn History.check_exceptions(self) fails Problem {
-  claim if succeeds {
-    every issue in @special_issues { not is_unpublished(self, issue) }
-  }
+  claim succeeds
+    == ((every skipped in @unpublished { is_sound_skip(skipped) })
+      and every issue in @special_issues { not is_unpublished(self, issue) })
+  claim if fails { fails Problem { reason: :bad_history, .. } }
 
   for skipped in @unpublished {
     if not (0 <= skipped.volume and 0 <= skipped.first <= skipped.last) {
@@ -116,6 +151,16 @@ fn History.exceptions(self) -> List<Numbers> {
 
 // Returns an issue for each number of the periods that isn't an exception.
 fn single_issues(periods: [Period], exceptions: [Numbers]) -> List<Issue> fails Problem {
+  claim succeeds == every period in periods { is_sound(period) }
+  claim if fails { fails Problem { reason: :bad_history, .. } }
+  claim if succeeds {
+    every issue: Issue {
+      if is_single_number(issue) and not is_among(exceptions, issue.volume, issue.first) {
+        result.count_of(issue) == times_scheduled(periods, issue)
+      }
+    }
+  }
+
   claim if succeeds {
     every issue: Issue {
       result.has(issue)
@@ -127,7 +172,13 @@ fn single_issues(periods: [Period], exceptions: [Numbers]) -> List<Issue> fails 
 
   exceptions_by_volume = exceptions.group_by(numbers => numbers.volume)
   var issues = List<Issue>()
-  for period in periods {
+  for at, period in periods {
+    invariant every issue: Issue {
+      if is_single_number(issue) and not is_among(exceptions, issue.volume, issue.first) {
+        issues.count_of(issue) == times_scheduled(periods[..at], issue)
+      }
+    }
+
     period.check()
     spec before = issues
     for offset in 0..period.last_volume - period.first_volume + 1 {
@@ -138,6 +189,19 @@ fn single_issues(periods: [Period], exceptions: [Numbers]) -> List<Issue> fails 
               and issue.volume < period.first_volume + offset
               and is_scheduled(period, issue.volume, issue.first)
               and not is_among(exceptions, issue.volume, issue.first)))
+      }
+
+      invariant every issue: Issue {
+        if is_single_number(issue) and not is_among(exceptions, issue.volume, issue.first) {
+          issues.count_of(issue)
+            == before.count_of(issue)
+              + if issue.volume < period.first_volume + offset
+                  and is_scheduled(period, issue.volume, issue.first) {
+                    1
+                  } else {
+                    0
+                  }
+        }
       }
 
       volume = period.first_volume + offset
@@ -159,6 +223,7 @@ spec fn is_sound(period: Period) -> Bool {
 
 fn Period.check(self) fails Problem {
   claim succeeds == is_sound(self)
+  claim if fails { fails Problem { reason: :bad_history, .. } }
 
   if not 0 <= @first_volume <= @last_volume { fail @problem("is negative or backwards") }
   if @numbers_per_volume < 1 { fail @problem("needs at least one number per volume") }
@@ -192,6 +257,7 @@ fn Period.numbers_in(self, volume: Int) -> Numbers {
 fn Numbers.except(self, exceptions: [Numbers]) -> List<Issue> {
   proved require 0 <= @first <= @last and @last - @first < Int.max_value()
   proved require every exception in exceptions { exception.volume == @volume }
+  claim every issue: Issue { result.count_of(issue) <= 1 }
   claim every issue: Issue {
     result.has(issue)
       == (is_single_number(issue)
@@ -224,6 +290,9 @@ fn Numbers.except(self, exceptions: [Numbers]) -> List<Issue> {
 
 // Sorts the issues, and fails unless each is well formed and has its numbers to itself.
 fn in_shelf_order(take issues: List<Issue>) -> List<Issue> fails Problem {
+  claim succeeds
+    == ((every issue in old issues { issue.is_well_formed() }) and share_no_number(old issues))
+  claim if fails { fails Problem { reason: :bad_history, .. } }
   claim if succeeds { are_in_order(result) }
   claim if succeeds {
     every issue: Issue { result.has(issue) == (old issues).has(issue) }

@@ -63,6 +63,30 @@ test "a malformed history is refused" {
   expect complaint([], [], [skip(1, 5, 0)]) == "skips v.1 no.5-0, which is negative or backwards"
 }
 
+test "a negative volume or number is refused, wherever it is" {
+  expect complaint([], [], [skip(-1, 1, 1)]) == "skips v.-1 no.1-1, which is negative or backwards"
+  expect complaint([], [], [skip(1, -1, 1)]) == "skips v.1 no.-1-1, which is negative or backwards"
+  expect complaint([], [number(-1, 1)], []) == "has v.-1 no.1, which is negative or backwards"
+  expect complaint([], [supplement(1, -1)], [])
+    == "has v.1 suppl.-1, which is negative or backwards"
+}
+
+test "volumes and numbers can begin at 0" {
+  history = History {
+    periods: [Period { ..period(0, 1, 2), continuous_from: 0 }],
+    special_issues: [supplement(0, 0)],
+    unpublished: [skip(0, 0, 0)],
+  }
+
+  expect listed(history) == "v.0 no.1, v.0 suppl.0, v.1 no.2, v.1 no.3"
+}
+
+test "two periods can share a volume, if they share no number that came out" {
+  periods = [period(1, 1, 2), Period { ..period(1, 1, 2), continuous_from: 2 }]
+  expect listed(History { periods, unpublished: [skip(1, 2, 2)] }) == "v.1 no.1, v.1 no.3"
+  expect complaint(periods, [], []) == "has both v.1 no.2 and v.1 no.2, which share a number"
+}
+
 test "a history that contradicts itself is refused" {
   expect complaint([period(1, 3, 4), period(3, 5, 12)], [], [])
     == "has both v.3 no.1 and v.3 no.1, which share a number"

@@ -19,7 +19,12 @@ pub fn Issue.numbers(self) -> Text {
   if @first == @last { "{@first}" } else { "{@first}/{@last}" }
 }
 
-pub fn Issue.is_well_formed(self) -> Bool { 0 <= @volume and 0 <= @first <= @last }
+pub fn Issue.is_well_formed(self) -> Bool {
+  // Which histories count as valid rests on this, so it's stated a second way.
+  claim result == not (@volume < 0 or @first < 0 or @last < @first)
+
+  0 <= @volume and 0 <= @first <= @last
+}
 
 // Whether this is shelved before `other`, with no number in common. A volume's supplements are
 // shelved after its regular issues.
