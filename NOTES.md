@@ -24,8 +24,9 @@
 ## Other rules that a user would notice
 
 - Both ends of a range have to be in the history, and in order, or the whole statement is refused.
-- A statement may name a combined issue by any one of its numbers. A shelf list has to give it in
-  full, since no statement could expand to half of it.
+- A statement may name a combined issue in full or by any one of its numbers, but not by a part, such
+  as `1/2` of `1/3`. A shelf list has to give it in full, since no statement could expand to half of it.
+- Order is by issue, so `no.10-9` isn't backwards if both numbers are the one issue `9/10`.
 - `7/8/9` is read as the combined issue `7/9`, which is how it's written.
 - `v.8, no.3` and `v.3-7, suppl.1` are refused. The comma may or may not end a whole volume, and a
   guess could claim issues that the library doesn't own.
@@ -38,3 +39,4 @@
   progress gives just the numbers that are out, and a bare volume means just those.
 - A history is refused if two of its issues share a number, or a special issue has a number that it
   lists as unpublished. A special issue may lie outside the periods, as a pilot no.0 does.
+- A history is refused if any volume or number in it is negative, or any run in it is backwards.

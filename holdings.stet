@@ -3,17 +3,36 @@
 must only panic explicitly
 
 import ./src/grouping { held_ranges, missing_ranges }
-import ./src/history { History, is_unpublished, was_published }
+import ./src/history { History, is_unpublished, is_valid, was_published }
 import ./src/issue { Issue, Series, are_in_order, carries }
 import ./src/magazine { Magazine }
 import ./src/problem { Problem }
-import ./src/range { any_covers, shows_bare }
+import ./src/range { Place, Range, any_covers, covers, refers_to, shows_bare }
 import ./src/reader { read_ranges }
 import ./src/sentence { describe_gaps }
 import ./src/writer { write_ranges }
 
+// Whether the history is valid, and the statement can be read, and all of its ranges fit.
+spec fn is_sound(statement: Str, history: History) -> Bool {
+  is_valid(history)
+    and read_ranges(statement) returns ranges
+    and every range in ranges { fits(history, range) }
+}
+
+// Whether both ends of a range were published, and are in order.
+spec fn fits(history: History, range: Range) -> Bool {
+  is_published(history, range.from)
+    and (range.to is not some(to) or is_published(history, to))
+    and any issue: Issue { was_published(history, issue) and covers(range, issue) }
+}
+
+spec fn is_published(history: History, place: Place) -> Bool {
+  any issue: Issue { was_published(history, issue) and refers_to(place, issue) }
+}
+
 // Returns the issues that a statement stands for, once each and in shelf order.
 export fn expand(statement: Str, history: History) -> List<Issue> fails Problem {
+  claim succeeds == is_sound(statement, history)
   claim if succeeds { are_in_order(result) }
   claim if succeeds {
     every issue: Issue {
@@ -35,6 +54,7 @@ pub type Answer = held(Issue) | missing(Issue) | not_published
 // Says whether the library has one issue. The whole statement has to be sound, and not just the
 // part about that issue.
 export fn look_up(statement: Str, history: History, query: Query) -> Answer fails Problem {
+  claim succeeds == is_sound(statement, history)
   claim if succeeds and result is :held(issue) | :missing(issue) {
     was_published(history, issue)
       and carries(issue, query.volume, query.series, query.number)
@@ -66,8 +86,7 @@ pub data Summary {
 // Describes a shelf list, which may be in any order, and may have several copies of an issue.
 export fn summarize(shelf: [Issue], history: History) -> Summary fails Problem {
   // It's refused only for a bad history, or for an issue that was never published.
-  claim succeeds
-    == (history.issues() succeeds and every issue in shelf { was_published(history, issue) })
+  claim succeeds == (is_valid(history) and every issue in shelf { was_published(history, issue) })
 
   // The statement expands to exactly the issues supplied.
   claim if succeeds {

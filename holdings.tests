@@ -1,4 +1,4 @@
-import ./src/samples { combined, gazette, names, number, supplement }
+import ./src/samples { combined, gazette, names, number, period, supplement }
 
 fn expanded(statement: Str) -> Text {
   issues = expand(statement, gazette()) catch problem { return "{problem.reason}: {problem}" }
@@ -38,6 +38,21 @@ test "a statement that doesn't fit the history is refused" {
     == "not_published: the statement has v.8 no.1/2, but the history doesn't (it has v.8 no.1)"
   expect expanded("v.8 no.9/11")
     == "not_published: the statement has v.8 no.9/11, but the history doesn't (it has v.8 no.9/10)"
+}
+
+test "a combined issue is named in full or by one number, and never by a part" {
+  history = History { periods: [period(9, 9, 4)], special_issues: [combined(9, 1, 3)] }
+  expect expand("v.9 no.{each("1/3", "1/2/3", "1", "2", "3", "3-1")}", history)
+    == [combined(9, 1, 3)]
+
+  part = each("1/2", "2/3", "1/4", "0/3", "3/4")
+  expect expand(
+    each("v.9 no.{part}", "v.9 no.{part}-4", "v.9 no.1-{part}"),
+    history,
+  ) fails Problem {
+    reason: :not_published,
+    message: "the statement has v.9 no.{part}, but the history doesn't (it has v.9 no.1/3)",
+  }
 }
 
 test "a range that runs backwards is refused" {

@@ -1,9 +1,9 @@
 // The issues that a magazine published, and which of them a statement names.
 
-import ./history { History, was_published }
+import ./history { History, is_valid, was_published }
 import ./issue { Issue, Series, are_in_order, carries }
 import ./problem { Problem }
-import ./range { Place, Range, any_covers, covers, lasts_until, starts_by }
+import ./range { Place, Range, any_covers, covers, lasts_until, refers_to, starts_by }
 
 pub type Magazine { pub readonly issues: List<Issue> }
   claim are_in_order(@issues)
@@ -12,6 +12,7 @@ pub type Magazine { pub readonly issues: List<Issue> }
 data Span { start: Size, end: Size }
 
 pub fn Magazine.new(history: History) -> Magazine fails Problem {
+  claim succeeds == is_valid(history)
   claim if succeeds {
     every issue: Issue { result.issues.has(issue) == was_published(history, issue) }
   }
@@ -19,7 +20,7 @@ pub fn Magazine.new(history: History) -> Magazine fails Problem {
   Magazine { issues: history.issues() }
 }
 
-// Whether both ends of a range are exactly what was published, and are in order.
+// Whether both ends of a range were published, and are in order.
 pub spec fn Magazine.fits(self, range: Range) -> Bool {
   @has(range.from)
     and (range.to is not some(to) or @has(to))
@@ -27,10 +28,7 @@ pub spec fn Magazine.fits(self, range: Range) -> Bool {
 }
 
 spec fn Magazine.has(self, place: Place) -> Bool {
-  match place {
-    :volume(volume) => any issue in @issues { issue.volume == volume }
-    :issue(issue) => @issues.has(issue)
-  }
+  any issue in @issues { refers_to(place, issue) }
 }
 
 // Returns a mark for each issue, which is true if it's on the shelf.
@@ -54,7 +52,7 @@ pub fn Magazine.mark_shelf(self, shelf: [Issue]) -> List<Bool> fails Problem {
 
 // Returns a mark for each issue, which is true if one of the ranges covers it.
 pub fn Magazine.mark_ranges(self, ranges: [Range]) -> List<Bool> fails Problem {
-  claim if every range in ranges { @fits(range) } { succeeds }
+  claim succeeds == every range in ranges { @fits(range) }
   claim if succeeds { result.size == @issues.size }
   claim if succeeds {
     every at, issue in @issues { result[at] == any_covers(ranges, issue) }
@@ -99,7 +97,7 @@ pub fn Magazine.find_number(self, volume: Int, series: Series, number: Int) -> S
 }
 
 fn Magazine.span_of(self, range: Range) -> Span fails Problem {
-  claim if @fits(range) { succeeds }
+  claim succeeds == @fits(range)
   claim if succeeds { result.start < result.end <= @issues.size }
   claim if succeeds {
     every at, issue in @issues { (result.start <= at < result.end) == covers(range, issue) }
@@ -119,7 +117,7 @@ fn Magazine.span_of(self, range: Range) -> Span fails Problem {
 // A statement that names what was never published has a typo, or was written for another history.
 // Either way, the rest of it can't be trusted.
 fn Magazine.find_published(self, place: Place) -> Span fails Problem {
-  claim if @has(place) { succeeds }
+  claim succeeds == @has(place)
   claim if succeeds { result == @find(place) and result.start < result.end }
 
   span = @find(place)

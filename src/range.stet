@@ -1,6 +1,6 @@
 // A range of issues, which is what a statement and a list of gaps are made of.
 
-import ./issue { Issue }
+import ./issue { Issue, carries }
 
 // One end of a range, such as v.3 or v.8 no.9/10.
 pub type Place = volume(Int) | issue(Issue)
@@ -40,6 +40,16 @@ pub spec fn lasts_until(to: Place, issue: Issue) -> Bool {
 
 pub spec fn any_covers(ranges: [Range], issue: Issue) -> Bool {
   any range in ranges { covers(range, issue) }
+}
+
+// Whether a statement that has this place means the issue: by its volume, in full, or by any one of
+// its numbers.
+pub spec fn refers_to(place: Place, issue: Issue) -> Bool {
+  match place {
+    :volume(volume) => issue.volume == volume
+    :issue(named) => named == issue
+      or (named.first == named.last and carries(issue, named.volume, named.series, named.first))
+  }
 }
 
 // Whether a reader sees this volume in the range with no issue numbers, at an end or between them.
