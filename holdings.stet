@@ -6,7 +6,7 @@ import ./src/grouping { held_ranges, missing_ranges }
 import ./src/history { History, is_unpublished, is_valid, was_published }
 import ./src/issue { Issue, Series, are_in_order, carries }
 import ./src/magazine { Magazine }
-import ./src/problem { Problem }
+import ./src/problem { Problem, Reason }
 import ./src/range { Place, Range, any_covers, covers, refers_to, shows_bare }
 import ./src/reader { read_ranges }
 import ./src/sentence { describe_gaps }
@@ -21,18 +21,37 @@ spec fn is_sound(statement: Str, history: History) -> Bool {
 
 // Whether both ends of a range were published, and are in order.
 spec fn fits(history: History, range: Range) -> Bool {
-  is_published(history, range.from)
-    and (range.to is not some(to) or is_published(history, to))
-    and any issue: Issue { was_published(history, issue) and covers(range, issue) }
+  has_ends(history, range) and not is_backwards(history, range)
+}
+
+spec fn has_ends(history: History, range: Range) -> Bool {
+  is_published(history, range.from) and (range.to is not some(to) or is_published(history, to))
+}
+
+spec fn is_backwards(history: History, range: Range) -> Bool {
+  has_ends(history, range)
+    and every issue: Issue { not (was_published(history, issue) and covers(range, issue)) }
 }
 
 spec fn is_published(history: History, place: Place) -> Bool {
   any issue: Issue { was_published(history, issue) and refers_to(place, issue) }
 }
 
+// Whether the reason for a refusal names a fault that's really there. The history's come first.
+spec fn is_true_reason(reason: Reason, statement: Str, history: History) -> Bool {
+  if not is_valid(history) { return reason is :bad_history }
+  ranges = read_ranges(statement) catch _ { return reason is :bad_statement }
+  match reason {
+    :bad_history => false
+    :bad_statement => any range in ranges { is_backwards(history, range) }
+    :not_published => any range in ranges { not has_ends(history, range) }
+  }
+}
+
 // Returns the issues that a statement stands for, once each and in shelf order.
 export fn expand(statement: Str, history: History) -> List<Issue> fails Problem {
   claim succeeds == is_sound(statement, history)
+  claim if fails problem { is_true_reason(problem.reason, statement, history) }
   claim if succeeds { are_in_order(result) }
   claim if succeeds {
     every issue: Issue {
@@ -55,6 +74,7 @@ pub type Answer = held(Issue) | missing(Issue) | not_published
 // part about that issue.
 export fn look_up(statement: Str, history: History, query: Query) -> Answer fails Problem {
   claim succeeds == is_sound(statement, history)
+  claim if fails problem { is_true_reason(problem.reason, statement, history) }
   claim if succeeds and result is :held(issue) | :missing(issue) {
     was_published(history, issue)
       and carries(issue, query.volume, query.series, query.number)
@@ -87,6 +107,9 @@ pub data Summary {
 export fn summarize(shelf: [Issue], history: History) -> Summary fails Problem {
   // It's refused only for a bad history, or for an issue that was never published.
   claim succeeds == (is_valid(history) and every issue in shelf { was_published(history, issue) })
+  claim if fails problem {
+    problem.reason == if is_valid(history) { Reason.not_published } else { Reason.bad_history }
+  }
 
   // The statement expands to exactly the issues supplied.
   claim if succeeds {

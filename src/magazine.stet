@@ -2,7 +2,7 @@
 
 import ./history { History, is_valid, was_published }
 import ./issue { Issue, Series, are_in_order, carries }
-import ./problem { Problem }
+import ./problem { Problem, Reason }
 import ./range { Place, Range, any_covers, covers, lasts_until, refers_to, starts_by }
 
 pub type Magazine { pub readonly issues: List<Issue> }
@@ -22,9 +22,16 @@ pub fn Magazine.new(history: History) -> Magazine fails Problem {
 
 // Whether both ends of a range were published, and are in order.
 pub spec fn Magazine.fits(self, range: Range) -> Bool {
-  @has(range.from)
-    and (range.to is not some(to) or @has(to))
-    and any issue in @issues { covers(range, issue) }
+  @has_ends(range) and any issue in @issues { covers(range, issue) }
+}
+
+// Why a range that doesn't fit is refused.
+spec fn Magazine.reason_against(self, range: Range) -> Reason {
+  if @has_ends(range) { :bad_statement } else { :not_published }
+}
+
+spec fn Magazine.has_ends(self, range: Range) -> Bool {
+  @has(range.from) and (range.to is not some(to) or @has(to))
 }
 
 spec fn Magazine.has(self, place: Place) -> Bool {
@@ -34,6 +41,7 @@ spec fn Magazine.has(self, place: Place) -> Bool {
 // Returns a mark for each issue, which is true if it's on the shelf.
 pub fn Magazine.mark_shelf(self, shelf: [Issue]) -> List<Bool> fails Problem {
   claim succeeds == every issue in shelf { @issues.has(issue) }
+  claim if fails { fails Problem { reason: :not_published, .. } }
   claim if succeeds { result.size == @issues.size }
   claim if succeeds {
     every at, issue in @issues { result[at] == shelf.has(issue) }
@@ -53,6 +61,12 @@ pub fn Magazine.mark_shelf(self, shelf: [Issue]) -> List<Bool> fails Problem {
 // Returns a mark for each issue, which is true if one of the ranges covers it.
 pub fn Magazine.mark_ranges(self, ranges: [Range]) -> List<Bool> fails Problem {
   claim succeeds == every range in ranges { @fits(range) }
+  claim if fails problem {
+    any range in ranges {
+      not @fits(range) and problem.reason == @reason_against(range)
+    }
+  }
+
   claim if succeeds { result.size == @issues.size }
   claim if succeeds {
     every at, issue in @issues { result[at] == any_covers(ranges, issue) }
@@ -98,6 +112,7 @@ pub fn Magazine.find_number(self, volume: Int, series: Series, number: Int) -> S
 
 fn Magazine.span_of(self, range: Range) -> Span fails Problem {
   claim succeeds == @fits(range)
+  claim if fails problem { problem.reason == @reason_against(range) }
   claim if succeeds { result.start < result.end <= @issues.size }
   claim if succeeds {
     every at, issue in @issues { (result.start <= at < result.end) == covers(range, issue) }
@@ -118,6 +133,7 @@ fn Magazine.span_of(self, range: Range) -> Span fails Problem {
 // Either way, the rest of it can't be trusted.
 fn Magazine.find_published(self, place: Place) -> Span fails Problem {
   claim succeeds == @has(place)
+  claim if fails { fails Problem { reason: :not_published, .. } }
   claim if succeeds { result == @find(place) and result.start < result.end }
 
   span = @find(place)

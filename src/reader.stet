@@ -19,6 +19,8 @@ table caption_for(word: Str) -> Caption? {
 
 // A blank statement has no ranges.
 pub fn read_ranges(statement: Str) -> List<Range> fails Problem {
+  claim if fails { fails Problem { reason: :bad_statement, .. } }
+
   var scanner = scan.new(statement), ranges = List<Range>(), previous: Place? = none
   if scanner.skip_to_token() is none { return ranges }
 
