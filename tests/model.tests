@@ -4,8 +4,18 @@
 import /holdings { Query, expand, look_up, summarize }
 import /src/history { History, Numbers, Period }
 import /src/issue { Issue, Series }
+import /src/problem { Problem }
 
-type Slot = held | missing | held_double | missing_double | skipped
+table Slot       | numbers: Int | is_held: Bool {
+  held           | 1            | true
+  missing        | 1            | false
+  held_double    | 2            | true
+  missing_double | 2            | false
+  held_triple    | 3            | true
+  missing_triple | 3            | false
+  skipped        | 1            | false
+}
+
 type Slots = List<Slot> where it.size <= 5
 type Supplements = List<Slot> where it.size <= 3
 data Volume { regular: Slots, supplements: Supplements }
@@ -45,10 +55,10 @@ fn lay_out(volumes: [Volume], is_continuous: Bool) -> Model {
 fn add_series(edit model: Model, volume: Int, series: Series, start: Int, slots: [Slot]) -> Int {
   var first = start
   for slot in slots {
-    last = if slot is :held_double | :missing_double { first + 1 } else { first }
+    last = first + slot.numbers - 1
     issue = Issue { volume, series, first, last }
     if slot is not :skipped {
-      model.entries.push(Entry { issue, is_held: slot is :held | :held_double })
+      model.entries.push(Entry { issue, is_held: slot.is_held })
       if first < last or series is :supplement { model.history.special_issues.push(issue) }
     } else if series is :regular {
       model.history.unpublished.push(Numbers { volume, first, last })
@@ -187,7 +197,7 @@ test "a lookup agrees with the model" (volumes: Volumes, is_continuous: Bool) {
   statement = plain_statement(model.entries)
   for volume in 0..=volumes.size + 1 {
     for series in Series.all {
-      for number in 0..=11 {
+      for number in 0..=16 {
         query = Query { volume, series, number }
         expect look_up(statement, model.history, query)
           == match model.entries.first_where(entry => numbers_on([entry.issue]).has(query)) {
@@ -214,5 +224,31 @@ test "a range between any two issues is all that's shelved between them" (
     expect expand(statement, model.history) == published[from..=to]
   } else {
     expect expand(statement, model.history) fails
+  }
+}
+
+// Returns the issue that a statement means by these numbers: all that it has, or just one of them.
+fn issue_meant(named: Issue, published: [Issue]) -> Issue? {
+  wanted = numbers_on([named])
+  published.first_where(issue => {
+    numbers = numbers_on([issue])
+    numbers == wanted or (wanted.size == 1 and numbers.has(wanted[0]))
+  })
+}
+
+test "numbers that name no issue are refused" (volume: Volume) {
+  model = lay_out([volume], false)
+  published = model.entries.map(entry => entry.issue)
+  for series in Series.all {
+    for first in 0..=16 {
+      for last in first..=first + 3 {
+        named = Issue { volume: 1, series, first, last }
+        if issue_meant(named, published) is some(issue) {
+          expect expand("{named}", model.history) == [issue]
+        } else {
+          expect expand("{named}", model.history) fails Problem { reason: :not_published, .. }
+        }
+      }
+    }
   }
 }
