@@ -28,7 +28,7 @@ pub fn read_ranges(statement: Str) -> List<Range> fails Problem {
     from = read_place(edit scanner, previous)
     var to = from
     if scanner.eat_token("-") or scanner.eat_token("–") {
-      if scanner.skip_to_token() is none { return ranges + [Range { from, to: none }] }
+      if has_ended(scanner) { return ranges + [Range { from, to: none }] }
       to = read_place(edit scanner, from)
     }
 
@@ -37,9 +37,14 @@ pub fn read_ranges(statement: Str) -> List<Range> fails Problem {
     if not (scanner.eat_token(",") or scanner.eat_token(";")) { break }
   }
 
-  _ = scanner.eat_token(".")
-  if scanner.skip_to_token() is not none { fail expected("a comma or the end", scanner) }
+  if not has_ended(scanner) { fail expected("a comma or the end", scanner) }
   ranges
+}
+
+// Whether nothing is left but spaces, and perhaps a final period.
+fn has_ended(take scanner: Scanner) -> Bool {
+  _ = scanner.eat_token(".")
+  scanner.skip_to_token() is none
 }
 
 // Reads one end of a range. It takes whatever it leaves out from the `previous` one.
@@ -98,7 +103,7 @@ fn read_caption(edit scanner: Scanner) -> Caption? fails Problem {
   if word.is_empty() { return none }
 
   caption = caption_for(word.lower_ascii()) else fail expected(`"v.", "no." or "suppl."`, start)
-  _ = scanner.eat(".")
+  _ = scanner.eat_token(".")
   caption
 }
 

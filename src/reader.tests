@@ -25,6 +25,9 @@ test spelled_out {
   "v.1-2, v.8 no.5- "           => "v.1..v.2, v.8 no.5.."
   "v.1 no.7/8/9-10/12"          => "v.1 no.7/9..v.1 no.10/12"
   " Vol. 3 – 7 ; V8:No 1 - 04." => "v.3..v.7, v.8 no.1..v.8 no.4"
+  "v.3-."                       => "v.3.."
+  "v . 3 no .1"                 => "v.3 no.1..v.3 no.1"
+  "v.5 supp.1, suppls.3-4"      => "v.5 suppl.1..v.5 suppl.1, v.5 suppl.3..v.5 suppl.4"
   "vols.1-2,v.3nos.1-2"         => "v.1..v.2, v.3 no.1..v.3 no.2"
 }
 
@@ -34,6 +37,8 @@ test "what can't be read is refused, with its position" {
   expect spelled_out("v.") == "needs a number at its end"
   expect spelled_out("v.1,") == "needs a number at its end"
   expect spelled_out("v.1-, v.3") == "needs a number at character 5"
+  expect spelled_out("v.1-.3") == "needs a number at character 5"
+  expect spelled_out("v.1. v.3") == "needs a comma or the end at character 4"
   expect spelled_out("v.1-2-3") == "needs a comma or the end at character 6"
   expect spelled_out("v.1 v.2") == "needs a comma or the end at character 5"
   expect spelled_out("v.9/10") == "needs a comma or the end at character 4"
