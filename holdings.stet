@@ -2,14 +2,14 @@
 
 must only panic explicitly
 
-import ./src/grouping { held_ranges, missing_ranges }
+import ./src/grouping { has_full_ends, held_ranges, is_all_published, is_simple, missing_ranges }
 import ./src/history { History, is_unpublished, is_valid, was_published }
 import ./src/issue { Issue, Series, are_in_order, carries }
 import ./src/magazine { Magazine }
 import ./src/problem { Problem, Reason }
 import ./src/range { Place, Range, any_covers, covers, refers_to, shows_bare }
 import ./src/reader { read_ranges }
-import ./src/sentence { describe_gaps }
+import ./src/sentence { describe_gaps, wording }
 import ./src/writer { write_ranges }
 
 // Whether the history is valid, and the statement can be read, and all of its ranges fit.
@@ -103,6 +103,25 @@ pub data Summary {
   missing: List<Issue>,
 }
 
+// Whether all that a gap's words take in is missing. That's each volume or each number from one end
+// to the other, so each has to have been published, and none can be on the shelf.
+spec fn is_true_gap(gap: Range, shelf: [Issue], history: History) -> Bool {
+  match (gap.from, gap.to) {
+    (:volume(from), some(:volume(to))) => from <= to and every volume in from..=to {
+      is_published(history, :volume(volume)) and every issue in shelf { issue.volume != volume }
+    }
+    (:issue(from), some(:issue(to))) => from.volume == to.volume
+      and from.series == to.series
+      and from.first <= to.last
+      and every number in from.first..=to.last {
+        (any issue: Issue {
+          was_published(history, issue) and carries(issue, from.volume, from.series, number)
+        }) and every issue in shelf { not carries(issue, from.volume, from.series, number) }
+      }
+    else => false
+  }
+}
+
 // Describes a shelf list, which may be in any order, and may have several copies of an issue.
 export fn summarize(shelf: [Issue], history: History) -> Summary fails Problem {
   // It's refused only for a bad history, or for an issue that was never published.
@@ -139,11 +158,46 @@ export fn summarize(shelf: [Issue], history: History) -> Summary fails Problem {
     every issue in result.missing { not is_unpublished(history, issue) }
   }
 
+  // The sentence words gaps that are all true, and that leave out nothing that's missing.
+  claim if succeeds {
+    any said: List<Range> {
+      result.sentence == wording(said)
+        and (every gap in said { is_true_gap(gap, shelf, history) })
+        and every issue in result.missing { any_covers(said, issue) }
+    }
+  }
+
+  // A cardholder is told that the library has everything exactly when it does.
+  claim if succeeds {
+    (result.sentence == "The library has every issue that was published.")
+      == result.missing.is_empty()
+  }
+
   magazine = Magazine(history)
   is_held = magazine.mark_shelf(shelf)
+  gaps = missing_ranges(magazine, is_held)
+  prove every gap in gaps { is_true_gap(gap, shelf, history) } by {
+    gap_is_true(gap, magazine, shelf, history)
+  }
+
+  missing = magazine.select(is_held, false)
+  prove if missing.first() is some(issue) { any_covers(gaps, issue) }
+  prove if gaps.first() is some(gap) {
+    any issue in magazine.issues { covers(gap, issue) and missing.has(issue) }
+  }
+
+  prove gaps.is_empty() == missing.is_empty()
   Summary {
     statement: write_ranges(held_ranges(magazine, is_held)),
-    sentence: describe_gaps(missing_ranges(magazine, is_held)),
-    missing: magazine.select(is_held, false),
+    sentence: describe_gaps(gaps),
+    missing,
   }
+}
+
+proof fn gap_is_true(gap: Range, magazine: Magazine, shelf: [Issue], history: History) {
+  require every issue: Issue { magazine.issues.has(issue) == was_published(history, issue) }
+  require every issue in shelf { magazine.issues.has(issue) and not covers(gap, issue) }
+  require is_simple(gap), magazine.fits(gap), is_all_published(magazine.issues, gap)
+  require has_full_ends(magazine.issues, gap)
+  claim is_true_gap(gap, shelf, history)
 }

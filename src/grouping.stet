@@ -13,6 +13,7 @@ pub fn held_ranges(magazine: Magazine, is_held: [Bool]) -> List<Range> {
   proved require is_held.size == magazine.issues.size
   claim every at, issue in magazine.issues { any_covers(result, issue) == is_held[at] }
   claim every range in result { is_simple(range) and magazine.fits(range) }
+  claim every range in result { has_full_ends(magazine.issues, range) }
 
   group(magazine, is_held, :run_across)
 }
@@ -22,9 +23,9 @@ pub fn held_ranges(magazine: Magazine, is_held: [Bool]) -> List<Range> {
 pub fn missing_ranges(magazine: Magazine, is_held: [Bool]) -> List<Range> {
   proved require is_held.size == magazine.issues.size
   claim every at, issue in magazine.issues { any_covers(result, issue) == not is_held[at] }
-  claim every range in result {
-    is_simple(range) and is_all_published(magazine.issues, range)
-  }
+  claim every range in result { is_simple(range) and magazine.fits(range) }
+  claim every range in result { has_full_ends(magazine.issues, range) }
+  claim every range in result { is_all_published(magazine.issues, range) }
 
   group(magazine, is_held.map(held => not held), :stop)
 }
@@ -34,6 +35,7 @@ fn group(magazine: Magazine, marks: [Bool], at_unpublished: AtUnpublished) -> Li
   proved require marks.size == magazine.issues.size
   claim every at, issue in magazine.issues { any_covers(result, issue) == marks[at] }
   claim every range in result { is_simple(range) and magazine.fits(range) }
+  claim every range in result { has_full_ends(magazine.issues, range) }
   claim if at_unpublished is :stop {
     every range in result { is_all_published(magazine.issues, range) }
   }
@@ -82,6 +84,12 @@ pub spec fn is_simple(range: Range) -> Bool {
     :volume(_) => range.to is some(:volume(_))
     :issue(from) => range.to is some(:issue(to)) and are_alike(from, to)
   }
+}
+
+// Whether a combined issue at either end is given in full, and not by one of its numbers.
+pub spec fn has_full_ends(issues: [Issue], range: Range) -> Bool {
+  (range.from is not :issue(from) or issues.has(from))
+    and (range.to is not some(:issue(to)) or issues.has(to))
 }
 
 // Whether every volume, or every number, from one end of a simple range to the other was published.
