@@ -146,6 +146,27 @@ export fn summarize(shelf: [Issue], history: History) -> Summary fails Problem {
     }
   }
 
+  // The statement is compact. It has issue numbers only for a volume that lacks an issue.
+  claim if succeeds {
+    every range in read_ranges(result.statement) {
+      is_simple(range)
+        and (range.from is not :issue(from)
+          or any issue in result.missing { issue.volume == from.volume })
+    }
+  }
+
+  // And no two of its ranges could be written as one, without taking in an issue that's missing.
+  claim if succeeds and read_ranges(result.statement) returns ranges {
+    every j in 0..ranges.size {
+      every i in 0..j {
+        joined = Range { from: ranges[i].from, to: ranges[j].to }
+        if is_simple(joined) {
+          any issue in result.missing { covers(joined, issue) }
+        }
+      }
+    }
+  }
+
   // What's missing is all that was published and isn't held, and nothing else.
   claim if succeeds {
     every issue: Issue {

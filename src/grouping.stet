@@ -2,7 +2,7 @@
 
 import ./issue { Issue, carries }
 import ./magazine { Magazine }
-import ./range { Range, any_covers }
+import ./range { Place, Range, any_covers, covers }
 
 // What a range does when it comes to a number or a volume that was never published.
 type AtUnpublished = run_across | stop
@@ -14,6 +14,8 @@ pub fn held_ranges(magazine: Magazine, is_held: [Bool]) -> List<Range> {
   claim every at, issue in magazine.issues { any_covers(result, issue) == is_held[at] }
   claim every range in result { is_simple(range) and magazine.fits(range) }
   claim every range in result { has_full_ends(magazine.issues, range) }
+  claim every range in result { needs_its_numbers(magazine.issues, is_held, range) }
+  claim are_kept_apart(magazine.issues, is_held, result)
 
   group(magazine, is_held, :run_across)
 }
@@ -40,11 +42,28 @@ fn group(magazine: Magazine, marks: [Bool], at_unpublished: AtUnpublished) -> Li
     every range in result { is_all_published(magazine.issues, range) }
   }
 
+  claim every range in result { needs_its_numbers(magazine.issues, marks, range) }
+  claim if at_unpublished is :run_across { are_kept_apart(magazine.issues, marks, result) }
+
   issues = magazine.issues
   partial = partial_volumes(issues, marks)
   var ranges = List<Range>(), first = 0
   while first < issues.size {
     invariant every at, issue in issues { any_covers(ranges, issue) == (at < first and marks[at]) }
+    invariant every range in ranges { needs_its_numbers(issues, marks, range) }
+    invariant if at_unpublished is :run_across { are_kept_apart(issues, marks, ranges) }
+    invariant if at_unpublished is :run_across {
+      every range in ranges {
+        every at in first..issues.size {
+          cannot_join(
+            issues,
+            marks,
+            range.from,
+            range_of(issues[at], issues[at], not partial.has(issues[at].volume)).to,
+          )
+        }
+      }
+    }
 
     if not marks[first] {
       first += 1
@@ -69,6 +88,17 @@ fn group(magazine: Magazine, marks: [Bool], at_unpublished: AtUnpublished) -> Li
       }
 
       last += 1
+    }
+
+    prove if at_unpublished is :run_across {
+      every at in last + 1..issues.size {
+        cannot_join(
+          issues,
+          marks,
+          range_of(issues[first], issues[last], is_whole).from,
+          range_of(issues[at], issues[at], not partial.has(issues[at].volume)).to,
+        )
+      }
     }
 
     ranges.push(range_of(issues[first], issues[last], is_whole))
@@ -105,10 +135,31 @@ pub spec fn is_all_published(issues: [Issue], range: Range) -> Bool {
   }
 }
 
+// Whether a range is whole volumes, or else is in a volume that has an unmarked issue.
+pub spec fn needs_its_numbers(issues: [Issue], marks: [Bool], range: Range) -> Bool {
+  range.from is not :issue(from)
+    or any at, issue in issues { issue.volume == from.volume and marks.get(at) == false }
+}
+
+// Whether no two of the ranges could be written as one simple range.
+pub spec fn are_kept_apart(issues: [Issue], marks: [Bool], ranges: [Range]) -> Bool {
+  every j in 0..ranges.size {
+    every i in 0..j { cannot_join(issues, marks, ranges[i].from, ranges[j].to) }
+  }
+}
+
+spec fn cannot_join(issues: [Issue], marks: [Bool], from: Place, to: Place?) -> Bool {
+  not is_simple(Range { from, to })
+    or any at, issue in issues { covers(Range { from, to }, issue) and marks.get(at) == false }
+}
+
 // Returns the volumes that have an unmarked issue.
 fn partial_volumes(issues: [Issue], marks: [Bool]) -> Set<Int> {
   proved require marks.size == issues.size
   claim every at, issue in issues { marks[at] or result.has(issue.volume) }
+  claim every volume in result {
+    any at, issue in issues { issue.volume == volume and not marks[at] }
+  }
 
   var volumes = Set<Int>()
   for at, issue in issues {
