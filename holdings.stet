@@ -50,6 +50,8 @@ spec fn is_true_reason(reason: Reason, statement: Str, history: History) -> Bool
 
 // Returns the issues that a statement stands for, once each and in shelf order.
 export fn expand(statement: Str, history: History) -> List<Issue> fails Problem {
+  claim never panics
+  claim terminates
   claim succeeds == is_sound(statement, history)
   claim if fails problem { is_true_reason(problem.reason, statement, history) }
   claim if succeeds { are_in_order(result) }
@@ -73,6 +75,8 @@ pub type Answer = held(Issue) | missing(Issue) | not_published
 // Says whether the library has one issue. The whole statement has to be sound, and not just the
 // part about that issue.
 export fn look_up(statement: Str, history: History, query: Query) -> Answer fails Problem {
+  claim never panics
+  claim terminates
   claim succeeds == is_sound(statement, history)
   claim if fails problem { is_true_reason(problem.reason, statement, history) }
   claim if succeeds and result is :held(issue) | :missing(issue) {

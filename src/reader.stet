@@ -17,14 +17,26 @@ table caption_for(word: Str) -> Caption? {
   else                          => none
 }
 
+// Each word means what NOTES.md says, and no other word is a caption. Reading a supplement as a
+// number would tell a cardholder that we own an issue that we don't.
+claim every word: Text {
+  (caption_for(word) == :volume) == (word is "v" | "vol" | "vols")
+    and (caption_for(word) == :series(:regular)) == (word is "no" | "nos")
+    and (caption_for(word) == :series(:supplement)) == (word is "supp" | "suppl" | "suppls")
+}
+
 // A blank statement has no ranges.
 pub fn read_ranges(statement: Str) -> List<Range> fails Problem {
   claim if fails { fails Problem { reason: :bad_statement, .. } }
+  claim never panics
+  claim terminates
 
   var scanner = scan.new(statement), ranges = List<Range>(), previous: Place? = none
   if scanner.skip_to_token() is none { return ranges }
 
   loop {
+    decreases scanner.remaining()
+
     from = read_place(edit scanner, previous)
     var to = from
     if scanner.eat_token("-") or scanner.eat_token("–") {
@@ -49,6 +61,9 @@ fn has_ended(take scanner: Scanner) -> Bool {
 
 // Reads one end of a range. It takes whatever it leaves out from the `previous` one.
 fn read_place(edit scanner: Scanner, previous: Place?) -> Place fails Problem {
+  claim scanner.remaining() <= old scanner.remaining()
+  claim if fails { fails Problem { reason: :bad_statement, .. } }
+
   start = scanner
   caption = read_caption(edit scanner)
   if caption is some(:volume) { return read_from_volume(edit scanner) }
@@ -73,6 +88,9 @@ fn read_place(edit scanner: Scanner, previous: Place?) -> Place fails Problem {
 
 // Reads "8", "8 no.3" or "8:no.3".
 fn read_from_volume(edit scanner: Scanner) -> Place fails Problem {
+  claim scanner.remaining() <= old scanner.remaining()
+  claim if fails { fails Problem { reason: :bad_statement, .. } }
+
   volume = read_number(edit scanner)
   has_colon = scanner.eat_token(":")
   start = scanner
@@ -85,9 +103,14 @@ fn read_from_volume(edit scanner: Scanner) -> Place fails Problem {
 
 // Reads "9", "9/10" or "7/8/9".
 fn read_issue(edit scanner: Scanner, volume: Int, series: Series) -> Place fails Problem {
+  claim scanner.remaining() <= old scanner.remaining()
+  claim if fails { fails Problem { reason: :bad_statement, .. } }
+
   first = read_number(edit scanner)
   var last = first
   while scanner.eat_token("/") {
+    decreases scanner.remaining()
+
     start = scanner
     next = read_number(edit scanner)
     if next <= last { fail expected("a number above {last}", start) }
@@ -98,6 +121,9 @@ fn read_issue(edit scanner: Scanner, volume: Int, series: Series) -> Place fails
 }
 
 fn read_caption(edit scanner: Scanner) -> Caption? fails Problem {
+  claim scanner.remaining() <= old scanner.remaining()
+  claim if fails { fails Problem { reason: :bad_statement, .. } }
+
   start = scanner
   word = scanner.eat_word(letters)
   if word.is_empty() { return none }
@@ -108,6 +134,9 @@ fn read_caption(edit scanner: Scanner) -> Caption? fails Problem {
 }
 
 fn read_number(edit scanner: Scanner) -> Int fails Problem {
+  claim scanner.remaining() <= old scanner.remaining()
+  claim if fails { fails Problem { reason: :bad_statement, .. } }
+
   start = scanner
   word = scanner.eat_word(digits)
   if word.is_empty() { fail expected("a number", start) }
