@@ -117,3 +117,34 @@ func TestAHugeHistoryStopsOnlyItsOwnCall(t *testing.T) {
 		t.Errorf("got %v, %v", issues, err)
 	}
 }
+
+func TestAMistypedHistoryIsStoppedByDefault(t *testing.T) {
+	// With no limit, the calls below would fill this machine's memory.
+	if MemoryLimit != 1<<30 {
+		t.Fatalf("MemoryLimit starts at %d, and README.md says 1 GiB", MemoryLimit)
+	}
+
+	mistyped := History{Periods: []Period{{FirstVolume: 1, LastVolume: 20_260_101_000, NumbersPerVolume: 12}}}
+	const stopped = "call stopped: out of memory (MemoryLimit is 1073741824 bytes)"
+
+	_, err := Expand("v.1", mistyped)
+	wantError(t, err, ErrStopped, stopped)
+	_, err = LookUp("v.1", mistyped, Query{Volume: 1, Number: 1})
+	wantError(t, err, ErrStopped, stopped)
+	_, err = Summarize(nil, mistyped)
+	wantError(t, err, ErrStopped, stopped)
+}
+
+func TestTheMemoryLimitCanBeTurnedOff(t *testing.T) {
+	defer func(limit uint64) { MemoryLimit = limit }(MemoryLimit)
+	daily := History{Periods: []Period{{FirstVolume: 1, LastVolume: 200, NumbersPerVolume: 360}}}
+
+	MemoryLimit = 1 << 20
+	_, err := Expand("v.1", daily)
+	wantError(t, err, ErrStopped, "call stopped: out of memory (MemoryLimit is 1048576 bytes)")
+
+	MemoryLimit = 0
+	if issues, err := Expand("v.1", daily); len(issues) != 360 || err != nil {
+		t.Errorf("got %d issues, %v", len(issues), err)
+	}
+}
