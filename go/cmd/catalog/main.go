@@ -114,5 +114,8 @@ func load(path string, value any) error {
 	if err := decoder.Decode(value); err != nil {
 		return fmt.Errorf("%s: %w", path, err)
 	}
+	if _, err := decoder.Token(); err != io.EOF {
+		return fmt.Errorf("%s: there's more after the JSON value", path)
+	}
 	return nil
 }

@@ -66,3 +66,18 @@ func TestBadRecords(t *testing.T) {
 		t.Errorf("got %v", err)
 	}
 }
+
+// If only the first list were read, the statement would leave out the issues in the second.
+func TestTwoShelfListsInOneFile(t *testing.T) {
+	path := filepath.Join(t.TempDir(), "shelf.json")
+	lists := `[{"Volume": 1, "First": 1, "Last": 1}] [{"Volume": 2, "First": 1, "Last": 1}]`
+	if err := os.WriteFile(path, []byte(lists), 0o600); err != nil {
+		t.Fatal(err)
+	}
+
+	var out strings.Builder
+	err := run([]string{gazette, "summarize", path}, &out)
+	if err == nil || err.Error() != path+": there's more after the JSON value" || out.Len() != 0 {
+		t.Errorf("got %q, %v", out.String(), err)
+	}
+}
