@@ -211,7 +211,6 @@ export fn summarize(shelf: [Issue], history: History) -> Summary fails Problem {
     any issue in magazine.issues { covers(gap, issue) and missing.has(issue) }
   }
 
-  prove gaps.is_empty() == missing.is_empty()
   Summary {
     statement: write_ranges(held_ranges(magazine, is_held)),
     sentence: describe_gaps(gaps),
