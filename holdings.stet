@@ -107,6 +107,21 @@ pub data Summary {
   missing: List<Issue>,
 }
 
+// Whether only a volume that lacks an issue has issue numbers, and no two ranges could be written
+// as one simple range without taking in an issue that's missing.
+spec fn is_compact(ranges: [Range], missing: [Issue]) -> Bool {
+  (every range in ranges {
+    is_simple(range)
+      and (range.from is not :issue(from) or any issue in missing { issue.volume == from.volume })
+  })
+    and every j in 0..ranges.size {
+      every i in 0..j {
+        joined = Range { from: ranges[i].from, to: ranges[j].to }
+        not is_simple(joined) or any issue in missing { covers(joined, issue) }
+      }
+    }
+}
+
 // Whether all that a gap's words take in is missing. That's each volume or each number from one end
 // to the other, so each has to have been published, and none can be on the shelf.
 spec fn is_true_gap(gap: Range, shelf: [Issue], history: History) -> Bool {
@@ -128,6 +143,10 @@ spec fn is_true_gap(gap: Range, shelf: [Issue], history: History) -> Bool {
 
 // Describes a shelf list, which may be in any order, and may have several copies of an issue.
 export fn summarize(shelf: [Issue], history: History) -> Summary fails Problem {
+  // Only the writer's check of its own text can panic.
+  claim never panics except [write_ranges]
+  claim terminates
+
   // It's refused only for a bad history, or for an issue that was never published.
   claim succeeds == (is_valid(history) and every issue in shelf { was_published(history, issue) })
   claim if fails problem {
@@ -150,26 +169,7 @@ export fn summarize(shelf: [Issue], history: History) -> Summary fails Problem {
     }
   }
 
-  // The statement is compact. It has issue numbers only for a volume that lacks an issue.
-  claim if succeeds {
-    every range in read_ranges(result.statement) {
-      is_simple(range)
-        and (range.from is not :issue(from)
-          or any issue in result.missing { issue.volume == from.volume })
-    }
-  }
-
-  // And no two of its ranges could be written as one, without taking in an issue that's missing.
-  claim if succeeds and read_ranges(result.statement) returns ranges {
-    every j in 0..ranges.size {
-      every i in 0..j {
-        joined = Range { from: ranges[i].from, to: ranges[j].to }
-        if is_simple(joined) {
-          any issue in result.missing { covers(joined, issue) }
-        }
-      }
-    }
-  }
+  claim if succeeds { is_compact(read_ranges(result.statement), result.missing) }
 
   // What's missing is all that was published and isn't held, and nothing else.
   claim if succeeds {
@@ -218,6 +218,7 @@ export fn summarize(shelf: [Issue], history: History) -> Summary fails Problem {
   }
 }
 
+// What `missing_ranges` claims of a gap makes it true of the shelf and the history.
 proof fn gap_is_true(gap: Range, magazine: Magazine, shelf: [Issue], history: History) {
   require every issue: Issue { magazine.issues.has(issue) == was_published(history, issue) }
   require every issue in shelf { magazine.issues.has(issue) and not covers(gap, issue) }

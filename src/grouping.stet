@@ -49,20 +49,12 @@ fn group(magazine: Magazine, marks: [Bool], at_unpublished: AtUnpublished) -> Li
   partial = partial_volumes(issues, marks)
   var ranges = List<Range>(), first = 0
   while first < issues.size {
+    decreases issues.size - first
     invariant every at, issue in issues { any_covers(ranges, issue) == (at < first and marks[at]) }
     invariant every range in ranges { needs_its_numbers(issues, marks, range) }
-    invariant if at_unpublished is :run_across { are_kept_apart(issues, marks, ranges) }
     invariant if at_unpublished is :run_across {
-      every range in ranges {
-        every at in first..issues.size {
-          cannot_join(
-            issues,
-            marks,
-            range.from,
-            range_of(issues[at], issues[at], not partial.has(issues[at].volume)).to,
-          )
-        }
-      }
+      are_kept_apart(issues, marks, ranges)
+        and every range in ranges { is_closed(range, issues, marks, partial, first) }
     }
 
     if not marks[first] {
@@ -90,18 +82,9 @@ fn group(magazine: Magazine, marks: [Bool], at_unpublished: AtUnpublished) -> Li
       last += 1
     }
 
-    prove if at_unpublished is :run_across {
-      every at in last + 1..issues.size {
-        cannot_join(
-          issues,
-          marks,
-          range_of(issues[first], issues[last], is_whole).from,
-          range_of(issues[at], issues[at], not partial.has(issues[at].volume)).to,
-        )
-      }
-    }
-
-    ranges.push(range_of(issues[first], issues[last], is_whole))
+    run = range_of(issues[first], issues[last], is_whole)
+    prove if at_unpublished is :run_across { is_closed(run, issues, marks, partial, last + 1) }
+    ranges.push(run)
     first = last + 1
   }
 
@@ -112,7 +95,8 @@ fn group(magazine: Magazine, marks: [Bool], at_unpublished: AtUnpublished) -> Li
 pub spec fn is_simple(range: Range) -> Bool {
   match range.from {
     :volume(_) => range.to is some(:volume(_))
-    :issue(from) => range.to is some(:issue(to)) and are_alike(from, to)
+    :issue(from) =>
+      range.to is some(:issue(to)) and (from.volume, from.series) == (to.volume, to.series)
   }
 }
 
@@ -145,6 +129,20 @@ pub spec fn needs_its_numbers(issues: [Issue], marks: [Bool], range: Range) -> B
 pub spec fn are_kept_apart(issues: [Issue], marks: [Bool], ranges: [Range]) -> Bool {
   every j in 0..ranges.size {
     every i in 0..j { cannot_join(issues, marks, ranges[i].from, ranges[j].to) }
+  }
+}
+
+// Whether no range that ends at position `start`, or later, could be joined to this one.
+spec fn is_closed(
+  range: Range,
+  issues: [Issue],
+  marks: [Bool],
+  partial: Set<Int>,
+  start: Int,
+) -> Bool {
+  every at, issue in issues {
+    end: Place = if partial.has(issue.volume) { :issue(issue) } else { :volume(issue.volume) }
+    at < start or cannot_join(issues, marks, range.from, end)
   }
 }
 
