@@ -1,3 +1,4 @@
+import ./src/history { Period }
 import ./src/samples { combined, gazette, names, number, period, supplement }
 
 fn expanded(statement: Str) -> Text {
@@ -117,6 +118,17 @@ test "what was never published makes no gap" {
 test "a shelf list can be unsorted, and have duplicates" {
   shelf = [number(8, 2), combined(8, 9, 10), number(8, 1), number(2, 3), number(8, 2)]
   expect summarize(shelf, gazette()).statement == "v.2 no.3, v.8 no.1-2, 9/10"
+}
+
+test "the largest volume and number are written, and read back" {
+  top = Int.max_value()
+  history = History { periods: [Period { ..period(top - 1, top, 2), continuous_from: top - 3 }] }
+
+  shelf = [number(top - 1, top - 3), number(top - 1, top - 2), number(top, top)]
+  summary = summarize(shelf, history)
+  expect summary.statement == "v.{top - 1}, v.{top} no.{top}"
+  expect summary.sentence == "The library is missing number {top - 1} of volume {top}."
+  expect expand(summary.statement, history) == shelf
 }
 
 fn refusal_of(issue: Issue) -> Text {

@@ -84,6 +84,29 @@ func TestSummarize(t *testing.T) {
 		"not published: the shelf list has v.8 no.9, but the history doesn't (it has v.8 no.9/10)")
 }
 
+// Each field has its own value, too large for 32 bits, so a swap or a narrow conversion would show.
+func TestLargeNumbersCrossUnchanged(t *testing.T) {
+	const volume, start = 1 << 40, 1 << 50
+	supplement := Issue{Volume: volume + 1, First: start + 7, Last: start + 9, IsSupplement: true}
+	history := History{
+		Periods:       []Period{{FirstVolume: volume, LastVolume: volume + 1, NumbersPerVolume: 3, ContinuousFrom: start}},
+		SpecialIssues: []Issue{supplement},
+		Unpublished:   []Numbers{{Volume: volume, First: start + 1, Last: start + 2}},
+	}
+
+	summary, err := Summarize([]Issue{supplement, Number(volume+1, start+4)}, history)
+	want := []Issue{Number(volume, start), Number(volume+1, start+3), Number(volume+1, start+5)}
+	if err != nil || !reflect.DeepEqual(summary.Missing, want) {
+		t.Errorf("got %v, %v, want %v", summary.Missing, err, want)
+	}
+
+	query := Query{Volume: volume + 1, Number: start + 8, IsSupplement: true}
+	answer, err := LookUp(supplement.String(), history, query)
+	if err != nil || answer != (Answer{Held, supplement}) {
+		t.Errorf("got %v, %v, want %v", answer, err, supplement)
+	}
+}
+
 func TestEachKindOfRefusal(t *testing.T) {
 	_, err := Expand("v.3-x", gazette)
 	wantError(t, err, ErrBadStatement,
@@ -135,7 +158,7 @@ func TestAMistypedHistoryIsStoppedByDefault(t *testing.T) {
 	wantError(t, err, ErrStopped, stopped)
 }
 
-func TestTheMemoryLimitCanBeTurnedOff(t *testing.T) {
+func TestTheMemoryLimitCanBeRaisedOrTurnedOff(t *testing.T) {
 	defer func(limit uint64) { MemoryLimit = limit }(MemoryLimit)
 	daily := History{Periods: []Period{{FirstVolume: 1, LastVolume: 200, NumbersPerVolume: 360}}}
 
@@ -143,8 +166,9 @@ func TestTheMemoryLimitCanBeTurnedOff(t *testing.T) {
 	_, err := Expand("v.1", daily)
 	wantError(t, err, ErrStopped, "call stopped: out of memory (MemoryLimit is 1048576 bytes)")
 
-	MemoryLimit = 0
-	if issues, err := Expand("v.1", daily); len(issues) != 360 || err != nil {
-		t.Errorf("got %d issues, %v", len(issues), err)
+	for _, MemoryLimit = range []uint64{0, 1<<32 + 1} {
+		if issues, err := Expand("v.1", daily); len(issues) != 360 || err != nil {
+			t.Errorf("limit %d: got %d issues, %v", MemoryLimit, len(issues), err)
+		}
 	}
 }

@@ -158,12 +158,14 @@ test "every way to go on for four tokens is read, or refused, as the model says"
   for beginning in beginnings { compare_endings(beginning, 4, edit rng) }
 }
 
+type Number = Int where 0 <= it
+
 // One end of a range, with as much left out as its case says.
 type End =
-  | whole(u16)
-  | full(u16, Series, u16)
-  | captioned(Series, u16)
-  | bare(u16)
+  | whole(Number)
+  | full(Number, Series, Number)
+  | captioned(Series, Number)
+  | bare(Number)
   | combined(u8, u8)
 
 fn tokens_of(end: End) -> List<Token> {
