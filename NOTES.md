@@ -24,14 +24,16 @@
 ## Other rules that a user would notice
 
 - Both ends of a range have to be in the history, and in order, or the whole statement is refused.
-- A statement may name a combined issue in full or by any one of its numbers, but not by a part, such
-  as `1/2` of `1/3`. A shelf list has to give it in full, since no statement could expand to half of it.
+- A statement may name a combined issue in full or by any one of its numbers, but not by a part,
+  such as `1/2` of `1/3`. A shelf list has to give it in full, since no statement could expand to
+  half of it.
 - Order is by issue, so `no.10-9` isn't backwards if both numbers are the one issue `9/10`.
 - `7/8/9` is read as the combined issue `7/9`, which is how it's written.
 - `v.8, no.3` and `v.3-7, suppl.1` are refused. The comma may or may not end a whole volume, and a
   guess could claim issues that the library doesn't own.
 - Case, spaces, and the period after a caption don't matter. `vol.`, `vols.`, `nos.`, `supp.`,
   `suppls.`, `v.8:no.3`, an en dash, a semicolon for a comma, and a final period are all read.
+  A space that isn't ASCII, such as a no-break one, is refused.
 - Dates and notes in parentheses are refused, and not skipped, since a note may say "lacks no.3".
 - A supplement always has a number, so a volume's only one is `suppl.1`.
 - A blank statement means that nothing is held, and an empty shelf gives a blank statement.
@@ -40,3 +42,4 @@
 - A history is refused if two of its issues share a number, or a special issue has a number that it
   lists as unpublished. A special issue may lie outside the periods, as a pilot no.0 does.
 - A history is refused if any volume or number in it is negative, or any run in it is backwards.
+- Two periods may share a volume, unless both would bring out the same number as a single issue.

@@ -66,8 +66,8 @@ func main() {
 ```
 
 An error wraps `ErrBadHistory`, `ErrBadStatement`, `ErrNotPublished` or `ErrStopped`, and says what's
-wrong. Goroutines may call at the same time. A call may use `MemoryLimit` bytes, which is 1 GiB unless
-you change it. A lookup takes about 0.1 ms for 200 years of a monthly, and 2 ms for a daily.
+wrong. Goroutines may call at the same time. Each call may use `MemoryLimit` bytes, which is 1 GiB
+unless you change it. A lookup takes about 0.1 ms for 200 years of a monthly, and 2 ms for a daily.
 
 ## Statements
 
@@ -85,20 +85,33 @@ ranges never do. NOTES.md has the finer points, and the open questions.
 
 ## What's proved, and what isn't
 
-Proved, for every history, statement and shelf list:
+Proved, for every history, statement and shelf list, unless memory runs out:
 - The issues that count as published are exactly those that the history describes.
-- `Expand` and `LookUp` give exactly the published issues that a statement's ranges cover. Reading
-  the text as ranges is only tested.
+- A history is refused exactly when it's malformed or contradicts itself. With any other, a statement
+  is refused exactly when it can't be read, or a range runs backwards, or an end of one wasn't
+  published. A shelf list is refused exactly when it has an issue that wasn't published.
+- Which of the three kinds of refusal you get always names a fault that's really there.
+- `Expand` and `LookUp` give exactly the published issues that a statement's ranges cover.
 - The ranges of a written statement cover exactly the issues supplied, and have a volume without
-  issue numbers only when every issue published in it is held.
-- `Missing` has exactly the published issues that aren't on the shelf. Grouping them into gaps loses
-  none and adds none, and every number and volume inside a gap was published. Making the sentence
-  from those gaps is only tested.
-- With a history that's accepted, a shelf list is refused only if it has an unpublished issue.
+  issue numbers exactly when every issue published in it is held. No two of them could be one run of
+  whole volumes, or one run inside a volume's numbers or supplements.
+- `Missing` has exactly the published issues that aren't on the shelf.
+- The sentence is the wording, in src/wording.stet, of gaps that take in every missing issue. Every
+  number and volume inside those gaps was published, and none is on the shelf. It says that the
+  library has every issue exactly when it does.
+- Every call ends, and none panics, except for the check below.
 
 Checked on every call: the text of a written statement reads back as those ranges. If it didn't, the
 call would end with `ErrStopped`. So any statement that you get expands to exactly your shelf list.
+That this check never fails is only tested.
 
-Only tested: that statements are compact, which histories and statements are refused, and the Go
-code. The tests compare the library with a plain model on generated magazines, and run histories of
-a million numbers through Go.
+Only tested:
+- Which texts can be read, and as which ranges. The proofs take the reader's word for that. Its table
+  of captions, such as `supp` for a supplement, is proved, but the code that uses the table isn't.
+  tests/grammar.tests compares the reader with a plain grammar, in the spellings that NOTES.md lists.
+- That a person would read the sentence's wording as those gaps, that the sentence is short, and
+  that a statement is in shelf order and leaves out the captions that it can. tests/model.tests
+  compares them with a plain model, on generated magazines.
+- The words of each error.
+- All of the Go code, including `MemoryLimit`. Its tests make calls at the same time, and run
+  histories of a million numbers.

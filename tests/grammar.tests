@@ -192,7 +192,7 @@ test "a long statement is read as the model says" (parts: List<(End, End?)>, see
 
 test "a character that has no meaning is never skipped" {
   chars = "vol.3–7, v.8:no.1-4; 9/10, suppl.2.".char_list()
-  strays = "!\"#$%&'()*+<=>?@[\\]^_`\{|}~x\0é٣—".char_list()
+  strays = "!\"#$%&'()*+<=>?@[\\]^_`\{|}~x\0é٣—\u{a0}".char_list()
   for at in 0..=chars.size {
     for stray in strays {
       var statement = ""
