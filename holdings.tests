@@ -177,3 +177,12 @@ test "what was never published isn't missing, even inside a range" {
   expect names(summarize(expand("v.1-v.9 no.4, v.9 no.8-", gazette()), gazette()).missing)
     == "v.9 no.5, v.9 no.7"
 }
+
+test "a double issue across the end of a volume leaves neither number missing" {
+  double = combined(each(1, 2), 4, 5)
+  periods = [Period { ..period(1, 2, 4), continuous_from: 1 }]
+  shelf = [1, 2, 3].map(n => number(1, n)) + [double] + [6, 7, 8].map(n => number(2, n))
+  summary = summarize(shelf, History { periods, special_issues: [double] })
+  expect summary.sentence == "The library has every issue that was published."
+  expect summary.statement == "v.1-2"
+}
