@@ -32,23 +32,29 @@ fn lay_out(volumes: [Volume], is_continuous: Bool) -> Model {
     _ = add_series(edit model, volume, :supplement, 1, plan.supplements)
     if end == start { continue }
 
-    if edit model.history.periods.last() is some(period)
-        and period.last_volume == volume - 1
-        and period.numbers_per_volume == end - start {
-      period.last_volume = volume
-    } else {
-      model.history.periods.push(Period {
-        first_volume: volume,
-        last_volume: volume,
-        numbers_per_volume: end - start,
-        continuous_from: if is_continuous { start } else { none },
-      })
-    }
-
+    add_period(edit model, volume, end - start, if is_continuous { start } else { none })
     if is_continuous { start = end }
   }
 
   model
+}
+
+// Adds a volume to the last period if that says the same, and otherwise begins another.
+fn add_period(edit model: Model, volume: Int, size: Int, continuous_from: Int?) {
+  if edit model.history.periods.last() is some(period)
+      and period.last_volume == volume - 1
+      and period.numbers_per_volume == size
+      and period.continuous_from.map(start => start + (volume - period.first_volume) * size)
+        == continuous_from {
+    period.last_volume = volume
+  } else {
+    model.history.periods.push(Period {
+      first_volume: volume,
+      last_volume: volume,
+      numbers_per_volume: size,
+      continuous_from,
+    })
+  }
 }
 
 // Returns the number after the series' last.
@@ -68,6 +74,36 @@ fn add_series(edit model: Model, volume: Int, series: Series, start: Int, slots:
   }
 
   first
+}
+
+type VolumeSize = Int where 1 <= it <= 4
+type VolumeSizes = List<VolumeSize> where it.size <= 5
+
+// Volumes whose numbers run on from no.1. The slots take no notice of where a volume ends, and each
+// slot's u8 chooses which of its numbers' volumes it's filed in. Any numbers left over are held.
+data Run { sizes: VolumeSizes, slots: List<(Slot, u8)> }
+type Runs = List<Run> where it.size <= 3
+
+fn lay_out_runs(runs: [Run]) -> Model {
+  var model = Model { history: History { periods: [] }, entries: [] }, volume = 0
+  for run in runs {
+    var volume_of_number = List<Int>()
+    for size in run.sizes {
+      volume += 1
+      add_period(edit model, volume, size, volume_of_number.size + 1)
+      volume_of_number.grow_by(size, volume)
+    }
+
+    var first = 1, slots = run.slots
+    while first <= volume_of_number.size {
+      (drawn, choice) = slots.pop() else (Slot.held, u8(0))
+      slot: Slot = if first - 1 + drawn.numbers <= volume_of_number.size { drawn } else { :held }
+      filed_in = volume_of_number[first - 1 + Int(choice) % slot.numbers]
+      first = add_series(edit model, filed_in, :regular, first, [slot])
+    }
+  }
+
+  model
 }
 
 fn label(issue: Issue) -> Text {
@@ -168,6 +204,10 @@ fn compare(model: Model) {
 
 test "a summary agrees with the model" (volumes: Volumes, is_continuous: Bool) {
   compare(lay_out(volumes, is_continuous))
+}
+
+test "each number that runs on is in one issue, wherever the volumes end" (runs: Runs) {
+  compare(lay_out_runs(runs))
 }
 
 // Random shelves seldom have runs of complete volumes, so this tries them all.
