@@ -39,7 +39,11 @@
 - A blank statement means that nothing is held, and an empty shelf gives a blank statement.
 - An issue that isn't in the history yet counts as not published. A history that has a volume in
   progress gives just the numbers that are out, and a bare volume means just those.
-- A history is refused if two of its issues share a number, or a special issue has a number that it
-  lists as unpublished. A special issue may lie outside the periods, as a pilot no.0 does.
+- A history is refused if two issues of one volume share a number, or a special issue has a number
+  that's listed as unpublished in its volume. A special issue may lie outside the periods, as a pilot
+  no.0 does.
+- Where the periods' numbers run on from one volume to the next, a combined issue that carries the
+  last of one and the first of the next replaces its numbers in both. It belongs to the volume that
+  the history gives it, so with `v.2 no.24/25`, there's no `v.3 no.25`.
 - A history is refused if any volume or number in it is negative, or any run in it is backwards.
 - Two periods may share a volume, unless both would bring out the same number as a single issue.

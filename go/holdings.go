@@ -15,6 +15,8 @@ type History struct {
 	// A volume that's in no period, and has no special issue, was never published.
 	Periods []Period
 	// Combined issues, supplements and extras. Each replaces any numbers of a period that it carries.
+	// Where the numbering runs on, a combined issue may span the end of a volume. Give it once, in the
+	// volume that it's shelved with, and it replaces its numbers in the other too.
 	SpecialIssues []Issue
 	// Numbers that were skipped.
 	Unpublished []Numbers

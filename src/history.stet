@@ -18,7 +18,8 @@ pub data Numbers { volume: Int, first: Int, last: Int }
 
 pub data History {
   periods: List<Period>,
-  // Combined issues, supplements and extras. Each replaces any numbers of a period that it carries.
+  // Combined issues, supplements and extras. Each replaces any numbers of a period that it carries,
+  // in its own volume and in any other that it spans.
   special_issues: List<Issue> = [],
   // Numbers that were skipped.
   unpublished: List<Numbers> = [],
@@ -47,9 +48,54 @@ spec fn opening_number(period: Period, volume: Int) -> Int {
 }
 
 spec fn is_excepted(history: History, volume: Int, number: Int) -> Bool {
-  is_among(history.unpublished, volume, number) or any issue in history.special_issues {
-    issue.series is :regular and issue.volume == volume and issue.first <= number <= issue.last
+  is_among(history.unpublished, volume, number)
+    or any issue in history.special_issues { replaces(issue, history.periods, volume, number) }
+}
+
+spec fn replaces(issue: Issue, periods: [Period], volume: Int, number: Int) -> Bool {
+  issue.series is :regular and spans(issue, periods, volume) and issue.first <= number <= issue.last
+}
+
+// Whether a volume is the issue's own, or the issue crosses the end of each one on the way there.
+spec fn spans(issue: Issue, periods: [Period], volume: Int) -> Bool {
+  every ended in min(issue.volume, volume)..max(issue.volume, volume) {
+    crosses_end(issue, periods, ended)
   }
+}
+
+// Whether the issue carries both a volume's last number and the next volume's first, which is
+// higher. So it's never true where the numbering starts again.
+spec fn crosses_end(issue: Issue, periods: [Period], volume: Int) -> Bool {
+  any last in issue.first..issue.last {
+    ends_at(periods, volume, last)
+      and any first in last + 1..=issue.last { begins_at(periods, volume + 1, first) }
+  }
+}
+
+spec fn begins_at(periods: [Period], volume: Int, number: Int) -> Bool {
+  (any period in periods {
+    is_in(period, volume) and opening_number(period, volume) == number
+  })
+    and every period in periods {
+      not is_in(period, volume) or number <= opening_number(period, volume)
+    }
+}
+
+spec fn ends_at(periods: [Period], volume: Int, number: Int) -> Bool {
+  (any period in periods {
+    is_in(period, volume) and closing_number(period, volume) == number
+  })
+    and every period in periods {
+      not is_in(period, volume) or closing_number(period, volume) <= number
+    }
+}
+
+spec fn is_in(period: Period, volume: Int) -> Bool {
+  period.first_volume <= volume <= period.last_volume
+}
+
+spec fn closing_number(period: Period, volume: Int) -> Int {
+  opening_number(period, volume) + period.numbers_per_volume - 1
 }
 
 spec fn is_among(runs: [Numbers], volume: Int, number: Int) -> Bool {
@@ -110,6 +156,7 @@ pub fn History.issues(self) -> List<Issue> fails Problem {
   }
 
   @check_exceptions()
+  for period in @periods { period.check() }
   in_shelf_order(@special_issues + single_issues(@periods, @exceptions()))
 }
 
@@ -138,36 +185,118 @@ fn History.check_exceptions(self) fails Problem {
 
 // Returns the regular numbers that didn't come out as a period's single issues.
 fn History.exceptions(self) -> List<Numbers> {
+  proved require every period in @periods { is_sound(period) }
   claim every volume: Int {
     every number: Int {
       is_among(result, volume, number) == is_excepted(self, volume, number)
     }
   }
 
-  @unpublished + @special_issues
-    .filter(issue => issue.series is :regular)
-    .map(issue => Numbers { volume: issue.volume, first: issue.first, last: issue.last })
+  var exceptions = @unpublished
+  for at, issue in @special_issues {
+    invariant every volume: Int {
+      every number: Int {
+        is_among(exceptions, volume, number)
+          == (is_among(@unpublished, volume, number)
+            or any earlier in @special_issues[..at] { replaces(earlier, @periods, volume, number) })
+      }
+    }
+
+    if issue.series is :regular { exceptions.append(replaced_by(issue, @periods)) }
+  }
+
+  exceptions
 }
 
-// Returns an issue for each number of the periods that isn't an exception.
-fn single_issues(periods: [Period], exceptions: [Numbers]) -> List<Issue> fails Problem {
-  claim succeeds == every period in periods { is_sound(period) }
-  claim if fails { fails Problem { reason: :bad_history, .. } }
-  claim if succeeds {
-    every issue: Issue {
-      if is_single_number(issue) and not is_among(exceptions, issue.volume, issue.first) {
-        result.count_of(issue) == times_scheduled(periods, issue)
-      }
+// Returns the issue's numbers, in each volume that it spans.
+fn replaced_by(issue: Issue, periods: [Period]) -> List<Numbers> {
+  proved require every period in periods { is_sound(period) }
+  claim every volume: Int {
+    every number: Int {
+      is_among(result, volume, number)
+        == (spans(issue, periods, volume) and issue.first <= number <= issue.last)
     }
   }
 
-  claim if succeeds {
-    every issue: Issue {
-      result.has(issue)
-        == (is_single_number(issue)
-          and (any period in periods { is_scheduled(period, issue.volume, issue.first) })
-          and not is_among(exceptions, issue.volume, issue.first))
+  own = Numbers { volume: issue.volume, first: issue.first, last: issue.last }
+  var replaced: List<Numbers> = [own], earliest = issue.volume, latest = issue.volume
+  loop {
+    decreases earliest + (Int.max_value() - latest)
+    invariant earliest <= issue.volume <= latest
+    invariant every ended in earliest..latest { crosses_end(issue, periods, ended) }
+    invariant every volume: Int {
+      every number: Int {
+        is_among(replaced, volume, number)
+          == (earliest <= volume <= latest and issue.first <= number <= issue.last)
+      }
     }
+
+    if earliest > 0 and runs_past(issue, periods, earliest - 1) {
+      earliest -= 1
+      replaced.push(Numbers { ..own, volume: earliest })
+    } else if latest < Int.max_value() and runs_past(issue, periods, latest) {
+      latest += 1
+      replaced.push(Numbers { ..own, volume: latest })
+    } else {
+      prove not crosses_end(issue, periods, earliest - 1)
+      prove not crosses_end(issue, periods, latest)
+      return replaced
+    }
+  }
+}
+
+// Whether the issue runs from the end of a volume into the next.
+fn runs_past(issue: Issue, periods: [Period], volume: Int) -> Bool {
+  proved require volume < Int.max_value() and every period in periods { is_sound(period) }
+  claim result == crosses_end(issue, periods, volume)
+
+  ending = extent_of(periods, volume) else return false
+  opening = extent_of(periods, volume + 1) else return false
+  issue.first <= ending.last < opening.first <= issue.last
+}
+
+// Returns the lowest and highest numbers that the periods give a volume, or none if it's in none.
+fn extent_of(periods: [Period], volume: Int) -> Numbers? {
+  proved require every period in periods { is_sound(period) }
+  claim (result is none) == every period in periods { not is_in(period, volume) }
+  claim if result is some(found) {
+    begins_at(periods, volume, found.first) and ends_at(periods, volume, found.last)
+  }
+
+  var extent: Numbers? = none
+  for at, period in periods {
+    invariant (extent is none) == every earlier in periods[..at] { not is_in(earlier, volume) }
+    invariant if extent is some(found) {
+      begins_at(periods[..at], volume, found.first) and ends_at(periods[..at], volume, found.last)
+    }
+
+    if not period.first_volume <= volume <= period.last_volume { continue }
+    numbers = period.numbers_in(volume)
+    so_far = extent else numbers
+    extent = Numbers {
+      volume,
+      first: min(so_far.first, numbers.first),
+      last: max(so_far.last, numbers.last),
+    }
+  }
+
+  extent
+}
+
+// Returns an issue for each number of the periods that isn't an exception.
+fn single_issues(periods: [Period], exceptions: [Numbers]) -> List<Issue> {
+  proved require every period in periods { is_sound(period) }
+  claim every issue: Issue {
+    if is_single_number(issue) and not is_among(exceptions, issue.volume, issue.first) {
+      result.count_of(issue) == times_scheduled(periods, issue)
+    }
+  }
+
+  claim every issue: Issue {
+    result.has(issue)
+      == (is_single_number(issue)
+        and (any period in periods { is_scheduled(period, issue.volume, issue.first) })
+        and not is_among(exceptions, issue.volume, issue.first))
   }
 
   exceptions_by_volume = exceptions.group_by(numbers => numbers.volume)
@@ -179,7 +308,6 @@ fn single_issues(periods: [Period], exceptions: [Numbers]) -> List<Issue> fails 
       }
     }
 
-    period.check()
     spec before = issues
     for offset in 0..period.last_volume - period.first_volume + 1 {
       invariant every issue: Issue {

@@ -21,6 +21,37 @@ test "special issues replace their numbers, and supplements come last" {
   expect listed(history) == "v.1 no.0, v.1 no.1/2, v.1 no.3, v.1 no.4/5, v.1 suppl.1"
 }
 
+fn running_on(first_volume: Int, last_volume: Int, size: Int, start: Int) -> Period {
+  Period { ..period(first_volume, last_volume, size), continuous_from: start }
+}
+
+test "a combined issue replaces its numbers in each volume that it spans" {
+  expect listed(History { periods: [running_on(1, 5, 1, 1)], special_issues: [combined(3, 2, 4)] })
+    == "v.1 no.1, v.3 no.2/4, v.5 no.5"
+
+  // The numbering begins to run on at v.2, and the history may already skip the other number.
+  expect listed(History {
+    periods: [period(1, 1, 2), running_on(2, 2, 2, 3)],
+    special_issues: [combined(1, 2, 3)],
+    unpublished: each([], [skip(2, 3, 3)]),
+  }) == "v.1 no.1, v.1 no.2/3, v.2 no.4"
+}
+
+test "a special issue that doesn't span two volumes takes nothing from the other" {
+  // The numbering starts again, in a volume that may change its frequency after no.2.
+  steady: List<Period> = [period(1, 1, 2), period(2, 2, 3)]
+  changing: List<Period> = [period(1, 1, 2), period(2, 2, 2), running_on(2, 2, 1, 3)]
+  periods = each(steady, changing)
+  expect listed(History { periods, special_issues: [combined(1, 2, 3)] })
+    == "v.1 no.1, v.1 no.2/3, v.2 no.1, v.2 no.2, v.2 no.3"
+
+  // A number that was used twice, and a supplement.
+  expect listed(History {
+    periods: [running_on(1, 2, 1, 1)],
+    special_issues: [number(1, 2), Issue { ..combined(1, 1, 2), series: :supplement }],
+  }) == "v.1 no.1, v.1 no.2, v.1 suppl.1/2, v.2 no.2"
+}
+
 test "unpublished numbers are left out, even if they overlap or run past the volume" {
   history = History {
     periods: [period(1, 2, 4)],
