@@ -81,3 +81,20 @@ func TestTwoShelfListsInOneFile(t *testing.T) {
 		t.Errorf("got %q, %v", out.String(), err)
 	}
 }
+
+// If only the second list were read, no.2 would be reported as missing.
+func TestTwoListsOfUnpublishedNumbers(t *testing.T) {
+	path := filepath.Join(t.TempDir(), "record.json")
+	record := `{"Statement": "v.1 no.1", "History": {
+		"Periods": [{"FirstVolume": 1, "LastVolume": 2, "NumbersPerVolume": 4}],
+		"Unpublished": [{"Volume": 1, "First": 2, "Last": 2}],
+		"Unpublished": [{"Volume": 2, "First": 3, "Last": 3}]}}`
+	if err := os.WriteFile(path, []byte(record), 0o600); err != nil {
+		t.Fatal(err)
+	}
+
+	got, err := catalog(path, "has 1 2")
+	if err == nil || err.Error() != path+`: field "Unpublished" is given twice` || got != "" {
+		t.Errorf("got %q, %v", got, err)
+	}
+}
