@@ -2,8 +2,11 @@ package main
 
 import (
 	"errors"
+	"fmt"
+	"io"
 	"os"
 	"path/filepath"
+	"regexp"
 	"strings"
 	"testing"
 
@@ -96,5 +99,35 @@ func TestTwoListsOfUnpublishedNumbers(t *testing.T) {
 	got, err := catalog(path, "has 1 2")
 	if err == nil || err.Error() != path+`: field "Unpublished" is given twice` || got != "" {
 		t.Errorf("got %q, %v", got, err)
+	}
+}
+
+// Whichever field is repeated, and in whatever case, one of its values would be lost.
+func TestNoFieldCanBeGivenTwice(t *testing.T) {
+	const shelf = "../../samples/shelf.json"
+	path := filepath.Join(t.TempDir(), "changed.json")
+	for sample, args := range map[string][]string{
+		gazette: {path, "summarize", shelf},
+		shelf:   {gazette, "summarize", path},
+	} {
+		data, err := os.ReadFile(sample)
+		if err != nil {
+			t.Fatal(err)
+		}
+		text := string(data)
+		for _, field := range regexp.MustCompile(`"(\w+)":`).FindAllStringSubmatchIndex(text, -1) {
+			name := text[field[2]:field[3]]
+			escaped := fmt.Sprintf(`\u%04x%s`, name[0], name[1:])
+			for _, spelling := range []string{name, strings.ToLower(name), strings.ToUpper(name), escaped} {
+				changed := text[:field[0]] + `"` + spelling + `": null, ` + text[field[0]:]
+				if err := os.WriteFile(path, []byte(changed), 0o600); err != nil {
+					t.Fatal(err)
+				}
+				want := fmt.Sprintf("%s: field %q is given twice", path, name)
+				if err := run(args, io.Discard); err == nil || err.Error() != want {
+					t.Errorf("%s, %s at byte %d: got %v, want %s", sample, spelling, field[0], err, want)
+				}
+			}
+		}
 	}
 }
