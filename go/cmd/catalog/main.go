@@ -8,7 +8,9 @@ import (
 	"fmt"
 	"io"
 	"os"
+	"slices"
 	"strconv"
+	"strings"
 
 	"holdings"
 )
@@ -103,7 +105,7 @@ func (r record) summarize(shelfPath string, out io.Writer) error {
 	return err
 }
 
-// load refuses unknown fields, since a misspelled one would silently change the history.
+// load refuses unknown and repeated fields, since either would silently change the history.
 func load(path string, value any) error {
 	data, err := os.ReadFile(path)
 	if err != nil {
@@ -117,5 +119,37 @@ func load(path string, value any) error {
 	if _, err := decoder.Token(); err != io.EOF {
 		return fmt.Errorf("%s: there's more after the JSON value", path)
 	}
+	if err := checkFieldsDiffer(json.NewDecoder(bytes.NewReader(data))); err != nil {
+		return fmt.Errorf("%s: %w", path, err)
+	}
 	return nil
+}
+
+// checkFieldsDiffer reads one JSON value, and fails if an object in it has a field twice. Like
+// encoding/json, it ignores the case of a name.
+func checkFieldsDiffer(decoder *json.Decoder) error {
+	opening, err := decoder.Token()
+	if _, hasParts := opening.(json.Delim); !hasParts {
+		return err
+	}
+
+	var seen []string
+	for decoder.More() {
+		if opening == json.Delim('{') {
+			key, err := decoder.Token()
+			if err != nil {
+				return err
+			}
+			name := key.(string)
+			if slices.ContainsFunc(seen, func(other string) bool { return strings.EqualFold(name, other) }) {
+				return fmt.Errorf("field %q is given twice", name)
+			}
+			seen = append(seen, name)
+		}
+		if err := checkFieldsDiffer(decoder); err != nil {
+			return err
+		}
+	}
+	_, err = decoder.Token()
+	return err
 }
