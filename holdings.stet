@@ -171,7 +171,8 @@ export fn summarize(shelf: [Issue], history: History) -> Summary fails Problem {
 
   claim if succeeds { is_compact(read_ranges(result.statement), result.missing) }
 
-  // What's missing is all that was published and isn't held, and nothing else.
+  // What's missing is all that was published and isn't held, once each, and nothing else.
+  claim if succeeds { are_in_order(result.missing) }
   claim if succeeds {
     every issue: Issue {
       result.missing.has(issue) == (was_published(history, issue) and not shelf.has(issue))
