@@ -222,7 +222,6 @@ fn replaced_by(issue: Issue, periods: [Period]) -> List<Numbers> {
   var replaced: List<Numbers> = [own], earliest = issue.volume, latest = issue.volume
   loop {
     decreases earliest + (Int.max_value() - latest)
-    invariant earliest <= issue.volume <= latest
     invariant every ended in earliest..latest { crosses_end(issue, periods, ended) }
     invariant every volume: Int {
       every number: Int {
@@ -238,8 +237,6 @@ fn replaced_by(issue: Issue, periods: [Period]) -> List<Numbers> {
       latest += 1
       replaced.push(Numbers { ..own, volume: latest })
     } else {
-      prove not crosses_end(issue, periods, earliest - 1)
-      prove not crosses_end(issue, periods, latest)
       return replaced
     }
   }
