@@ -2,6 +2,27 @@
 
 ## Open questions about the spec
 
+- **Should a volume that's still coming out be written bare?** It is, if all of it so far is held. So
+  `v.12 no.1-3` is written `v.12`, and once no.4 is added to the history, the stored statement claims
+  no.4 too, whether or not it arrived. The catalog has to write it afresh. The alternative is for a
+  history to mark that volume, so that it keeps its numbers.
+- **Should a history's entries have to fit its periods?** They don't, so a typo can pass. A skipped
+  number under the wrong volume is still reported as missing from the right one. So is the part of a
+  skipped run that goes past its volume's end, even where the numbering runs on. The alternative is
+  to refuse such entries, and with them a skip that's meant as "the rest of this volume".
+- **How should an issue of two volumes be named?** `v.8 no.12/v.9 no.1` can't be read, or put in a
+  history, which has to list one half as unpublished. Where the numbering runs on, `v.2 no.24/25`
+  works. Either way, someone who asks for it under the other volume is told that it wasn't published.
+  The alternative is an issue with a volume at each end.
+- **Does a range that begins at a supplement take in regular issues?** Yes, so `v.5 suppl.1-` claims
+  all of v.6 onward. If the catalog means only the supplements, it will be read as owning too much.
+  The alternative is to refuse it.
+- **Do the catalog's statements have commas inside numbers?** They're read as separators, so
+  `no.1,234` is no.1 and no.234, if the volume has both. The alternative is to refuse a comma that
+  has a digit before it and three after.
+- **Should calls share one memory limit?** Each has its own, so six lookups at once on a history with
+  millions of mistyped volumes took 4 GB before they were stopped. The catalog can lower
+  `MemoryLimit`. The alternative is a lower default, or a limit on the issues in a history.
 - **Does a bare volume include its supplements?** The spec shows a volume bare only when "every issue
   published in it is held", and a supplement is an issue, so yes. `v.8` means the supplements too, and
   a volume that lacks only a supplement is written `v.8 no.1-12`. If the catalog's old statements

@@ -83,10 +83,15 @@ The last two forms are read, but never written. A statement's range runs across 
 never published, so `no.5-7` is how no.5 and no.7 are written if there was no no.6. The sentence's
 ranges never do. NOTES.md has the finer points, and the open questions.
 
+A statement means what it does under the history that's passed with it. If you add an issue to a
+volume that's written bare, the stored statement takes in that issue too. So when a history changes,
+call `Summarize` again, with what's really on the shelf.
+
 ## What's proved, and what isn't
 
 Proved, for every history, statement and shelf list, unless memory runs out:
-- The issues that count as published are exactly those that the history describes.
+- The issues that count as published are exactly those that the history describes. A skipped number
+  or a special issue is taken as it's given, even if it lies outside the periods.
 - A history is refused exactly when it's malformed or contradicts itself. With any other, a statement
   is refused exactly when it can't be read, or a range runs backwards, or an end of one wasn't
   published. A shelf list is refused exactly when it has an issue that wasn't published.
@@ -95,15 +100,15 @@ Proved, for every history, statement and shelf list, unless memory runs out:
 - The ranges of a written statement cover exactly the issues supplied, and have a volume without
   issue numbers exactly when every issue published in it is held. No two of them could be one run of
   whole volumes, or one run inside a volume's numbers or supplements.
-- `Missing` has exactly the published issues that aren't on the shelf.
+- `Missing` has exactly the published issues that aren't on the shelf, once each and in shelf order.
 - The sentence is the wording, in src/wording.stet, of gaps that take in every missing issue. Every
   number and volume inside those gaps was published, and none is on the shelf. It says that the
   library has every issue exactly when it does.
 - Every call ends, and none panics, except for the check below.
 
 Checked on every call: the text of a written statement reads back as those ranges. If it didn't, the
-call would end with `ErrStopped`. So any statement that you get expands to exactly your shelf list.
-That this check never fails is only tested.
+call would end with `ErrStopped`. So any statement that you get expands to exactly your shelf list,
+under the same history. That this check never fails is only tested.
 
 Only tested:
 - Which texts can be read, and as which ranges. The proofs take the reader's word for that. Its table
