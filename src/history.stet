@@ -23,6 +23,8 @@ pub data History {
   special_issues: List<Issue> = [],
   // Numbers that were skipped.
   unpublished: List<Numbers> = [],
+  // Volumes that may gain more issues, so a statement always gives their numbers.
+  still_coming_out: List<Int> = [],
 }
 
 // Whether the history says that this very issue came out. It's the meaning of a History.

@@ -26,3 +26,15 @@ pub fn gazette() -> History {
     unpublished: [skip(9, 6, 6)],
   }
 }
+
+// A monthly that has brought out `so_far` numbers of v.12.
+pub fn monthly(so_far: Int) -> History {
+  History { periods: [period(1, 11, 12), period(12, 12, so_far)] }
+}
+
+pub fn quarterly() -> History {
+  History {
+    periods: [period(1, 7, 4)],
+    special_issues: [supplement(5, 1), supplement(5, 2), supplement(7, 1)],
+  }
+}
