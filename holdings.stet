@@ -169,6 +169,13 @@ export fn summarize(shelf: [Issue], history: History) -> Summary fails Problem {
     }
   }
 
+  // A volume that's still coming out is never shown without them.
+  claim if succeeds {
+    every range in read_ranges(result.statement) {
+      every volume in history.still_coming_out { not shows_bare(range, volume) }
+    }
+  }
+
   claim if succeeds { is_compact(read_ranges(result.statement), result.missing) }
 
   // What's missing is all that was published and isn't held, once each, and nothing else.
@@ -216,6 +223,34 @@ export fn summarize(shelf: [Issue], history: History) -> Summary fails Problem {
     statement: write_ranges(held_ranges(magazine, is_held)),
     sentence: describe_gaps(gaps),
     missing,
+  }
+}
+
+// Whether `later` has all the issues of `history`, and any others are later numbers or later
+// supplements of volumes that were still coming out.
+spec fn has_grown(history: History, later: History) -> Bool {
+  (every issue: Issue {
+    not was_published(history, issue) or was_published(later, issue)
+  })
+    and every issue: Issue {
+      if was_published(later, issue) and not was_published(history, issue) {
+        history.still_coming_out.has(issue.volume) and every earlier: Issue {
+          if was_published(history, earlier)
+              and (earlier.volume, earlier.series) == (issue.volume, issue.series) {
+            earlier.last < issue.first
+          }
+        }
+      }
+    }
+}
+
+// A stored statement is still accepted, and still means the same shelf, as those volumes grow.
+pub proof fn statement_outlasts_growth(shelf: [Issue], history: History, later: History) {
+  require is_valid(history) and every issue in shelf { was_published(history, issue) }
+  require is_valid(later) and has_grown(history, later)
+  claim is_sound(summarize(shelf, history).statement, later)
+  claim every issue: Issue {
+    expand(summarize(shelf, history).statement, later).has(issue) == shelf.has(issue)
   }
 }
 

@@ -114,12 +114,13 @@ fn dashed(labels: [Text]) -> Text {
   if labels.size == 1 { labels[0] } else { "{labels[0]}-{labels[labels.size - 1]}" }
 }
 
-// Complete volumes are bare, and there's a break only where something published is missing.
-fn plain_statement(entries: [Entry]) -> Text {
+// Complete volumes are bare, unless they're still coming out, and there's a break only where
+// something published is missing.
+fn plain_statement(model: Model) -> Text {
   var parts = List<Text>(), complete = List<Text>()
-  for in_volume in entries.chunks_by(entry => entry.issue.volume) {
+  for in_volume in model.entries.chunks_by(entry => entry.issue.volume) {
     volume = in_volume[0].issue.volume
-    if in_volume.all(entry => entry.is_held) {
+    if in_volume.all(entry => entry.is_held) and not model.history.still_coming_out.has(volume) {
       complete.push("{volume}")
       continue
     }
@@ -196,7 +197,7 @@ fn compare(model: Model) {
   missing = published.filter(issue => not held.has(issue))
 
   summary = summarize(held.reversed() + held.first_items(1), model.history)
-  expect summary.statement == plain_statement(model.entries)
+  expect summary.statement == plain_statement(model)
   expect expand(summary.statement, model.history) == held
   expect summary.missing == missing
   expect reported_missing(summary.sentence, published) == numbers_on(missing)
@@ -208,6 +209,29 @@ test "a summary agrees with the model" (volumes: Volumes, is_continuous: Bool) {
 
 test "each number that runs on is in one issue, wherever the volumes end" (runs: Runs) {
   compare(lay_out_runs(runs))
+}
+
+test "a statement outlasts the growth of the volumes that were still coming out" (
+  volumes: Volumes,
+  choices: List<u8>,
+) {
+  var model = lay_out(volumes, false), grown = volumes
+  if model.entries.is_empty() { return }
+
+  for choice in choices.first_items(3) {
+    volume = model.entries[Int(choice) % model.entries.size].issue.volume
+    model.history.still_coming_out.push(volume)
+
+    plan = grown[volume - 1]
+    grown[volume - 1] = Volume {
+      regular: (plan.regular + [Slot.missing]).first_items(5),
+      supplements: (plan.supplements + [Slot.missing]).first_items(3),
+    }
+  }
+
+  compare(model)
+  held = model.entries.filter(entry => entry.is_held).map(entry => entry.issue)
+  expect expand(summarize(held, model.history).statement, lay_out(grown, false).history) == held
 }
 
 // Random shelves seldom have runs of complete volumes, so this tries them all.
@@ -234,7 +258,7 @@ test "every small magazine agrees with the model" {
 
 test "a lookup agrees with the model" (volumes: Volumes, is_continuous: Bool) {
   model = lay_out(volumes, is_continuous)
-  statement = plain_statement(model.entries)
+  statement = plain_statement(model)
   for volume in 0..=volumes.size + 1 {
     for series in Series.all {
       for number in 0..=16 {
