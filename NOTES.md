@@ -2,10 +2,6 @@
 
 ## Open questions about the spec
 
-- **Should a volume that's still coming out be written bare?** It is, if all of it so far is held. So
-  `v.12 no.1-3` is written `v.12`, and once no.4 is added to the history, the stored statement claims
-  no.4 too, whether or not it arrived. The catalog has to write it afresh. The alternative is for a
-  history to mark that volume, so that it keeps its numbers.
 - **Should a history's entries have to fit its periods?** They don't, so a typo can pass. A skipped
   number under the wrong volume is still reported as missing from the right one. So is the part of a
   skipped run that goes past its volume's end, even where the numbering runs on. The alternative is
@@ -41,6 +37,8 @@
 4. Every published issue that isn't held is reported as missing, and no issue that's held is.
 5. A cardholder is told that the library has an issue exactly when the statement covers it.
 6. What can't be read, or doesn't fit the history, is refused with the reason. Nothing is skipped.
+7. A statement written while a volume was listed as still coming out expands to the same issues after
+   that volume gains later numbers or later supplements.
 
 ## Other rules that a user would notice
 
@@ -60,6 +58,8 @@
 - A blank statement means that nothing is held, and an empty shelf gives a blank statement.
 - An issue that isn't in the history yet counts as not published. A history that has a volume in
   progress gives just the numbers that are out, and a bare volume means just those.
+- A history is refused if it lists a volume as still coming out, and has no issue of it. Any issue
+  will do, even a supplement. Any volume may be listed, v.0 too, and a repeat is harmless.
 - A history is refused if two issues of one volume share a number, or a special issue has a number
   that's listed as unpublished in its volume. A special issue may lie outside the periods, as a pilot
   no.0 does.

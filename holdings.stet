@@ -107,17 +107,22 @@ pub data Summary {
   missing: List<Issue>,
 }
 
-// Whether only a volume that lacks an issue has issue numbers, and no two ranges could be written
-// as one simple range without taking in an issue that's missing.
-spec fn is_compact(ranges: [Range], missing: [Issue]) -> Bool {
+// Whether only a volume that lacks an issue, or is still coming out, has issue numbers. And no two
+// ranges could be written as one simple range, without taking in an issue that's missing or showing
+// such a volume bare.
+spec fn is_compact(ranges: [Range], missing: [Issue], still_coming_out: [Int]) -> Bool {
   (every range in ranges {
     is_simple(range)
-      and (range.from is not :issue(from) or any issue in missing { issue.volume == from.volume })
+      and (range.from is not :issue(from)
+        or still_coming_out.has(from.volume)
+        or any issue in missing { issue.volume == from.volume })
   })
     and every j in 0..ranges.size {
       every i in 0..j {
         joined = Range { from: ranges[i].from, to: ranges[j].to }
-        not is_simple(joined) or any issue in missing { covers(joined, issue) }
+        not is_simple(joined)
+          or (any volume in still_coming_out { shows_bare(joined, volume) })
+          or any issue in missing { covers(joined, issue) }
       }
     }
 }
@@ -154,6 +159,7 @@ export fn summarize(shelf: [Issue], history: History) -> Summary fails Problem {
   }
 
   // The statement expands to exactly the issues supplied.
+  claim if succeeds { is_sound(result.statement, history) }
   claim if succeeds {
     every issue: Issue {
       expand(result.statement, history).has(issue) == shelf.has(issue)
@@ -176,7 +182,9 @@ export fn summarize(shelf: [Issue], history: History) -> Summary fails Problem {
     }
   }
 
-  claim if succeeds { is_compact(read_ranges(result.statement), result.missing) }
+  claim if succeeds {
+    is_compact(read_ranges(result.statement), result.missing, history.still_coming_out)
+  }
 
   // What's missing is all that was published and isn't held, once each, and nothing else.
   claim if succeeds { are_in_order(result.missing) }
@@ -220,7 +228,7 @@ export fn summarize(shelf: [Issue], history: History) -> Summary fails Problem {
   }
 
   Summary {
-    statement: write_ranges(held_ranges(magazine, is_held)),
+    statement: write_ranges(held_ranges(magazine, is_held, history.still_coming_out)),
     sentence: describe_gaps(gaps),
     missing,
   }
@@ -246,12 +254,38 @@ spec fn has_grown(history: History, later: History) -> Bool {
 
 // A stored statement is still accepted, and still means the same shelf, as those volumes grow.
 pub proof fn statement_outlasts_growth(shelf: [Issue], history: History, later: History) {
-  require is_valid(history) and every issue in shelf { was_published(history, issue) }
   require is_valid(later) and has_grown(history, later)
-  claim is_sound(summarize(shelf, history).statement, later)
-  claim every issue: Issue {
-    expand(summarize(shelf, history).statement, later).has(issue) == shelf.has(issue)
+  claim if summarize(shelf, history) returns summary {
+    is_sound(summary.statement, later) and every issue: Issue {
+      expand(summary.statement, later).has(issue) == shelf.has(issue)
+    }
   }
+
+  if summarize(shelf, history) returns summary {
+    prove is_sound(summary.statement, history)
+    if read_ranges(summary.statement) returns ranges {
+      prove every issue: Issue {
+        shelf.has(issue) == (was_published(history, issue) and any_covers(ranges, issue))
+      }
+
+      prove every range in ranges { is_unchanged(range, history, later) } by {
+        range_outlasts_growth(range, history, later)
+      }
+    }
+  }
+}
+
+// Whether a range still fits, and takes in no issue that's new.
+spec fn is_unchanged(range: Range, history: History, later: History) -> Bool {
+  fits(later, range) and every issue: Issue {
+    if was_published(later, issue) and covers(range, issue) { was_published(history, issue) }
+  }
+}
+
+proof fn range_outlasts_growth(range: Range, history: History, later: History) {
+  require has_grown(history, later), fits(history, range), is_simple(range)
+  require every volume in history.still_coming_out { not shows_bare(range, volume) }
+  claim is_unchanged(range, history, later)
 }
 
 // What `missing_ranges` claims of a gap makes it true of the shelf and the history.

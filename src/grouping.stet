@@ -2,22 +2,30 @@
 
 import ./issue { Issue, carries }
 import ./magazine { Magazine }
-import ./range { Place, Range, any_covers, covers }
+import ./range { Place, Range, any_covers, covers, shows_bare }
 
 // What a range does when it comes to a number or a volume that was never published.
 type AtUnpublished = run_across | stop
 
 // Returns the ranges of a statement. They run across what was never published, since a break there
-// would look like a gap.
-pub fn held_ranges(magazine: Magazine, is_held: [Bool]) -> List<Range> {
+// would look like a gap. The volumes in `never_bare` keep their numbers even if they're complete.
+pub fn held_ranges(magazine: Magazine, is_held: [Bool], never_bare: [Int]) -> List<Range> {
   proved require is_held.size == magazine.issues.size
+  proved require every volume in never_bare {
+    any issue in magazine.issues { issue.volume == volume }
+  }
+
   claim every at, issue in magazine.issues { any_covers(result, issue) == is_held[at] }
   claim every range in result { is_simple(range) and magazine.fits(range) }
   claim every range in result { has_full_ends(magazine.issues, range) }
-  claim every range in result { needs_its_numbers(magazine.issues, is_held, range) }
-  claim are_kept_apart(magazine.issues, is_held, result)
+  claim every range in result {
+    needs_its_numbers(magazine.issues, is_held, never_bare, range)
+  }
 
-  group(magazine, is_held, :run_across)
+  claim every range in result { shows_none_bare(range, never_bare) }
+  claim are_kept_apart(magazine.issues, is_held, never_bare, result)
+
+  group(magazine, is_held, never_bare, :run_across)
 }
 
 // Returns the gaps. They stop at what was never published, since "numbers 5 to 7" would report a
@@ -29,12 +37,21 @@ pub fn missing_ranges(magazine: Magazine, is_held: [Bool]) -> List<Range> {
   claim every range in result { has_full_ends(magazine.issues, range) }
   claim every range in result { is_all_published(magazine.issues, range) }
 
-  group(magazine, is_held.map(held => not held), :stop)
+  group(magazine, is_held.map(held => not held), [], :stop)
 }
 
 // Returns ranges that cover exactly the marked issues, in shelf order.
-fn group(magazine: Magazine, marks: [Bool], at_unpublished: AtUnpublished) -> List<Range> {
+fn group(
+  magazine: Magazine,
+  marks: [Bool],
+  never_bare: [Int],
+  at_unpublished: AtUnpublished,
+) -> List<Range> {
   proved require marks.size == magazine.issues.size
+  proved require every volume in never_bare {
+    any issue in magazine.issues { issue.volume == volume }
+  }
+
   claim every at, issue in magazine.issues { any_covers(result, issue) == marks[at] }
   claim every range in result { is_simple(range) and magazine.fits(range) }
   claim every range in result { has_full_ends(magazine.issues, range) }
@@ -42,19 +59,23 @@ fn group(magazine: Magazine, marks: [Bool], at_unpublished: AtUnpublished) -> Li
     every range in result { is_all_published(magazine.issues, range) }
   }
 
-  claim every range in result { needs_its_numbers(magazine.issues, marks, range) }
-  claim if at_unpublished is :run_across { are_kept_apart(magazine.issues, marks, result) }
+  claim every range in result { needs_its_numbers(magazine.issues, marks, never_bare, range) }
+  claim every range in result { shows_none_bare(range, never_bare) }
+  claim if at_unpublished is :run_across {
+    are_kept_apart(magazine.issues, marks, never_bare, result)
+  }
 
   issues = magazine.issues
-  partial = partial_volumes(issues, marks)
+  numbered = numbered_volumes(issues, marks, never_bare)
   var ranges = List<Range>(), first = 0
   while first < issues.size {
     decreases issues.size - first
     invariant every at, issue in issues { any_covers(ranges, issue) == (at < first and marks[at]) }
-    invariant every range in ranges { needs_its_numbers(issues, marks, range) }
+    invariant every range in ranges { needs_its_numbers(issues, marks, never_bare, range) }
+    invariant every range in ranges { shows_none_bare(range, never_bare) }
     invariant if at_unpublished is :run_across {
-      are_kept_apart(issues, marks, ranges)
-        and every range in ranges { is_closed(range, issues, marks, partial, first) }
+      are_kept_apart(issues, marks, never_bare, ranges)
+        and every range in ranges { is_closed(range, issues, marks, never_bare, numbered, first) }
     }
 
     if not marks[first] {
@@ -62,15 +83,15 @@ fn group(magazine: Magazine, marks: [Bool], at_unpublished: AtUnpublished) -> Li
       continue
     }
 
-    is_whole = not partial.has(issues[first].volume)
+    is_whole = not numbered.has(issues[first].volume)
     var last = first
     while last + 1 < issues.size
         and marks[last + 1]
-        and joins(issues[last], issues[last + 1], partial, at_unpublished) {
+        and joins(issues[last], issues[last + 1], numbered, at_unpublished) {
       invariant first <= last < issues.size
       invariant every at in first..=last { marks[at] }
       invariant if is_whole {
-        not partial.has(issues[last].volume)
+        every at in first..=last { not numbered.has(issues[at].volume) }
       } else {
         are_alike(issues[first], issues[last])
       }
@@ -83,7 +104,10 @@ fn group(magazine: Magazine, marks: [Bool], at_unpublished: AtUnpublished) -> Li
     }
 
     run = range_of(issues[first], issues[last], is_whole)
-    prove if at_unpublished is :run_across { is_closed(run, issues, marks, partial, last + 1) }
+    prove if at_unpublished is :run_across {
+      is_closed(run, issues, marks, never_bare, numbered, last + 1)
+    }
+
     ranges.push(run)
     first = last + 1
   }
@@ -119,16 +143,33 @@ pub spec fn is_all_published(issues: [Issue], range: Range) -> Bool {
   }
 }
 
-// Whether a range is whole volumes, or else is in a volume that has an unmarked issue.
-pub spec fn needs_its_numbers(issues: [Issue], marks: [Bool], range: Range) -> Bool {
+pub spec fn shows_none_bare(range: Range, volumes: [Int]) -> Bool {
+  every volume in volumes { not shows_bare(range, volume) }
+}
+
+// Whether a range is whole volumes, or else is in one that's never bare or has an unmarked issue.
+pub spec fn needs_its_numbers(
+  issues: [Issue],
+  marks: [Bool],
+  never_bare: [Int],
+  range: Range,
+) -> Bool {
   range.from is not :issue(from)
+    or never_bare.has(from.volume)
     or any at, issue in issues { issue.volume == from.volume and marks.get(at) == false }
 }
 
 // Whether no two of the ranges could be written as one simple range.
-pub spec fn are_kept_apart(issues: [Issue], marks: [Bool], ranges: [Range]) -> Bool {
+pub spec fn are_kept_apart(
+  issues: [Issue],
+  marks: [Bool],
+  never_bare: [Int],
+  ranges: [Range],
+) -> Bool {
   every j in 0..ranges.size {
-    every i in 0..j { cannot_join(issues, marks, ranges[i].from, ranges[j].to) }
+    every i in 0..j {
+      cannot_join(issues, marks, never_bare, ranges[i].from, ranges[j].to)
+    }
   }
 }
 
@@ -137,29 +178,38 @@ spec fn is_closed(
   range: Range,
   issues: [Issue],
   marks: [Bool],
-  partial: Set<Int>,
+  never_bare: [Int],
+  numbered: Set<Int>,
   start: Int,
 ) -> Bool {
   every at, issue in issues {
-    end: Place = if partial.has(issue.volume) { :issue(issue) } else { :volume(issue.volume) }
-    at < start or cannot_join(issues, marks, range.from, end)
+    end: Place = if numbered.has(issue.volume) { :issue(issue) } else { :volume(issue.volume) }
+    at < start or cannot_join(issues, marks, never_bare, range.from, end)
   }
 }
 
-spec fn cannot_join(issues: [Issue], marks: [Bool], from: Place, to: Place?) -> Bool {
+spec fn cannot_join(
+  issues: [Issue],
+  marks: [Bool],
+  never_bare: [Int],
+  from: Place,
+  to: Place?,
+) -> Bool {
   not is_simple(Range { from, to })
+    or not shows_none_bare(Range { from, to }, never_bare)
     or any at, issue in issues { covers(Range { from, to }, issue) and marks.get(at) == false }
 }
 
-// Returns the volumes that have an unmarked issue.
-fn partial_volumes(issues: [Issue], marks: [Bool]) -> Set<Int> {
+// Returns the volumes that have an unmarked issue, along with those that are never bare.
+fn numbered_volumes(issues: [Issue], marks: [Bool], never_bare: [Int]) -> Set<Int> {
   proved require marks.size == issues.size
   claim every at, issue in issues { marks[at] or result.has(issue.volume) }
+  claim every volume in never_bare { result.has(volume) }
   claim every volume in result {
-    any at, issue in issues { issue.volume == volume and not marks[at] }
+    never_bare.has(volume) or any at, issue in issues { issue.volume == volume and not marks[at] }
   }
 
-  var volumes = Set<Int>()
+  var volumes = Set.of(never_bare)
   for at, issue in issues {
     if not marks[at] { volumes.add(issue.volume) }
   }
@@ -168,14 +218,14 @@ fn partial_volumes(issues: [Issue], marks: [Bool]) -> Set<Int> {
 }
 
 // Whether a range that has reached `issue` may go on to the marked issue that's shelved next.
-fn joins(issue: Issue, next: Issue, partial: Set<Int>, at_unpublished: AtUnpublished) -> Bool {
+fn joins(issue: Issue, next: Issue, numbered: Set<Int>, at_unpublished: AtUnpublished) -> Bool {
   proved require issue.is_well_formed() and next.is_well_formed()
 
   may_skip = at_unpublished is :run_across
-  if partial.has(issue.volume) {
+  if numbered.has(issue.volume) {
     are_alike(issue, next) and (may_skip or issue.runs_into(next))
   } else {
-    not partial.has(next.volume) and (may_skip or next.volume - issue.volume <= 1)
+    not numbered.has(next.volume) and (may_skip or next.volume - issue.volume <= 1)
   }
 }
 

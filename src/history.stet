@@ -111,9 +111,15 @@ pub spec fn is_unpublished(history: History, issue: Issue) -> Bool {
   }
 }
 
-// Whether a history is well formed, and doesn't contradict itself. Two periods may share a volume,
-// but can't both bring out one number.
+// Whether a history is well formed, and doesn't contradict itself.
 pub spec fn is_valid(history: History) -> Bool {
+  is_consistent(history) and every volume in history.still_coming_out {
+    any issue: Issue { was_published(history, issue) and issue.volume == volume }
+  }
+}
+
+// Two periods may share a volume, but can't both bring out one number.
+spec fn is_consistent(history: History) -> Bool {
   (every period in history.periods { is_sound(period) })
     and (every skipped in history.unpublished { is_sound_skip(skipped) })
     and (every issue in history.special_issues {
@@ -159,7 +165,26 @@ pub fn History.issues(self) -> List<Issue> fails Problem {
 
   @check_exceptions()
   for period in @periods { period.check() }
-  in_shelf_order(@special_issues + single_issues(@periods, @exceptions()))
+  issues = in_shelf_order(@special_issues + single_issues(@periods, @exceptions()))
+  check_still_coming_out(@still_coming_out, issues)
+  issues
+}
+
+// A mistyped volume would leave the real one to be written bare.
+fn check_still_coming_out(volumes: [Int], issues: [Issue]) fails Problem {
+  proved require are_in_order(issues)
+  claim succeeds == every volume in volumes {
+    any issue in issues { issue.volume == volume }
+  }
+
+  claim if fails { fails Problem { reason: :bad_history, .. } }
+
+  for volume in volumes {
+    at = issues.partition_point(issue => issue.volume < volume)
+    if at == issues.size or issues[at].volume != volume {
+      fail bad_history("lists v.{volume} as still coming out, but has no issue of it")
+    }
+  }
 }
 
 fn History.check_exceptions(self) fails Problem {
