@@ -83,9 +83,37 @@ The last two forms are read, but never written. A statement's range runs across 
 never published, so `no.5-7` is how no.5 and no.7 are written if there was no no.6. The sentence's
 ranges never do. NOTES.md has the finer points, and the open questions.
 
-A statement means what it does under the history that's passed with it. If you add an issue to a
-volume that's written bare, the stored statement takes in that issue too. So when a history changes,
-call `Summarize` again, with what's really on the shelf.
+## Volumes that are still coming out
+
+A statement means what it does under the history that's passed with it, so a bare volume takes in any
+issue that's added to it later. To prevent that, list the volume in the history's `StillComingOut`.
+It's then always written with its numbers, and never inside a run of whole volumes.
+
+```go
+history := holdings.History{
+	Periods: []holdings.Period{
+		{FirstVolume: 1, LastVolume: 11, NumbersPerVolume: 12},
+		{FirstVolume: 12, LastVolume: 12, NumbersPerVolume: 3},
+	},
+	StillComingOut: []int{12},
+}
+// A full shelf is written "v.1-11, v.12 no.1-3", and not "v.1-12".
+```
+
+A catalog record says `"StillComingOut": [12]` in its history. go/samples/bulletin.json lists its v.2:
+
+```sh
+go run ./cmd/catalog samples/bulletin.json summarize samples/bulletin-shelf.json
+```
+```text
+v.1, v.2 no.1-2
+The library has every issue that was published.
+```
+
+The list doesn't change what's missing, or how a statement is read: `v.12` and `v.12-` still mean all
+that's out so far. So call `Summarize` again, with what's really on the shelf, for a statement that
+was stored before its volume was listed. Do the same after any change to a history other than a
+listed volume's later numbers or supplements.
 
 ## What's proved, and what isn't
 
@@ -98,8 +126,11 @@ Proved, for every history, statement and shelf list, unless memory runs out:
 - Which of the three kinds of refusal you get always names a fault that's really there.
 - `Expand` and `LookUp` give exactly the published issues that a statement's ranges cover.
 - The ranges of a written statement cover exactly the issues supplied, and have a volume without
-  issue numbers exactly when every issue published in it is held. No two of them could be one run of
-  whole volumes, or one run inside a volume's numbers or supplements.
+  issue numbers exactly when every issue published in it is held, and it isn't listed as still coming
+  out. No two of them could be one run of such volumes, or one run inside a volume's numbers or
+  supplements.
+- A written statement is still accepted, and expands to the same issues, under any valid history that
+  differs only in having later numbers or later supplements of the volumes that were listed.
 - `Missing` has exactly the published issues that aren't on the shelf, once each and in shelf order.
 - The sentence is the wording, in src/wording.stet, of gaps that take in every missing issue. Every
   number and volume inside those gaps was published, and none is on the shelf. It says that the

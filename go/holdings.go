@@ -20,6 +20,9 @@ type History struct {
 	SpecialIssues []Issue
 	// Numbers that were skipped.
 	Unpublished []Numbers
+	// Volumes that may gain more issues. A statement always gives their numbers, so that it won't claim
+	// what comes out later. Each has to have a published issue.
+	StillComingOut []int
 }
 
 // Period is a run of volumes that came out at one frequency.

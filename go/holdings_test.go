@@ -84,6 +84,25 @@ func TestSummarize(t *testing.T) {
 		"not published: the shelf list has v.8 no.9, but the history doesn't (it has v.8 no.9/10)")
 }
 
+func TestVolumesThatAreStillComingOut(t *testing.T) {
+	history := History{Periods: []Period{{FirstVolume: 0, LastVolume: 3, NumbersPerVolume: 2}}}
+	shelf, err := Expand("v.0-", history)
+	if err != nil {
+		t.Fatal(err)
+	}
+
+	history.StillComingOut = []int{3, 0, 3}
+	summary, err := Summarize(shelf, history)
+	if err != nil || summary.Statement != "v.0 no.1-2, v.1-2, v.3 no.1-2" {
+		t.Errorf("got %v, %v", summary, err)
+	}
+
+	history.StillComingOut = []int{1 << 40}
+	_, err = Expand("v.1", history)
+	wantError(t, err, ErrBadHistory,
+		"bad history: the history lists v.1099511627776 as still coming out, but has no issue of it")
+}
+
 // Each field has its own value, too large for 32 bits, so a swap or a narrow conversion would show.
 func TestLargeNumbersCrossUnchanged(t *testing.T) {
 	const volume, start = 1 << 40, 1 << 50

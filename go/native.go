@@ -135,6 +135,7 @@ func (c *call) historyToC(history History) *C.holdings_History {
 	out.periods.data, out.periods.size = lend(c, history.Periods, periodToC)
 	out.special_issues.data, out.special_issues.size = lend(c, history.SpecialIssues, issueToC)
 	out.unpublished.data, out.unpublished.size = lend(c, history.Unpublished, numbersToC)
+	out.still_coming_out.data, out.still_coming_out.size = lend(c, history.StillComingOut, volumeToC)
 	return &out
 }
 
@@ -169,6 +170,10 @@ func numbersToC(numbers Numbers) C.holdings_Numbers {
 		first:  C.int64_t(numbers.First),
 		last:   C.int64_t(numbers.Last),
 	}
+}
+
+func volumeToC(volume int) C.int64_t {
+	return C.int64_t(volume)
 }
 
 func issueToC(issue Issue) C.holdings_Issue {

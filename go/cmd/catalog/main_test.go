@@ -36,6 +36,13 @@ func TestCommands(t *testing.T) {
 	}
 }
 
+func TestARecordWithAVolumeThatIsStillComingOut(t *testing.T) {
+	got, err := catalog("../../samples/bulletin.json", "summarize ../../samples/bulletin-shelf.json")
+	if got != "v.1, v.2 no.1-2\nThe library has every issue that was published.\n" || err != nil {
+		t.Errorf("got %q, %v", got, err)
+	}
+}
+
 func TestList(t *testing.T) {
 	got, err := catalog(gazette, "list")
 	lines := strings.Split(strings.TrimSuffix(got, "\n"), "\n")
