@@ -1,5 +1,7 @@
 import ./src/history { Period }
-import ./src/samples { combined, gazette, monthly, names, number, period, quarterly, supplement }
+import ./src/samples {
+  combined, gazette, monthly, names, number, numbered_on, period, quarterly, skip, supplement,
+}
 
 fn expanded(statement: Str) -> Text {
   issues = expand(statement, gazette()) catch problem { return "{problem.reason}: {problem}" }
@@ -228,4 +230,48 @@ test "every call is refused if a volume that's still coming out has no issue" {
     reason: :bad_history,
     ..,
   }
+}
+
+fn with_double() -> History {
+  History { ..numbered_on(), special_issues: [combined(2, 24, 25)] }
+}
+
+test "a double issue is found by either number, under either volume" {
+  query = Query { volume: each(2, 3), number: each(24, 25) }
+  expect look_up("v.1-2", with_double(), query) == :held(combined(2, 24, 25))
+  expect look_up("v.3", with_double(), query) == :missing(combined(2, 24, 25))
+}
+
+test "a double issue isn't found under another volume, or as a supplement" {
+  expect look_up("v.1-3", with_double(), Query { volume: each(1, 4), number: 25 }) == :not_published
+  expect look_up("v.1-3", with_double(), Query { volume: 3, series: :supplement, number: 25 })
+    == :not_published
+}
+
+test "a statement or a shelf list has to name a double issue under its own volume" {
+  expect expand("v.3 no.25-36", with_double()) fails Problem { reason: :not_published, .. }
+  expect summarize([combined(3, 24, 25)], with_double()) fails Problem {
+    reason: :not_published,
+    ..,
+  }
+}
+
+test "what the history says of the volume that's asked for comes first" {
+  skipping = History { ..with_double(), unpublished: [skip(3, 25, 25)] }
+  expect look_up("v.1-3", skipping, Query { volume: 3, number: 25 }) == :not_published
+  expect look_up("v.1-3", skipping, Query { volume: 2, number: 25 }) == :held(combined(2, 24, 25))
+  expect look_up("v.1-3", skipping, Query { volume: 3, number: 24 }) == :held(combined(2, 24, 25))
+
+  reusing = History { ..numbered_on(), special_issues: [combined(2, 24, 25), number(3, 25)] }
+  expect look_up("v.1-2", reusing, Query { volume: 3, number: 25 }) == :missing(number(3, 25))
+}
+
+test "of two issues that span a volume with one number, the first on the shelf is found" {
+  doubles: List<Issue> = [combined(1, 1, 2), combined(3, 2, 3)]
+  history = History {
+    periods: [Period { ..period(1, 3, 1), continuous_from: 1 }],
+    special_issues: each(doubles, doubles.reversed()),
+  }
+
+  expect look_up("v.3", history, Query { volume: 2, number: 2 }) == :missing(combined(1, 1, 2))
 }

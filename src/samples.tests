@@ -38,3 +38,8 @@ pub fn quarterly() -> History {
     special_issues: [supplement(5, 1), supplement(5, 2), supplement(7, 1)],
   }
 }
+
+// Three volumes of 12, whose numbers run on from no.1 to no.36.
+pub fn numbered_on() -> History {
+  History { periods: [Period { ..period(1, 3, 12), continuous_from: 1 }] }
+}
