@@ -3,7 +3,9 @@
 must only panic explicitly
 
 import ./src/grouping { has_full_ends, held_ranges, is_all_published, is_simple, missing_ranges }
-import ./src/history { History, is_unpublished, is_valid, was_published }
+import ./src/history {
+  History, is_due, is_skipped, is_unpublished, is_valid, stands_in, was_published,
+}
 import ./src/issue { Issue, Series, are_in_order, carries }
 import ./src/magazine { Magazine }
 import ./src/problem { Problem, Reason }
@@ -72,6 +74,19 @@ pub data Query { volume: Int, series: Series = :regular, number: Int }
 // The issue in an answer is the one that carries the number, and may be a combined one.
 pub type Answer = held(Issue) | missing(Issue) | not_published
 
+// Whether the volume that's asked for has this as its own issue with that number.
+spec fn is_own(query: Query, issue: Issue, history: History) -> Bool {
+  was_published(history, issue) and carries(issue, query.volume, query.series, query.number)
+}
+
+// Whether the query means this issue. It only means another volume's if its own has none.
+spec fn is_meant(query: Query, issue: Issue, history: History) -> Bool {
+  is_own(query, issue, history)
+    or (query.series is :regular
+      and stands_in(history, issue, query.volume, query.number)
+      and every own: Issue { not is_own(query, own, history) })
+}
+
 // Says whether the library has one issue. The whole statement has to be sound, and not just the
 // part about that issue.
 export fn look_up(statement: Str, history: History, query: Query) -> Answer fails Problem {
@@ -81,15 +96,17 @@ export fn look_up(statement: Str, history: History, query: Query) -> Answer fail
   claim if fails problem { is_true_reason(problem.reason, statement, history) }
   claim if succeeds and result is :held(issue) | :missing(issue) {
     was_published(history, issue)
-      and carries(issue, query.volume, query.series, query.number)
+      and is_meant(query, issue, history)
       and (result is :held(_)) == any_covers(read_ranges(statement), issue)
   }
 
   claim if succeeds and result is :not_published {
-    every issue: Issue {
-      not (was_published(history, issue)
-        and carries(issue, query.volume, query.series, query.number))
-    }
+    every issue: Issue { not is_meant(query, issue, history) }
+  }
+
+  // Nobody is told that a number of the periods wasn't published, unless the history skips it.
+  claim if succeeds and query.series is :regular and is_due(history, query.volume, query.number) {
+    (result is :not_published) == is_skipped(history, query.volume, query.number)
   }
 
   magazine = Magazine(history)

@@ -35,6 +35,22 @@ pub spec fn was_published(history: History, issue: Issue) -> Bool {
       and not is_excepted(history, issue.volume, issue.first))
 }
 
+// Whether a special issue came out in place of this number, in a volume that it spans.
+pub spec fn stands_in(history: History, issue: Issue, volume: Int, number: Int) -> Bool {
+  history.special_issues.has(issue)
+    and replaces(issue, history.periods, volume, number)
+    and not is_skipped(history, volume, number)
+}
+
+// Whether the periods give a volume this number.
+pub spec fn is_due(history: History, volume: Int, number: Int) -> Bool {
+  any period in history.periods { is_scheduled(period, volume, number) }
+}
+
+pub spec fn is_skipped(history: History, volume: Int, number: Int) -> Bool {
+  is_among(history.unpublished, volume, number)
+}
+
 spec fn is_single_number(issue: Issue) -> Bool {
   issue.series is :regular and issue.first == issue.last
 }

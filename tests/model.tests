@@ -21,7 +21,7 @@ type Supplements = List<Slot> where it.size <= 3
 data Volume { regular: Slots, supplements: Supplements }
 type Volumes = List<Volume> where it.size <= 6
 
-data Entry { issue: Issue, is_held: Bool }
+data Entry { issue: Issue, is_held: Bool, spanned: List<Int> = [] }
 data Model { history: History, entries: List<Entry> }
 
 fn lay_out(volumes: [Volume], is_continuous: Bool) -> Model {
@@ -98,8 +98,11 @@ fn lay_out_runs(runs: [Run]) -> Model {
     while first <= volume_of_number.size {
       (drawn, choice) = slots.pop() else (Slot.held, u8(0))
       slot: Slot = if first - 1 + drawn.numbers <= volume_of_number.size { drawn } else { :held }
-      filed_in = volume_of_number[first - 1 + Int(choice) % slot.numbers]
-      first = add_series(edit model, filed_in, :regular, first, [slot])
+      spanned = volume_of_number[first - 1..first - 1 + slot.numbers]
+      first = add_series(edit model, spanned[Int(choice) % slot.numbers], :regular, first, [slot])
+      if slot is not :skipped and edit model.entries.last() is some(entry) {
+        entry.spanned = spanned
+      }
     }
   }
 
@@ -256,21 +259,33 @@ test "every small magazine agrees with the model" {
   }
 }
 
-test "a lookup agrees with the model" (volumes: Volumes, is_continuous: Bool) {
-  model = lay_out(volumes, is_continuous)
+fn is_asked_for(entry: Entry, query: Query) -> Bool {
+  volumes = entry.spanned + [entry.issue.volume]
+  numbers_on(volumes.map(volume => Issue { ..entry.issue, volume })).has(query)
+}
+
+fn compare_lookups(model: Model, last_volume: Int) {
   statement = plain_statement(model)
-  for volume in 0..=volumes.size + 1 {
+  for volume in 0..=last_volume + 1 {
     for series in Series.all {
-      for number in 0..=16 {
+      for number in 0..=21 {
         query = Query { volume, series, number }
         expect look_up(statement, model.history, query)
-          == match model.entries.first_where(entry => numbers_on([entry.issue]).has(query)) {
+          == match model.entries.first_where(entry => is_asked_for(entry, query)) {
             some(entry) => if entry.is_held { :held(entry.issue) } else { :missing(entry.issue) }
             none => :not_published
           }
       }
     }
   }
+}
+
+test "a lookup agrees with the model" (volumes: Volumes, is_continuous: Bool) {
+  compare_lookups(lay_out(volumes, is_continuous), volumes.size)
+}
+
+test "an issue is found under each volume that it spans, and no other" (runs: Runs) {
+  compare_lookups(lay_out_runs(runs), runs.sum(run => run.sizes.size))
 }
 
 test "a range between any two issues is all that's shelved between them" (
