@@ -6,10 +6,6 @@
   number under the wrong volume is still reported as missing from the right one. So is the part of a
   skipped run that goes past its volume's end, even where the numbering runs on. The alternative is
   to refuse such entries, and with them a skip that's meant as "the rest of this volume".
-- **How should an issue of two volumes be named?** `v.8 no.12/v.9 no.1` can't be read, or put in a
-  history, which has to list one half as unpublished. Where the numbering runs on, `v.2 no.24/25`
-  works. Either way, someone who asks for it under the other volume is told that it wasn't published.
-  The alternative is an issue with a volume at each end.
 - **Does a range that begins at a supplement take in regular issues?** Yes, so `v.5 suppl.1-` claims
   all of v.6 onward. If the catalog means only the supplements, it will be read as owning too much.
   The alternative is to refuse it.
@@ -35,7 +31,8 @@
 2. A volume is shown without issue numbers only when every issue published in it is held.
 3. A number that was never published is never reported as missing, not even inside a range.
 4. Every published issue that isn't held is reported as missing, and no issue that's held is.
-5. A cardholder is told that the library has an issue exactly when the statement covers it.
+5. When a lookup finds an issue, under whichever volume, it says that the library has it exactly when
+   the statement covers it.
 6. What can't be read, or doesn't fit the history, is refused with the reason. Nothing is skipped.
 7. A statement written while a volume was listed as still coming out expands to the same issues after
    that volume gains later numbers or later supplements.
@@ -65,6 +62,10 @@
   no.0 does.
 - Where the periods' numbers run on from one volume to the next, a combined issue that carries the
   last of one and the first of the next replaces its numbers in both. It belongs to the volume that
-  the history gives it, so with `v.2 no.24/25`, there's no `v.3 no.25`.
+  the history gives it, so with `v.2 no.24/25`, a statement or a shelf list can't name `v.3 no.25`.
+- A lookup finds such an issue by any of its numbers, under any volume that it spans, unless that
+  volume has its own issue with the number, or lists it as unpublished. If two such issues have the
+  number, it finds the one in the earlier volume.
+- An issue such as `v.8 no.12/v.9 no.1` isn't supported. A history lists one half as unpublished.
 - A history is refused if any volume or number in it is negative, or any run in it is backwards.
 - Two periods may share a volume, unless both would bring out the same number as a single issue.

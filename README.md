@@ -65,6 +65,10 @@ func main() {
 }
 ```
 
+Where the numbering runs on, a combined issue may span the end of a volume. If v.2 ends at no.24 and
+the history has `v.2 no.24/25`, a lookup of v.3 no.25 gives that issue. Statements and shelf lists
+have to name it under v.2.
+
 An error wraps `ErrBadHistory`, `ErrBadStatement`, `ErrNotPublished` or `ErrStopped`, and says what's
 wrong. Goroutines may call at the same time. Each call may use `MemoryLimit` bytes, which is 1 GiB
 unless you change it. A lookup takes about 0.1 ms for 200 years of a monthly, and 2 ms for a daily.
@@ -124,7 +128,10 @@ Proved, for every history, statement and shelf list, unless memory runs out:
   is refused exactly when it can't be read, or a range runs backwards, or an end of one wasn't
   published. A shelf list is refused exactly when it has an issue that wasn't published.
 - Which of the three kinds of refusal you get always names a fault that's really there.
-- `Expand` and `LookUp` give exactly the published issues that a statement's ranges cover.
+- `Expand` gives exactly the published issues that a statement's ranges cover.
+- `LookUp` finds the volume's own issue with that number. If there's none, and the number isn't listed
+  as unpublished there, it finds one that has the number and spans the volume, if any does. It says
+  that the issue is held exactly when the statement's ranges cover it.
 - The ranges of a written statement cover exactly the issues supplied, and have a volume without
   issue numbers exactly when every issue published in it is held, and it isn't listed as still coming
   out. No two of them could be one run of such volumes, or one run inside a volume's numbers or
@@ -148,6 +155,7 @@ Only tested:
 - That a person would read the sentence's wording as those gaps, that the sentence is short, and
   that a statement is in shelf order and leaves out the captions that it can. tests/model.tests
   compares them with a plain model, on generated magazines.
+- Which issue a lookup finds, if two from other volumes both span the volume and have the number.
 - The words of each error.
 - All of the Go code, including `MemoryLimit`. Its tests make calls at the same time, and run
   histories of a million numbers.

@@ -111,8 +111,26 @@ export fn look_up(statement: Str, history: History, query: Query) -> Answer fail
 
   magazine = Magazine(history)
   is_held = magazine.mark_ranges(read_ranges(statement))
-  at = magazine.find_number(query.volume, query.series, query.number) else return :not_published
+  at = find_meant(query, magazine, history) else return :not_published
   if is_held[at] { :held(magazine.issues[at]) } else { :missing(magazine.issues[at]) }
+}
+
+// Returns the position of the issue that a query means, or none if it was never published.
+fn find_meant(query: Query, magazine: Magazine, history: History) -> Size? {
+  proved require is_valid(history)
+  proved require every issue: Issue { magazine.issues.has(issue) == was_published(history, issue) }
+  claim if result is some(at) {
+    at < magazine.issues.size and is_meant(query, magazine.issues[at], history)
+  }
+
+  claim if result is none {
+    every issue: Issue { not is_meant(query, issue, history) }
+  }
+
+  if magazine.find_number(query.volume, query.series, query.number) is some(at) { return at }
+  if query.series is :supplement { return none }
+  issue = try history.stand_in(query.volume, query.number)
+  magazine.find_number(issue.volume, :regular, query.number)
 }
 
 pub data Summary {

@@ -119,7 +119,8 @@ type Answer struct {
 	Issue Issue
 }
 
-// LookUp says whether the library has one issue.
+// LookUp says whether the library has one issue. A combined issue is found by any of its numbers,
+// under any volume that it spans, and is given as the history has it.
 func LookUp(statement string, history History, query Query) (Answer, error) {
 	return lookUp(statement, history, query)
 }

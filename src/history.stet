@@ -251,6 +251,38 @@ fn History.exceptions(self) -> List<Numbers> {
   exceptions
 }
 
+// Returns the special issue that came out in place of a volume's number. If several did, it's the
+// one in the earliest volume, so that the order of the history's entries doesn't matter.
+pub fn History.stand_in(self, volume: Int, number: Int) -> Issue? {
+  proved require is_valid(self)
+  claim if result is some(issue) { stands_in(self, issue, volume, number) }
+  claim if result is none {
+    every issue in @special_issues { not stands_in(self, issue, volume, number) }
+  }
+
+  if is_in_any(@unpublished, volume, number) { return none }
+
+  @special_issues
+    .filter(issue => takes_number(issue, @periods, volume, number))
+    .min_by(issue => issue.volume)
+}
+
+fn takes_number(issue: Issue, periods: [Period], volume: Int, number: Int) -> Bool {
+  proved require every period in periods { is_sound(period) }
+  claim result == replaces(issue, periods, volume, number)
+
+  // Working out the volumes is slow, so it's only done for an issue that has the number.
+  issue.series is :regular
+    and issue.first <= number <= issue.last
+    and is_in_any(replaced_by(issue, periods), volume, number)
+}
+
+fn is_in_any(runs: [Numbers], volume: Int, number: Int) -> Bool {
+  claim result == is_among(runs, volume, number)
+
+  runs.any(run => run.volume == volume and run.first <= number <= run.last)
+}
+
 // Returns the issue's numbers, in each volume that it spans.
 fn replaced_by(issue: Issue, periods: [Period]) -> List<Numbers> {
   proved require every period in periods { is_sound(period) }
