@@ -275,3 +275,19 @@ test "of two issues that span a volume with one number, the first on the shelf i
 
   expect look_up("v.3", history, Query { volume: 2, number: 2 }) == :missing(combined(1, 1, 2))
 }
+
+test "a history can't skip a number that its periods don't give that volume" {
+  skipped = each(skip(2, 23, 26), skip(2, 30, 30), skip(4, 37, 37), skip(2, 23, Int.max_value()))
+  run = "v.{skipped.volume} no.{skipped.first}-{skipped.last}"
+  expect summarize([], History { ..numbered_on(), unpublished: [skipped] }) fails Problem {
+    reason: :bad_history,
+    message: "the history skips {run}, but its periods don't give that volume all of those numbers",
+  }
+}
+
+test "numbers that are skipped across the end of a volume are listed under each" {
+  history = History { ..numbered_on(), unpublished: [skip(2, 23, 24), skip(3, 25, 26)] }
+  summary = summarize(expand("v.1-v.2 no.22, v.3 no.27-36", numbered_on()), history)
+  expect summary.statement == "v.1-3"
+  expect summary.missing == []
+}
