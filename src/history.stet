@@ -179,6 +179,15 @@ pub fn History.issues(self) -> List<Issue> fails Problem {
     every issue in result { not is_unpublished(self, issue) }
   }
 
+  // No skip is without effect, which would leave the number that was meant to be called missing.
+  claim if succeeds {
+    every volume: Int {
+      every number: Int {
+        not is_skipped(self, volume, number) or is_due(self, volume, number)
+      }
+    }
+  }
+
   @check_exceptions()
   for period in @periods { period.check() }
   issues = in_shelf_order(@special_issues + single_issues(@periods, @exceptions()))

@@ -143,3 +143,41 @@ test "a volume that's still coming out has to have an issue, of any kind" {
     message: "the history lists v.{volume} as still coming out, but has no issue of it",
   }
 }
+
+type Small = Int where 0 <= it <= 3
+
+// The periods may share volumes, overlap, leave holes, and come in any order. Every number of
+// theirs is skipped, so that only the last skip can be at fault.
+test "a skip is accepted exactly when the periods have each of its numbers" (
+  plans: List<(Small, Small, Small, Small)>,
+) {
+  var history = History { periods: [] }, given = Set<(Int, Int)>()
+  for (first_volume, more_volumes, more_numbers, start) in plans.first_items(5) {
+    history.periods.push(
+      running_on(first_volume, first_volume + more_volumes, more_numbers + 1, start)
+    )
+    var next: Int = start
+    for volume in first_volume..=first_volume + more_volumes {
+      for _ in 0..=more_numbers {
+        given.add((volume, next))
+        history.unpublished.push(skip(volume, next, next))
+        next += 1
+      }
+    }
+  }
+
+  for volume in 0..=4 {
+    for first in 0..=8 {
+      var are_all_given = true
+      for last in first..=8 {
+        are_all_given = are_all_given and given.has((volume, last))
+        answer = complaint(history.periods, [], history.unpublished + [skip(volume, first, last)])
+        if are_all_given {
+          expect answer == "accepted"
+        } else {
+          expect answer.starts_with("skips v.{volume} no.{first}-{last}, but")
+        }
+      }
+    }
+  }
+}
