@@ -2,10 +2,6 @@
 
 ## Open questions about the spec
 
-- **Should a history's entries have to fit its periods?** They don't, so a typo can pass. A skipped
-  number under the wrong volume is still reported as missing from the right one. So is the part of a
-  skipped run that goes past its volume's end, even where the numbering runs on. The alternative is
-  to refuse such entries, and with them a skip that's meant as "the rest of this volume".
 - **Does a range that begins at a supplement take in regular issues?** Yes, so `v.5 suppl.1-` claims
   all of v.6 onward. If the catalog means only the supplements, it will be read as owning too much.
   The alternative is to refuse it.
@@ -36,6 +32,8 @@
 6. What can't be read, or doesn't fit the history, is refused with the reason. Nothing is skipped.
 7. A statement written while a volume was listed as still coming out expands to the same issues after
    that volume gains later numbers or later supplements.
+8. Every number that an accepted history lists as unpublished is one that its periods give that
+   volume, and is never reported as missing there.
 
 ## Other rules that a user would notice
 
@@ -60,6 +58,8 @@
 - A history is refused if two issues of one volume share a number, or a special issue has a number
   that's listed as unpublished in its volume. A special issue may lie outside the periods, as a pilot
   no.0 does.
+- A history is refused if it lists as unpublished a number that the periods don't give that volume,
+  and the error names the volume and the run. One run may take in several periods of its volume.
 - Where the periods' numbers run on from one volume to the next, a combined issue that carries the
   last of one and the first of the next replaces its numbers in both. It belongs to the volume that
   the history gives it, so with `v.2 no.24/25`, a statement or a shelf list can't name `v.3 no.25`.

@@ -122,8 +122,10 @@ listed volume's later numbers or supplements.
 ## What's proved, and what isn't
 
 Proved, for every history, statement and shelf list, unless memory runs out:
-- The issues that count as published are exactly those that the history describes. A skipped number
-  or a special issue is taken as it's given, even if it lies outside the periods.
+- The issues that count as published are exactly those that the history describes. A special issue is
+  taken as it's given, even if it lies outside the periods.
+- Each number that an accepted history lists as unpublished is one that its periods give that volume,
+  and is never reported as missing there.
 - A history is refused exactly when it's malformed or contradicts itself. With any other, a statement
   is refused exactly when it can't be read, or a range runs backwards, or an end of one wasn't
   published. A shelf list is refused exactly when it has an issue that wasn't published.

@@ -18,7 +18,8 @@ type History struct {
 	// Where the numbering runs on, a combined issue may span the end of a volume. Give it once, in the
 	// volume that it's shelved with, and it replaces its numbers in the other too.
 	SpecialIssues []Issue
-	// Numbers that were skipped.
+	// Numbers that were skipped. Each has to be one that the periods give that volume, so a run that
+	// crosses the end of a volume is listed in two parts.
 	Unpublished []Numbers
 	// Volumes that may gain more issues. A statement always gives their numbers, so that it won't claim
 	// what comes out later. Each has to have a published issue.

@@ -16,12 +16,16 @@ pub data Period {
 // The regular numbers of one volume from `first` to `last`.
 pub data Numbers { volume: Int, first: Int, last: Int }
 
+pub Numbers is Shown {
+  fn text(self) -> Text { "v.{@volume} no.{@first}-{@last}" }
+}
+
 pub data History {
   periods: List<Period>,
   // Combined issues, supplements and extras. Each replaces any numbers of a period that it carries,
   // in its own volume and in any other that it spans.
   special_issues: List<Issue> = [],
-  // Numbers that were skipped.
+  // Numbers that were skipped. Each has to be one that the periods give that volume.
   unpublished: List<Numbers> = [],
   // Volumes that may gain more issues, so a statement always gives their numbers.
   still_coming_out: List<Int> = [],
@@ -129,9 +133,11 @@ pub spec fn is_unpublished(history: History, issue: Issue) -> Bool {
 
 // Whether a history is well formed, and doesn't contradict itself.
 pub spec fn is_valid(history: History) -> Bool {
-  is_consistent(history) and every volume in history.still_coming_out {
-    any issue: Issue { was_published(history, issue) and issue.volume == volume }
-  }
+  is_consistent(history)
+    and (every skipped in history.unpublished { are_all_due(history, skipped) })
+    and every volume in history.still_coming_out {
+      any issue: Issue { was_published(history, issue) and issue.volume == volume }
+    }
 }
 
 // Two periods may share a volume, but can't both bring out one number.
@@ -151,6 +157,10 @@ spec fn is_consistent(history: History) -> Bool {
 
 spec fn is_sound_skip(skipped: Numbers) -> Bool {
   0 <= skipped.volume and 0 <= skipped.first <= skipped.last
+}
+
+spec fn are_all_due(history: History, run: Numbers) -> Bool {
+  every number in run.first..=run.last { is_due(history, run.volume, number) }
 }
 
 spec fn share_no_number(issues: [Issue]) -> Bool {
@@ -190,6 +200,7 @@ pub fn History.issues(self) -> List<Issue> fails Problem {
 
   @check_exceptions()
   for period in @periods { period.check() }
+  @check_skips_are_due()
   issues = in_shelf_order(@special_issues + single_issues(@periods, @exceptions()))
   check_still_coming_out(@still_coming_out, issues)
   issues
@@ -220,8 +231,7 @@ fn History.check_exceptions(self) fails Problem {
 
   for skipped in @unpublished {
     if not (0 <= skipped.volume and 0 <= skipped.first <= skipped.last) {
-      numbers = "v.{skipped.volume} no.{skipped.first}-{skipped.last}"
-      fail bad_history("skips {numbers}, which is negative or backwards")
+      fail bad_history("skips {skipped}, which is negative or backwards")
     }
   }
 
@@ -233,6 +243,89 @@ fn History.check_exceptions(self) fails Problem {
       }
     }
   }
+}
+
+// A skip under the wrong volume would leave the real number to be reported as missing.
+fn History.check_skips_are_due(self) fails Problem {
+  proved require every period in @periods { is_sound(period) }
+  proved require every skipped in @unpublished { is_sound_skip(skipped) }
+  claim succeeds == every skipped in @unpublished { are_all_due(self, skipped) }
+  claim if fails { fails Problem { reason: :bad_history, .. } }
+
+  volumes = Set.of(@unpublished.map(skipped => skipped.volume)).keys().sorted()
+  due = @due_in(volumes).sorted_by(run => (run.volume, run.first))
+  for skipped in @unpublished {
+    if not skipped.is_within(due) {
+      fail bad_history(
+        "skips {skipped}, but its periods don't give that volume all of those numbers"
+      )
+    }
+  }
+}
+
+// Returns the numbers that the periods give these volumes.
+fn History.due_in(self, volumes: [Int]) -> List<Numbers> {
+  proved require volumes.is_sorted() and every period in @periods { is_sound(period) }
+  claim every volume in volumes {
+    every number: Int {
+      is_among(result, volume, number) == is_due(self, volume, number)
+    }
+  }
+
+  var due = List<Numbers>()
+  for at, period in @periods {
+    invariant every volume in volumes {
+      every number: Int {
+        is_among(due, volume, number)
+          == any earlier in @periods[..at] { is_scheduled(earlier, volume, number) }
+      }
+    }
+
+    due.append(period.numbers_in_each(volumes))
+  }
+
+  due
+}
+
+// Returns the period's numbers in each of these volumes that it has.
+fn Period.numbers_in_each(self, volumes: [Int]) -> List<Numbers> {
+  proved require is_sound(self) and volumes.is_sorted()
+  claim every volume in volumes {
+    every number: Int {
+      is_among(result, volume, number) == is_scheduled(self, volume, number)
+    }
+  }
+
+  start = volumes.partition_point(volume => volume < @first_volume)
+  end = volumes.partition_point(volume => volume <= @last_volume)
+  volumes[start..end].map(volume => @numbers_in(volume))
+}
+
+// Whether each of these numbers is in one of the runs, which are sorted, and may overlap.
+fn Numbers.is_within(self, runs: [Numbers]) -> Bool {
+  proved require @first <= @last
+  proved require every j in 0..runs.size {
+    every i in 0..j {
+      (runs[i].volume, runs[i].first) <= (runs[j].volume, runs[j].first)
+    }
+  }
+
+  claim result == every number in @first..=@last { is_among(runs, @volume, number) }
+
+  var next = @first
+  for at in runs.partition_point(run => run.volume < @volume)..runs.size {
+    invariant @first <= next <= @last
+    invariant every i in 0..at { runs[i].volume != @volume or runs[i].last < next }
+    invariant every number in @first..next { is_among(runs, @volume, number) }
+
+    run = runs[at]
+    if run.volume != @volume or run.first > next { break }
+    if run.last >= @last { return true }
+    next = max(next, run.last + 1)
+  }
+
+  prove not is_among(runs, @volume, next)
+  false
 }
 
 // Returns the regular numbers that didn't come out as a period's single issues.

@@ -52,14 +52,28 @@ test "a special issue that doesn't span two volumes takes nothing from the other
   }) == "v.1 no.1, v.1 no.2, v.1 suppl.1/2, v.2 no.2"
 }
 
-test "unpublished numbers are left out, even if they overlap or run past the volume" {
+test "unpublished numbers are left out, even if they overlap" {
   history = History {
     periods: [period(1, 2, 4)],
     special_issues: [supplement(1, 2)],
-    unpublished: [skip(2, 2, Int.max_value()), skip(1, 2, 3), skip(1, 3, 3), skip(7, 1, 1)],
+    unpublished: [skip(2, 2, 4), skip(1, 2, 3), skip(1, 3, 3)],
   }
 
   expect listed(history) == "v.1 no.1, v.1 no.4, v.1 suppl.2, v.2 no.1"
+}
+
+test "unpublished numbers can't run past the volume, or be in one that has no period" {
+  skipped = each(skip(2, 2, Int.max_value()), skip(7, 1, 1), skip(1, 0, 1))
+  expect complaint([period(1, 2, 4)], [], [skipped])
+    == "skips {skipped}, but its periods don't give that volume all of those numbers"
+}
+
+test "the largest number can be skipped" {
+  top = Int.max_value()
+  expect listed(History {
+    periods: [running_on(1, 1, 2, top - 1)],
+    unpublished: [skip(1, top, top)],
+  }) == "v.1 no.{top - 1}"
 }
 
 test "an empty history has no issues" { expect listed(History { periods: [] }) == "" }
