@@ -291,3 +291,19 @@ test "numbers that are skipped across the end of a volume are listed under each"
   expect summary.statement == "v.1-3"
   expect summary.missing == []
 }
+
+test "a range that begins at a supplement has to end at one of the same volume" {
+  statement = "v.5 suppl.1-{each("", "v.7 suppl.1", "v.6 no.2", "v.5")}"
+  expect expand(statement, quarterly()) fails Problem {
+    reason: :bad_statement,
+    message: "the statement's range from v.5 suppl.1 has to end at a supplement of the same volume",
+  }
+
+  expect expand(each("v.5 suppl.1-2", "v.5 suppl.1-v.5 suppl.2"), quarterly())
+    == [supplement(5, 1), supplement(5, 2)]
+}
+
+test "a range that begins at a number or a volume may end at any supplement" {
+  expect expand("v.5 no.4-v.7 suppl.1", quarterly()).size == 12
+  expect expand("v.5-v.7 suppl.1", quarterly()).size == 15
+}
