@@ -42,6 +42,13 @@ pub spec fn any_covers(ranges: [Range], issue: Issue) -> Bool {
   any range in ranges { covers(range, issue) }
 }
 
+// Whether a range that begins at a supplement takes in nothing but supplements of that volume.
+pub spec fn keeps_to_supplements(range: Range) -> Bool {
+  range.from is not :issue(from) or from.series is :regular or every issue: Issue {
+    if covers(range, issue) { issue.series is :supplement and issue.volume == from.volume }
+  }
+}
+
 // Whether a statement that has this place means the issue: by its volume, in full, or by any one of
 // its numbers.
 pub spec fn refers_to(place: Place, issue: Issue) -> Bool {

@@ -3,7 +3,7 @@
 import scan { Scanner }
 import ./issue { Issue, Series }
 import ./problem { Problem }
-import ./range { Place, Range }
+import ./range { Place, Range, keeps_to_supplements }
 
 const digits = ascii_set("0123456789")
 const letters = ascii_set_where(c => c is 'a'..='z' | 'A'..='Z')
@@ -28,6 +28,10 @@ claim every word: Text {
 // A blank statement has no ranges.
 pub fn read_ranges(statement: Str) -> List<Range> fails Problem {
   claim if fails { fails Problem { reason: :bad_statement, .. } }
+  claim if succeeds {
+    every range in result { keeps_to_supplements(range) }
+  }
+
   claim never panics
   claim terminates
 

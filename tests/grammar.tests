@@ -58,7 +58,15 @@ fn plain_ranges(tokens: [Token]) -> List<Range>? {
     }
   }
 
-  ranges
+  if ranges.any(strays_from_supplements) { none } else { ranges }
+}
+
+fn strays_from_supplements(range: Range) -> Bool {
+  supplemented_volume(range.from) is some(volume) and supplemented_volume(range.to) != volume
+}
+
+fn supplemented_volume(place: Place?) -> Int? {
+  if place is some(:issue(issue)) and issue.series is :supplement { issue.volume } else { none }
 }
 
 // Fills in what the tokens leave out, and reads them as a place that's written in full.

@@ -288,7 +288,7 @@ test "an issue is found under each volume that it spans, and no other" (runs: Ru
   compare_lookups(lay_out_runs(runs), runs.sum(run => run.sizes.size))
 }
 
-test "a range between any two issues is all that's shelved between them" (
+test "a range is all that's shelved between its ends, or is refused" (
   volumes: Volumes,
   a: u8,
   b: u8,
@@ -299,10 +299,11 @@ test "a range between any two issues is all that's shelved between them" (
 
   (from, to) = (Int(a) % published.size, Int(b) % published.size)
   statement = "{published[from]}-{published[to]}"
-  if from <= to {
+  if from <= to
+      and (published[from].series is :regular or published[from].volume == published[to].volume) {
     expect expand(statement, model.history) == published[from..=to]
   } else {
-    expect expand(statement, model.history) fails
+    expect expand(statement, model.history) fails Problem { reason: :bad_statement, .. }
   }
 }
 
