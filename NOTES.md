@@ -2,9 +2,6 @@
 
 ## Open questions about the spec
 
-- **Does a range that begins at a supplement take in regular issues?** Yes, so `v.5 suppl.1-` claims
-  all of v.6 onward. If the catalog means only the supplements, it will be read as owning too much.
-  The alternative is to refuse it.
 - **Do the catalog's statements have commas inside numbers?** They're read as separators, so
   `no.1,234` is no.1 and no.234, if the volume has both. The alternative is to refuse a comma that
   has a digit before it and three after.
@@ -38,6 +35,8 @@
 ## Other rules that a user would notice
 
 - Both ends of a range have to be in the history, and in order, or the whole statement is refused.
+- A range that begins at a supplement has to end at a supplement of the same volume. Any other, even
+  an open one, makes a bad statement, whether or not its ends were published.
 - A statement may name a combined issue in full or by any one of its numbers, but not by a part,
   such as `1/2` of `1/3`. A shelf list has to give it in full, since no statement could expand to
   half of it.

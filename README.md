@@ -87,6 +87,9 @@ The last two forms are read, but never written. A statement's range runs across 
 never published, so `no.5-7` is how no.5 and no.7 are written if there was no no.6. The sentence's
 ranges never do. NOTES.md has the finer points, and the open questions.
 
+A range that begins at a supplement has to end at a supplement of the same volume, so `v.5 suppl.1-`
+and `v.5 suppl.1-v.7 suppl.1` are refused with `ErrBadStatement`.
+
 ## Volumes that are still coming out
 
 A statement means what it does under the history that's passed with it, so a bare volume takes in any
@@ -131,6 +134,8 @@ Proved, for every history, statement and shelf list, unless memory runs out:
   published. A shelf list is refused exactly when it has an issue that wasn't published.
 - Which of the three kinds of refusal you get always names a fault that's really there.
 - `Expand` gives exactly the published issues that a statement's ranges cover.
+- In a statement that's accepted, a range that begins at a supplement covers only supplements of that
+  volume.
 - `LookUp` finds the volume's own issue with that number. If there's none, and the number isn't listed
   as unpublished there, it finds one that has the number and spans the volume, if any does. It says
   that the issue is held exactly when the statement's ranges cover it.

@@ -32,10 +32,15 @@ test expanded {
 }
 
 test "a statement that doesn't fit the history is refused" {
-  for place in ["v.10", "v.13", "v.7 no.5", "v.9 no.6", "v.8 suppl.1"] {
+  for place in ["v.10", "v.13", "v.7 no.5", "v.9 no.6"] {
     expect expanded(each(place, "v.1-{place}", "{place}-"))
       == "not_published: the statement has {place}, but the history doesn't"
   }
+
+  expect expanded(each("v.8 suppl.1", "v.1-v.8 suppl.1", "v.8 suppl.1-2"))
+    == "not_published: the statement has v.8 suppl.1, but the history doesn't"
+  expect expanded("v.8 suppl.1-")
+    == "bad_statement: the statement's range from v.8 suppl.1 has to end at a supplement of the same volume"
 
   expect expanded("v.8 no.1/2")
     == "not_published: the statement has v.8 no.1/2, but the history doesn't (it has v.8 no.1)"

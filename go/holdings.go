@@ -78,7 +78,7 @@ func (issue Issue) String() string {
 var (
 	// ErrBadHistory means that the history is malformed, or contradicts itself.
 	ErrBadHistory = errors.New("bad history")
-	// ErrBadStatement means that the statement can't be read.
+	// ErrBadStatement means that the statement can't be read, or has a range that isn't allowed.
 	ErrBadStatement = errors.New("bad statement")
 	// ErrNotPublished means that a statement or a shelf list names what the history doesn't have.
 	ErrNotPublished = errors.New("not published")

@@ -2,7 +2,7 @@
 
 pub type Reason =
   | bad_history    // The numbering history is malformed, or contradicts itself.
-  | bad_statement  // The statement can't be read.
+  | bad_statement  // The statement can't be read, or has a range that isn't allowed.
   | not_published  // A statement or a shelf list names something that the history doesn't have.
 
 pub data Problem { reason: Reason, message: Text }

@@ -44,17 +44,33 @@ pub fn read_ranges(statement: Str) -> List<Range> fails Problem {
     from = read_place(edit scanner, previous)
     var to = from
     if scanner.eat_token("-") or scanner.eat_token("–") {
-      if has_ended(scanner) { return ranges + [Range { from, to: none }] }
+      if has_ended(scanner) { return ranges + [checked_range(from, none)] }
       to = read_place(edit scanner, from)
     }
 
-    ranges.push(Range { from, to })
+    ranges.push(checked_range(from, to))
     previous = to
     if not (scanner.eat_token(",") or scanner.eat_token(";")) { break }
   }
 
   if not has_ended(scanner) { fail expected("a comma or the end", scanner) }
   ranges
+}
+
+// "v.5 suppl.1-v.7 suppl.1" may mean just the supplements, or all that's shelved between them. A
+// guess could tell a cardholder that we own regular issues that we don't.
+fn checked_range(from: Place, to: Place?) -> Range fails Problem {
+  claim if succeeds { keeps_to_supplements(result) }
+  claim if fails { fails Problem { reason: :bad_statement, .. } }
+
+  if from is :issue(start) and start.series is :supplement {
+    if not (to is some(:issue(end)) and end.series is :supplement and end.volume == start.volume) {
+      message = "the statement's range from {from} has to end at a supplement of the same volume"
+      fail Problem { reason: :bad_statement, message }
+    }
+  }
+
+  Range { from, to }
 }
 
 // Whether nothing is left but spaces, and perhaps a final period.

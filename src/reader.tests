@@ -56,3 +56,8 @@ test "what could mean two things is refused" {
     == "needs the volume that this number belongs to at character 8"
   expect spelled_out("v.2 no.1-4 suppl.1") == "needs a comma or the end at character 12"
 }
+
+test "a range from a supplement is checked wherever it is, and however it's abbreviated" {
+  expect spelled_out(each("v.2 no.1, suppl.1, 3-", "v.2 suppl.3-no.4", "v.1, 2 supp.3-v.3, 4"))
+    == "the statement's range from v.2 suppl.3 has to end at a supplement of the same volume"
+}
