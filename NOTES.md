@@ -2,21 +2,7 @@
 
 ## Open questions about the spec
 
-- **Do the catalog's statements have commas inside numbers?** They're read as separators, so
-  `no.1,234` is no.1 and no.234, if the volume has both. The alternative is to refuse a comma that
-  has a digit before it and three after.
-- **Should calls share one memory limit?** Each has its own, so six lookups at once on a history with
-  millions of mistyped volumes took 4 GB before they were stopped. The catalog can lower
-  `MemoryLimit`. The alternative is a lower default, or a limit on the issues in a history.
-- **Does a bare volume include its supplements?** The spec shows a volume bare only when "every issue
-  published in it is held", and a supplement is an issue, so yes. `v.8` means the supplements too, and
-  a volume that lacks only a supplement is written `v.8 no.1-12`. If the catalog's old statements
-  leave supplements out of a bare volume, they will be read as owning too much.
-- **Is `9/10` in the spec's example a number or a volume?** It's read as the combined number 9/10 of
-  volume 8, since a bare number carries on from what's before it. Combined volumes (`v.9/10`) and
-  magazines that have no volumes aren't supported.
-- **Are issues before the first one held, or after the last, missing?** Yes. Everything in the
-  history that isn't on the shelf is missing.
+None.
 
 ## Rules that must always hold
 
@@ -34,6 +20,13 @@
 
 ## Other rules that a user would notice
 
+- A bare volume includes its supplements, so one that lacks only a supplement is written `v.8 no.1-12`.
+- `9/10` is a combined number. Combined volumes (`v.9/10`), an issue such as `v.8 no.12/v.9 no.1`, and
+  magazines that have no volumes aren't supported.
+- Everything in the history that isn't on the shelf is missing, even before the first issue that's
+  held, or after the last.
+- A comma always separates, so `no.1,234` is two numbers.
+- The memory limit is for each call.
 - Both ends of a range have to be in the history, and in order, or the whole statement is refused.
 - A range that begins at a supplement has to end at a supplement of the same volume. Any other, even
   an open one, makes a bad statement, whether or not its ends were published.
@@ -65,6 +58,5 @@
 - A lookup finds such an issue by any of its numbers, under any volume that it spans, unless that
   volume has its own issue with the number, or lists it as unpublished. If two such issues have the
   number, it finds the one in the earlier volume.
-- An issue such as `v.8 no.12/v.9 no.1` isn't supported. A history lists one half as unpublished.
 - A history is refused if any volume or number in it is negative, or any run in it is backwards.
 - Two periods may share a volume, unless both would bring out the same number as a single issue.

@@ -70,8 +70,8 @@ the history has `v.2 no.24/25`, a lookup of v.3 no.25 gives that issue. Statemen
 have to name it under v.2.
 
 An error wraps `ErrBadHistory`, `ErrBadStatement`, `ErrNotPublished` or `ErrStopped`, and says what's
-wrong. Goroutines may call at the same time. Each call may use `MemoryLimit` bytes, which is 1 GiB
-unless you change it. A lookup takes about 0.1 ms for 200 years of a monthly, and 2 ms for a daily.
+wrong. Goroutines may call at the same time. A lookup takes about 0.1 ms for 200 years of a monthly,
+and 2 ms for a daily.
 
 ## Statements
 
@@ -85,7 +85,7 @@ unless you change it. A lookup takes about 0.1 ms for 200 years of a monthly, an
 
 The last two forms are read, but never written. A statement's range runs across numbers that were
 never published, so `no.5-7` is how no.5 and no.7 are written if there was no no.6. The sentence's
-ranges never do. NOTES.md has the finer points, and the open questions.
+ranges never do. NOTES.md has the finer points.
 
 A range that begins at a supplement has to end at a supplement of the same volume, so `v.5 suppl.1-`
 and `v.5 suppl.1-v.7 suppl.1` are refused with `ErrBadStatement`.
@@ -122,6 +122,16 @@ that's out so far. So call `Summarize` again, with what's really on the shelf, f
 was stored before its volume was listed. Do the same after any change to a history other than a
 listed volume's later numbers or supplements.
 
+## Limits
+
+- A bare volume includes its supplements. An old statement that meant just its numbers claims too much.
+- `9/10` is a combined number. Combined volumes, such as `v.9/10`, aren't supported. Nor is an issue
+  such as `v.8 no.12/v.9 no.1`, so a history has to list one half of it as unpublished.
+- Everything in the history that isn't on the shelf is missing, even from before the library subscribed.
+- A comma always separates, so `no.1,234` is no.1 and no.234. Write `no.1234`.
+- Each call may use `MemoryLimit` bytes, which is 1 GiB unless you change it. The limit is for each
+  call, so six calls at once may use six times that.
+
 ## What's proved, and what isn't
 
 Proved, for every history, statement and shelf list, unless memory runs out:
@@ -129,9 +139,10 @@ Proved, for every history, statement and shelf list, unless memory runs out:
   taken as it's given, even if it lies outside the periods.
 - Each number that an accepted history lists as unpublished is one that its periods give that volume,
   and is never reported as missing there.
-- A history is refused exactly when it's malformed or contradicts itself. With any other, a statement
-  is refused exactly when it can't be read, or a range runs backwards, or an end of one wasn't
-  published. A shelf list is refused exactly when it has an issue that wasn't published.
+- A history is refused exactly when it's malformed, contradicts itself, skips a number that its periods
+  don't give that volume, or lists a volume with no issue as still coming out. With any other, a
+  statement is refused exactly when the reader refuses it, or a range runs backwards, or an end of one
+  wasn't published. A shelf list is refused exactly when it has an issue that wasn't published.
 - Which of the three kinds of refusal you get always names a fault that's really there.
 - `Expand` gives exactly the published issues that a statement's ranges cover.
 - In a statement that's accepted, a range that begins at a supplement covers only supplements of that
@@ -156,8 +167,9 @@ call would end with `ErrStopped`. So any statement that you get expands to exact
 under the same history. That this check never fails is only tested.
 
 Only tested:
-- Which texts can be read, and as which ranges. The proofs take the reader's word for that. Its table
-  of captions, such as `supp` for a supplement, is proved, but the code that uses the table isn't.
+- Which texts can be read, and as which ranges. The proofs take the reader's word for that, so it's
+  only tested that `v.5 suppl.1-2` is accepted. Its table of captions, such as `supp` for a supplement,
+  is proved, but the code that uses the table isn't.
   tests/grammar.tests compares the reader with a plain grammar, in the spellings that NOTES.md lists.
 - That a person would read the sentence's wording as those gaps, that the sentence is short, and
   that a statement is in shelf order and leaves out the captions that it can. tests/model.tests
