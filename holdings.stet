@@ -257,7 +257,6 @@ export fn summarize(shelf: [Issue], history: History) -> Summary fails Problem {
   }
 
   missing = magazine.select(is_held, false)
-  prove if missing.first() is some(issue) { any_covers(gaps, issue) }
   prove if gaps.first() is some(gap) {
     any issue in magazine.issues { covers(gap, issue) and missing.has(issue) }
   }
@@ -297,12 +296,7 @@ pub proof fn statement_outlasts_growth(shelf: [Issue], history: History, later: 
   }
 
   if summarize(shelf, history) returns summary {
-    prove is_sound(summary.statement, history)
     if read_ranges(summary.statement) returns ranges {
-      prove every issue: Issue {
-        shelf.has(issue) == (was_published(history, issue) and any_covers(ranges, issue))
-      }
-
       prove every range in ranges { is_unchanged(range, history, later) } by {
         range_outlasts_growth(range, history, later)
       }

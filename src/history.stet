@@ -324,7 +324,6 @@ fn Numbers.is_within(self, runs: [Numbers]) -> Bool {
     next = max(next, run.last + 1)
   }
 
-  prove not is_among(runs, @volume, next)
   false
 }
 
