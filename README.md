@@ -107,7 +107,8 @@ history := holdings.History{
 // A full shelf is written "v.1-11, v.12 no.1-3", and not "v.1-12".
 ```
 
-A catalog record says `"StillComingOut": [12]` in its history. go/samples/bulletin.json lists its v.2:
+A catalog record says `"StillComingOut": [12]` in its history. This sample lists its v.2, and is
+run from go/:
 
 ```sh
 go run ./cmd/catalog samples/bulletin.json summarize samples/bulletin-shelf.json

@@ -61,6 +61,21 @@ func TestAMillionNumbers(t *testing.T) {
 	}
 }
 
+// Checking each skip against each period, or each listed volume against each issue, would crawl here.
+func TestAPeriodASkipAndAListingForEachVolume(t *testing.T) {
+	const volumes = 84_000
+	var history History
+	var published []Issue
+	for volume := 1; volume <= volumes; volume++ {
+		history.Periods = append(history.Periods, Period{FirstVolume: volume, LastVolume: volume, NumbersPerVolume: 3})
+		history.Unpublished = append(history.Unpublished, Numbers{volume, 2, 2})
+		history.StillComingOut = append(history.StillComingOut, volume)
+		published = append(published, Number(volume, 1), Number(volume, 3))
+	}
+	slices.Reverse(history.Periods)
+	checkRoundTrip(t, history, published, 1_000)
+}
+
 func TestALongStatementThatRepeatsItself(t *testing.T) {
 	history, published := regularRun(200, 360)
 	issues, err := Expand(strings.Repeat("v.1-200, ", 100_000)+"v.1", history)
