@@ -121,7 +121,8 @@ The library has every issue that was published.
 The list doesn't change what's missing, or how a statement is read: `v.12` and `v.12-` still mean all
 that's out so far. So call `Summarize` again, with what's really on the shelf, for a statement that
 was stored before its volume was listed. Do the same after any change to a history other than a
-listed volume's later numbers or supplements.
+listed volume's later numbers or supplements. A combined issue that replaces a number which the history
+already had, in that volume or the next, counts as such a change.
 
 ## Limits
 
