@@ -2,7 +2,10 @@
 
 ## Open questions about the spec
 
-None.
+1. Should a dated statement outlast growth that moves the date of an issue that was already out? If one
+   period has v.1 and v.2, and it goes from 10 numbers a volume to 11, all of v.2 is dated a step later.
+   The ticket says both that a stored statement outlasts growth, and that a date which doesn't overlap
+   the history's is refused. For now it's refused, and rule 7 leaves that case out.
 
 ## Rules that must always hold
 
@@ -14,9 +17,14 @@ None.
    the statement covers it.
 6. What can't be read, or doesn't fit the history, is refused with the reason. Nothing is skipped.
 7. A statement written while a volume was listed as still coming out expands to the same issues after
-   that volume gains later numbers or later supplements.
+   that volume gains later numbers or later supplements. So does one with dates, so long as each issue
+   that had a date still has one that overlaps it.
 8. Every number that an accepted history lists as unpublished is one that its periods give that
    volume, and is never reported as missing there.
+9. A date never changes which issues an accepted statement covers.
+10. A dated statement that the library writes is the plain one with dates added.
+11. A lookup by date gives exactly the published issues whose dates overlap it, and calls each held
+    exactly when the statement covers it.
 
 ## Other rules that a user would notice
 
@@ -40,7 +48,7 @@ None.
 - Case, spaces, and the period after a caption don't matter. `vol.`, `vols.`, `nos.`, `supp.`,
   `suppls.`, `v.8:no.3`, an en dash, a semicolon for a comma, and a final period are all read.
   A space that isn't ASCII, such as a no-break one, is refused.
-- Dates and notes in parentheses are refused, and not skipped, since a note may say "lacks no.3".
+- Anything in parentheses but a date is refused, and not skipped, since a note may say "lacks no.3".
 - A supplement always has a number, so a volume's only one is `suppl.1`.
 - A blank statement means that nothing is held, and an empty shelf gives a blank statement.
 - An issue that isn't in the history yet counts as not published. A history that has a volume in
@@ -60,3 +68,19 @@ None.
   number, it finds the one in the earlier volume.
 - A history is refused if any volume or number in it is negative, or any run in it is backwards.
 - Two periods may share a volume, unless both would bring out the same number as a single issue.
+- A history is refused if a period or a special issue is dated by a year alone, or a period has steps
+  and no date. So is one that dates an issue which isn't, in full, one of its special issues, or gives
+  one two different dates. Even a skipped number's date has to be in the years 1000 to 9999.
+- A special issue with no date of its own takes in the dates of its numbers in each volume that it
+  spans, even a number that the other volume lists as unpublished. A supplement replaces no number.
+- The ends of a span needn't be in one unit, so an issue that replaces a monthly number and a weekly
+  one is dated `1997:Dec./1998:Jan.5`. A span is backwards only if it ends before it begins.
+- What a date leaves out comes from the date just before it, in the same parentheses. A day alone has
+  to follow a day, and a month with no year has to follow a month or a day. A year is never shortened.
+- Either date around a hyphen may be a span, as in `v.1-2(2000/2001-2001/2002)`. They're backwards if
+  the second ends before the first begins. Dates in separate parentheses aren't compared with each
+  other, since issues needn't be shelved in the order that they came out.
+- One date after a range is its last end's, so `v.3-7(1996)` dates v.7. An open range is dated as in
+  `v.3(1992)-`, and `v.3-(1992-)` is refused.
+- A combined issue that's named by one of its numbers is compared by the whole issue's date.
+- A lookup by date reports a bad history or statement ahead of an impossible date.
