@@ -1,7 +1,11 @@
 // A magazine's numbering history, and the issues that it stands for.
 
+part dating
+
+import ./date { DateSpan }
 import ./issue { Issue, are_in_order }
 import ./problem { Problem }
+import ./schedule { Schedule, can_date }
 
 // A run of volumes that came out at one frequency.
 pub data Period {
@@ -11,6 +15,8 @@ pub data Period {
   // If the numbering runs on from one volume to the next, this is the period's first number.
   // Otherwise each volume begins at no.1.
   continuous_from: Int? = none,
+  // The steps run on from one volume to the next, and a number that was skipped still takes one.
+  dates: Schedule? = none,
 }
 
 // The regular numbers of one volume from `first` to `last`.
@@ -19,6 +25,8 @@ pub data Numbers { volume: Int, first: Int, last: Int }
 pub Numbers is Shown {
   fn text(self) -> Text { "v.{@volume} no.{@first}-{@last}" }
 }
+
+pub data DatedIssue { issue: Issue, date: DateSpan }
 
 pub data History {
   periods: List<Period>,
@@ -29,6 +37,8 @@ pub data History {
   unpublished: List<Numbers> = [],
   // Volumes that may gain more issues, so a statement always gives their numbers.
   still_coming_out: List<Int> = [],
+  // The special issues that have dates of their own. Any other is dated by the numbers it replaces.
+  special_dates: List<DatedIssue> = [],
 }
 
 // Whether the history says that this very issue came out. It's the meaning of a History.
@@ -134,6 +144,7 @@ pub spec fn is_unpublished(history: History, issue: Issue) -> Bool {
 // Whether a history is well formed, and doesn't contradict itself.
 pub spec fn is_valid(history: History) -> Bool {
   is_consistent(history)
+    and has_sound_dates(history)
     and (every skipped in history.unpublished { are_all_due(history, skipped) })
     and every volume in history.still_coming_out {
       any issue: Issue { was_published(history, issue) and issue.volume == volume }
@@ -201,6 +212,7 @@ pub fn History.issues(self) -> List<Issue> fails Problem {
   @check_exceptions()
   for period in @periods { period.check() }
   @check_skips_are_due()
+  @check_dates()
   issues = in_shelf_order(@special_issues + single_issues(@periods, @exceptions()))
   check_still_coming_out(@still_coming_out, issues)
   issues

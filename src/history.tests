@@ -1,4 +1,7 @@
-import ./samples { combined, names, number, period, skip, supplement }
+import ./date { Date }
+import ./samples {
+  combined, dated, day, month, names, number, period, skip, span, supplement, year,
+}
 
 fn listed(history: History) -> Text { names(history.issues()) }
 
@@ -84,7 +87,11 @@ test "the last volume can be the largest number" {
 }
 
 fn complaint(periods: [Period], special_issues: [Issue], unpublished: [Numbers]) -> Text {
-  _ = History { periods, special_issues, unpublished }.issues() catch problem {
+  complaint_about(History { periods, special_issues, unpublished })
+}
+
+fn complaint_about(history: History) -> Text {
+  _ = history.issues() catch problem {
     expect problem.reason == :bad_history
     return problem.message.trim_prefix("the history ")
   }
@@ -194,4 +201,69 @@ test "a skip is accepted exactly when the periods have each of its numbers" (
       }
     }
   }
+}
+
+// Says what's wrong with a volume of two numbers that's dated like this.
+fn schedule_fault(first: Date, steps: List<Int>) -> Text {
+  complaint([dated(period(1, 1, 2), first, steps)], [], []).trim_prefix("has a period v.1-1 that ")
+}
+
+test schedule_fault {
+  month(1997, 1), []                      => "has a date, but no steps"
+  month(1997, 1), [1, 0]                  => "has a step under 1"
+  day(1997, 1, 1), [7, 7, -7]             => "has a step under 1"
+  day(1900, 2, 29), [7]                   => "begins on an impossible date, year 1900 month 2 day 29"
+  month(999, 12), [1]                     => "begins on an impossible date, year 999 month 12"
+  year(1997), [1]                         => "begins in 1997, with no month"
+  month(9999, 12), [1]                    => "runs past the year 9999"
+  month(9999, 11), [1, 2]                 => "runs past the year 9999"
+  day(9999, 12, 25), [7]                  => "runs past the year 9999"
+  month(1997, 1), [Int.max_value()]       => "runs past the year 9999"
+  day(2000, 2, 22), [7]                   => "accepted"
+  month(1000, 1), [1]                     => "accepted"
+  month(9999, 11), [1, 1, 500]            => "accepted"
+  day(9999, 12, 24), [7, Int.max_value()] => "accepted"
+}
+
+test "a period's steps run on across its volumes, and its skipped numbers take theirs" {
+  expect complaint([dated(period(1, 3, 2), month(9999, 1), [1, 1, 1, 7])], [], []) == "accepted"
+  expect complaint([dated(period(1, 3, 2), month(9999, 2), [1, 1, 1, 7])], [], [skip(3, 2, 2)])
+    == "has a period v.1-3 that runs past the year 9999"
+}
+
+test "a dated period that's far too long is refused, and doesn't fill the memory" {
+  top = Int.max_value()
+  expect complaint([dated(period(1, top, each(12, top)), month(1997, 1), [1])], [], [])
+    == "has a period v.1-{top} that runs past the year 9999"
+}
+
+fn special_date_fault(special_dates: [DatedIssue]) -> Text {
+  special_issues: List<Issue> = [combined(1, 1, 2)]
+  complaint_about(History { periods: [period(1, 1, 4)], special_issues, special_dates })
+}
+
+fn double_dated(first: Date, last: Date) -> Text {
+  special_date_fault([DatedIssue { issue: combined(1, 1, 2), date: span(first, last) }])
+    .trim_prefix("dates v.1 no.1/2 as ")
+}
+
+test double_dated {
+  month(1997, 2), month(1997, 2)    => "accepted"
+  day(1997, 2, 3), day(1997, 2, 10) => "accepted"
+  day(1997, 2, 3), month(1997, 3)   => "accepted"
+  day(1997, 2, 10), day(1997, 2, 3) => "1997:Feb.10/3, which is impossible or backwards"
+  month(1997, 2), day(1997, 2, 29)  => "1997:Feb./year 1997 month 2 day 29, which is impossible or backwards"
+  year(1997), month(1997, 2)        => "1997/1997:Feb., which needs a month"
+  month(1997, 2), year(1997)        => "1997:Feb./1997, which needs a month"
+}
+
+test "only a special issue has a date of its own, and it has just one" {
+  given = DatedIssue { issue: combined(1, 1, 2), date: month(1997, 2).span() }
+  expect special_date_fault([given, given]) == "accepted"
+  expect special_date_fault([given, DatedIssue { ..given, date: month(1997, 3).span() }])
+    == "dates v.1 no.1/2 as 1997:Feb., and also 1997:Mar."
+
+  issue = each(number(1, 1), number(1, 3), supplement(1, 1))
+  expect special_date_fault([DatedIssue { ..given, issue }])
+    == "dates {issue} as 1997:Feb., but has no such special issue"
 }

@@ -1,7 +1,9 @@
 // What the tests share.
 
+import ./date { Date, DateSpan }
 import ./history { History, Numbers, Period }
 import ./issue { Issue }
+import ./schedule { Schedule }
 
 pub fn number(volume: Int, first: Int) -> Issue { Issue { volume, first, last: first } }
 pub fn combined(volume: Int, first: Int, last: Int) -> Issue { Issue { volume, first, last } }
@@ -15,6 +17,19 @@ pub fn period(first_volume: Int, last_volume: Int, numbers_per_volume: Int) -> P
 }
 
 pub fn skip(volume: Int, first: Int, last: Int) -> Numbers { Numbers { volume, first, last } }
+
+pub fn year(number: Int) -> Date { Date { year: number } }
+pub fn month(in_year: Int, number: Int) -> Date { Date { year: in_year, month: number } }
+
+pub fn day(in_year: Int, in_month: Int, number: Int) -> Date {
+  Date { year: in_year, month: in_month, day: number }
+}
+
+pub fn span(first: Date, last: Date) -> DateSpan { DateSpan { first, last } }
+
+pub fn dated(undated: Period, first: Date, steps: [Int]) -> Period {
+  Period { ..undated, dates: Schedule { first, steps } }
+}
 
 pub fn names(issues: [Issue]) -> Text { issues.map(issue => "{issue}").join(", ") }
 
