@@ -33,6 +33,10 @@ pub fn DateSpan.overlaps(self, other: DateSpan) -> Bool {
   @first.start() <= other.last.end() and other.first.start() <= @last.end()
 }
 
+pub spec fn DateSpan.takes_in(self, other: DateSpan) -> Bool {
+  @first.start() <= other.first.start() and other.last.end() <= @last.end()
+}
+
 // Returns the span from the earliest to the latest date of the two.
 pub fn DateSpan.joined_to(self, other: DateSpan?) -> DateSpan {
   more = other else return self

@@ -22,6 +22,40 @@ spec fn is_month_or_day(date: DateSpan) -> Bool {
   date.is_well_formed() and date.first.month is not none and date.last.month is not none
 }
 
+// Whether this is the date that the history gives an issue. An undated issue has no such date.
+pub spec fn is_dated(history: History, issue: Issue, date: DateSpan) -> Bool {
+  if any given in history.special_dates { given.issue == issue } {
+    return history.special_dates.has(DatedIssue { issue, date })
+  }
+
+  (any one: DatedNumber {
+    stands_for(history, issue, one) and one.date.first == date.first
+  })
+    and (any one: DatedNumber {
+      stands_for(history, issue, one) and one.date.last == date.last
+    })
+    and every one: DatedNumber {
+      not stands_for(history, issue, one) or date.takes_in(one.date)
+    }
+}
+
+// One of a period's numbers, whether or not it came out as a single issue.
+data DatedNumber { volume: Int, number: Int, date: DateSpan }
+
+// Whether the issue is this number, or replaces it.
+spec fn stands_for(history: History, issue: Issue, one: DatedNumber) -> Bool {
+  (any period in history.periods { gives(period, one) })
+    and replaces(issue, history.periods, one.volume, one.number)
+}
+
+spec fn gives(period: Period, one: DatedNumber) -> Bool {
+  position = (one.volume - period.first_volume) * period.numbers_per_volume
+    + (one.number - opening_number(period, one.volume))
+  is_scheduled(period, one.volume, one.number)
+    and period.dates is some(schedule)
+    and date_at(schedule, position) == one.date
+}
+
 fn History.check_dates(self) fails Problem {
   proved require every period in @periods { is_sound(period) }
   claim succeeds == has_sound_dates(self)
@@ -65,4 +99,85 @@ fn History.own_dates(self) -> Map<Issue, DateSpan> {
   claim every issue, date in result { @special_dates.has(DatedIssue { issue, date }) }
 
   Map.of(@special_dates, given => (given.issue, given.date))
+}
+
+// Returns the date of each of these issues, or none for one that's undated.
+pub fn History.dates_of(self, issues: [Issue]) -> List<DateSpan?> {
+  proved require is_valid(self)
+  claim result.size == issues.size
+  claim every at, issue in issues {
+    every date: DateSpan { (result[at] == date) == is_dated(self, issue, date) }
+  }
+
+  claim every date in result { date is not some(known) or known.is_well_formed() }
+
+  own_dates = @own_dates()
+  numbers = @dated_numbers()
+  issues.map(issue => own_dates.get(issue) else @date_from_numbers(issue, numbers))
+}
+
+// Returns all the numbers of the periods that have dates, sorted by volume and number.
+fn History.dated_numbers(self) -> List<DatedNumber> {
+  proved require every period in @periods { is_sound(period) and is_soundly_dated(period) }
+  claim are_sorted(result)
+  claim every one: DatedNumber {
+    result.has(one) == any period in @periods { gives(period, one) }
+  }
+
+  var numbers = @periods.flat_map(period => period.dated_numbers())
+  numbers.sort_by(one => (one.volume, one.number))
+  numbers
+}
+
+spec fn are_sorted(numbers: [DatedNumber]) -> Bool {
+  every j in 0..numbers.size {
+    every i in 0..j {
+      (numbers[i].volume, numbers[i].number) <= (numbers[j].volume, numbers[j].number)
+    }
+  }
+}
+
+fn Period.dated_numbers(self) -> List<DatedNumber> {
+  proved require is_sound(self) and is_soundly_dated(self)
+  claim every one: DatedNumber { result.has(one) == gives(self, one) }
+
+  schedule = @dates else return []
+  dates = schedule.dates(Int(@count()))
+  List.filled_by(dates.size, position => {
+    volume = @first_volume + position / @numbers_per_volume
+    number = @numbers_in(volume).first + position % @numbers_per_volume
+    DatedNumber { volume, number, date: dates[position] }
+  })
+}
+
+// Returns the span from the earliest to the latest date of the numbers that an issue stands for.
+fn History.date_from_numbers(self, issue: Issue, numbers: [DatedNumber]) -> DateSpan? {
+  proved require are_sorted(numbers) and every period in @periods { is_sound(period) }
+
+  if issue.series is :supplement { return none }
+
+  // Working out the volumes is slow, and a single number is only ever in its own.
+  if issue.first == issue.last {
+    return Numbers { volume: issue.volume, first: issue.first, last: issue.last }.date(
+      numbers, none,
+    )
+  }
+
+  var date: DateSpan? = none
+  for run in replaced_by(issue, @periods) { date = run.date(numbers, date) }
+  date
+}
+
+// Returns the date `so_far`, joined to the dates of the numbers that are in this run.
+fn Numbers.date(self, numbers: [DatedNumber], so_far: DateSpan?) -> DateSpan? {
+  proved require are_sorted(numbers)
+
+  start = numbers.partition_point(one => (one.volume, one.number) < (@volume, @first))
+  var date = so_far
+  for one in numbers[start..] {
+    if (one.volume, one.number) > (@volume, @last) { break }
+    date = one.date.joined_to(date)
+  }
+
+  date
 }

@@ -267,3 +267,56 @@ test "only a special issue has a date of its own, and it has just one" {
   expect special_date_fault([DatedIssue { ..given, issue }])
     == "dates {issue} as 1997:Feb., but has no such special issue"
 }
+
+fn dates_in(history: History) -> List<Text> {
+  history.dates_of(history.issues()).map(date => date.map(known => "{known}") else "undated")
+}
+
+test "a number in months has all of its step, and the steps repeat across volumes" {
+  expect dates_in(History { periods: [dated(period(1, 2, 2), month(1999, 10), [1, 3, 2])] })
+    == ["1999:Oct.", "1999:Nov./2000:Jan.", "2000:Feb./Mar.", "2000:Apr."]
+}
+
+test "a number in days has the first day of its step" {
+  expect dates_in(History { periods: [dated(period(1, 1, 2), day(2000, 2, 22), [7])] })
+    == ["2000:Feb.22", "2000:Feb.29"]
+  expect dates_in(History { periods: [dated(running_on(1, 3, 1, 50), day(1900, 2, 22), [7, 1])] })
+    == ["1900:Feb.22", "1900:Mar.1", "1900:Mar.2"]
+
+  last = dated(period(1, 1, 2), day(9999, 12, 24), [7, Int.max_value()])
+  expect dates_in(History { periods: [last] }) == ["9999:Dec.24", "9999:Dec.31"]
+}
+
+test "a skipped number takes its step, and a special issue has the dates of what it replaces" {
+  expect dates_in(History {
+    periods: [dated(period(1, 1, 6), month(1997, 1), [1])],
+    special_issues: [number(1, 0), combined(1, 3, 4), combined(1, 6, 9), supplement(1, 1)],
+    unpublished: [skip(1, 2, 2)],
+  }) == ["undated", "1997:Jan.", "1997:Mar./Apr.", "1997:May", "1997:Jun.", "undated"]
+}
+
+test "a special issue's own date comes first" {
+  expect dates_in(History {
+    periods: [dated(period(1, 1, 2), month(1997, 1), [1])],
+    special_issues: [combined(1, 1, 2)],
+    special_dates: [DatedIssue { issue: combined(1, 1, 2), date: day(1950, 5, 5).span() }],
+  }) == ["1950:May 5"]
+}
+
+fn double_between(earlier: Period, later: Period) -> Text {
+  dates_in(History {
+    periods: [earlier, later],
+    special_issues: [combined(1, 1, 2)],
+    unpublished: each([], [skip(2, 2, 2)]),
+  }).join(", ")
+}
+
+test "an issue across two periods runs from the earliest date to the latest, in either unit" {
+  (v1, v2) = (running_on(1, 1, 1, 1), running_on(2, 2, 1, 2))
+  december = dated(v1, month(1997, 12), [1])
+  expect double_between(december, dated(v2, day(1998, 1, 5), [7])) == "1997:Dec./1998:Jan.5"
+  expect double_between(december, dated(v2, month(1997, 2), [1])) == "1997:Feb./Dec."
+  expect double_between(december, v2) == "1997:Dec."
+  expect double_between(v1, dated(v2, month(1998, 1), [1])) == "1998:Jan."
+  expect double_between(v1, v2) == "undated"
+}

@@ -71,6 +71,28 @@ fn takes_at_most(steps: [Int], count: i128, room: Int) -> Bool {
   left >= 0 and (rounds == 0 or steps.sum(step => i128(step)) <= left / rounds)
 }
 
+// Returns the dates of the first `count` numbers.
+pub fn Schedule.dates(self, count: Int) -> List<DateSpan> {
+  proved require count >= 1 and can_date(self, count)
+  claim result.size == count
+  claim every position, date in result { date_at(self, position) == date }
+
+  unit = @unit()
+  var dates = List<DateSpan>(), start = unit.index_of(@first)
+  for position in 0..count {
+    invariant dates.size == position
+    invariant every earlier, date in dates { date_at(self, earlier) == date }
+    invariant position == count or start == unit.index_of(@first) + elapsed(@steps, position)
+
+    step = @steps[position % @steps.size]
+    end = if unit is :months { start + (step - 1) } else { start }
+    dates.push(DateSpan { first: unit.date_of(start), last: unit.date_of(end) })
+    if position + 1 < count { start += step }
+  }
+
+  dates
+}
+
 // Each month, or each day, has an index that's one more than the one before it.
 type Unit = months | days
 
