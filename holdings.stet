@@ -2,9 +2,10 @@
 
 must only panic explicitly
 
+import ./src/date { Date, DateSpan }
 import ./src/grouping { has_full_ends, held_ranges, is_all_published, is_simple, missing_ranges }
 import ./src/history {
-  History, is_due, is_skipped, is_unpublished, is_valid, stands_in, was_published,
+  History, is_dated, is_due, is_skipped, is_unpublished, is_valid, stands_in, was_published,
 }
 import ./src/issue { Issue, Series, are_in_order, carries }
 import ./src/magazine { Magazine }
@@ -44,7 +45,7 @@ spec fn is_true_reason(reason: Reason, statement: Str, history: History) -> Bool
   if not is_valid(history) { return reason is :bad_history }
   ranges = read_ranges(statement) catch _ { return reason is :bad_statement }
   match reason {
-    :bad_history => false
+    :bad_history | :bad_date => false
     :bad_statement => any range in ranges { is_backwards(history, range) }
     :not_published => any range in ranges { not has_ends(history, range) }
   }
@@ -131,6 +132,71 @@ fn find_meant(query: Query, magazine: Magazine, history: History) -> Size? {
   if query.series is :supplement { return none }
   issue = try history.stand_in(query.volume, query.number)
   magazine.find_number(issue.volume, :regular, query.number)
+}
+
+// An issue that came out at the time that a cardholder asks about.
+pub data Found { issue: Issue, date: DateSpan, is_held: Bool }
+
+pub data DateAnswer {
+  found: List<Found>,
+  // How many of the history's issues have no date. Any of them may have come out then too.
+  undated: Int,
+}
+
+spec fn is_undated(history: History, issue: Issue) -> Bool {
+  every date: DateSpan { not is_dated(history, issue, date) }
+}
+
+// Says which issues came out in a year, in a month or on a day, and whether the library has each.
+export fn look_up_date(statement: Str, history: History, date: Date) -> DateAnswer fails Problem {
+  claim never panics
+  claim terminates
+  claim succeeds == (is_sound(statement, history) and date.is_real())
+  claim if fails problem {
+    if is_sound(statement, history) {
+      problem.reason is :bad_date
+    } else {
+      is_true_reason(problem.reason, statement, history)
+    }
+  }
+
+  claim if succeeds { are_in_order(result.found.map(found => found.issue)) }
+  claim if succeeds {
+    every found: Found {
+      result.found.has(found)
+        == (was_published(history, found.issue)
+          and is_dated(history, found.issue, found.date)
+          and found.date.overlaps(date.span())
+          and found.is_held == any_covers(read_ranges(statement), found.issue))
+    }
+  }
+
+  claim if succeeds {
+    result.undated == history.issues().count(issue => is_undated(history, issue))
+  }
+
+  // Nobody is told that every issue has a date while one doesn't.
+  claim if succeeds and result.undated == 0 {
+    every issue: Issue {
+      not (was_published(history, issue) and is_undated(history, issue))
+    }
+  }
+
+  magazine = Magazine(history)
+  is_held = magazine.mark_ranges(read_ranges(statement))
+  if not date.is_real() {
+    fail Problem { reason: :bad_date, message: "the lookup asks for an impossible date, {date}" }
+  }
+
+  dates = history.dates_of(magazine.issues)
+  var found = List<Found>()
+  for at, issue in magazine.issues {
+    if dates[at] is some(known) and known.overlaps(date.span()) {
+      found.push(Found { issue, date: known, is_held: is_held[at] })
+    }
+  }
+
+  DateAnswer { found, undated: dates.count(known => known is none) }
 }
 
 pub data Summary {

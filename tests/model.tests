@@ -6,7 +6,7 @@ import /src/history { History, Numbers, Period }
 import /src/issue { Issue, Series }
 import /src/problem { Problem }
 
-table Slot       | numbers: Int | is_held: Bool {
+pub table Slot   | numbers: Int | is_held: Bool {
   held           | 1            | true
   missing        | 1            | false
   held_double    | 2            | true
@@ -16,15 +16,15 @@ table Slot       | numbers: Int | is_held: Bool {
   skipped        | 1            | false
 }
 
-type Slots = List<Slot> where it.size <= 5
-type Supplements = List<Slot> where it.size <= 3
-data Volume { regular: Slots, supplements: Supplements }
-type Volumes = List<Volume> where it.size <= 6
+pub type Slots = List<Slot> where it.size <= 5
+pub type Supplements = List<Slot> where it.size <= 3
+pub data Volume { regular: Slots, supplements: Supplements }
+pub type Volumes = List<Volume> where it.size <= 6
 
-data Entry { issue: Issue, is_held: Bool, spanned: List<Int> = [] }
-data Model { history: History, entries: List<Entry> }
+pub data Entry { issue: Issue, is_held: Bool, spanned: List<Int> = [] }
+pub data Model { history: History, entries: List<Entry> }
 
-fn lay_out(volumes: [Volume], is_continuous: Bool) -> Model {
+pub fn lay_out(volumes: [Volume], is_continuous: Bool) -> Model {
   var model = Model { history: History { periods: [] }, entries: [] }, start = 1
   for index, plan in volumes {
     volume = index + 1
@@ -76,15 +76,15 @@ fn add_series(edit model: Model, volume: Int, series: Series, start: Int, slots:
   first
 }
 
-type VolumeSize = Int where 1 <= it <= 4
-type VolumeSizes = List<VolumeSize> where it.size <= 5
+pub type VolumeSize = Int where 1 <= it <= 4
+pub type VolumeSizes = List<VolumeSize> where it.size <= 5
 
 // Volumes whose numbers run on from no.1. The slots take no notice of where a volume ends, and each
 // slot's u8 chooses which of its numbers' volumes it's filed in. Any numbers left over are held.
-data Run { sizes: VolumeSizes, slots: List<(Slot, u8)> }
-type Runs = List<Run> where it.size <= 3
+pub data Run { sizes: VolumeSizes, slots: List<(Slot, u8)> }
+pub type Runs = List<Run> where it.size <= 3
 
-fn lay_out_runs(runs: [Run]) -> Model {
+pub fn lay_out_runs(runs: [Run]) -> Model {
   var model = Model { history: History { periods: [] }, entries: [] }, volume = 0
   for run in runs {
     var volume_of_number = List<Int>()
@@ -119,7 +119,7 @@ fn dashed(labels: [Text]) -> Text {
 
 // Complete volumes are bare, unless they're still coming out, and there's a break only where
 // something published is missing.
-fn plain_statement(model: Model) -> Text {
+pub fn plain_statement(model: Model) -> Text {
   var parts = List<Text>(), complete = List<Text>()
   for in_volume in model.entries.chunks_by(entry => entry.issue.volume) {
     volume = in_volume[0].issue.volume

@@ -1,0 +1,113 @@
+// Dates in the histories that the owner gave as examples.
+
+import /holdings { look_up_date }
+import /src/date { Date }
+import /src/history { DatedIssue, History, Period }
+import /src/problem { Problem }
+import /src/samples { combined, dated, day, month, period, skip, supplement, year }
+
+const statement_s = "v.3-7, v.8 no.1-4, 9/10"
+
+// A quarterly from 1990 that went monthly in 1997.
+fn history_g() -> History {
+  History {
+    periods: [
+      dated(period(1, 7, 4), month(1990, 1), [3]),
+      dated(period(8, 8, 12), month(1997, 1), [1]),
+    ],
+    special_issues: [combined(8, 9, 10), supplement(5, 1)],
+    unpublished: [skip(8, 6, 6)],
+  }
+}
+
+fn undated_g() -> History {
+  History { ..history_g(), periods: [period(1, 7, 4), period(8, 8, 12)] }
+}
+
+fn g_with_dated_supplement() -> History {
+  given = DatedIssue { issue: supplement(5, 1), date: month(1995, 2).span() }
+  History { ..history_g(), special_dates: [given] }
+}
+
+// Ten issues to each school year.
+fn history_t() -> History {
+  History {
+    periods: [dated(period(1, 2, 10), month(2000, 9), [1, 1, 1, 2, 1, 1, 1, 1, 1, 2])],
+    still_coming_out: [2],
+  }
+}
+
+// A weekly, with a double issue across the end of its first volume.
+fn history_w() -> History {
+  History {
+    periods: [dated(Period { ..period(1, 2, 52), continuous_from: 1 }, day(1997, 1, 6), [7])],
+    special_issues: [combined(1, 52, 53)],
+  }
+}
+
+fn asked(statement: Str, history: History, date: Date) -> List<Text> {
+  answer = look_up_date(statement, history, date)
+  answer.found.map(one => "{one.issue}({one.date}) {if one.is_held { "held" } else { "missing" }}")
+    + ["{answer.undated} undated"]
+}
+
+test "a lookup by date gives what came out then, and counts what has no date" {
+  expect asked(statement_s, history_g(), month(1997, 3))
+    == ["v.8 no.3(1997:Mar.) held", "1 undated"]
+  expect asked(statement_s, history_g(), day(1997, 10, 15))
+    == ["v.8 no.9/10(1997:Sep./Oct.) held", "1 undated"]
+  expect asked(statement_s, history_g(), month(1997, 6)) == ["1 undated"]
+  expect asked(statement_s, history_g(), year(1991)) == [
+    "v.2 no.1(1991:Jan./Mar.) missing",
+    "v.2 no.2(1991:Apr./Jun.) missing",
+    "v.2 no.3(1991:Jul./Sep.) missing",
+    "v.2 no.4(1991:Oct./Dec.) missing",
+    "1 undated",
+  ]
+
+  expect asked(statement_s, undated_g(), month(1997, 3)) == ["39 undated"]
+}
+
+test "what came out at one time is given in shelf order" {
+  expect asked(statement_s, g_with_dated_supplement(), month(1995, 2))
+    == ["v.5 suppl.1(1995:Feb.) held", "v.6 no.1(1995:Jan./Mar.) held", "0 undated"]
+}
+
+test "an issue that runs into the next year is found in it" {
+  expect asked("v.1, v.2 no.1-10", history_t(), month(2001, 1))
+    == ["v.1 no.4(2000:Dec./2001:Jan.) held", "0 undated"]
+}
+
+test "a weekly is found on its day, and not in the rest of its week" {
+  statement = "v.1 no.10"
+  expect asked(statement, history_w(), month(1997, 3)) == [
+    "v.1 no.9(1997:Mar.3) missing",
+    "v.1 no.10(1997:Mar.10) held",
+    "v.1 no.11(1997:Mar.17) missing",
+    "v.1 no.12(1997:Mar.24) missing",
+    "v.1 no.13(1997:Mar.31) missing",
+    "0 undated",
+  ]
+
+  expect asked(statement, history_w(), day(1997, 3, 11)) == ["0 undated"]
+  expect asked(statement, history_w(), day(1998, 1, 5))
+    == ["v.1 no.52/53(1997:Dec.29/1998:Jan.5) missing", "0 undated"]
+}
+
+test "an impossible date is an error of its own, after those of the history and the statement" {
+  history = History { periods: [dated(period(1, 1, 2), day(2000, 2, 22), [7])] }
+  expect asked("", history, day(2000, 2, 29)) == ["v.1 no.2(2000:Feb.29) missing", "0 undated"]
+  expect look_up_date("", history, month(2000, 13)) fails Problem {
+    reason: :bad_date,
+    message: "the lookup asks for an impossible date, year 2000 month 13",
+  }
+
+  date = each(year(999), month(2000, 0), day(2000, 2, 30), Date { year: 2000, day: 22 })
+  expect look_up_date("v.1", history, date) fails Problem { reason: :bad_date, .. }
+  expect look_up_date("v.2", history, date) fails Problem { reason: :not_published, .. }
+  expect look_up_date("v.", history, date) fails Problem { reason: :bad_statement, .. }
+  expect look_up_date("v.", History { ..history, still_coming_out: [2] }, date) fails Problem {
+    reason: :bad_history,
+    ..,
+  }
+}
