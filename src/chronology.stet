@@ -1,0 +1,74 @@
+// The dates of what a statement names, which are an issue's date and a bare volume's years.
+
+import ./date { DateSpan }
+import ./history { History, is_dated, is_valid, was_published }
+import ./issue { Issue, carries }
+import ./magazine { Magazine }
+import ./range { Place }
+
+// Whether this is the date that the history gives a place. An undated place has no such date.
+pub spec fn is_date_of(history: History, place: Place, date: DateSpan) -> Bool {
+  match place {
+    :volume(volume) => are_years_of(history, volume, date)
+    :issue(named) => any issue: Issue {
+      was_published(history, issue)
+        and carries(issue, named.volume, named.series, named.first)
+        and is_dated(history, issue, date)
+    }
+  }
+}
+
+spec fn are_years_of(history: History, volume: Int, years: DateSpan) -> Bool {
+  years == years.years()
+    and (any date: DateSpan {
+      is_in_volume(history, volume, date) and date.first.year == years.first.year
+    })
+    and (any date: DateSpan {
+      is_in_volume(history, volume, date) and date.last.year == years.last.year
+    })
+    and every date: DateSpan {
+      not is_in_volume(history, volume, date) or years.takes_in(date)
+    }
+}
+
+// Whether one of the volume's issues has this date, leaving out its supplements.
+spec fn is_in_volume(history: History, volume: Int, date: DateSpan) -> Bool {
+  any issue: Issue {
+    was_published(history, issue)
+      and (issue.volume, issue.series) == (volume, :regular)
+      and is_dated(history, issue, date)
+  }
+}
+
+// Returns the date of each place, or none for one that's undated.
+fn dates_of_places(places: [Place], magazine: Magazine, history: History) -> List<DateSpan?> {
+  proved require is_valid(history)
+  proved require every issue: Issue { magazine.issues.has(issue) == was_published(history, issue) }
+  claim result.size == places.size
+  claim every at, place in places {
+    every date: DateSpan { (result[at] == date) == is_date_of(history, place, date) }
+  }
+
+  // A statement with no dates doesn't have to wait for all of the magazine's to be worked out.
+  if places.is_empty() { return [] }
+
+  dates = history.dates_of(magazine.issues)
+  years = years_by_volume(magazine.issues, dates)
+  places.map(place => match place {
+    :volume(volume) => years.get(volume)
+    :issue(named) => dates[try magazine.find_number(named.volume, named.series, named.first)]
+  })
+}
+
+fn years_by_volume(issues: [Issue], dates: [DateSpan?]) -> Map<Int, DateSpan> {
+  proved require dates.size == issues.size
+
+  var years = Map<Int, DateSpan>()
+  for at, issue in issues {
+    if issue.series is :regular and dates[at] is some(date) {
+      years[issue.volume] = date.years().joined_to(years.get(issue.volume))
+    }
+  }
+
+  years
+}
