@@ -2,6 +2,7 @@
 
 must only panic explicitly
 
+import ./src/chronology { agrees, check_dates }
 import ./src/date { Date, DateSpan }
 import ./src/grouping { has_full_ends, held_ranges, is_all_published, is_simple, missing_ranges }
 import ./src/history {
@@ -11,15 +12,16 @@ import ./src/issue { Issue, Series, are_in_order, carries }
 import ./src/magazine { Magazine }
 import ./src/problem { Problem, Reason }
 import ./src/range { Place, Range, any_covers, covers, refers_to, shows_bare }
-import ./src/reader { read_ranges }
+import ./src/reader { read_statement }
 import ./src/sentence { describe_gaps, wording }
 import ./src/writer { write_ranges }
 
-// Whether the history is valid, and the statement can be read, and all of its ranges fit.
+// Whether the history is valid, and the statement can be read, and all of its ranges and dates fit.
 spec fn is_sound(statement: Str, history: History) -> Bool {
   is_valid(history)
-    and read_ranges(statement) returns ranges
-    and every range in ranges { fits(history, range) }
+    and read_statement(statement) returns stated
+    and (every range in stated.ranges { fits(history, range) })
+    and every dated in stated.dates { agrees(history, dated) }
 }
 
 // Whether both ends of a range were published, and are in order.
@@ -43,12 +45,33 @@ spec fn is_published(history: History, place: Place) -> Bool {
 // Whether the reason for a refusal names a fault that's really there. The history's come first.
 spec fn is_true_reason(reason: Reason, statement: Str, history: History) -> Bool {
   if not is_valid(history) { return reason is :bad_history }
-  ranges = read_ranges(statement) catch _ { return reason is :bad_statement }
+  stated = read_statement(statement) catch _ { return reason is :bad_statement }
   match reason {
     :bad_history | :bad_date => false
-    :bad_statement => any range in ranges { is_backwards(history, range) }
-    :not_published => any range in ranges { not has_ends(history, range) }
+    :bad_statement => any range in stated.ranges { is_backwards(history, range) }
+    :not_published => (any range in stated.ranges { not has_ends(history, range) })
+      or any dated in stated.dates { not agrees(history, dated) }
   }
+}
+
+// Returns a mark for each issue, which is true if the statement covers it.
+fn mark_statement(statement: Str, magazine: Magazine, history: History) -> List<Bool>
+    fails Problem {
+  proved require is_valid(history)
+  proved require every issue: Issue { magazine.issues.has(issue) == was_published(history, issue) }
+  claim succeeds == is_sound(statement, history)
+  claim if fails problem { is_true_reason(problem.reason, statement, history) }
+  claim if succeeds { result.size == magazine.issues.size }
+  claim if succeeds {
+    every at, issue in magazine.issues {
+      result[at] == any_covers(read_statement(statement).ranges, issue)
+    }
+  }
+
+  stated = read_statement(statement)
+  marks = magazine.mark_ranges(stated.ranges)
+  check_dates(stated.dates, magazine, history)
+  marks
 }
 
 // Returns the issues that a statement stands for, once each and in shelf order.
@@ -61,12 +84,12 @@ export fn expand(statement: Str, history: History) -> List<Issue> fails Problem 
   claim if succeeds {
     every issue: Issue {
       result.has(issue)
-        == (was_published(history, issue) and any_covers(read_ranges(statement), issue))
+        == (was_published(history, issue) and any_covers(read_statement(statement).ranges, issue))
     }
   }
 
   magazine = Magazine(history)
-  magazine.select(magazine.mark_ranges(read_ranges(statement)), true)
+  magazine.select(mark_statement(statement, magazine, history), true)
 }
 
 // The issue that a cardholder asks for.
@@ -98,7 +121,7 @@ export fn look_up(statement: Str, history: History, query: Query) -> Answer fail
   claim if succeeds and result is :held(issue) | :missing(issue) {
     was_published(history, issue)
       and is_meant(query, issue, history)
-      and (result is :held(_)) == any_covers(read_ranges(statement), issue)
+      and (result is :held(_)) == any_covers(read_statement(statement).ranges, issue)
   }
 
   claim if succeeds and result is :not_published {
@@ -111,7 +134,7 @@ export fn look_up(statement: Str, history: History, query: Query) -> Answer fail
   }
 
   magazine = Magazine(history)
-  is_held = magazine.mark_ranges(read_ranges(statement))
+  is_held = mark_statement(statement, magazine, history)
   at = find_meant(query, magazine, history) else return :not_published
   if is_held[at] { :held(magazine.issues[at]) } else { :missing(magazine.issues[at]) }
 }
@@ -167,7 +190,7 @@ export fn look_up_date(statement: Str, history: History, date: Date) -> DateAnsw
         == (was_published(history, found.issue)
           and is_dated(history, found.issue, found.date)
           and found.date.overlaps(date.span())
-          and found.is_held == any_covers(read_ranges(statement), found.issue))
+          and found.is_held == any_covers(read_statement(statement).ranges, found.issue))
     }
   }
 
@@ -183,7 +206,7 @@ export fn look_up_date(statement: Str, history: History, date: Date) -> DateAnsw
   }
 
   magazine = Magazine(history)
-  is_held = magazine.mark_ranges(read_ranges(statement))
+  is_held = mark_statement(statement, magazine, history)
   if not date.is_real() {
     fail Problem { reason: :bad_date, message: "the lookup asks for an impossible date, {date}" }
   }
@@ -269,7 +292,7 @@ export fn summarize(shelf: [Issue], history: History) -> Summary fails Problem {
 
   // A volume is shown without issue numbers only when every issue published in it is held.
   claim if succeeds {
-    every range in read_ranges(result.statement) {
+    every range in read_statement(result.statement).ranges {
       every issue: Issue {
         if was_published(history, issue) and shows_bare(range, issue.volume) { shelf.has(issue) }
       }
@@ -278,13 +301,13 @@ export fn summarize(shelf: [Issue], history: History) -> Summary fails Problem {
 
   // A volume that's still coming out is never shown without them.
   claim if succeeds {
-    every range in read_ranges(result.statement) {
+    every range in read_statement(result.statement).ranges {
       every volume in history.still_coming_out { not shows_bare(range, volume) }
     }
   }
 
   claim if succeeds {
-    is_compact(read_ranges(result.statement), result.missing, history.still_coming_out)
+    is_compact(read_statement(result.statement).ranges, result.missing, history.still_coming_out)
   }
 
   // What's missing is all that was published and isn't held, once each, and nothing else.
@@ -362,8 +385,8 @@ pub proof fn statement_outlasts_growth(shelf: [Issue], history: History, later: 
   }
 
   if summarize(shelf, history) returns summary {
-    if read_ranges(summary.statement) returns ranges {
-      prove every range in ranges { is_unchanged(range, history, later) } by {
+    if read_statement(summary.statement) returns stated {
+      prove every range in stated.ranges { is_unchanged(range, history, later) } by {
         range_outlasts_growth(range, history, later)
       }
     }

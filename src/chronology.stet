@@ -4,7 +4,8 @@ import ./date { DateSpan }
 import ./history { History, is_dated, is_valid, was_published }
 import ./issue { Issue, carries }
 import ./magazine { Magazine }
-import ./range { Place }
+import ./problem { Problem }
+import ./range { DatedPlace, Place }
 
 // Whether this is the date that the history gives a place. An undated place has no such date.
 pub spec fn is_date_of(history: History, place: Place, date: DateSpan) -> Bool {
@@ -37,6 +38,29 @@ spec fn is_in_volume(history: History, volume: Int, date: DateSpan) -> Bool {
     was_published(history, issue)
       and (issue.volume, issue.series) == (volume, :regular)
       and is_dated(history, issue, date)
+  }
+}
+
+// Whether a statement's date overlaps the history's, or the history has none to compare it with.
+pub spec fn agrees(history: History, dated: DatedPlace) -> Bool {
+  every date: DateSpan {
+    not is_date_of(history, dated.place, date) or date.overlaps(dated.date)
+  }
+}
+
+// Either the number or the date of such a place is wrong, and we can't tell which.
+pub fn check_dates(dates: [DatedPlace], magazine: Magazine, history: History) fails Problem {
+  proved require is_valid(history)
+  proved require every issue: Issue { magazine.issues.has(issue) == was_published(history, issue) }
+  claim succeeds == every dated in dates { agrees(history, dated) }
+  claim if fails { fails Problem { reason: :not_published, .. } }
+
+  true_dates = dates_of_places(dates.map(dated => dated.place), magazine, history)
+  for at, dated in dates {
+    if true_dates[at] is some(date) and not date.overlaps(dated.date) {
+      message = "the statement has {dated}, but the history dates that {date}"
+      fail Problem { reason: :not_published, message }
+    }
   }
 }
 

@@ -1,5 +1,6 @@
 // A range of issues, which is what a statement and a list of gaps are made of.
 
+import ./date { DateSpan }
 import ./issue { Issue, carries }
 
 // One end of a range, such as v.3 or v.8 no.9/10.
@@ -17,6 +18,16 @@ pub Place is Shown {
 // Everything that's shelved from one place to another. With no `to`, as in "v.3-", it runs to the
 // latest issue.
 pub data Range { from: Place, to: Place? }
+
+pub data DatedPlace { place: Place, date: DateSpan }
+
+pub DatedPlace is Shown {
+  fn text(self) -> Text { "{@place}({@date})" }
+}
+
+// The dates are in the order that they're written. They're kept apart from the ranges, since they
+// have no say in what those cover.
+pub data Statement { ranges: List<Range> = [], dates: List<DatedPlace> = [] }
 
 // Whether the range includes the issue. It's the meaning of a Range. A place that names one number
 // of a combined issue takes in all of it, since nobody owns half.

@@ -1,9 +1,13 @@
-// Reads the text of a statement as ranges. Whether those were published is for Magazine to say.
+// Reads the text of a statement as ranges and dates. Whether those were published is for Magazine
+// to say.
+
+part parentheses
 
 import scan { Scanner }
+import ./date { Date, DateSpan, first_year }
 import ./issue { Issue, Series }
 import ./problem { Problem }
-import ./range { Place, Range, keeps_to_supplements }
+import ./range { DatedPlace, Place, Range, Statement, keeps_to_supplements }
 
 const digits = ascii_set("0123456789")
 const letters = ascii_set_where(c => c is 'a'..='z' | 'A'..='Z')
@@ -26,36 +30,46 @@ claim every word: Text {
 }
 
 // A blank statement has no ranges.
-pub fn read_ranges(statement: Str) -> List<Range> fails Problem {
+pub fn read_statement(text: Str) -> Statement fails Problem {
   claim if fails { fails Problem { reason: :bad_statement, .. } }
   claim if succeeds {
-    every range in result { keeps_to_supplements(range) }
+    every range in result.ranges { keeps_to_supplements(range) }
   }
 
+  claim if succeeds { result.dates.all(is_allowed) }
   claim never panics
   claim terminates
 
-  var scanner = scan.new(statement), ranges = List<Range>(), previous: Place? = none
-  if scanner.skip_to_token() is none { return ranges }
+  var scanner = scan.new(text), statement = Statement {}, previous: Place? = none
+  if scanner.skip_to_token() is none { return statement }
 
   loop {
     decreases scanner.remaining()
 
     from = read_place(edit scanner, previous)
+    undated_from = if scanner.skip_to_token() == '(' { none } else { from }
+    read_parentheses(edit scanner, edit statement.dates, from, none)
     var to = from
-    if scanner.eat_token("-") or scanner.eat_token("–") {
-      if has_ended(scanner) { return ranges + [checked_range(from, none)] }
+    if eat_dash(edit scanner) {
+      if has_ended(scanner) {
+        statement.ranges.push(checked_range(from, none))
+        return statement
+      }
+
       to = read_place(edit scanner, from)
+      read_parentheses(edit scanner, edit statement.dates, to, undated_from)
     }
 
-    ranges.push(checked_range(from, to))
+    statement.ranges.push(checked_range(from, to))
     previous = to
     if not (scanner.eat_token(",") or scanner.eat_token(";")) { break }
   }
 
   if not has_ended(scanner) { fail expected("a comma or the end", scanner) }
-  ranges
+  statement
 }
+
+fn eat_dash(edit scanner: Scanner) -> Bool { scanner.eat_token("-") or scanner.eat_token("–") }
 
 // "v.5 suppl.1-v.7 suppl.1" may mean just the supplements, or all that's shelved between them. A
 // guess could tell a cardholder that we own regular issues that we don't.
@@ -65,8 +79,7 @@ fn checked_range(from: Place, to: Place?) -> Range fails Problem {
 
   if from is :issue(start) and start.series is :supplement {
     if not (to is some(:issue(end)) and end.series is :supplement and end.volume == start.volume) {
-      message = "the statement's range from {from} has to end at a supplement of the same volume"
-      fail Problem { reason: :bad_statement, message }
+      fail bad_statement("range from {from} has to end at a supplement of the same volume")
     }
   }
 
@@ -171,4 +184,8 @@ fn expected(what: Str, take scanner: Scanner) -> Problem {
   }
 
   Problem { reason: :bad_statement, message: "the statement needs {what} at {place}" }
+}
+
+fn bad_statement(fault: Str) -> Problem {
+  Problem { reason: :bad_statement, message: "the statement's {fault}" }
 }

@@ -1,10 +1,10 @@
 // Writes ranges as the text of a statement.
 
-import ./range { Place, Range }
-import ./reader { read_ranges }
+import ./range { Place, Range, Statement }
+import ./reader { read_statement }
 
 pub fn write_ranges(ranges: [Range]) -> Text {
-  claim read_ranges(result) == ranges
+  claim read_statement(result) == Statement { ranges }
 
   var statement = "", previous: Place? = none
   for range in ranges {
@@ -25,8 +25,14 @@ pub fn write_ranges(ranges: [Range]) -> Text {
   }
 
   // The catalog will store this in place of the shelf list, so a slip here has to be caught now.
-  read_back = read_ranges(statement) catch problem { panic("wrote what can't be read: {problem}") }
-  if read_back != ranges { panic("wrote a statement that reads back differently") }
+  read_back = read_statement(statement) catch problem {
+    panic("wrote what can't be read: {problem}")
+  }
+
+  if read_back.ranges != ranges or not read_back.dates.is_empty() {
+    panic("wrote a statement that reads back differently")
+  }
+
   statement
 }
 

@@ -1,10 +1,10 @@
 // Dates in the histories that the owner gave as examples.
 
-import /holdings { look_up_date }
+import /holdings { Query, expand, look_up, look_up_date }
 import /src/date { Date }
 import /src/history { DatedIssue, History, Period }
 import /src/problem { Problem }
-import /src/samples { combined, dated, day, month, period, skip, supplement, year }
+import /src/samples { combined, dated, day, month, names, period, skip, supplement, year }
 
 const statement_s = "v.3-7, v.8 no.1-4, 9/10"
 
@@ -45,6 +45,74 @@ fn history_w() -> History {
   }
 }
 
+test "a statement with dates expands as it does without them" {
+  statement = each(
+    "v.3(1992)-v.7(1996), v.8:no.1(1997:Jan.)-v.8:no.4(1997:Apr.), 9/10 (1997: sept/October)",
+    "v.3-7(1992-1996), v.8 no.1-4(1997:Jan.-Apr.), 9/10",
+  )
+
+  history = each(history_g(), undated_g())
+  expect expand(statement, history) == expand(statement_s, history)
+  expect expand(statement, history).size == 26
+  expect expand("v.3(1992)-", history) == expand("v.3-", history)
+}
+
+test "a date only has to overlap the history's, if that has one" {
+  expect names(expand("v.3 no.1(1992:Feb.)", history_g())) == "v.3 no.1"
+  expect names(expand("v.5 suppl.1(1950)", history_g())) == "v.5 suppl.1"
+  expect names(expand("v.8 no.9(1997:Oct.31/1999)", history_g())) == "v.8 no.9/10"
+  expect expand(each("v.1(2000)", "v.1(2001)"), history_t()) == history_t().issues()[..10]
+}
+
+fn expect_refusal(statement: Str, history: History, message: Text) {
+  expect expand(statement, history) fails Problem { reason: :not_published, message }
+  expect look_up(statement, history, Query { volume: 1, number: 1 }) fails Problem {
+    reason: :not_published,
+    message,
+  }
+
+  expect look_up_date(statement, history, year(1990)) fails Problem {
+    reason: :not_published,
+    message,
+  }
+}
+
+test "a date that isn't the history's is refused, with both dates" {
+  for (statement, named, date) in [
+    ("v.3(1993)", "v.3(1993)", "1992"),
+    ("v.8 no.3(1997:Apr.)", "v.8 no.3(1997:Apr.)", "1997:Mar."),
+    ("v.3-7(1992-1995)", "v.7(1995)", "1996"),
+    ("v.3-7(1991-1996)", "v.3(1991)", "1992"),
+    ("v.1, v.3(1993)-", "v.3(1993)", "1992"),
+    ("v.5 suppl.1(1950)", "v.5 suppl.1(1950)", "1995:Feb."),
+  ] {
+    message = "the statement has {named}, but the history dates that {date}"
+    expect_refusal(statement, g_with_dated_supplement(), message)
+  }
+
+  expect expand(
+    each("v.3(1993)", "v.8 no.3(1997:Apr.)", "v.3-7(1992-1995)"),
+    history_g(),
+  ) fails Problem { reason: :not_published, .. }
+}
+
+test "what isn't a date for that place makes a bad statement, under any history" {
+  statement = each(
+    "v.8(1997:Jan.)",
+    "v.3(lacks no.2)",
+    "v.3(92)",
+    "v.3(1993/1992)",
+    "v.3(1992-1996)",
+    "v.8 no.2(1997:Feb.30)",
+    "v.3 no.2(1992:Spring)",
+  )
+
+  expect expand(statement, each(history_g(), undated_g())) fails Problem {
+    reason: :bad_statement,
+    ..,
+  }
+}
+
 fn asked(statement: Str, history: History, date: Date) -> List<Text> {
   answer = look_up_date(statement, history, date)
   answer.found.map(one => "{one.issue}({one.date}) {if one.is_held { "held" } else { "missing" }}")
@@ -79,7 +147,7 @@ test "an issue that runs into the next year is found in it" {
 }
 
 test "a weekly is found on its day, and not in the rest of its week" {
-  statement = "v.1 no.10"
+  statement = "v.1 no.10(1997:Mar.10)"
   expect asked(statement, history_w(), month(1997, 3)) == [
     "v.1 no.9(1997:Mar.3) missing",
     "v.1 no.10(1997:Mar.10) held",

@@ -5,7 +5,7 @@ import random
 import /src/issue { Issue, Series }
 import /src/problem { Problem }
 import /src/range { Place, Range }
-import /src/reader { read_ranges }
+import /src/reader { read_statement }
 
 type Token = volume | caption(Series) | number(Int) | dash | comma | slash | colon | period
 
@@ -119,7 +119,7 @@ fn respelled(tokens: [Token], edit rng: random.Rng) -> Text {
 }
 
 fn reading_of(statement: Str) -> List<Range>? {
-  read_ranges(statement) catch _ { none }
+  read_statement(statement).ranges catch _ { none }
 }
 
 // It has the statement too, so that a failure shows how that was spelled.
@@ -205,7 +205,7 @@ test "a character that has no meaning is never skipped" {
     for stray in strays {
       var statement = ""
       for char in chars[..at] + [stray] + chars[at..] { statement.push_char(char) }
-      expect read_ranges(statement) fails Problem { reason: :bad_statement, .. }
+      expect read_statement(statement) fails Problem { reason: :bad_statement, .. }
     }
   }
 }
