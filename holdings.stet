@@ -2,7 +2,7 @@
 
 must only panic explicitly
 
-import ./src/chronology { agrees, check_dates }
+import ./src/chronology { agrees, are_dates_of_ends, check_dates, dates_of_ends }
 import ./src/date { Date, DateSpan }
 import ./src/grouping { has_full_ends, held_ranges, is_all_published, is_simple, missing_ranges }
 import ./src/history {
@@ -11,10 +11,12 @@ import ./src/history {
 import ./src/issue { Issue, Series, are_in_order, carries }
 import ./src/magazine { Magazine }
 import ./src/problem { Problem, Reason }
-import ./src/range { Place, Range, any_covers, covers, refers_to, shows_bare }
+import ./src/range {
+  DatedPlace, Place, Range, Statement, any_covers, covers, refers_to, shows_bare,
+}
 import ./src/reader { read_statement }
 import ./src/sentence { describe_gaps, wording }
-import ./src/writer { write_ranges }
+import ./src/writer { write_statement }
 
 // Whether the history is valid, and the statement can be read, and all of its ranges and dates fit.
 spec fn is_sound(statement: Str, history: History) -> Bool {
@@ -271,9 +273,10 @@ spec fn is_true_gap(gap: Range, shelf: [Issue], history: History) -> Bool {
 }
 
 // Describes a shelf list, which may be in any order, and may have several copies of an issue.
-export fn summarize(shelf: [Issue], history: History) -> Summary fails Problem {
+export fn summarize(shelf: [Issue], history: History, with_dates: Bool = false) -> Summary
+    fails Problem {
   // Only the writer's check of its own text can panic.
-  claim never panics except [write_ranges]
+  claim never panics except [write_statement]
   claim terminates
 
   // It's refused only for a bad history, or for an issue that was never published.
@@ -308,6 +311,16 @@ export fn summarize(shelf: [Issue], history: History) -> Summary fails Problem {
 
   claim if succeeds {
     is_compact(read_statement(result.statement).ranges, result.missing, history.still_coming_out)
+  }
+
+  // On request, each issue or bare volume that it names has its date, if the history gives it one.
+  claim if succeeds {
+    stated = read_statement(result.statement)
+    if with_dates {
+      are_dates_of_ends(stated.dates, stated.ranges, history)
+    } else {
+      stated.dates.is_empty()
+    }
   }
 
   // What's missing is all that was published and isn't held, once each, and nothing else.
@@ -350,8 +363,10 @@ export fn summarize(shelf: [Issue], history: History) -> Summary fails Problem {
     any issue in magazine.issues { covers(gap, issue) and missing.has(issue) }
   }
 
+  ranges = held_ranges(magazine, is_held, history.still_coming_out)
+  dates: List<DatedPlace> = if with_dates { dates_of_ends(ranges, magazine, history) } else { [] }
   Summary {
-    statement: write_ranges(held_ranges(magazine, is_held, history.still_coming_out)),
+    statement: write_statement(Statement { ranges, dates }),
     sentence: describe_gaps(gaps),
     missing,
   }

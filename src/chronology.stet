@@ -5,7 +5,7 @@ import ./history { History, is_dated, is_valid, was_published }
 import ./issue { Issue, carries }
 import ./magazine { Magazine }
 import ./problem { Problem }
-import ./range { DatedPlace, Place }
+import ./range { DatedPlace, Place, Range, is_end }
 
 // Whether this is the date that the history gives a place. An undated place has no such date.
 pub spec fn is_date_of(history: History, place: Place, date: DateSpan) -> Bool {
@@ -62,6 +62,31 @@ pub fn check_dates(dates: [DatedPlace], magazine: Magazine, history: History) fa
       fail Problem { reason: :not_published, message }
     }
   }
+}
+
+// Whether these are the history's dates for the ends of the ranges, with none left out.
+pub spec fn are_dates_of_ends(dates: [DatedPlace], ranges: [Range], history: History) -> Bool {
+  every dated: DatedPlace {
+    dates.has(dated)
+      == ((any range in ranges { is_end(range, dated.place) })
+        and is_date_of(history, dated.place, dated.date))
+  }
+}
+
+// Returns the dates that are written with these ranges.
+pub fn dates_of_ends(ranges: [Range], magazine: Magazine, history: History) -> List<DatedPlace> {
+  proved require is_valid(history)
+  proved require every issue: Issue { magazine.issues.has(issue) == was_published(history, issue) }
+  claim are_dates_of_ends(result, ranges, history)
+  claim every dated in result { agrees(history, dated) }
+
+  places = ranges.flat_map(range => range.ends())
+  var dates = List<DatedPlace>()
+  for at, date in dates_of_places(places, magazine, history) {
+    if date is some(known) { dates.push(DatedPlace { place: places[at], date: known }) }
+  }
+
+  dates
 }
 
 // Returns the date of each place, or none for one that's undated.

@@ -29,6 +29,15 @@ pub DatedPlace is Shown {
 // have no say in what those cover.
 pub data Statement { ranges: List<Range> = [], dates: List<DatedPlace> = [] }
 
+// Returns the places that a statement names for the range, in the order that it names them.
+pub fn Range.ends(self) -> List<Place> {
+  claim every place: Place { result.has(place) == is_end(self, place) }
+
+  if @to is some(to) and to != @from { [@from, to] } else { [@from] }
+}
+
+pub spec fn is_end(range: Range, place: Place) -> Bool { range.from == place or range.to == place }
+
 // Whether the range includes the issue. It's the meaning of a Range. A place that names one number
 // of a combined issue takes in all of it, since nobody owns half.
 pub spec fn covers(range: Range, issue: Issue) -> Bool {

@@ -1,39 +1,43 @@
-// Writes ranges as the text of a statement.
+// Writes ranges, and any dates, as the text of a statement.
 
-import ./range { Place, Range, Statement }
+import ./range { DatedPlace, Place, Statement }
 import ./reader { read_statement }
 
-pub fn write_ranges(ranges: [Range]) -> Text {
-  claim read_statement(result) == Statement { ranges }
+pub fn write_statement(statement: Statement) -> Text {
+  claim read_statement(result) == statement
 
-  var statement = "", previous: Place? = none
-  for range in ranges {
-    if previous is not none { statement.add(", ") }
-    statement.add(abbreviate(range.from, previous))
-    if range.to != range.from { statement.add("-") }
+  var text = "", previous: Place? = none, dates = Deque.of(statement.dates)
+  for range in statement.ranges {
+    if previous is not none { text.add(", ") }
+    text.add(abbreviate(range.from, previous))
+    add_date(edit text, edit dates, range.from)
+    if range.to != range.from { text.add("-") }
     if range.to is some(to) and to != range.from {
-      statement.add(
+      text.add(
         if range.from is :volume(_) and to is :volume(last) {
           "{last}"
         } else {
           abbreviate(to, range.from)
         }
       )
+      add_date(edit text, edit dates, to)
     }
 
     previous = range.to
   }
 
   // The catalog will store this in place of the shelf list, so a slip here has to be caught now.
-  read_back = read_statement(statement) catch problem {
-    panic("wrote what can't be read: {problem}")
-  }
+  read_back = read_statement(text) catch problem { panic("wrote what can't be read: {problem}") }
+  if read_back != statement { panic("wrote a statement that reads back differently") }
+  text
+}
 
-  if read_back.ranges != ranges or not read_back.dates.is_empty() {
-    panic("wrote a statement that reads back differently")
+// Writes the next of the dates that are left, if it belongs to this place.
+fn add_date(edit text: Text, edit dates: Deque<DatedPlace>, place: Place) {
+  if dates.first() is some(next) and next.place == place {
+    text.add("({next.date})")
+    _ = dates.pop_front()
   }
-
-  statement
 }
 
 // Leaves out the volume and the caption where the `previous` issue gives them.

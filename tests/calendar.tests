@@ -1,12 +1,14 @@
 // Compares the library's dates with a plain model, which turns a calendar's pages one at a time,
 // and calls none of the library's helpers.
 
-import /holdings { DateAnswer, Found, look_up_date }
+import /holdings { DateAnswer, Found, Summary, expand, look_up_date, summarize }
 import /src/date { Date, DateSpan }
-import /src/history { DatedIssue, History }
+import /src/history { DatedIssue, Period }
 import /src/issue { Issue }
 import /src/schedule { Schedule }
-import ./model { Entry, Model, Runs, Volumes, lay_out, lay_out_runs, plain_statement }
+import ./model {
+  Entry, Model, Runs, Slot, Volume, Volumes, lay_out, lay_out_runs, plain_statement, statement_with,
+}
 
 fn month_length(year: Int, month: Int) -> Int {
   is_leap = year % 400 == 0 or (year % 4 == 0 and year % 100 != 0)
@@ -153,17 +155,106 @@ fn compare_lookups(calendar: Calendar) {
   }
 }
 
-test "a lookup by date agrees with the model" (
+const month_labels: List<Text> = [
+  "Jan.", "Feb.", "Mar.", "Apr.", "May", "Jun.", "Jul.", "Aug.", "Sep.", "Oct.", "Nov.", "Dec.",
+]
+
+// Returns the pieces of a date's text, such as "1997:", "May " and "5".
+fn pieces(date: Date) -> List<Text> {
+  month = date.month else return ["{date.year}"]
+  day = date.day else return ["{date.year}:", month_labels[month - 1]]
+  ["{date.year}:", month_labels[month - 1] + if month == 5 { " " } else { "" }, "{day}"]
+}
+
+fn in_parentheses(date: DateSpan?) -> Text {
+  span = date else return ""
+  (first, last) = (pieces(span.first), pieces(span.last))
+  if first == last { return "({first.join("")})" }
+
+  var repeats = 0
+  while repeats < min(first.size, last.size) - 1 and first[repeats] == last[repeats] {
+    repeats += 1
+  }
+
+  "({first.join("")}/{last[repeats..].join("")})"
+}
+
+fn Calendar.years(self, volume: Int) -> DateSpan? {
+  dates = @dates.filter_map(
+    (issue, date) => if issue.volume == volume and issue.series is :regular { date } else { none }
+  )
+  span = try earliest_to_latest(dates)
+  DateSpan { first: Date { year: span.first.year }, last: Date { year: span.last.year } }
+}
+
+fn held_in(model: Model) -> List<Issue> {
+  model.entries.filter(entry => entry.is_held).map(entry => entry.issue)
+}
+
+fn compare_summaries(calendar: Calendar) {
+  model = calendar.model
+  statement = statement_with(
+    model,
+    volume => in_parentheses(calendar.years(volume)),
+    issue => in_parentheses(calendar.dates.get(issue)),
+  )
+
+  plain = summarize(held_in(model), model.history)
+  expect plain.statement == plain_statement(model)
+  expect summarize(held_in(model), model.history, with_dates: true)
+    == Summary { ..plain, statement }
+  expect expand(statement, model.history) == held_in(model)
+}
+
+fn compare(calendar: Calendar) {
+  compare_lookups(calendar)
+  compare_summaries(calendar)
+}
+
+test "lookups by date, and dated statements, agree with the model" (
   volumes: Volumes,
   is_continuous: Bool,
   timings: List<Timing?>,
 ) {
-  compare_lookups(with_dates(lay_out(volumes, is_continuous), timings))
+  compare(with_dates(lay_out(volumes, is_continuous), timings))
 }
 
 test "an issue is dated by its numbers, wherever the volumes end" (
   runs: Runs,
   timings: List<Timing?>,
 ) {
-  compare_lookups(with_dates(lay_out_runs(runs), timings))
+  compare(with_dates(lay_out_runs(runs), timings))
+}
+
+test "a dated statement outlasts the growth of the latest volume" (
+  volumes: Volumes,
+  growth: Slot,
+  timing: Timing,
+) {
+  var model = lay_out(volumes, false), grown = volumes
+  latest = model.entries.last()?.issue.volume else return
+  model.history.still_coming_out.push(latest)
+  plan = grown[latest - 1]
+  grown[latest - 1] = Volume {
+    regular: (plan.regular + [growth]).first_items(5),
+    supplements: (plan.supplements + [growth]).first_items(3),
+  }
+
+  history = with_dates(apart(model), [timing]).model.history
+  later = with_dates(apart(lay_out(grown, false)), [timing]).model.history
+  expect expand(summarize(held_in(model), history, with_dates: true).statement, later)
+    == held_in(model)
+}
+
+// Gives each volume its own period, so that one can grow without moving the dates of another.
+fn apart(take model: Model) -> Model {
+  var periods = List<Period>()
+  for period in model.history.periods {
+    for volume in period.first_volume..=period.last_volume {
+      periods.push(Period { ..period, first_volume: volume, last_volume: volume })
+    }
+  }
+
+  model.history.periods = periods
+  model
 }

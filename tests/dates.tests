@@ -1,10 +1,11 @@
 // Dates in the histories that the owner gave as examples.
 
-import /holdings { Query, expand, look_up, look_up_date }
+import /holdings { Query, expand, look_up, look_up_date, summarize }
 import /src/date { Date }
 import /src/history { DatedIssue, History, Period }
+import /src/issue { Issue }
 import /src/problem { Problem }
-import /src/samples { combined, dated, day, month, names, period, skip, supplement, year }
+import /src/samples { combined, dated, day, month, names, number, period, skip, supplement, year }
 
 const statement_s = "v.3-7, v.8 no.1-4, 9/10"
 
@@ -113,6 +114,55 @@ test "what isn't a date for that place makes a bad statement, under any history"
   }
 }
 
+fn written(shelf: [Issue], history: History) -> Text {
+  summarize(shelf, history, with_dates: true).statement
+}
+
+test "a statement has dates on request, and only then" {
+  shelf = expand(statement_s, history_g())
+  expect written(shelf, history_g())
+    == "v.3(1992)-7(1996), v.8 no.1(1997:Jan.)-4(1997:Apr.), 9/10(1997:Sep./Oct.)"
+  expect summarize(shelf, history_g()).statement == statement_s
+  expect written(shelf, undated_g()) == statement_s
+  expect written([], history_g()) == ""
+}
+
+test "an undated issue is written with no date, and a supplement's isn't its volume's" {
+  expect written([number(5, 2), supplement(5, 1), number(8, 5), number(8, 7)], history_g())
+    == "v.5 no.2(1994:Apr./Jun.), suppl.1, v.8 no.5(1997:May)-7(1997:Jul.)"
+  expect written(expand("v.5", history_g()), g_with_dated_supplement()) == "v.5(1994)"
+}
+
+test "a date that runs into the next year is written with both" {
+  expect written(history_t().issues(), history_t())
+    == "v.1(2000/2001), v.2 no.1(2001:Sep.)-10(2002:Jul./Aug.)"
+  expect written([combined(1, 52, 53)], history_w()) == "v.1 no.52/53(1997:Dec.29/1998:Jan.5)"
+  expect written(history_w().issues(), history_w()) == "v.1(1997/1998)-2(1998)"
+}
+
+test "a dated statement outlasts a volume's growth into another year" {
+  history = History {
+    periods: [dated(period(1, 1, 2), month(1999, 11), [1])],
+    still_coming_out: [1],
+  }
+
+  statement = written(history.issues(), history)
+  expect statement == "v.1 no.1(1999:Nov.)-2(1999:Dec.)"
+
+  later = History { periods: [dated(period(1, 1, 5), month(1999, 11), [1])] }
+  expect expand(statement, later) == history.issues()
+}
+
+// This is the open question in NOTES.md.
+test "a dated statement is refused once growth moves the date of an issue that it names" {
+  history = History { ..history_t(), still_coming_out: [1, 2] }
+  later = History { ..history, periods: [Period { ..history.periods[0], numbers_per_volume: 11 }] }
+  expect expand(written([number(2, 1)], history), later) fails Problem {
+    reason: :not_published,
+    message: "the statement has v.2 no.1(2001:Sep.), but the history dates that 2001:Oct.",
+  }
+}
+
 fn asked(statement: Str, history: History, date: Date) -> List<Text> {
   answer = look_up_date(statement, history, date)
   answer.found.map(one => "{one.issue}({one.date}) {if one.is_held { "held" } else { "missing" }}")
@@ -142,7 +192,7 @@ test "what came out at one time is given in shelf order" {
 }
 
 test "an issue that runs into the next year is found in it" {
-  expect asked("v.1, v.2 no.1-10", history_t(), month(2001, 1))
+  expect asked(written(history_t().issues(), history_t()), history_t(), month(2001, 1))
     == ["v.1 no.4(2000:Dec./2001:Jan.) held", "0 undated"]
 }
 

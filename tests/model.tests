@@ -119,12 +119,15 @@ fn dashed(labels: [Text]) -> Text {
 
 // Complete volumes are bare, unless they're still coming out, and there's a break only where
 // something published is missing.
-pub fn plain_statement(model: Model) -> Text {
+pub fn plain_statement(model: Model) -> Text { statement_with(model, _ => "", _ => "") }
+
+// The two functions give what follows a bare volume, and what follows an issue.
+pub fn statement_with(model: Model, years: fn(Int) -> Text, date: fn(Issue) -> Text) -> Text {
   var parts = List<Text>(), complete = List<Text>()
   for in_volume in model.entries.chunks_by(entry => entry.issue.volume) {
     volume = in_volume[0].issue.volume
     if in_volume.all(entry => entry.is_held) and not model.history.still_coming_out.has(volume) {
-      complete.push("{volume}")
+      complete.push("{volume}{years(volume)}")
       continue
     }
 
@@ -134,7 +137,8 @@ pub fn plain_statement(model: Model) -> Text {
     var lists = List<Text>()
     for in_series in in_volume.chunks_by(entry => entry.issue.series) {
       runs = in_series.chunks_by(entry => entry.is_held).filter(run => run[0].is_held)
-      list = runs.map(run => dashed(run.map(entry => label(entry.issue)))).join(", ")
+      list =
+        runs.map(run => dashed(run.map(entry => label(entry.issue) + date(entry.issue)))).join(", ")
       caption = if in_series[0].issue.series is :regular { "no." } else { "suppl." }
       if not runs.is_empty() { lists.push("{caption}{list}") }
     }
