@@ -7,6 +7,7 @@ package holdings
 import (
 	"errors"
 	"fmt"
+	"time"
 )
 
 // History says which issues a magazine has published so far.
@@ -24,6 +25,9 @@ type History struct {
 	// Volumes that may gain more issues. A statement always gives their numbers, so that it won't claim
 	// what comes out later. Each has to have a published issue.
 	StillComingOut []int
+	// The special issues that have dates of their own. Each has to be in SpecialIssues too. Any other
+	// runs from the earliest to the latest date of the numbers that it replaces.
+	SpecialDates []DatedIssue `json:",omitempty"`
 }
 
 // Period is a run of volumes that came out at one frequency.
@@ -33,6 +37,55 @@ type Period struct {
 	// If the numbering runs on from one volume to the next, this is the period's first number.
 	// If it's 0, each volume begins at no.1.
 	ContinuousFrom int
+	// When its numbers came out, or nil if that isn't known.
+	Dates *Schedule `json:",omitempty"`
+}
+
+// Schedule dates the numbers of a period.
+type Schedule struct {
+	// The first number's month or day.
+	First Date
+	// The steps, in months if First is a month, and in days if it's a day. They repeat to the period's
+	// end, across volumes, and each number takes one, even if it was skipped. In months, it's dated all
+	// the months of its step, and in days, the step's first day. So {3} months is a quarterly.
+	Steps []int
+}
+
+// Date is a day, or a whole month if Day is 0, or a whole year if Month is 0 too. It's Gregorian, in
+// the years 1000 to 9999.
+type Date struct {
+	Year, Month, Day int
+}
+
+// String returns "1997", "March 1997" or "10 March 1997".
+func (date Date) String() string {
+	switch {
+	case date.Day != 0:
+		return fmt.Sprintf("%d %s %d", date.Day, time.Month(date.Month), date.Year)
+	case date.Month != 0:
+		return fmt.Sprintf("%s %d", time.Month(date.Month), date.Year)
+	}
+	return fmt.Sprint(date.Year)
+}
+
+// DateSpan is all the time from the start of First to the end of Last. For a single date, the two are
+// equal, and a history may leave Last out.
+type DateSpan struct {
+	First, Last Date
+}
+
+// String returns "March 1997", or "September 1997 to October 1997".
+func (span DateSpan) String() string {
+	if span.Last == span.First || span.Last == (Date{}) {
+		return span.First.String()
+	}
+	return fmt.Sprintf("%s to %s", span.First, span.Last)
+}
+
+// DatedIssue gives a special issue a month, a day, or a span of either.
+type DatedIssue struct {
+	Issue Issue
+	Date  DateSpan
 }
 
 // Numbers is the regular numbers of one volume from First to Last.
@@ -78,10 +131,13 @@ func (issue Issue) String() string {
 var (
 	// ErrBadHistory means that the history is malformed, or contradicts itself.
 	ErrBadHistory = errors.New("bad history")
-	// ErrBadStatement means that the statement can't be read, or has a range that isn't allowed.
+	// ErrBadStatement means that the statement can't be read, or has a range or a date that isn't allowed.
 	ErrBadStatement = errors.New("bad statement")
-	// ErrNotPublished means that a statement or a shelf list names what the history doesn't have.
+	// ErrNotPublished means that a statement or a shelf list names what the history doesn't have,
+	// or that a statement's date doesn't overlap the history's.
 	ErrNotPublished = errors.New("not published")
+	// ErrBadDate means that a lookup asks for an impossible date.
+	ErrBadDate = errors.New("bad date")
 	// ErrStopped means that the call ran out of memory, or met a bug. Later calls aren't affected.
 	ErrStopped = errors.New("call stopped")
 )
@@ -126,6 +182,28 @@ func LookUp(statement string, history History, query Query) (Answer, error) {
 	return lookUp(statement, history, query)
 }
 
+// Found is an issue that came out at the time that was asked about.
+type Found struct {
+	Issue  Issue
+	Date   DateSpan
+	IsHeld bool
+}
+
+// DateAnswer is the reply to a lookup by date.
+type DateAnswer struct {
+	// Every published issue whose date overlaps the one that was asked for, in shelf order.
+	Found []Found
+	// How many of the history's issues have no date. Unless it's 0, one of those may have come out
+	// then too, so an empty Found doesn't mean that nothing did.
+	Undated int
+}
+
+// LookUpDate says which issues came out in a year, in a month or on a day, and whether the library
+// has each.
+func LookUpDate(statement string, history History, date Date) (DateAnswer, error) {
+	return lookUpDate(statement, history, date)
+}
+
 // Summary describes a shelf list.
 type Summary struct {
 	// The compact statement, which expands to exactly the shelf's issues. It's empty if the shelf is.
@@ -139,5 +217,11 @@ type Summary struct {
 // Summarize describes a shelf list, which may be in any order, and may have several copies of an
 // issue. Each has to be just as it was published, so no.9 is refused if it came out as no.9/10.
 func Summarize(shelf []Issue, history History) (Summary, error) {
-	return summarize(shelf, history)
+	return summarize(shelf, history, false)
+}
+
+// SummarizeWithDates is like Summarize, but in the statement, each issue is followed by its date and
+// each bare volume by its years, where the history gives them.
+func SummarizeWithDates(shelf []Issue, history History) (Summary, error) {
+	return summarize(shelf, history, true)
 }

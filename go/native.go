@@ -58,7 +58,27 @@ func lookUp(statement string, history History, query Query) (Answer, error) {
 	return answerFromC(answer), nil
 }
 
-func summarize(shelf []Issue, history History) (Summary, error) {
+func lookUpDate(statement string, history History, date Date) (DateAnswer, error) {
+	text, err := statementToC(statement)
+	if err != nil {
+		return DateAnswer{}, err
+	}
+
+	call := begin()
+	defer call.end()
+
+	asked := dateToC(date)
+	var result C.holdings_DateAnswerOrProblem
+	status := C.holdings_try_look_up_date(call.heap, text, call.historyToC(history), &asked, &result)
+	answer, err := outcome[C.holdings_DateAnswer](
+		status, result.kind == C.holdings_DateAnswerOrProblem_ok, unsafe.Pointer(&result.anon0))
+	if err != nil {
+		return DateAnswer{}, err
+	}
+	return DateAnswer{Found: foundFromC(answer.found), Undated: int(answer.undated)}, nil
+}
+
+func summarize(shelf []Issue, history History, withDates bool) (Summary, error) {
 	call := begin()
 	defer call.end()
 
@@ -66,7 +86,7 @@ func summarize(shelf []Issue, history History) (Summary, error) {
 	issues.data, issues.size = lend(call, shelf, issueToC)
 
 	var result C.holdings_SummaryOrProblem
-	status := C.holdings_try_summarize(call.heap, issues, call.historyToC(history), false, &result)
+	status := C.holdings_try_summarize(call.heap, issues, call.historyToC(history), C.bool(withDates), &result)
 	summary, err := outcome[C.holdings_Summary](
 		status, result.kind == C.holdings_SummaryOrProblem_ok, unsafe.Pointer(&result.anon0))
 	if err != nil {
@@ -106,6 +126,7 @@ var errorsByReason = map[C.holdings_Reason]error{
 	C.holdings_Reason_bad_history:   ErrBadHistory,
 	C.holdings_Reason_bad_statement: ErrBadStatement,
 	C.holdings_Reason_not_published: ErrNotPublished,
+	C.holdings_Reason_bad_date:      ErrBadDate,
 }
 
 // outcome reads a result's union, which holds either a T or a Problem.
@@ -132,10 +153,11 @@ func statementToC(statement string) (C.holdings_Str, error) {
 
 func (c *call) historyToC(history History) *C.holdings_History {
 	var out C.holdings_History
-	out.periods.data, out.periods.size = lend(c, history.Periods, periodToC)
+	out.periods.data, out.periods.size = lend(c, history.Periods, c.periodToC)
 	out.special_issues.data, out.special_issues.size = lend(c, history.SpecialIssues, issueToC)
 	out.unpublished.data, out.unpublished.size = lend(c, history.Unpublished, numbersToC)
-	out.still_coming_out.data, out.still_coming_out.size = lend(c, history.StillComingOut, volumeToC)
+	out.still_coming_out.data, out.still_coming_out.size = lend(c, history.StillComingOut, intToC)
+	out.special_dates.data, out.special_dates.size = lend(c, history.SpecialDates, datedIssueToC)
 	return &out
 }
 
@@ -152,15 +174,33 @@ func lend[From, To any](c *call, items []From, convert func(From) To) (*To, C.si
 	return &converted[0], C.size_t(len(items))
 }
 
-func periodToC(period Period) C.holdings_Period {
-	return C.holdings_Period{
+func (c *call) periodToC(period Period) C.holdings_Period {
+	out := C.holdings_Period{
 		first_volume:       C.int64_t(period.FirstVolume),
 		last_volume:        C.int64_t(period.LastVolume),
 		numbers_per_volume: C.int64_t(period.NumbersPerVolume),
-		continuous_from: C.holdings_IntOrNone{
-			is_some: period.ContinuousFrom != 0,
-			value:   C.int64_t(period.ContinuousFrom),
-		},
+		continuous_from:    unlessZero(period.ContinuousFrom),
+	}
+	if period.Dates != nil {
+		out.dates.is_some = true
+		out.dates.value.first = dateToC(period.Dates.First)
+		out.dates.value.steps.data, out.dates.value.steps.size = lend(c, period.Dates.Steps, intToC)
+	}
+	return out
+}
+
+func dateToC(date Date) C.holdings_Date {
+	return C.holdings_Date{year: C.int64_t(date.Year), month: unlessZero(date.Month), day: unlessZero(date.Day)}
+}
+
+func datedIssueToC(dated DatedIssue) C.holdings_DatedIssue {
+	span := dated.Date
+	if span.Last == (Date{}) {
+		span.Last = span.First
+	}
+	return C.holdings_DatedIssue{
+		issue: issueToC(dated.Issue),
+		date:  C.holdings_DateSpan{first: dateToC(span.First), last: dateToC(span.Last)},
 	}
 }
 
@@ -172,8 +212,12 @@ func numbersToC(numbers Numbers) C.holdings_Numbers {
 	}
 }
 
-func volumeToC(volume int) C.int64_t {
-	return C.int64_t(volume)
+func intToC(value int) C.int64_t {
+	return C.int64_t(value)
+}
+
+func unlessZero(value int) C.holdings_IntOrNone {
+	return C.holdings_IntOrNone{is_some: value != 0, value: C.int64_t(value)}
 }
 
 func issueToC(issue Issue) C.holdings_Issue {
@@ -226,6 +270,29 @@ func answerFromC(answer *C.holdings_Answer) Answer {
 		return Answer{Status: Missing, Issue: issueFromC(*issue)}
 	}
 	return Answer{Status: NotPublished}
+}
+
+func foundFromC(list C.holdings_FoundList) []Found {
+	found := make([]Found, list.size)
+	for i, one := range unsafe.Slice(list.data, list.size) {
+		found[i] = Found{
+			Issue:  issueFromC(one.issue),
+			Date:   DateSpan{First: dateFromC(one.date.first), Last: dateFromC(one.date.last)},
+			IsHeld: bool(one.is_held),
+		}
+	}
+	return found
+}
+
+func dateFromC(date C.holdings_Date) Date {
+	return Date{Year: int(date.year), Month: zeroIfNone(date.month), Day: zeroIfNone(date.day)}
+}
+
+func zeroIfNone(optional C.holdings_IntOrNone) int {
+	if !optional.is_some {
+		return 0
+	}
+	return int(optional.value)
 }
 
 func textFromC(text C.holdings_Text) string {
