@@ -16,8 +16,9 @@ import (
 )
 
 var errUsage = errors.New(`usage: catalog RECORD.json has VOLUME [suppl] NUMBER
+       catalog RECORD.json dated YEAR[-MONTH[-DAY]]
        catalog RECORD.json list
-       catalog RECORD.json summarize SHELF.json`)
+       catalog RECORD.json summarize SHELF.json [with-dates]`)
 
 // record is what the catalog keeps about one magazine.
 type record struct {
@@ -47,10 +48,14 @@ func run(args []string, out io.Writer) error {
 		return magazine.has(rest[0], rest[1], false, out)
 	case command == "has" && len(rest) == 3 && rest[1] == "suppl":
 		return magazine.has(rest[0], rest[2], true, out)
+	case command == "dated" && len(rest) == 1:
+		return magazine.dated(rest[0], out)
 	case command == "list" && len(rest) == 0:
 		return magazine.list(out)
 	case command == "summarize" && len(rest) == 1:
-		return magazine.summarize(rest[0], out)
+		return magazine.summarize(rest[0], holdings.Summarize, out)
+	case command == "summarize" && len(rest) == 2 && rest[1] == "with-dates":
+		return magazine.summarize(rest[0], holdings.SummarizeWithDates, out)
 	}
 	return errUsage
 }
@@ -79,6 +84,55 @@ func (r record) has(volumeArg, numberArg string, isSupplement bool, out io.Write
 	return err
 }
 
+func (r record) dated(dateArg string, out io.Writer) error {
+	date, err := parseDate(dateArg)
+	if err != nil {
+		return err
+	}
+	answer, err := holdings.LookUpDate(r.Statement, r.History, date)
+	if err != nil {
+		return err
+	}
+
+	var reply strings.Builder
+	for _, found := range answer.Found {
+		verdict := "No, we don't have"
+		if found.IsHeld {
+			verdict = "Yes, we have"
+		}
+		fmt.Fprintf(&reply, "%s %s, %s (%s).\n", verdict, r.Title, found.Issue, found.Date)
+	}
+	if len(answer.Found) == 0 {
+		fmt.Fprintf(&reply, "We know of no issue of %s dated %s.\n", r.Title, date)
+	}
+	if answer.Undated == 1 {
+		reply.WriteString("1 issue has no date, and may be from then.\n")
+	} else if answer.Undated > 1 {
+		fmt.Fprintf(&reply, "%d issues have no date, and may be from then.\n", answer.Undated)
+	}
+	_, err = io.WriteString(out, reply.String())
+	return err
+}
+
+// parseDate reads "1997", "1997-03" or "1997-03-10".
+func parseDate(text string) (holdings.Date, error) {
+	var numbers [3]int
+	parts := strings.Split(text, "-")
+	for i, part := range parts {
+		number, err := strconv.Atoi(part)
+		if err != nil || i >= len(numbers) {
+			return holdings.Date{}, errUsage
+		}
+		numbers[i] = number
+	}
+
+	// The library would take a 0 to mean the whole year, or the whole month.
+	if slices.Contains(numbers[1:len(parts)], 0) {
+		return holdings.Date{}, fmt.Errorf("%w: %s has a month or a day of 0", holdings.ErrBadDate, text)
+	}
+	return holdings.Date{Year: numbers[0], Month: numbers[1], Day: numbers[2]}, nil
+}
+
 func (r record) list(out io.Writer) error {
 	issues, err := holdings.Expand(r.Statement, r.History)
 	if err != nil {
@@ -92,12 +146,14 @@ func (r record) list(out io.Writer) error {
 	return nil
 }
 
-func (r record) summarize(shelfPath string, out io.Writer) error {
+type summarizer func([]holdings.Issue, holdings.History) (holdings.Summary, error)
+
+func (r record) summarize(shelfPath string, summarize summarizer, out io.Writer) error {
 	var shelf []holdings.Issue
 	if err := load(shelfPath, &shelf); err != nil {
 		return err
 	}
-	summary, err := holdings.Summarize(shelf, r.History)
+	summary, err := summarize(shelf, r.History)
 	if err != nil {
 		return err
 	}

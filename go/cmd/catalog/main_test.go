@@ -13,7 +13,10 @@ import (
 	"holdings"
 )
 
-const gazette = "../../samples/gazette.json"
+const (
+	gazette      = "../../samples/gazette.json"
+	datedGazette = "../../samples/gazette-dated.json"
+)
 
 func catalog(path, command string) (string, error) {
 	var out strings.Builder
@@ -43,6 +46,42 @@ func TestARecordWithAVolumeThatIsStillComingOut(t *testing.T) {
 	}
 }
 
+func TestARecordWithDates(t *testing.T) {
+	const undated = "1 issue has no date, and may be from then.\n"
+	const sentence = "The library is missing all of volumes 1 to 6; and numbers 3 to 5, 7, 8, 11 and 12 of volume 8.\n"
+	for command, want := range map[string]string{
+		"dated 1997-03":    "Yes, we have The Allotment Gazette, v.8 no.3 (March 1997).\n" + undated,
+		"dated 1997-10-15": "Yes, we have The Allotment Gazette, v.8 no.9/10 (September 1997 to October 1997).\n" + undated,
+		"dated 1992-2": "No, we don't have The Allotment Gazette, v.2 suppl.1 (14 February 1992).\n" +
+			"Yes, we have The Allotment Gazette, v.3 no.1 (January 1992 to March 1992).\n" + undated,
+		"dated 1997-06":                      "We know of no issue of The Allotment Gazette dated June 1997.\n" + undated,
+		"dated 1950":                         "We know of no issue of The Allotment Gazette dated 1950.\n" + undated,
+		"has 8 10":                           "Yes, we have The Allotment Gazette, v.8 no.9/10.\n",
+		"summarize ../../samples/shelf.json": "v.7, v.8 no.1-2, 9/10\n" + sentence,
+		"summarize ../../samples/shelf.json with-dates": "v.7(1996), v.8 no.1(1997:Jan.)-2(1997:Feb.), 9/10(1997:Sep./Oct.)\n" + sentence,
+	} {
+		if got, err := catalog(datedGazette, command); got != want || err != nil {
+			t.Errorf("%s: got %q, %v, want %q", command, got, err, want)
+		}
+	}
+}
+
+func TestAskingByDateOfARecordWithNone(t *testing.T) {
+	const want = "We know of no issue of The Allotment Gazette dated March 1997.\n" +
+		"39 issues have no date, and may be from then.\n"
+	if got, err := catalog(gazette, "dated 1997-03"); got != want || err != nil {
+		t.Errorf("got %q, %v", got, err)
+	}
+}
+
+func TestImpossibleDates(t *testing.T) {
+	for _, date := range []string{"97", "0", "1997-13", "1997-02-29", "1997-00", "1997-03-0", "1997-0-5"} {
+		if got, err := catalog(datedGazette, "dated "+date); !errors.Is(err, holdings.ErrBadDate) || got != "" {
+			t.Errorf("%s: got %q, %v", date, got, err)
+		}
+	}
+}
+
 func TestList(t *testing.T) {
 	got, err := catalog(gazette, "list")
 	lines := strings.Split(strings.TrimSuffix(got, "\n"), "\n")
@@ -52,7 +91,10 @@ func TestList(t *testing.T) {
 }
 
 func TestUsage(t *testing.T) {
-	for _, command := range []string{"", "has 8", "has 8 nine", "has 8 no 1", "list all", "lend"} {
+	for _, command := range []string{
+		"", "has 8", "has 8 nine", "has 8 no 1", "list all", "lend",
+		"dated", "dated March", "dated 1997-", "dated 1997-3-1-1", "summarize shelf.json dates",
+	} {
 		if _, err := catalog(gazette, command); err != errUsage {
 			t.Errorf("%q: got %v", command, err)
 		}
@@ -114,8 +156,9 @@ func TestNoFieldCanBeGivenTwice(t *testing.T) {
 	const shelf = "../../samples/shelf.json"
 	path := filepath.Join(t.TempDir(), "changed.json")
 	for sample, args := range map[string][]string{
-		gazette: {path, "summarize", shelf},
-		shelf:   {gazette, "summarize", path},
+		gazette:      {path, "summarize", shelf},
+		datedGazette: {path, "summarize", shelf},
+		shelf:        {gazette, "summarize", path},
 	} {
 		data, err := os.ReadFile(sample)
 		if err != nil {
