@@ -76,6 +76,68 @@ func TestAPeriodASkipAndAListingForEachVolume(t *testing.T) {
 	checkRoundTrip(t, history, published, 1_000)
 }
 
+// checkDatedRoundTrip holds every other issue, and checks the dated statement of that shelf.
+func checkDatedRoundTrip(t *testing.T, history History, published []Issue, year int, inYear []Issue) {
+	var shelf []Issue
+	for i := 0; i < len(published); i += 2 {
+		shelf = append(shelf, published[i])
+	}
+
+	summary, err := SummarizeWithDates(shelf, history)
+	if dates := strings.Count(summary.Statement, "("); err != nil || dates != len(shelf) {
+		t.Errorf("got %d dates, want %d: %v", dates, len(shelf), err)
+	}
+	expanded, err := Expand(summary.Statement, history)
+	if err != nil || !slices.Equal(expanded, shelf) {
+		t.Errorf("%d are held, want %d: %v", len(expanded), len(shelf), err)
+	}
+
+	answer, err := LookUpDate(summary.Statement, history, Date{Year: year})
+	isRight := func(found Found, want Issue) bool {
+		return found.Issue == want && found.IsHeld == slices.Contains(shelf, want)
+	}
+	if err != nil || answer.Undated != 0 || !slices.EqualFunc(answer.Found, inYear, isRight) {
+		t.Errorf("got %v, %v, want %v", answer, err, inYear)
+	}
+}
+
+func TestAMillionDatedNumbers(t *testing.T) {
+	for _, shape := range [][2]int{{2_800, 360}, {10, 100_008}} {
+		t.Run(fmt.Sprint(shape), func(t *testing.T) {
+			history, published := regularRun(shape[0], shape[1])
+			history.Periods[0].Dates = &Schedule{Date{1000, 1, 1}, []int{1}}
+
+			// Each twelve days have ten issues, and the year's last five days have four.
+			checkDatedRoundTrip(t, history, published, 1000, published[:30*10+4])
+		})
+	}
+}
+
+// Looking through the periods for each issue's date would crawl here.
+func TestADatedPeriodForEachTwoNumbers(t *testing.T) {
+	var history History
+	var published []Issue
+	for i := range 54_000 {
+		history.Periods = append(history.Periods, Period{
+			FirstVolume: 1, LastVolume: 1, NumbersPerVolume: 2, ContinuousFrom: 2*i + 1,
+			Dates: &Schedule{Date{1000 + i/6, 2*(i%6) + 1, 0}, []int{1}},
+		})
+		published = append(published, Number(1, 2*i+1), Number(1, 2*i+2))
+	}
+	slices.Reverse(history.Periods)
+	checkDatedRoundTrip(t, history, published, 9999, published[len(published)-12:])
+}
+
+// So would working out a volume's years each time that it's named.
+func TestALongStatementThatRepeatsADate(t *testing.T) {
+	history, published := regularRun(1, 36_000)
+	history.Periods[0].Dates = &Schedule{Date{1900, 1, 1}, []int{1}}
+	issues, err := Expand(strings.Repeat("v.1(1950), ", 100_000)+"v.1", history)
+	if err != nil || !slices.Equal(issues, published) {
+		t.Errorf("got %d issues, want %d: %v", len(issues), len(published), err)
+	}
+}
+
 func TestALongStatementThatRepeatsItself(t *testing.T) {
 	history, published := regularRun(200, 360)
 	issues, err := Expand(strings.Repeat("v.1-200, ", 100_000)+"v.1", history)
@@ -86,6 +148,7 @@ func TestALongStatementThatRepeatsItself(t *testing.T) {
 
 func TestCallsAtTheSameTime(t *testing.T) {
 	history, published := regularRun(20, 12)
+	history.Periods[0].Dates = &Schedule{Date{1990, 1, 0}, []int{1}}
 	tooLarge := History{Periods: []Period{{FirstVolume: 1, LastVolume: 1, NumbersPerVolume: 1 << 40}}}
 
 	var group sync.WaitGroup
@@ -95,6 +158,7 @@ func TestCallsAtTheSameTime(t *testing.T) {
 			defer group.Done()
 			for range 100 {
 				checkRoundTrip(t, history, published, n)
+				checkDatedRoundTrip(t, history, published, 1990+n, published[10*n:10*n+10])
 				if _, err := Expand("v.1", tooLarge); !errors.Is(err, ErrStopped) {
 					t.Errorf("got %v, want ErrStopped", err)
 				}
@@ -110,6 +174,23 @@ func BenchmarkLookUp(b *testing.B) {
 		b.Run(name, func(b *testing.B) {
 			for range b.N {
 				if _, err := LookUp("v.3-7, v.8 no.1-4, 7/8", history, Query{Volume: 8, Number: 7}); err != nil {
+					b.Fatal(err)
+				}
+			}
+		})
+	}
+}
+
+func BenchmarkLookUpDate(b *testing.B) {
+	for name, numbers := range map[string]int{"monthly": 12, "daily": 360} {
+		history, _ := regularRun(200, numbers)
+		history.Periods[0].Dates = &Schedule{Date{1800, 1, 0}, []int{1}}
+		if name == "daily" {
+			history.Periods[0].Dates.First.Day = 1
+		}
+		b.Run(name, func(b *testing.B) {
+			for range b.N {
+				if _, err := LookUpDate("v.3-7, v.8 no.1-4, 7/8", history, Date{1807, 7, 0}); err != nil {
 					b.Fatal(err)
 				}
 			}
