@@ -216,11 +216,30 @@ export fn look_up_date(statement: Str, history: History, date: Date) -> DateAnsw
   dates = history.dates_of(magazine.issues)
   var found = List<Found>()
   for at, issue in magazine.issues {
+    invariant every j in 0..found.size {
+      every i in 0..j { found[i].issue.precedes(found[j].issue) }
+    }
+
+    invariant every one in found {
+      one.date.overlaps(date.span()) and any i in 0..at {
+        magazine.issues[i] == one.issue and dates[i] == one.date and is_held[i] == one.is_held
+      }
+    }
+
+    invariant every i in 0..at {
+      if dates[i] is some(known) and known.overlaps(date.span()) {
+        found.has(Found { issue: magazine.issues[i], date: known, is_held: is_held[i] })
+      }
+    }
+
     if dates[at] is some(known) and known.overlaps(date.span()) {
       found.push(Found { issue, date: known, is_held: is_held[at] })
     }
   }
 
+  prove every at, issue in magazine.issues { (dates[at] is none) == is_undated(history, issue) }
+  prove dates.map(known => known is none)
+    == magazine.issues.map(issue => is_undated(history, issue))
   DateAnswer { found, undated: dates.count(known => known is none) }
 }
 

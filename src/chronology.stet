@@ -82,7 +82,22 @@ pub fn dates_of_ends(ranges: [Range], magazine: Magazine, history: History) -> L
 
   places = ranges.flat_map(range => range.ends())
   var dates = List<DatedPlace>()
-  for at, date in dates_of_places(places, magazine, history) {
+  found = dates_of_places(places, magazine, history)
+  prove every place: Place {
+    places.has(place) == any range in ranges { is_end(range, place) }
+  }
+
+  for at, date in found {
+    invariant every dated in dates {
+      places.has(dated.place)
+        and is_date_of(history, dated.place, dated.date)
+        and agrees(history, dated)
+    }
+
+    invariant every i in 0..at {
+      found[i] is not some(known) or dates.has(DatedPlace { place: places[i], date: known })
+    }
+
     if date is some(known) { dates.push(DatedPlace { place: places[at], date: known }) }
   }
 
@@ -98,26 +113,115 @@ fn dates_of_places(places: [Place], magazine: Magazine, history: History) -> Lis
     every date: DateSpan { (result[at] == date) == is_date_of(history, place, date) }
   }
 
+  claim every date in result { date is not some(known) or known.overlaps(known) }
+
   // A statement with no dates doesn't have to wait for all of the magazine's to be worked out.
   if places.is_empty() { return [] }
 
   dates = history.dates_of(magazine.issues)
   years = years_by_volume(magazine.issues, dates)
+  proof years_are_right(years, magazine.issues, dates, history)
   places.map(place => match place {
     :volume(volume) => years.get(volume)
-    :issue(named) => dates[try magazine.find_number(named.volume, named.series, named.first)]
+    :issue(named) => date_of_issue(named, magazine, dates)
   })
+}
+
+fn date_of_issue(named: Issue, magazine: Magazine, dates: [DateSpan?]) -> DateSpan? {
+  proved require dates.size == magazine.issues.size
+  claim never panics
+  claim terminates
+  claim every date: DateSpan {
+    (result == date) == any at, issue in magazine.issues {
+      carries(issue, named.volume, named.series, named.first) and dates[at] == date
+    }
+  }
+
+  dates[try magazine.find_number(named.volume, named.series, named.first)]
 }
 
 fn years_by_volume(issues: [Issue], dates: [DateSpan?]) -> Map<Int, DateSpan> {
   proved require dates.size == issues.size
+  proved require every date in dates { date is not some(known) or known.is_well_formed() }
+  claim have_ends_among(result, issues, dates) and take_in(result, issues, dates, issues.size)
 
   var years = Map<Int, DateSpan>()
   for at, issue in issues {
+    invariant have_ends_among(years, issues, dates) and take_in(years, issues, dates, at)
+
     if issue.series is :regular and dates[at] is some(date) {
       years[issue.volume] = date.years().joined_to(years.get(issue.volume))
     }
   }
 
   years
+}
+
+// Whether each volume's first and last years are those of regular issues of it.
+spec fn have_ends_among(years: Map<Int, DateSpan>, issues: [Issue], dates: [DateSpan?]) -> Bool {
+  every volume, span in years {
+    span == span.years()
+      and span.overlaps(span)
+      and (any at in 0..issues.size {
+        counted(issues, dates, at, volume) is some(date) and date.first.year == span.first.year
+      })
+      and any at in 0..issues.size {
+        counted(issues, dates, at, volume) is some(date) and date.last.year == span.last.year
+      }
+  }
+}
+
+// Whether the years take in the dates of the regular issues before position `end`.
+spec fn take_in(years: Map<Int, DateSpan>, issues: [Issue], dates: [DateSpan?], end: Int) -> Bool {
+  every at, issue in issues {
+    if at < end and counted(issues, dates, at, issue.volume) is some(date) {
+      years.get(issue.volume) is some(span) and span.takes_in(date)
+    }
+  }
+}
+
+// The date of the issue at this position, if it counts toward the volume's years.
+spec fn counted(issues: [Issue], dates: [DateSpan?], at: Int, volume: Int) -> DateSpan? {
+  issue = try issues.get(at)
+  if issue.volume == volume and issue.series is :regular { try dates.get(at) } else { none }
+}
+
+proof fn years_are_right(
+  years: Map<Int, DateSpan>,
+  issues: [Issue],
+  dates: [DateSpan?],
+  history: History,
+) {
+  require dates.size == issues.size
+  require every issue: Issue { issues.has(issue) == was_published(history, issue) }
+  require every at, issue in issues {
+    every date: DateSpan { (dates[at] == date) == is_dated(history, issue, date) }
+  }
+
+  require have_ends_among(years, issues, dates), take_in(years, issues, dates, issues.size)
+  claim every volume: Int {
+    every date: DateSpan {
+      (years.get(volume) == date) == are_years_of(history, volume, date)
+    }
+  }
+
+  prove every volume: Int {
+    every date: DateSpan {
+      is_in_volume(history, volume, date)
+        == any at in 0..issues.size { counted(issues, dates, at, volume) == date }
+    }
+  }
+
+  prove every volume, span in years { are_years_of(history, volume, span) }
+  prove every volume: Int {
+    every date: DateSpan {
+      if are_years_of(history, volume, date) { years.has(volume) }
+    }
+  }
+
+  prove every volume, span in years {
+    every date: DateSpan {
+      if are_years_of(history, volume, date) { date == span }
+    }
+  }
 }

@@ -25,9 +25,15 @@ spec fn is_month_or_day(date: DateSpan) -> Bool {
 // Whether this is the date that the history gives an issue. An undated issue has no such date.
 pub spec fn is_dated(history: History, issue: Issue, date: DateSpan) -> Bool {
   if any given in history.special_dates { given.issue == issue } {
-    return history.special_dates.has(DatedIssue { issue, date })
+    history.special_dates.has(DatedIssue { issue, date })
+  } else {
+    spans_its_numbers(history, issue, date)
   }
+}
 
+// Whether the span runs from the earliest to the latest date of the numbers that the issue stands
+// for.
+spec fn spans_its_numbers(history: History, issue: Issue, date: DateSpan) -> Bool {
   (any one: DatedNumber {
     stands_for(history, issue, one) and one.date.first == date.first
   })
@@ -142,6 +148,7 @@ fn Period.dated_numbers(self) -> List<DatedNumber> {
   claim every one: DatedNumber { result.has(one) == gives(self, one) }
 
   schedule = @dates else return []
+  proof count_is_small(schedule, @count())
   dates = schedule.dates(Int(@count()))
   List.filled_by(dates.size, position => {
     volume = @first_volume + position / @numbers_per_volume
@@ -150,34 +157,63 @@ fn Period.dated_numbers(self) -> List<DatedNumber> {
   })
 }
 
-// Returns the span from the earliest to the latest date of the numbers that an issue stands for.
+// Returns the date of an issue that has none of its own.
 fn History.date_from_numbers(self, issue: Issue, numbers: [DatedNumber]) -> DateSpan? {
   proved require are_sorted(numbers) and every period in @periods { is_sound(period) }
+  proved require every one: DatedNumber {
+    numbers.has(one) == any period in @periods { gives(period, one) }
+  }
+
+  claim result is not some(date) or date.is_well_formed()
+  claim every date: DateSpan { (result == date) == spans_its_numbers(self, issue, date) }
 
   if issue.series is :supplement { return none }
 
   // Working out the volumes is slow, and a single number is only ever in its own.
   if issue.first == issue.last {
-    return Numbers { volume: issue.volume, first: issue.first, last: issue.last }.date(
-      numbers, none,
-    )
+    span_over([Numbers { volume: issue.volume, first: issue.first, last: issue.last }], numbers)
+  } else {
+    span_over(replaced_by(issue, @periods), numbers)
   }
+}
+
+// Returns the span from the earliest to the latest date of the numbers that are in these runs.
+fn span_over(runs: [Numbers], numbers: [DatedNumber]) -> DateSpan? {
+  proved require are_sorted(numbers)
+  claim has_ends_among(result, runs, numbers) and takes_in_all(result, runs, numbers)
 
   var date: DateSpan? = none
-  for run in replaced_by(issue, @periods) { date = run.date(numbers, date) }
+  for at, run in runs {
+    invariant has_ends_among(date, runs, numbers)
+    invariant takes_in_all(date, runs[..at], numbers)
+
+    start = numbers.partition_point(one => (one.volume, one.number) < (run.volume, run.first))
+    for next in start..numbers.size {
+      invariant has_ends_among(date, runs, numbers)
+      invariant takes_in_all(date, runs[..at], numbers)
+      invariant every i in start..next { date is some(span) and span.takes_in(numbers[i].date) }
+
+      one = numbers[next]
+      if (one.volume, one.number) > (run.volume, run.last) { break }
+      date = one.date.joined_to(date)
+    }
+  }
+
   date
 }
 
-// Returns the date `so_far`, joined to the dates of the numbers that are in this run.
-fn Numbers.date(self, numbers: [DatedNumber], so_far: DateSpan?) -> DateSpan? {
-  proved require are_sorted(numbers)
+spec fn has_ends_among(date: DateSpan?, runs: [Numbers], numbers: [DatedNumber]) -> Bool {
+  span = date else return true
+  (any one in numbers {
+    is_among(runs, one.volume, one.number) and one.date.first == span.first
+  })
+    and any one in numbers {
+      is_among(runs, one.volume, one.number) and one.date.last == span.last
+    }
+}
 
-  start = numbers.partition_point(one => (one.volume, one.number) < (@volume, @first))
-  var date = so_far
-  for one in numbers[start..] {
-    if (one.volume, one.number) > (@volume, @last) { break }
-    date = one.date.joined_to(date)
+spec fn takes_in_all(date: DateSpan?, runs: [Numbers], numbers: [DatedNumber]) -> Bool {
+  every one in numbers {
+    not is_among(runs, one.volume, one.number) or (date is some(span) and span.takes_in(one.date))
   }
-
-  date
 }

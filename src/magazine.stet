@@ -13,6 +13,7 @@ data Span { start: Size, end: Size }
 
 pub fn Magazine.new(history: History) -> Magazine fails Problem {
   claim succeeds == is_valid(history)
+  claim if succeeds { result.issues == history.issues() }
   claim if succeeds {
     every issue: Issue { result.issues.has(issue) == was_published(history, issue) }
   }

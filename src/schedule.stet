@@ -24,6 +24,8 @@ spec fn are_steps(steps: [Int]) -> Bool {
 // The date of the number that follows `position` others, or none if it's past the last year. It's
 // the meaning of a Schedule.
 pub spec fn date_at(schedule: Schedule, position: Int) -> DateSpan? {
+  claim result is not some(date) or date.is_well_formed()
+
   if not is_well_formed(schedule) { return none }
 
   unit = schedule.unit()
@@ -36,6 +38,8 @@ pub spec fn date_at(schedule: Schedule, position: Int) -> DateSpan? {
 
 // How long the first `count` steps take.
 spec fn elapsed(steps: [Int], count: Int) -> Int {
+  claim if are_steps(steps) { result >= max(count, 0) }
+
   if count <= 0 or steps.is_empty() { return 0 }
   elapsed(steps, count - 1) + steps[(count - 1) % steps.size]
 }
@@ -67,8 +71,31 @@ fn takes_at_most(steps: [Int], count: i128, room: Int) -> Bool {
 
   if count > room { return false }
   (rounds, extra) = (Int(count) / steps.size, Int(count) % steps.size)
+  proof elapsed_in_rounds(steps, rounds, extra)
   left = room - steps[..extra].sum(step => i128(step))
   left >= 0 and (rounds == 0 or steps.sum(step => i128(step)) <= left / rounds)
+}
+
+proof fn elapsed_in_rounds(steps: [Int], rounds: Int, extra: Int) {
+  require steps.size > 0, rounds >= 0, 0 <= extra <= steps.size
+  decreases (rounds, extra)
+  claim elapsed(steps, rounds * steps.size + extra)
+    == rounds * steps.sum(step => i128(step)) + steps[..extra].sum(step => i128(step))
+
+  if extra > 0 {
+    elapsed_in_rounds(steps, rounds, extra - 1)
+    prove (rounds * steps.size + extra - 1) % steps.size == extra - 1
+  } else if rounds > 0 {
+    elapsed_in_rounds(steps, rounds - 1, steps.size)
+  }
+}
+
+// Each number takes at least a day, and there are only so many.
+pub proof fn count_is_small(schedule: Schedule, count: Int) {
+  require count >= 1, can_date(schedule, count)
+  claim count <= 366 * last_year
+
+  prove date_at(schedule, count - 1) is not none
 }
 
 // Returns the dates of the first `count` numbers.
