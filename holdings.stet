@@ -2,11 +2,14 @@
 
 must only panic explicitly
 
-import ./src/chronology { agrees, are_dates_of_ends, check_dates, dates_of_ends }
+import ./src/chronology {
+  agrees, are_dates_of_ends, check_dates, date_outlasts_growth, dates_of_ends, keeps_dates,
+}
 import ./src/date { Date, DateSpan }
 import ./src/grouping { has_full_ends, held_ranges, is_all_published, is_simple, missing_ranges }
 import ./src/history {
-  History, is_dated, is_due, is_skipped, is_unpublished, is_valid, stands_in, was_published,
+  History, dates_publish_nothing, differ_only_in_dates, is_dated, is_due, is_skipped,
+  is_unpublished, is_valid, stands_in, was_published,
 }
 import ./src/issue { Issue, Series, are_in_order, carries }
 import ./src/magazine { Magazine }
@@ -92,6 +95,17 @@ export fn expand(statement: Str, history: History) -> List<Issue> fails Problem 
 
   magazine = Magazine(history)
   magazine.select(mark_statement(statement, magazine, history), true)
+}
+
+// Adding, changing or removing dates, in a statement or its history, can only get it refused.
+pub proof fn dates_never_change_coverage(a: Str, a_history: History, b: Str, b_history: History) {
+  require differ_only_in_dates(a_history, b_history)
+  claim if expand(a, a_history) returns a_issues and expand(b, b_history) returns b_issues {
+    read_statement(a).ranges != read_statement(b).ranges
+      or every issue: Issue { a_issues.has(issue) == b_issues.has(issue) }
+  }
+
+  dates_publish_nothing(a_history, b_history)
 }
 
 // The issue that a cardholder asks for.
@@ -391,6 +405,16 @@ export fn summarize(shelf: [Issue], history: History, with_dates: Bool = false) 
   }
 }
 
+// Asking for dates adds them to the statement, and changes nothing else.
+pub proof fn dates_are_only_added(shelf: [Issue], history: History) {
+  claim if summarize(shelf, history, false) returns plain
+      and summarize(shelf, history, true) returns dated {
+    read_statement(dated.statement).ranges == read_statement(plain.statement).ranges
+      and dated.sentence == plain.sentence
+      and dated.missing == plain.missing
+  }
+}
+
 // Whether `later` has all the issues of `history`, and any others are later numbers or later
 // supplements of volumes that were still coming out.
 spec fn has_grown(history: History, later: History) -> Bool {
@@ -410,18 +434,28 @@ spec fn has_grown(history: History, later: History) -> Bool {
 }
 
 // A stored statement is still accepted, and still means the same shelf, as those volumes grow.
-pub proof fn statement_outlasts_growth(shelf: [Issue], history: History, later: History) {
+pub proof fn statement_outlasts_growth(
+  shelf: [Issue],
+  history: History,
+  later: History,
+  with_dates: Bool,
+) {
   require is_valid(later) and has_grown(history, later)
-  claim if summarize(shelf, history) returns summary {
+  require not with_dates or keeps_dates(history, later)
+  claim if summarize(shelf, history, with_dates) returns summary {
     is_sound(summary.statement, later) and every issue: Issue {
       expand(summary.statement, later).has(issue) == shelf.has(issue)
     }
   }
 
-  if summarize(shelf, history) returns summary {
+  if summarize(shelf, history, with_dates) returns summary {
     if read_statement(summary.statement) returns stated {
       prove every range in stated.ranges { is_unchanged(range, history, later) } by {
         range_outlasts_growth(range, history, later)
+      }
+
+      prove every dated in stated.dates { agrees(later, dated) } by {
+        date_outlasts_growth(dated, history, later)
       }
     }
   }

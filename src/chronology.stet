@@ -1,7 +1,7 @@
 // The dates of what a statement names, which are an issue's date and a bare volume's years.
 
 import ./date { DateSpan }
-import ./history { History, is_dated, is_valid, was_published }
+import ./history { History, has_one_date, is_dated, is_valid, was_published }
 import ./issue { Issue, carries }
 import ./magazine { Magazine }
 import ./problem { Problem }
@@ -222,6 +222,46 @@ proof fn years_are_right(
   prove every volume, span in years {
     every date: DateSpan {
       if are_years_of(history, volume, date) { date == span }
+    }
+  }
+}
+
+// Whether each issue that had a date is still there, with one that overlaps it.
+pub spec fn keeps_dates(history: History, later: History) -> Bool {
+  every issue: Issue {
+    every date: DateSpan {
+      if was_published(history, issue) and is_dated(history, issue, date) {
+        was_published(later, issue)
+          and any kept: DateSpan { is_dated(later, issue, kept) and kept.overlaps(date) }
+      }
+    }
+  }
+}
+
+pub proof fn date_outlasts_growth(dated: DatedPlace, history: History, later: History) {
+  require is_valid(later), keeps_dates(history, later), is_date_of(history, dated.place, dated.date)
+  claim agrees(later, dated)
+
+  if dated.place is :issue(named) {
+    prove every a: Issue {
+      every b: Issue {
+        if was_published(later, a)
+            and was_published(later, b)
+            and carries(a, named.volume, named.series, named.first)
+            and carries(b, named.volume, named.series, named.first) {
+          a == b
+        }
+      }
+    }
+
+    prove every issue: Issue {
+      every a: DateSpan {
+        every b: DateSpan {
+          if is_dated(later, issue, a) and is_dated(later, issue, b) { a == b }
+        }
+      }
+    } by {
+      has_one_date(later, issue, a, b)
     }
   }
 }

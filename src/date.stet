@@ -13,9 +13,26 @@ pub data DateSpan { first: Date, last: Date }
 
 // Whether it's a Gregorian date in the years that we allow.
 pub fn Date.is_real(self) -> Bool {
+  // Which histories and statements are refused rests on this, so it's stated a second way.
+  claim result
+    == (1000 <= @year <= 9999 and match (@month, @day) {
+      (none, day) => day is none
+      (some(month), none) => 1 <= month <= 12
+      (some(month), some(day)) => 1 <= month <= 12 and 1 <= day <= days_in(@year, month)
+    })
+
   first_year <= @year <= last_year
     and (@day is none or @month is not none)
     and time.Date.of(@year, @month else 1, @day else 1) is not none
+}
+
+spec fn days_in(year: Int, month: Int) -> Int {
+  is_leap = year % 400 == 0 or (year % 4 == 0 and year % 100 != 0)
+  match month {
+    2 => if is_leap { 29 } else { 28 }
+    4 | 6 | 9 | 11 => 30
+    else => 31
+  }
 }
 
 // These two put real dates in order. A year or a month starts just before its first day, and ends
@@ -31,6 +48,23 @@ pub fn DateSpan.is_well_formed(self) -> Bool {
 
 pub fn DateSpan.overlaps(self, other: DateSpan) -> Bool {
   @first.start() <= other.last.end() and other.first.start() <= @last.end()
+}
+
+// The claims about dates rest on `overlaps`, so this says what it means on a calendar.
+pub proof fn overlapping_spans_share_a_day(a: DateSpan, b: DateSpan) {
+  require a.is_well_formed(), b.is_well_formed()
+  claim a.overlaps(b) == any day: time.Date { has_day(a, day) and has_day(b, day) }
+
+  later = if a.first.start() < b.first.start() { b.first } else { a.first }
+  if time.Date.of(later.year, later.month else 1, later.day else 1) is some(day) {
+    prove if a.overlaps(b) { has_day(a, day) and has_day(b, day) }
+  }
+}
+
+spec fn has_day(span: DateSpan, day: time.Date) -> Bool {
+  (first, last) = (span.first, span.last)
+  (first.year, first.month else 1, first.day else 1) <= (day.year, day.month, day.day)
+    and (day.year, day.month, day.day) <= (last.year, last.month else 12, last.day else 31)
 }
 
 pub spec fn DateSpan.takes_in(self, other: DateSpan) -> Bool {

@@ -217,3 +217,44 @@ spec fn takes_in_all(date: DateSpan?, runs: [Numbers], numbers: [DatedNumber]) -
     not is_among(runs, one.volume, one.number) or (date is some(span) and span.takes_in(one.date))
   }
 }
+
+// Whether two histories are the same apart from their dates.
+pub spec fn differ_only_in_dates(a: History, b: History) -> Bool {
+  a.special_issues == b.special_issues
+    and a.unpublished == b.unpublished
+    and a.periods.size == b.periods.size
+    and every at, period in a.periods {
+      b.periods[at] == Period { ..period, dates: b.periods[at].dates }
+    }
+}
+
+pub proof fn dates_publish_nothing(a: History, b: History) {
+  require differ_only_in_dates(a, b)
+  claim every issue: Issue { was_published(a, issue) == was_published(b, issue) }
+
+  prove every volume: Int {
+    every number: Int {
+      is_due(a, volume, number) == is_due(b, volume, number)
+        and begins_at(a.periods, volume, number) == begins_at(b.periods, volume, number)
+        and ends_at(a.periods, volume, number) == ends_at(b.periods, volume, number)
+    }
+  }
+
+  prove every issue: Issue {
+    every volume: Int {
+      crosses_end(issue, a.periods, volume) == crosses_end(issue, b.periods, volume)
+    }
+  }
+
+  prove every issue: Issue {
+    every volume: Int {
+      spans(issue, a.periods, volume) == spans(issue, b.periods, volume)
+    }
+  }
+}
+
+// No issue has two dates.
+pub proof fn has_one_date(history: History, issue: Issue, a: DateSpan, b: DateSpan) {
+  require is_valid(history), is_dated(history, issue, a), is_dated(history, issue, b)
+  claim a == b
+}
