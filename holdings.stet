@@ -230,10 +230,6 @@ export fn look_up_date(statement: Str, history: History, date: Date) -> DateAnsw
   dates = history.dates_of(magazine.issues)
   var found = List<Found>()
   for at, issue in magazine.issues {
-    invariant every j in 0..found.size {
-      every i in 0..j { found[i].issue.precedes(found[j].issue) }
-    }
-
     invariant every one in found {
       one.date.overlaps(date.span()) and any i in 0..at {
         magazine.issues[i] == one.issue and dates[i] == one.date and is_held[i] == one.is_held
@@ -252,8 +248,6 @@ export fn look_up_date(statement: Str, history: History, date: Date) -> DateAnsw
   }
 
   prove every at, issue in magazine.issues { (dates[at] is none) == is_undated(history, issue) }
-  prove dates.map(known => known is none)
-    == magazine.issues.map(issue => is_undated(history, issue))
   DateAnswer { found, undated: dates.count(known => known is none) }
 }
 

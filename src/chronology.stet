@@ -1,7 +1,7 @@
 // The dates of what a statement names, which are an issue's date and a bare volume's years.
 
 import ./date { DateSpan }
-import ./history { History, has_one_date, is_dated, is_valid, was_published }
+import ./history { History, is_dated, is_valid, was_published }
 import ./issue { Issue, carries }
 import ./magazine { Magazine }
 import ./problem { Problem }
@@ -213,17 +213,6 @@ proof fn years_are_right(
   }
 
   prove every volume, span in years { are_years_of(history, volume, span) }
-  prove every volume: Int {
-    every date: DateSpan {
-      if are_years_of(history, volume, date) { years.has(volume) }
-    }
-  }
-
-  prove every volume, span in years {
-    every date: DateSpan {
-      if are_years_of(history, volume, date) { date == span }
-    }
-  }
 }
 
 // Whether each issue that had a date is still there, with one that overlaps it.
@@ -252,16 +241,6 @@ pub proof fn date_outlasts_growth(dated: DatedPlace, history: History, later: Hi
           a == b
         }
       }
-    }
-
-    prove every issue: Issue {
-      every a: DateSpan {
-        every b: DateSpan {
-          if is_dated(later, issue, a) and is_dated(later, issue, b) { a == b }
-        }
-      }
-    } by {
-      has_one_date(later, issue, a, b)
     }
   }
 }

@@ -55,6 +55,7 @@ pub proof fn overlapping_spans_share_a_day(a: DateSpan, b: DateSpan) {
   require a.is_well_formed(), b.is_well_formed()
   claim a.overlaps(b) == any day: time.Date { has_day(a, day) and has_day(b, day) }
 
+  // If they overlap, both have the first day of the one that starts later.
   later = if a.first.start() < b.first.start() { b.first } else { a.first }
   if time.Date.of(later.year, later.month else 1, later.day else 1) is some(day) {
     prove if a.overlaps(b) { has_day(a, day) and has_day(b, day) }

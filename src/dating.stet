@@ -148,7 +148,6 @@ fn Period.dated_numbers(self) -> List<DatedNumber> {
   claim every one: DatedNumber { result.has(one) == gives(self, one) }
 
   schedule = @dates else return []
-  proof count_is_small(schedule, @count())
   dates = schedule.dates(Int(@count()))
   List.filled_by(dates.size, position => {
     volume = @first_volume + position / @numbers_per_volume
@@ -184,12 +183,8 @@ fn span_over(runs: [Numbers], numbers: [DatedNumber]) -> DateSpan? {
 
   var date: DateSpan? = none
   for at, run in runs {
-    invariant has_ends_among(date, runs, numbers)
-    invariant takes_in_all(date, runs[..at], numbers)
-
     start = numbers.partition_point(one => (one.volume, one.number) < (run.volume, run.first))
     for next in start..numbers.size {
-      invariant has_ends_among(date, runs, numbers)
       invariant takes_in_all(date, runs[..at], numbers)
       invariant every i in start..next { date is some(span) and span.takes_in(numbers[i].date) }
 
@@ -232,23 +227,9 @@ pub proof fn dates_publish_nothing(a: History, b: History) {
   require differ_only_in_dates(a, b)
   claim every issue: Issue { was_published(a, issue) == was_published(b, issue) }
 
-  prove every volume: Int {
-    every number: Int {
-      is_due(a, volume, number) == is_due(b, volume, number)
-        and begins_at(a.periods, volume, number) == begins_at(b.periods, volume, number)
-        and ends_at(a.periods, volume, number) == ends_at(b.periods, volume, number)
-    }
-  }
-
   prove every issue: Issue {
     every volume: Int {
       crosses_end(issue, a.periods, volume) == crosses_end(issue, b.periods, volume)
-    }
-  }
-
-  prove every issue: Issue {
-    every volume: Int {
-      spans(issue, a.periods, volume) == spans(issue, b.periods, volume)
     }
   }
 }

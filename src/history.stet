@@ -5,7 +5,7 @@ part dating
 import ./date { DateSpan }
 import ./issue { Issue, are_in_order }
 import ./problem { Problem }
-import ./schedule { Schedule, can_date, count_is_small, date_at }
+import ./schedule { Schedule, can_date, date_at }
 
 // A run of volumes that came out at one frequency.
 pub data Period {

@@ -84,18 +84,9 @@ proof fn elapsed_in_rounds(steps: [Int], rounds: Int, extra: Int) {
 
   if extra > 0 {
     elapsed_in_rounds(steps, rounds, extra - 1)
-    prove (rounds * steps.size + extra - 1) % steps.size == extra - 1
   } else if rounds > 0 {
     elapsed_in_rounds(steps, rounds - 1, steps.size)
   }
-}
-
-// Each number takes at least a day, and there are only so many.
-pub proof fn count_is_small(schedule: Schedule, count: Int) {
-  require count >= 1, can_date(schedule, count)
-  claim count <= 366 * last_year
-
-  prove date_at(schedule, count - 1) is not none
 }
 
 // Returns the dates of the first `count` numbers.
@@ -108,7 +99,6 @@ pub fn Schedule.dates(self, count: Int) -> List<DateSpan> {
   var dates = List<DateSpan>(), start = unit.index_of(@first)
   for position in 0..count {
     invariant dates.size == position
-    invariant every earlier, date in dates { date_at(self, earlier) == date }
     invariant position == count or start == unit.index_of(@first) + elapsed(@steps, position)
 
     step = @steps[position % @steps.size]
