@@ -6,8 +6,10 @@ lists. The caller keeps the database, and passes the magazine's numbering histor
 | Call | What it returns |
 |-|-|
 | `LookUp(statement, history, query)` | Whether one issue is held, is missing, or wasn't published |
+| `LookUpDate(statement, history, date)` | The issues of a year, a month or a day, and whether each is held |
 | `Expand(statement, history)` | Every issue that the statement stands for |
 | `Summarize(shelf, history)` | A compact statement, a sentence about what's missing, and the missing issues |
+| `SummarizeWithDates(shelf, history)` | The same, with dates in the statement |
 
 ## Build it and try it
 
@@ -69,9 +71,9 @@ Where the numbering runs on, a combined issue may span the end of a volume. If v
 the history has `v.2 no.24/25`, a lookup of v.3 no.25 gives that issue. Statements and shelf lists
 have to name it under v.2.
 
-An error wraps `ErrBadHistory`, `ErrBadStatement`, `ErrNotPublished` or `ErrStopped`, and says what's
-wrong. Goroutines may call at the same time. A lookup takes about 0.1 ms for 200 years of a monthly,
-and 2 ms for a daily.
+An error wraps `ErrBadHistory`, `ErrBadStatement`, `ErrNotPublished`, `ErrBadDate` or `ErrStopped`, and
+says what's wrong. Goroutines may call at the same time. A lookup takes about 0.1 ms for 200 years of a
+monthly, and 2 ms for a daily. If it's by date, or the statement has dates, that's 0.3 ms and 25 ms.
 
 ## Statements
 
@@ -89,6 +91,67 @@ ranges never do. NOTES.md has the finer points.
 
 A range that begins at a supplement has to end at a supplement of the same volume, so `v.5 suppl.1-`
 and `v.5 suppl.1-v.7 suppl.1` are refused with `ErrBadStatement`.
+
+## Dates
+
+A period may give its first number's month or day, and a list of steps in that unit. The list repeats
+to the period's end, across volumes, and each number takes one step, even if it was skipped. In months,
+a number is dated all the months of its step. In days, it's dated the step's first day. So `{3}` months
+is a quarterly, and `{7}` days a weekly.
+
+A special issue may have a month, a day or a span in `SpecialDates`. Otherwise it runs from the earliest
+to the latest date of the numbers that it replaces, and is undated if none has one. A volume's years
+run from the earliest to the latest of its dated issues, leaving out supplements.
+
+```go
+history := holdings.History{
+	Periods: []holdings.Period{{
+		FirstVolume: 1, LastVolume: 7, NumbersPerVolume: 4,
+		Dates: &holdings.Schedule{First: holdings.Date{Year: 1990, Month: 1}, Steps: []int{3}},
+	}},
+	SpecialIssues: []holdings.Issue{holdings.Supplement(5, 1)},
+	SpecialDates: []holdings.DatedIssue{{
+		Issue: holdings.Supplement(5, 1),
+		Date:  holdings.DateSpan{First: holdings.Date{Year: 1995, Month: 2}},
+	}},
+}
+
+answer, err := holdings.LookUpDate("v.3(1992)-v.5(1994)", history, holdings.Date{Year: 1995, Month: 2})
+// answer.Found has v.5 suppl.1, which is held, and v.6 no.1, which isn't. answer.Undated is 0.
+```
+
+`LookUpDate` gives every published issue whose date overlaps the year, month or day, in shelf order. It
+also counts the history's undated issues, and unless that's 0, finding none doesn't mean that nothing
+came out. An impossible date is refused with `ErrBadDate`.
+
+| In a statement | Dates |
+|-|-|
+| `v.8(1997)`, `v.8 no.3(1997:Mar.)`, `v.8 no.10(1997:Mar.10)` | A volume or an issue |
+| `(1997/1998)`, `(1997:Sep./Oct.)`, `(1997:Mar.10/17)`, `(1997:Dec./1998:Jan.)` | A span, which may leave out what repeats |
+| `v.3(1992)-v.7(1996)`, `v.3(1992)-` | Either end of a range |
+| `v.3-7(1992-1996)`, `v.8 no.1-4(1997:Jan.-Apr.)` | Both ends of a range |
+
+Months are English, in full, in three letters, or `Sept`. Case, spaces and a month's period don't
+matter. A date never changes which issues are covered, but it has to overlap the history's date for
+that issue, or that volume's years. If it doesn't, the statement is refused with `ErrNotPublished`, and
+the error gives both dates. Where the history has no date to compare, it's accepted.
+
+`SummarizeWithDates` follows each issue that the statement names with its date, and each bare volume
+with its years, if it has any. The sentence and the missing issues are the same as `Summarize` gives.
+
+A catalog record has the same fields, as go/samples/gazette-dated.json shows. From go/:
+
+```sh
+go run ./cmd/catalog samples/gazette-dated.json dated 1992-02
+go run ./cmd/catalog samples/gazette-dated.json summarize samples/shelf.json with-dates
+```
+```text
+No, we don't have The Allotment Gazette, v.2 suppl.1 (14 February 1992).
+Yes, we have The Allotment Gazette, v.3 no.1 (January 1992 to March 1992).
+1 issue has no date, and may be from then.
+v.7(1996), v.8 no.1(1997:Jan.)-2(1997:Feb.), 9/10(1997:Sep./Oct.)
+The library is missing all of volumes 1 to 6; and numbers 3 to 5, 7, 8, 11 and 12 of volume 8.
+```
 
 ## Volumes that are still coming out
 
@@ -124,6 +187,10 @@ was stored before its volume was listed. Do the same after any change to a histo
 listed volume's later numbers or supplements. A combined issue that replaces a number which the history
 already had, in that volume or the next, counts as such a change.
 
+A statement with dates outlasts that growth too, unless it moves the dates of issues that were already
+out. Raising `NumbersPerVolume` in a period of several volumes moves those of all but the first, and the
+statement may then be refused. So give a volume that's still coming out a period of its own.
+
 ## Limits
 
 - A bare volume includes its supplements. An old statement that meant just its numbers claims too much.
@@ -131,6 +198,14 @@ already had, in that volume or the next, counts as such a change.
   such as `v.8 no.12/v.9 no.1`, so a history has to list one half of it as unpublished.
 - Everything in the history that isn't on the shelf is missing, even from before the library subscribed.
 - A comma always separates, so `no.1,234` is no.1 and no.234. Write `no.1234`.
+- Dates are Gregorian, in the years 1000 to 9999. A history is refused if any date that it gives or works
+  out isn't one of those, or a span is backwards, or a dated period has no steps or a step under 1.
+- Seasons aren't read, nor are months in other languages, short years such as `(92)` or `(1997/98)`, or
+  notes. They make a bad statement, as an impossible or backwards date does. So does a month on a bare
+  volume, as in `v.8(1997:Jan.)`, which might mean only part of it.
+- A number in days is dated just its own day, so a weekly isn't found on the other six. Steps are a fixed
+  count of months or days, so "the 1st and 15th of each month" needs a list of the days between them.
+- In Go, a `Date` whose `Month` is 0 is the whole year, and one whose `Day` is 0 is the whole month.
 - Each call may use `MemoryLimit` bytes, which is 1 GiB unless you change it. The limit is for each
   call, so six calls at once may use six times that.
 
@@ -141,12 +216,19 @@ Proved, for every history, statement and shelf list, unless memory runs out:
   taken as it's given, even if it lies outside the periods.
 - Each number that an accepted history lists as unpublished is one that its periods give that volume,
   and is never reported as missing there.
-- A history is refused exactly when it's malformed, contradicts itself, skips a number that its periods
-  don't give that volume, or lists a volume with no issue as still coming out. With any other, a
-  statement is refused exactly when the reader refuses it, or a range runs backwards, or an end of one
-  wasn't published. A shelf list is refused exactly when it has an issue that wasn't published.
-- Which of the three kinds of refusal you get always names a fault that's really there.
-- `Expand` gives exactly the published issues that a statement's ranges cover.
+- A history is refused exactly when it's malformed, contradicts itself, has a bad date or bad steps,
+  skips a number that its periods don't give that volume, or lists a volume with no issue as still
+  coming out. With any other, a statement is refused exactly when the reader refuses it, or a range runs
+  backwards, or an end of one wasn't published, or a date doesn't overlap the history's. A shelf list is
+  refused exactly when it has an issue that wasn't published.
+- Which of the four kinds of refusal you get always names a fault that's really there.
+- `Expand` gives exactly the published issues that a statement's ranges cover. Two accepted statements
+  with the same ranges give the same issues, whatever dates they or the history have.
+- Each issue's date, and each volume's years, follow the rules under Dates. Two dates overlap exactly
+  when they share a day.
+- `LookUpDate` gives exactly the published issues whose dates overlap the one asked for, once each and in
+  shelf order. It calls each held exactly when the statement's ranges cover it, and counts exactly the
+  undated issues. With a good history and statement, it's refused exactly when the date is impossible.
 - In a statement that's accepted, a range that begins at a supplement covers only supplements of that
   volume.
 - `LookUp` finds the volume's own issue with that number. If there's none, and the number isn't listed
@@ -156,27 +238,37 @@ Proved, for every history, statement and shelf list, unless memory runs out:
   issue numbers exactly when every issue published in it is held, and it isn't listed as still coming
   out. No two of them could be one run of such volumes, or one run inside a volume's numbers or
   supplements.
+- A statement that's written with dates has the same ranges as the plain one, and comes with the same
+  sentence and missing issues. Each end of a range has the history's date for it, if there is one. The
+  plain one has no dates.
 - A written statement is still accepted, and expands to the same issues, under any valid history that
-  differs only in having later numbers or later supplements of the volumes that were listed.
+  differs only in having later numbers or later supplements of the volumes that were listed. For one
+  with dates, each issue that had a date has to still have one that overlaps it.
 - `Missing` has exactly the published issues that aren't on the shelf, once each and in shelf order.
 - The sentence is the wording, in src/wording.stet, of gaps that take in every missing issue. Every
   number and volume inside those gaps was published, and none is on the shelf. It says that the
   library has every issue exactly when it does.
 - Every call ends, and none panics, except for the check below.
 
-Checked on every call: the text of a written statement reads back as those ranges. If it didn't, the
-call would end with `ErrStopped`. So any statement that you get expands to exactly your shelf list,
-under the same history. That this check never fails is only tested.
+Checked on every call: the text of a written statement reads back as those ranges and dates. If it
+didn't, the call would end with `ErrStopped`. So any statement that you get expands to exactly your
+shelf list, under the same history. That this check never fails is only tested.
 
 Only tested:
 - Which texts can be read, and as which ranges. The proofs take the reader's word for that, so it's
   only tested that `v.5 suppl.1-2` is accepted. Its table of captions, such as `supp` for a supplement,
   is proved, but the code that uses the table isn't.
   tests/grammar.tests compares the reader with a plain grammar, in the spellings that NOTES.md lists.
+- Which dates can be read, and as what, and that adding them to a text leaves its ranges the same.
+  tests/parentheses.tests compares them with a plain grammar.
+- That months and days are counted as on a calendar, up to the end of 9999, since the claims share that
+  counting with the code. Also how a date is spelled, that a dated statement's other text is the plain
+  one's, and that a volume with its own period keeps its dates as it grows. tests/calendar.tests compares
+  them with a plain model.
 - That a person would read the sentence's wording as those gaps, that the sentence is short, and
   that a statement is in shelf order and leaves out the captions that it can. tests/model.tests
   compares them with a plain model, on generated magazines.
 - Which issue a lookup finds, if two from other volumes both span the volume and have the number.
 - The words of each error.
 - All of the Go code, including `MemoryLimit`. Its tests make calls at the same time, and run
-  histories of a million numbers.
+  histories of a million numbers, with and without dates.
