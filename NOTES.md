@@ -2,10 +2,11 @@
 
 ## Open questions about the spec
 
-1. Should a dated statement outlast growth that moves the date of an issue that was already out? If one
-   period has v.1 and v.2, and it goes from 10 numbers a volume to 11, all of v.2 is dated a step later.
-   The ticket says both that a stored statement outlasts growth, and that a date which doesn't overlap
-   the history's is refused. For now it's refused, and rule 7 leaves that case out.
+1. Should joining stop at a volume that's still coming out? Ranges with nothing missing between them are
+   to be joined, but if v.2 is listed, `v.2 no.1-v.3 no.1` and `v.2 no.1-suppl.1` would both claim a
+   v.2 no.5 that came out later. That breaks rule 7, so for now such ranges keep their comma.
+2. Should a joined range inside one volume repeat its volume after another range of that volume? For now
+   it begins as its first range began, as in `v.5 no.1, 3-suppl.1`.
 
 ## Rules that must always hold
 
@@ -18,13 +19,15 @@
 6. What can't be read, or doesn't fit the history, is refused with the reason. Nothing is skipped.
 7. A statement written while a volume was listed as still coming out expands to the same issues after
    that volume gains later numbers or later supplements. So does one with dates, so long as each issue
-   that had a date still has one that overlaps it.
+   that had a date still has one that overlaps it. That goes for joined statements too.
 8. Every number that an accepted history lists as unpublished is one that its periods give that
    volume, and is never reported as missing there.
 9. A date never changes which issues an accepted statement covers.
 10. A dated statement that the library writes is the plain one with dates added.
 11. A lookup by date gives exactly the published issues whose dates overlap it, and calls each held
     exactly when the statement covers it.
+12. A joined statement expands to exactly the shelf, with or without dates.
+13. Joining changes neither the sentence nor the missing issues.
 
 ## Other rules that a user would notice
 
@@ -83,4 +86,8 @@
 - One date after a range is its last end's, so `v.3-7(1996)` dates v.7. An open range is dated as in
   `v.3(1992)-`, and `v.3-(1992-)` is refused.
 - A combined issue that's named by one of its numbers is compared by the whole issue's date.
+- If a change to the history moves an issue's date, a statement whose date no longer overlaps it is
+  refused, even if the change is only a volume's growth.
+- A joined range may end at a number of a volume that's still coming out, but never runs past its last
+  one. So it doesn't run into that volume's supplements, even if the volume has no numbers yet.
 - A lookup by date reports a bad history or statement ahead of an impossible date.

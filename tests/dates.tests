@@ -153,7 +153,6 @@ test "a dated statement outlasts a volume's growth into another year" {
   expect expand(statement, later) == history.issues()
 }
 
-// This is the open question in NOTES.md.
 test "a dated statement is refused once growth moves the date of an issue that it names" {
   history = History { ..history_t(), still_coming_out: [1, 2] }
   later = History { ..history, periods: [Period { ..history.periods[0], numbers_per_volume: 11 }] }
