@@ -12,6 +12,7 @@ import ./src/history {
   is_unpublished, is_valid, stands_in, was_published,
 }
 import ./src/issue { Issue, Series, are_in_order, carries }
+import ./src/joining { join_ranges }
 import ./src/magazine { Magazine }
 import ./src/problem { Problem, Reason }
 import ./src/range {
@@ -300,8 +301,12 @@ spec fn is_true_gap(gap: Range, shelf: [Issue], history: History) -> Bool {
 }
 
 // Describes a shelf list, which may be in any order, and may have several copies of an issue.
-export fn summarize(shelf: [Issue], history: History, with_dates: Bool = false) -> Summary
-    fails Problem {
+export fn summarize(
+  shelf: [Issue],
+  history: History,
+  with_dates: Bool = false,
+  is_joined: Bool = false,
+) -> Summary fails Problem {
   // Only the writer's check of its own text can panic.
   claim never panics except [write_statement]
   claim terminates
@@ -336,7 +341,7 @@ export fn summarize(shelf: [Issue], history: History, with_dates: Bool = false) 
     }
   }
 
-  claim if succeeds {
+  claim if succeeds and not is_joined {
     is_compact(read_statement(result.statement).ranges, result.missing, history.still_coming_out)
   }
 
@@ -390,7 +395,11 @@ export fn summarize(shelf: [Issue], history: History, with_dates: Bool = false) 
     any issue in magazine.issues { covers(gap, issue) and missing.has(issue) }
   }
 
-  ranges = held_ranges(magazine, is_held, history.still_coming_out)
+  var ranges = held_ranges(magazine, is_held, history.still_coming_out)
+  if is_joined {
+    ranges = join_ranges(ranges, magazine, history.still_coming_out)
+  }
+
   dates: List<DatedPlace> = if with_dates { dates_of_ends(ranges, magazine, history) } else { [] }
   Summary {
     statement: write_statement(Statement { ranges, dates }),

@@ -86,7 +86,7 @@ func summarize(shelf []Issue, history History, withDates bool) (Summary, error) 
 	issues.data, issues.size = lend(call, shelf, issueToC)
 
 	var result C.holdings_SummaryOrProblem
-	status := C.holdings_try_summarize(call.heap, issues, call.historyToC(history), C.bool(withDates), &result)
+	status := C.holdings_try_summarize(call.heap, issues, call.historyToC(history), C.bool(withDates), false, &result)
 	summary, err := outcome[C.holdings_Summary](
 		status, result.kind == C.holdings_SummaryOrProblem_ok, unsafe.Pointer(&result.anon0))
 	if err != nil {

@@ -111,6 +111,11 @@ pub fn Magazine.find_number(self, volume: Int, series: Series, number: Int) -> S
   if span.start < span.end { span.start } else { none }
 }
 
+// Whether the first issue at `start` is shelved right after the last one at `end`.
+pub fn Magazine.are_adjacent(self, end: Place, start: Place) -> Bool {
+  @find(end).end == @find(start).start
+}
+
 fn Magazine.span_of(self, range: Range) -> Span fails Problem {
   claim succeeds == @fits(range)
   claim if fails problem { problem.reason == @reason_against(range) }

@@ -1,6 +1,6 @@
 // Writes ranges, and any dates, as the text of a statement.
 
-import ./range { DatedPlace, Place, Statement }
+import ./range { DatedPlace, Place, Range, Statement }
 import ./reader { read_statement }
 
 pub fn write_statement(statement: Statement) -> Text {
@@ -9,7 +9,7 @@ pub fn write_statement(statement: Statement) -> Text {
   var text = "", previous: Place? = none, dates = Deque.of(statement.dates)
   for range in statement.ranges {
     if previous is not none { text.add(", ") }
-    text.add(abbreviate(range.from, previous))
+    text.add(abbreviate(range.from, if leaves_its_volume(range) { none } else { previous }))
     add_date(edit text, edit dates, range.from)
     if range.to != range.from { text.add("-") }
     if range.to is some(to) and to != range.from {
@@ -30,6 +30,11 @@ pub fn write_statement(statement: Statement) -> Text {
   read_back = read_statement(text) catch problem { panic("wrote what can't be read: {problem}") }
   if read_back != statement { panic("wrote a statement that reads back differently") }
   text
+}
+
+// Whether a range that begins at an issue ends outside its volume, and so has to name it.
+fn leaves_its_volume(range: Range) -> Bool {
+  range.from is :issue(from) and not (range.to is some(:issue(to)) and to.volume == from.volume)
 }
 
 // Writes the next of the dates that are left, if it belongs to this place.

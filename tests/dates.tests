@@ -10,7 +10,7 @@ import /src/samples { combined, dated, day, month, names, number, period, skip, 
 const statement_s = "v.3-7, v.8 no.1-4, 9/10"
 
 // A quarterly from 1990 that went monthly in 1997.
-fn history_g() -> History {
+pub fn history_g() -> History {
   History {
     periods: [
       dated(period(1, 7, 4), month(1990, 1), [3]),

@@ -1,0 +1,96 @@
+// Joined statements, in the histories that the owner gave as examples.
+
+import /holdings { Summary, expand, summarize }
+import /src/history { History, Period }
+import /src/problem { Problem }
+import /src/samples { combined, monthly, number, period, quarterly, skip, supplement }
+import ./dates { history_g }
+
+// Joins the shelf that has this plain statement, and checks that only the statement changes.
+fn joined(statement: Str, history: History, with_dates: Bool = false) -> Text {
+  shelf = expand(statement, history)
+  plain = summarize(shelf, history)
+  expect plain.statement == statement
+
+  summary = summarize(shelf, history, with_dates, is_joined: true)
+  expect Summary { ..summary, statement } == plain
+  expect expand(summary.statement, history) == shelf
+  summary.statement
+}
+
+fn joined_in_g(statement: Str) -> Text { joined(statement, history_g()) }
+
+test joined_in_g {
+  "v.3 no.2-4, v.4-7, v.8 no.1-4" => "v.3 no.2-v.8 no.4"
+  "v.3-7, v.8 no.1-4, 9/10"       => "v.3-v.8 no.4, 9/10"
+  "v.2 no.1, 3-4, v.3-4"          => "v.2 no.1, v.2 no.3-v.4"
+  "v.1 no.4, v.2 no.1"            => "v.1 no.4-v.2 no.1"
+  "v.4, v.5 no.1-4, v.6"          => "v.4-v.5 no.4, v.6"
+  "v.5 no.3-4, suppl.1"           => "v.5 no.3-suppl.1"
+  "v.5 no.1, 3-4, suppl.1"        => "v.5 no.1, 3-suppl.1"
+  "v.5 no.3-4, suppl.1, v.6"      => "v.5 no.3-v.6"
+  "v.5 suppl.1, v.6, v.7 no.1"    => "v.5 suppl.1, v.6-v.7 no.1"
+  "v.1-8"                         => "v.1-8"
+  "v.1-2, v.4 no.2-3"             => "v.1-2, v.4 no.2-3"
+  ""                              => ""
+}
+
+fn dated_in_g(statement: Str) -> Text { joined(statement, history_g(), with_dates: true) }
+
+test dated_in_g {
+  "v.3 no.2-4, v.4-7, v.8 no.1-4" => "v.3 no.2(1992:Apr./Jun.)-v.8 no.4(1997:Apr.)"
+  "v.3-7, v.8 no.1-4, 9/10"       => "v.3(1992)-v.8 no.4(1997:Apr.), 9/10(1997:Sep./Oct.)"
+  "v.5 no.3-4, suppl.1"           => "v.5 no.3(1994:Jul./Sep.)-suppl.1"
+  ""                              => ""
+}
+
+test "a joined statement has as many issues, and as many missing" {
+  expect expand("v.3 no.2-v.8 no.4", history_g()).size == 24
+  shelf = expand("v.3-7, v.8 no.1-4, 9/10", history_g())
+  expect summarize(shelf, history_g(), each(false, true), is_joined: true).missing.size == 13
+}
+
+test "a number or a volume that was never published doesn't keep ranges apart" {
+  history = History { periods: [period(1, 2, 4), period(4, 4, 4)], unpublished: [skip(2, 4, 4)] }
+  expect joined("v.2 no.2-3, v.4 no.1-2", history, each(false, true)) == "v.2 no.2-v.4 no.2"
+}
+
+test "a double issue across the end of a volume joins when it's held, and only then" {
+  history = History {
+    periods: [Period { ..period(1, 2, 12), continuous_from: 1 }],
+    special_issues: [combined(1, 12, 13)],
+  }
+
+  expect joined("v.1 no.12/13, v.2 no.14-15", history) == "v.1 no.12/13-v.2 no.15"
+  expect joined("v.1 no.11, v.2", history) == "v.1 no.11, v.2"
+}
+
+test "a shelf with what was never published is still refused" {
+  expect summarize([number(8, 6)], history_g(), each(false, true), is_joined: true) fails Problem {
+    reason: :not_published,
+    message: "the shelf list has v.8 no.6, but the history doesn't",
+  }
+}
+
+test "a joined range may end among the numbers of a volume that's still coming out" {
+  statement = joined("v.1-11, v.12 no.1-3", History { ..monthly(3), still_coming_out: [12] })
+  expect statement == "v.1-v.12 no.3"
+  expect expand(statement, monthly(4)) == monthly(3).issues()
+}
+
+test "a joined range doesn't run past them, where it would claim what comes out later" {
+  history = History { ..quarterly(), still_coming_out: [3, 5] }
+  expect joined("v.1-2, v.3 no.1-4, v.4, v.5 no.1-4, suppl.1-2, v.6-7", history)
+    == "v.1-v.3 no.4, v.4-v.5 no.4, suppl.1-2, v.6-7"
+}
+
+test "nor does it run into the supplements of one that has no numbers yet" {
+  history = History {
+    periods: [period(1, 1, 4)],
+    special_issues: [supplement(2, 1), supplement(2, 2)],
+  }
+
+  expect joined("v.1, v.2 suppl.1", history) == "v.1-v.2 suppl.1"
+  expect joined("v.1, v.2 suppl.1", History { ..history, still_coming_out: [2] })
+    == "v.1, v.2 suppl.1"
+}
