@@ -7,7 +7,8 @@ import /src/history { DatedIssue, Period }
 import /src/issue { Issue }
 import /src/schedule { Schedule }
 import ./model {
-  Entry, Model, Runs, Slot, Volume, Volumes, lay_out, lay_out_runs, plain_statement, statement_with,
+  Entry, Model, Runs, Slot, Volume, Volumes, joined_statement, lay_out, lay_out_runs,
+  plain_statement, statement_with,
 }
 
 fn month_length(year: Int, month: Int) -> Int {
@@ -204,6 +205,16 @@ fn compare_summaries(calendar: Calendar) {
   expect summarize(held_in(model), model.history, with_dates: true)
     == Summary { ..plain, statement }
   expect expand(statement, model.history) == held_in(model)
+
+  joined = joined_statement(
+    model,
+    volume => in_parentheses(calendar.years(volume)),
+    issue => in_parentheses(calendar.dates.get(issue)),
+  )
+
+  expect summarize(held_in(model), model.history, with_dates: true, is_joined: true)
+    == Summary { ..plain, statement: joined }
+  expect expand(joined, model.history) == held_in(model)
 }
 
 fn compare(calendar: Calendar) {
@@ -242,8 +253,10 @@ test "a dated statement outlasts the growth of the latest volume" (
 
   history = with_dates(apart(model), [timing]).model.history
   later = with_dates(apart(lay_out(grown, false)), [timing]).model.history
-  expect expand(summarize(held_in(model), history, with_dates: true).statement, later)
-    == held_in(model)
+  for is_joined in [false, true] {
+    statement = summarize(held_in(model), history, with_dates: true, is_joined).statement
+    expect expand(statement, later) == held_in(model)
+  }
 }
 
 // Gives each volume its own period, so that one can grow without moving the dates of another.

@@ -1,7 +1,7 @@
 // Compares the library with a plain model, which lays a magazine out number by number, and calls
 // none of the library's helpers.
 
-import /holdings { Query, expand, look_up, summarize }
+import /holdings { Query, Summary, expand, look_up, summarize }
 import /src/history { History, Numbers, Period }
 import /src/issue { Issue, Series }
 import /src/problem { Problem }
@@ -150,6 +150,76 @@ pub fn statement_with(model: Model, years: fn(Int) -> Text, date: fn(Issue) -> T
   parts.join(", ")
 }
 
+// One range of a statement, by the positions of its first and last entries.
+data Stretch { first: Int, last: Int }
+
+fn is_bare(model: Model, volume: Int) -> Bool {
+  not model.history.still_coming_out.has(volume)
+    and model.entries.all(entry => entry.is_held or entry.issue.volume != volume)
+}
+
+// Whether a later number or supplement of a listed volume could be shelved between two issues.
+fn could_come_between(model: Model, a: Issue, b: Issue) -> Bool {
+  model.history.still_coming_out.any(
+    volume => Series.all.any(
+      series => (a.volume, Int(a.series)) <= (volume, Int(series))
+        and (volume, Int(series)) < (b.volume, Int(b.series))
+    )
+  )
+}
+
+// Goes along the shelf issue by issue, and not by the ranges of the plain statement.
+fn stretches(model: Model) -> List<Stretch> {
+  var all = List<Stretch>()
+  for at, entry in model.entries {
+    if not entry.is_held { continue }
+
+    if edit all.last() is some(stretch) and stretch.last == at - 1 {
+      first = model.entries[stretch.first].issue
+      is_from_supplement = first.series is :supplement and not is_bare(model, first.volume)
+      if (not is_from_supplement or entry.issue.volume == first.volume)
+          and not could_come_between(model, model.entries[at - 1].issue, entry.issue) {
+        stretch.last = at
+        continue
+      }
+    }
+
+    all.push(Stretch { first: at, last: at })
+  }
+
+  all
+}
+
+pub fn joined_statement(model: Model, years: fn(Int) -> Text, date: fn(Issue) -> Text) -> Text {
+  var parts = List<Text>(), previous: Issue? = none
+  for stretch in stretches(model) {
+    (first, last) = (model.entries[stretch.first].issue, model.entries[stretch.last].issue)
+    if is_bare(model, first.volume) and is_bare(model, last.volume) {
+      volumes = Set.of([first.volume, last.volume]).keys()
+      parts.push("v.{dashed(volumes.map(volume => "{volume}{years(volume)}"))}")
+    } else if first.volume != last.volume {
+      parts.push(dashed([first, last].map(issue => if is_bare(model, issue.volume) {
+        "v.{issue.volume}{years(issue.volume)}"
+      } else {
+        named_after(none, issue) + date(issue)
+      })))
+    } else {
+      end = if first == last { "" } else { "-{named_after(first, last)}{date(last)}" }
+      parts.push("{named_after(previous, first)}{date(first)}{end}")
+    }
+
+    previous = last
+  }
+
+  parts.join(", ")
+}
+
+fn named_after(previous: Issue?, issue: Issue) -> Text {
+  caption = if issue.series is :regular { "no." } else { "suppl." }
+  if previous?.volume != issue.volume { return "v.{issue.volume} {caption}{label(issue)}" }
+  if previous?.series == issue.series { label(issue) } else { "{caption}{label(issue)}" }
+}
+
 fn int(text: Str) -> Int { text.to_int() else panic("{text} isn't a number") }
 
 // Reads "1, 3 to 5/6 and 9" as a person would, as every number that it takes in.
@@ -208,6 +278,10 @@ fn compare(model: Model) {
   expect expand(summary.statement, model.history) == held
   expect summary.missing == missing
   expect reported_missing(summary.sentence, published) == numbers_on(missing)
+
+  statement = joined_statement(model, _ => "", _ => "")
+  expect summarize(held, model.history, is_joined: true) == Summary { ..summary, statement }
+  expect expand(statement, model.history) == held
 }
 
 test "a summary agrees with the model" (volumes: Volumes, is_continuous: Bool) {
@@ -222,11 +296,18 @@ test "a statement outlasts the growth of the volumes that were still coming out"
   volumes: Volumes,
   choices: List<u8>,
 ) {
-  var model = lay_out(volumes, false), grown = volumes
-  if model.entries.is_empty() { return }
+  entries = lay_out(volumes, false).entries
+  if entries.is_empty() { return }
 
-  for choice in choices.first_items(3) {
-    volume = model.entries[Int(choice) % model.entries.size].issue.volume
+  listed = choices.first_items(3).map(choice => entries[Int(choice) % entries.size].issue.volume)
+  check_growth(volumes, listed)
+}
+
+// Lists those of these volumes that have an issue, and then gives each a number and a supplement.
+fn check_growth(volumes: [Volume], listed: [Int]) {
+  var model = lay_out(volumes, false), grown = copy volumes
+  for volume in listed {
+    if not model.entries.any(entry => entry.issue.volume == volume) { continue }
     model.history.still_coming_out.push(volume)
 
     plan = grown[volume - 1]
@@ -238,7 +319,10 @@ test "a statement outlasts the growth of the volumes that were still coming out"
 
   compare(model)
   held = model.entries.filter(entry => entry.is_held).map(entry => entry.issue)
-  expect expand(summarize(held, model.history).statement, lay_out(grown, false).history) == held
+  for is_joined in [false, true] {
+    statement = summarize(held, model.history, with_dates: false, is_joined).statement
+    expect expand(statement, lay_out(grown, false).history) == held
+  }
 }
 
 // Random shelves seldom have runs of complete volumes, so this tries them all.
@@ -258,6 +342,24 @@ test "every small magazine agrees with the model" {
       for b in simple {
         compare(lay_out([a, plan, b], false))
         compare(lay_out([plan, a, b], true))
+      }
+    }
+  }
+}
+
+// They seldom have a listed volume with nothing missing on either side, so this tries those too.
+test "a joined statement outlasts the growth of any volumes of a small magazine" {
+  var plans = List<Volume>()
+  options: List<Slots> = [[], [:held], [:missing, :held], [:held, :missing]]
+  for regular in options {
+    for supplements in options.first_items(3) { plans.push(Volume { regular, supplements }) }
+  }
+
+  for a in plans {
+    for b in plans {
+      for c in plans.first_items(6) {
+        check_growth([a, b, c], [2])
+        check_growth([a, b, c], [1, 3])
       }
     }
   }
