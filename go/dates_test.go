@@ -54,6 +54,28 @@ func TestSummarizeWithDates(t *testing.T) {
 	}
 }
 
+func TestSummarizeJoined(t *testing.T) {
+	const plain = "v.3-7, v.8 no.1-4, 9/10"
+	shelf, err := Expand(plain, datedGazette)
+	if err != nil {
+		t.Fatal(err)
+	}
+	want, err := Summarize(shelf, datedGazette)
+	if err != nil || want.Statement != plain {
+		t.Fatalf("got %v, %v", want, err)
+	}
+
+	want.Statement = "v.3-v.8 no.4, 9/10"
+	if got, err := SummarizeJoined(shelf, datedGazette); err != nil || !reflect.DeepEqual(got, want) {
+		t.Errorf("got %v, %v, want %v", got, err, want)
+	}
+
+	want.Statement = "v.3(1992)-v.8 no.4(1997:Jan.27), 9/10(1997:Mar.3/10)"
+	if got, err := SummarizeJoinedWithDates(shelf, datedGazette); err != nil || !reflect.DeepEqual(got, want) {
+		t.Errorf("got %v, %v, want %v", got, err, want)
+	}
+}
+
 func TestEachRefusalOfADate(t *testing.T) {
 	for date, words := range map[Date]string{
 		{2000, 13, 0}:        "year 2000 month 13",

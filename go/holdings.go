@@ -217,11 +217,24 @@ type Summary struct {
 // Summarize describes a shelf list, which may be in any order, and may have several copies of an
 // issue. Each has to be just as it was published, so no.9 is refused if it came out as no.9/10.
 func Summarize(shelf []Issue, history History) (Summary, error) {
-	return summarize(shelf, history, false)
+	return summarize(shelf, history, false, false)
 }
 
 // SummarizeWithDates is like Summarize, but in the statement, each issue is followed by its date and
 // each bare volume by its years, where the history gives them.
 func SummarizeWithDates(shelf []Issue, history History) (Summary, error) {
-	return summarize(shelf, history, true)
+	return summarize(shelf, history, true, false)
+}
+
+// SummarizeJoined is like Summarize, but ranges with no missing issue between them are written as
+// one, such as "v.3 no.2-v.8 no.4". A range that begins at a supplement takes in nothing more, and
+// none runs past the last number of a volume that's still coming out.
+func SummarizeJoined(shelf []Issue, history History) (Summary, error) {
+	return summarize(shelf, history, false, true)
+}
+
+// SummarizeJoinedWithDates is like SummarizeJoined, but each end of a range has its date, as in
+// SummarizeWithDates.
+func SummarizeJoinedWithDates(shelf []Issue, history History) (Summary, error) {
+	return summarize(shelf, history, true, true)
 }

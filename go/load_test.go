@@ -9,7 +9,7 @@ import (
 	"testing"
 )
 
-// checkRoundTrip holds every issue but each nth, and checks the summary of that shelf.
+// checkRoundTrip holds every issue but each nth, and checks the plain and joined summaries of that shelf.
 func checkRoundTrip(t testing.TB, history History, published []Issue, n int) {
 	var shelf, missing []Issue
 	for i, issue := range published {
@@ -20,13 +20,15 @@ func checkRoundTrip(t testing.TB, history History, published []Issue, n int) {
 		}
 	}
 
-	summary, err := Summarize(shelf, history)
-	if err != nil || !slices.Equal(summary.Missing, missing) {
-		t.Errorf("n = %d: %d are missing, want %d: %v", n, len(summary.Missing), len(missing), err)
-	}
-	expanded, err := Expand(summary.Statement, history)
-	if err != nil || !slices.Equal(expanded, shelf) {
-		t.Errorf("n = %d: %d are held, want %d: %v", n, len(expanded), len(shelf), err)
+	for _, summarize := range []func([]Issue, History) (Summary, error){Summarize, SummarizeJoined} {
+		summary, err := summarize(shelf, history)
+		if err != nil || !slices.Equal(summary.Missing, missing) {
+			t.Errorf("n = %d: %d are missing, want %d: %v", n, len(summary.Missing), len(missing), err)
+		}
+		expanded, err := Expand(summary.Statement, history)
+		if err != nil || !slices.Equal(expanded, shelf) {
+			t.Errorf("n = %d: %d are held, want %d: %v", n, len(expanded), len(shelf), err)
+		}
 	}
 }
 
@@ -110,6 +112,23 @@ func TestAMillionDatedNumbers(t *testing.T) {
 			// Each twelve days have ten issues, and the year's last five days have four.
 			checkDatedRoundTrip(t, history, published, 1000, published[:30*10+4])
 		})
+	}
+}
+
+// Each volume lacks one number, so each range runs from one volume into the next.
+func TestAMillionDatedNumbersJoined(t *testing.T) {
+	const volumes = 84_000
+	history, published := regularRun(volumes, 12)
+	history.Periods[0].Dates = &Schedule{Date{1000, 1, 1}, []int{1}}
+	shelf := slices.DeleteFunc(published, func(issue Issue) bool { return issue.First == 5 })
+
+	summary, err := SummarizeJoinedWithDates(shelf, history)
+	if commas := strings.Count(summary.Statement, ","); err != nil || commas != volumes {
+		t.Errorf("got %d commas, want %d: %v", commas, volumes, err)
+	}
+	expanded, err := Expand(summary.Statement, history)
+	if err != nil || !slices.Equal(expanded, shelf) {
+		t.Errorf("%d are held, want %d: %v", len(expanded), len(shelf), err)
 	}
 }
 

@@ -78,7 +78,7 @@ func lookUpDate(statement string, history History, date Date) (DateAnswer, error
 	return DateAnswer{Found: foundFromC(answer.found), Undated: int(answer.undated)}, nil
 }
 
-func summarize(shelf []Issue, history History, withDates bool) (Summary, error) {
+func summarize(shelf []Issue, history History, withDates, isJoined bool) (Summary, error) {
 	call := begin()
 	defer call.end()
 
@@ -86,7 +86,8 @@ func summarize(shelf []Issue, history History, withDates bool) (Summary, error) 
 	issues.data, issues.size = lend(call, shelf, issueToC)
 
 	var result C.holdings_SummaryOrProblem
-	status := C.holdings_try_summarize(call.heap, issues, call.historyToC(history), C.bool(withDates), false, &result)
+	status := C.holdings_try_summarize(
+		call.heap, issues, call.historyToC(history), C.bool(withDates), C.bool(isJoined), &result)
 	summary, err := outcome[C.holdings_Summary](
 		status, result.kind == C.holdings_SummaryOrProblem_ok, unsafe.Pointer(&result.anon0))
 	if err != nil {
