@@ -18,7 +18,7 @@ import (
 var errUsage = errors.New(`usage: catalog RECORD.json has VOLUME [suppl] NUMBER
        catalog RECORD.json dated YEAR[-MONTH[-DAY]]
        catalog RECORD.json list
-       catalog RECORD.json summarize SHELF.json [with-dates]`)
+       catalog RECORD.json summarize SHELF.json [joined] [with-dates]`)
 
 // record is what the catalog keeps about one magazine.
 type record struct {
@@ -52,10 +52,8 @@ func run(args []string, out io.Writer) error {
 		return magazine.dated(rest[0], out)
 	case command == "list" && len(rest) == 0:
 		return magazine.list(out)
-	case command == "summarize" && len(rest) == 1:
-		return magazine.summarize(rest[0], holdings.Summarize, out)
-	case command == "summarize" && len(rest) == 2 && rest[1] == "with-dates":
-		return magazine.summarize(rest[0], holdings.SummarizeWithDates, out)
+	case command == "summarize" && len(rest) >= 1:
+		return magazine.summarize(rest[0], rest[1:], out)
 	}
 	return errUsage
 }
@@ -148,7 +146,27 @@ func (r record) list(out io.Writer) error {
 
 type summarizer func([]holdings.Issue, holdings.History) (holdings.Summary, error)
 
-func (r record) summarize(shelfPath string, summarize summarizer, out io.Writer) error {
+// summarizerFor reads the words after the shelf's path, which may be in either order.
+func summarizerFor(options []string) (summarizer, error) {
+	isJoined, withDates := slices.Contains(options, "joined"), slices.Contains(options, "with-dates")
+	switch {
+	case len(options) == 0:
+		return holdings.Summarize, nil
+	case len(options) == 1 && withDates:
+		return holdings.SummarizeWithDates, nil
+	case len(options) == 1 && isJoined:
+		return holdings.SummarizeJoined, nil
+	case len(options) == 2 && isJoined && withDates:
+		return holdings.SummarizeJoinedWithDates, nil
+	}
+	return nil, errUsage
+}
+
+func (r record) summarize(shelfPath string, options []string, out io.Writer) error {
+	summarize, err := summarizerFor(options)
+	if err != nil {
+		return err
+	}
 	var shelf []holdings.Issue
 	if err := load(shelfPath, &shelf); err != nil {
 		return err

@@ -66,6 +66,20 @@ func TestARecordWithDates(t *testing.T) {
 	}
 }
 
+func TestJoinedStatements(t *testing.T) {
+	const sentence = "The library is missing all of volumes 1 to 6; and numbers 3 to 5, 7, 8, 11 and 12 of volume 8.\n"
+	for options, want := range map[string]string{
+		"joined":            "v.7-v.8 no.2, 9/10\n",
+		"joined with-dates": "v.7(1996)-v.8 no.2(1997:Feb.), 9/10(1997:Sep./Oct.)\n",
+		"with-dates joined": "v.7(1996)-v.8 no.2(1997:Feb.), 9/10(1997:Sep./Oct.)\n",
+	} {
+		got, err := catalog(datedGazette, "summarize ../../samples/shelf.json "+options)
+		if got != want+sentence || err != nil {
+			t.Errorf("%s: got %q, %v, want %q", options, got, err, want+sentence)
+		}
+	}
+}
+
 func TestAskingByDateOfARecordWithNone(t *testing.T) {
 	const want = "We know of no issue of The Allotment Gazette dated March 1997.\n" +
 		"39 issues have no date, and may be from then.\n"
@@ -94,6 +108,7 @@ func TestUsage(t *testing.T) {
 	for _, command := range []string{
 		"", "has 8", "has 8 nine", "has 8 no 1", "list all", "lend",
 		"dated", "dated March", "dated 1997-", "dated 1997-3-1-1", "summarize shelf.json dates",
+		"summarize", "summarize shelf.json joined dates", "summarize shelf.json joined joined",
 	} {
 		if _, err := catalog(gazette, command); err != errUsage {
 			t.Errorf("%q: got %v", command, err)
