@@ -12,11 +12,12 @@ import ./src/history {
   is_unpublished, is_valid, stands_in, was_published,
 }
 import ./src/issue { Issue, Series, are_in_order, carries }
-import ./src/joining { join_ranges }
+import ./src/joining { has_ends_of, joined_ranges }
 import ./src/magazine { Magazine }
 import ./src/problem { Problem, Reason }
 import ./src/range {
-  DatedPlace, Place, Range, Statement, any_covers, covers, refers_to, shows_bare,
+  DatedPlace, Place, Range, Statement, any_covers, begins_at_supplement, covers,
+  covers_its_bare_volumes, refers_to, shows_bare, takes_in_growth,
 }
 import ./src/reader { read_statement }
 import ./src/sentence { describe_gaps, wording }
@@ -281,6 +282,17 @@ spec fn is_compact(ranges: [Range], missing: [Issue], still_coming_out: [Int]) -
     }
 }
 
+// Whether no range could take in the next, unless it begins at a supplement, without claiming an
+// issue that's missing or that may come out later.
+spec fn is_fully_joined(ranges: [Range], missing: [Issue], still_coming_out: [Int]) -> Bool {
+  every i in 1..ranges.size {
+    both = Range { from: ranges[i - 1].from, to: ranges[i].to }
+    begins_at_supplement(both)
+      or takes_in_growth(both, still_coming_out)
+      or any issue in missing { covers(both, issue) }
+  }
+}
+
 // Whether all that a gap's words take in is missing. That's each volume or each number from one end
 // to the other, so each has to have been published, and none can be on the shelf.
 spec fn is_true_gap(gap: Range, shelf: [Issue], history: History) -> Bool {
@@ -341,8 +353,23 @@ export fn summarize(
     }
   }
 
+  // Nor does a range run past where that volume's later issues would be shelved.
+  claim if succeeds {
+    every range in read_statement(result.statement).ranges {
+      not takes_in_growth(range, history.still_coming_out)
+    }
+  }
+
   claim if succeeds and not is_joined {
     is_compact(read_statement(result.statement).ranges, result.missing, history.still_coming_out)
+  }
+
+  claim if succeeds and is_joined {
+    is_fully_joined(
+      read_statement(result.statement).ranges,
+      result.missing,
+      history.still_coming_out,
+    )
   }
 
   // On request, each issue or bare volume that it names has its date, if the history gives it one.
@@ -395,11 +422,19 @@ export fn summarize(
     any issue in magazine.issues { covers(gap, issue) and missing.has(issue) }
   }
 
-  var ranges = held_ranges(magazine, is_held, history.still_coming_out)
-  if is_joined {
-    ranges = join_ranges(ranges, magazine, history.still_coming_out)
+  ranges = if is_joined {
+    joined_ranges(magazine, is_held, history.still_coming_out)
+  } else {
+    held_ranges(magazine, is_held, history.still_coming_out)
   }
 
+  prove every range in ranges { magazine.fits(range) }
+  prove every range in ranges { fits(history, range) }
+  prove every at, issue in magazine.issues { any_covers(ranges, issue) == is_held[at] }
+  prove every range in ranges { covers_its_bare_volumes(range) }
+  prove every at, issue in magazine.issues { is_held[at] or missing.has(issue) }
+  prove if is_joined { is_fully_joined(ranges, missing, history.still_coming_out) }
+  prove if not is_joined { is_compact(ranges, missing, history.still_coming_out) }
   dates: List<DatedPlace> = if with_dates { dates_of_ends(ranges, magazine, history) } else { [] }
   Summary {
     statement: write_statement(Statement { ranges, dates }),
@@ -409,12 +444,24 @@ export fn summarize(
 }
 
 // Asking for dates adds them to the statement, and changes nothing else.
-pub proof fn dates_are_only_added(shelf: [Issue], history: History) {
-  claim if summarize(shelf, history, false) returns plain
-      and summarize(shelf, history, true) returns dated {
+pub proof fn dates_are_only_added(shelf: [Issue], history: History, is_joined: Bool) {
+  claim if summarize(shelf, history, false, is_joined) returns plain
+      and summarize(shelf, history, true, is_joined) returns dated {
     read_statement(dated.statement).ranges == read_statement(plain.statement).ranges
       and dated.sentence == plain.sentence
       and dated.missing == plain.missing
+  }
+}
+
+// Joining changes neither the sentence nor the missing issues, and makes up no end of a range.
+pub proof fn only_ranges_are_joined(shelf: [Issue], history: History, with_dates: Bool) {
+  claim if summarize(shelf, history, with_dates, false) returns plain
+      and summarize(shelf, history, with_dates, true) returns joined {
+    joined.sentence == plain.sentence
+      and joined.missing == plain.missing
+      and every range in read_statement(joined.statement).ranges {
+        has_ends_of(range, read_statement(plain.statement).ranges)
+      }
   }
 }
 
@@ -442,16 +489,17 @@ pub proof fn statement_outlasts_growth(
   history: History,
   later: History,
   with_dates: Bool,
+  is_joined: Bool,
 ) {
   require is_valid(later) and has_grown(history, later)
   require not with_dates or keeps_dates(history, later)
-  claim if summarize(shelf, history, with_dates) returns summary {
+  claim if summarize(shelf, history, with_dates, is_joined) returns summary {
     is_sound(summary.statement, later) and every issue: Issue {
       expand(summary.statement, later).has(issue) == shelf.has(issue)
     }
   }
 
-  if summarize(shelf, history, with_dates) returns summary {
+  if summarize(shelf, history, with_dates, is_joined) returns summary {
     if read_statement(summary.statement) returns stated {
       prove every range in stated.ranges { is_unchanged(range, history, later) } by {
         range_outlasts_growth(range, history, later)
@@ -472,8 +520,8 @@ spec fn is_unchanged(range: Range, history: History, later: History) -> Bool {
 }
 
 proof fn range_outlasts_growth(range: Range, history: History, later: History) {
-  require has_grown(history, later), fits(history, range), is_simple(range)
-  require every volume in history.still_coming_out { not shows_bare(range, volume) }
+  require has_grown(history, later), fits(history, range)
+  require not takes_in_growth(range, history.still_coming_out)
   claim is_unchanged(range, history, later)
 }
 

@@ -2,7 +2,7 @@
 
 import ./issue { Issue, carries }
 import ./magazine { Magazine }
-import ./range { Place, Range, any_covers, covers, shows_bare }
+import ./range { Place, Range, any_covers, covers, lasts_until, shows_bare, starts_by }
 
 // What a range does when it comes to a number or a volume that was never published.
 type AtUnpublished = run_across | stop
@@ -24,6 +24,7 @@ pub fn held_ranges(magazine: Magazine, is_held: [Bool], never_bare: [Int]) -> Li
 
   claim every range in result { shows_none_bare(range, never_bare) }
   claim are_kept_apart(magazine.issues, is_held, never_bare, result)
+  claim are_in_shelf_order(magazine.issues, result)
 
   group(magazine, is_held, never_bare, :run_across)
 }
@@ -65,6 +66,8 @@ fn group(
     are_kept_apart(magazine.issues, marks, never_bare, result)
   }
 
+  claim are_in_shelf_order(magazine.issues, result)
+
   issues = magazine.issues
   numbered = numbered_volumes(issues, marks, never_bare)
   var ranges = List<Range>(), first = 0
@@ -73,6 +76,16 @@ fn group(
     invariant every at, issue in issues { any_covers(ranges, issue) == (at < first and marks[at]) }
     invariant every range in ranges { needs_its_numbers(issues, marks, never_bare, range) }
     invariant every range in ranges { shows_none_bare(range, never_bare) }
+    invariant are_in_shelf_order(issues, ranges)
+    invariant if 0 < first < issues.size {
+      numbered.has(issues[first].volume) or issues[first - 1].volume < issues[first].volume
+    }
+
+    invariant every range in ranges {
+      range.to is some(end)
+        and every at, issue in issues { at < first or not lasts_until(end, issue) }
+    }
+
     invariant if at_unpublished is :run_across {
       are_kept_apart(issues, marks, never_bare, ranges)
         and every range in ranges { is_closed(range, issues, marks, never_bare, numbered, first) }
@@ -108,6 +121,11 @@ fn group(
       is_closed(run, issues, marks, never_bare, numbered, last + 1)
     }
 
+    prove every at, issue in issues { covers(run, issue) == (first <= at <= last) }
+    prove every at, issue in issues { starts_by(run.from, issue) == (first <= at) }
+    prove run.to is some(end)
+      and every at, issue in issues { lasts_until(end, issue) == (at <= last) }
+    prove every range in ranges { ends_before(issues, range, run.from) }
     ranges.push(run)
     first = last + 1
   }
@@ -122,6 +140,18 @@ pub spec fn is_simple(range: Range) -> Bool {
     :issue(from) =>
       range.to is some(:issue(to)) and (from.volume, from.series) == (to.volume, to.series)
   }
+}
+
+// Whether each range ends before any later one begins.
+pub spec fn are_in_shelf_order(issues: [Issue], ranges: [Range]) -> Bool {
+  every j in 0..ranges.size {
+    every i in 0..j { ends_before(issues, ranges[i], ranges[j].from) }
+  }
+}
+
+pub spec fn ends_before(issues: [Issue], range: Range, start: Place) -> Bool {
+  range.to is some(end)
+    and every issue in issues { not (lasts_until(end, issue) and starts_by(start, issue)) }
 }
 
 // Whether a combined issue at either end is given in full, and not by one of its numbers.

@@ -1,16 +1,65 @@
 // Joins the ranges of a statement that have no gap between them.
 
+import ./grouping {
+  are_in_shelf_order, are_kept_apart, ends_before, held_ranges, is_simple, shows_none_bare,
+}
+import ./issue { Issue }
 import ./magazine { Magazine }
-import ./range { Range }
+import ./range {
+  Range, any_covers, begins_at_supplement, covers, covers_its_bare_volumes, lasts_until, starts_by,
+  takes_in_growth,
+}
 
-// The ranges are as `grouping.held_ranges` returns them.
-pub fn join_ranges(ranges: [Range], magazine: Magazine, still_coming_out: [Int]) -> List<Range> {
+// Returns the ranges of a joined statement. Each takes in those after it, for as long as it may.
+pub fn joined_ranges(magazine: Magazine, is_held: [Bool], still_coming_out: [Int]) -> List<Range> {
+  proved require is_held.size == magazine.issues.size
+  proved require every volume in still_coming_out {
+    any issue in magazine.issues { issue.volume == volume }
+  }
+
+  claim every at, issue in magazine.issues { any_covers(result, issue) == is_held[at] }
+  claim every range in result { magazine.fits(range) and covers_its_bare_volumes(range) }
+  claim every range in result { not takes_in_growth(range, still_coming_out) }
+  claim every range in result {
+    has_ends_of(range, held_ranges(magazine, is_held, still_coming_out))
+  }
+
+  claim every i in 1..result.size {
+    must_stay_apart(result[i - 1], result[i], magazine.issues, is_held, still_coming_out)
+  }
+
+  ranges = held_ranges(magazine, is_held, still_coming_out)
   growing = Set.of(still_coming_out)
   var joined = List<Range>()
-  for next in ranges {
+  for at, next in ranges {
+    invariant every issue in magazine.issues {
+      any_covers(joined, issue) == any_covers(ranges[..at], issue)
+    }
+
+    invariant every range in joined { magazine.fits(range) and has_ends_of(range, ranges) }
+    invariant every range in joined { covers_its_bare_volumes(range) }
+    invariant every range in joined { not takes_in_growth(range, still_coming_out) }
+    invariant if at == 0 {
+      joined.is_empty()
+    } else {
+      joined.last() is some(last) and last.to == ranges[at - 1].to
+    }
+
+    invariant every i in 1..joined.size {
+      must_stay_apart(joined[i - 1], joined[i], magazine.issues, is_held, still_coming_out)
+    }
+
     if joined.last() is some(range) and takes_in(range, next, magazine, growing) {
       joined[joined.size - 1].to = next.to
     } else {
+      prove if joined.last() is some(range) {
+        must_stay_apart(range, next, magazine.issues, is_held, still_coming_out)
+      } by {
+        if joined.last() is some(range) {
+          comma_is_needed(range, ranges, at, magazine, is_held, still_coming_out)
+        }
+      }
+
       joined.push(next)
     }
   }
@@ -29,4 +78,59 @@ fn takes_in(range: Range, next: Range, magazine: Magazine, growing: Set<Int>) ->
   }
 
   range.to is some(end) and magazine.are_adjacent(end, next.from)
+}
+
+// Whether a range begins as one of these does, and ends as one does.
+pub spec fn has_ends_of(range: Range, ranges: [Range]) -> Bool {
+  (any first in ranges { first.from == range.from }) and any last in ranges { last.to == range.to }
+}
+
+// Whether one range in place of these two would begin at a supplement, or claim what isn't held.
+spec fn must_stay_apart(
+  range: Range,
+  next: Range,
+  issues: [Issue],
+  is_held: [Bool],
+  still_coming_out: [Int],
+) -> Bool {
+  both = Range { from: range.from, to: next.to }
+  begins_at_supplement(both)
+    or takes_in_growth(both, still_coming_out)
+    or any at, issue in issues { covers(both, issue) and is_held.get(at) == false }
+}
+
+// A range that ends where `ranges[at - 1]` does takes in the next one, unless it has a reason not
+// to.
+proof fn comma_is_needed(
+  range: Range,
+  ranges: [Range],
+  at: Int,
+  magazine: Magazine,
+  is_held: [Bool],
+  still_coming_out: [Int],
+) {
+  require 0 < at < ranges.size, range.to == ranges[at - 1].to, magazine.fits(range)
+  require is_held.size == magazine.issues.size
+  require every i, issue in magazine.issues { any_covers(ranges, issue) == is_held[i] }
+  require every one in ranges { is_simple(one) and magazine.fits(one) }
+  require are_in_shelf_order(magazine.issues, ranges)
+  require are_kept_apart(magazine.issues, is_held, still_coming_out, ranges)
+  claim takes_in(range, ranges[at], magazine, Set.of(still_coming_out))
+    or must_stay_apart(range, ranges[at], magazine.issues, is_held, still_coming_out)
+
+  prove ends_before(magazine.issues, ranges[at - 1], ranges[at].from)
+
+  if range.to is some(end) {
+    prove every issue in magazine.issues {
+      if not lasts_until(end, issue) and not starts_by(ranges[at].from, issue) {
+        covers(Range { from: range.from, to: ranges[at].to }, issue)
+      }
+    }
+
+    prove every issue in magazine.issues {
+      if not lasts_until(end, issue) and not starts_by(ranges[at].from, issue) {
+        every i in 0..ranges.size { not covers(ranges[i], issue) }
+      }
+    }
+  }
 }

@@ -113,6 +113,8 @@ pub fn Magazine.find_number(self, volume: Int, series: Series, number: Int) -> S
 
 // Whether the first issue at `start` is shelved right after the last one at `end`.
 pub fn Magazine.are_adjacent(self, end: Place, start: Place) -> Bool {
+  claim result == every issue in @issues { lasts_until(end, issue) != starts_by(start, issue) }
+
   @find(end).end == @find(start).start
 }
 

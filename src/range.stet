@@ -1,7 +1,7 @@
 // A range of issues, which is what a statement and a list of gaps are made of.
 
 import ./date { DateSpan }
-import ./issue { Issue, carries }
+import ./issue { Issue, Series, carries }
 
 // One end of a range, such as v.3 or v.8 no.9/10.
 pub type Place = volume(Int) | issue(Issue)
@@ -84,6 +84,36 @@ pub spec fn shows_bare(range: Range, volume: Int) -> Bool {
   range.from == :volume(volume)
     or range.to == :volume(volume)
     or (volume_of(range.from) < volume and (range.to is not some(to) or volume < volume_of(to)))
+}
+
+// Whether the range takes in all of each volume that it shows without issue numbers.
+pub spec fn covers_its_bare_volumes(range: Range) -> Bool {
+  every issue: Issue { not shows_bare(range, issue.volume) or covers(range, issue) }
+}
+
+// Whether the range would take in a later number or a later supplement of one of these volumes.
+pub spec fn takes_in_growth(range: Range, volumes: [Int]) -> Bool {
+  any volume in volumes {
+    runs_past(range, volume, :regular) or runs_past(range, volume, :supplement)
+  }
+}
+
+// Whether the range runs past the end of one series of a volume, however long that gets.
+spec fn runs_past(range: Range, volume: Int, series: Series) -> Bool {
+  begins_by = match range.from {
+    :volume(first) => first <= volume
+    :issue(first) => (first.volume, Int(first.series)) <= (volume, Int(series))
+  }
+
+  begins_by and match range.to {
+    none => true
+    some(:volume(last)) => volume <= last
+    some(:issue(last)) => (volume, Int(series)) < (last.volume, Int(last.series))
+  }
+}
+
+pub spec fn begins_at_supplement(range: Range) -> Bool {
+  range.from is :issue(from) and from.series is :supplement
 }
 
 spec fn volume_of(place: Place) -> Int {
