@@ -10,6 +10,8 @@ lists. The caller keeps the database, and passes the magazine's numbering histor
 | `Expand(statement, history)` | Every issue that the statement stands for |
 | `Summarize(shelf, history)` | A compact statement, a sentence about what's missing, and the missing issues |
 | `SummarizeWithDates(shelf, history)` | The same, with dates in the statement |
+| `SummarizeJoined(shelf, history)` | A summary whose statement joins ranges that have no gap between them |
+| `SummarizeJoinedWithDates(shelf, history)` | The same, with dates in the statement |
 
 ## Build it and try it
 
@@ -85,9 +87,9 @@ monthly, and 2 ms for a daily. If it's by date, or the statement has dates, that
 | `v.3 no.2-v.7 no.1` | All that's shelved from one to the other. A volume's supplements follow its numbers |
 | `v.3-` | From volume 3 to the latest issue in the history |
 
-The last two forms are read, but never written. A statement's range runs across numbers that were
-never published, so `no.5-7` is how no.5 and no.7 are written if there was no no.6. The sentence's
-ranges never do. NOTES.md has the finer points.
+The last form is read, but never written, and the one before it is written only in a joined statement.
+A statement's range runs across numbers that were never published, so `no.5-7` is how no.5 and no.7 are
+written if there was no no.6. The sentence's ranges never do. NOTES.md has the finer points.
 
 A range that begins at a supplement has to end at a supplement of the same volume, so `v.5 suppl.1-`
 and `v.5 suppl.1-v.7 suppl.1` are refused with `ErrBadStatement`.
@@ -153,6 +155,34 @@ v.7(1996), v.8 no.1(1997:Jan.)-2(1997:Feb.), 9/10(1997:Sep./Oct.)
 The library is missing all of volumes 1 to 6; and numbers 3 to 5, 7, 8, 11 and 12 of volume 8.
 ```
 
+## Joined statements
+
+Other libraries read each comma as a gap. So `SummarizeJoined` takes the ranges that `Summarize` writes,
+from the left, and makes two into one wherever no missing issue is shelved between them. The sentence
+and the missing issues stay the same. In `SummarizeJoinedWithDates`, each end that's left keeps its date.
+
+| Plain | Joined | Why |
+|-|-|-|
+| `v.3 no.2-4, v.4-7, v.8 no.1-4` | `v.3 no.2-v.8 no.4` | Nothing is missing in between |
+| `v.2 no.1, 3-4, v.3-4` | `v.2 no.1, v.2 no.3-v.4` | A range that crosses volumes gives its volume at both ends |
+| `v.5 no.3-4, suppl.1` | `v.5 no.3-suppl.1` | Supplements follow their volume's numbers |
+| `v.4, v.5 no.1-4, v.6` | `v.4-v.5 no.4, v.6` | v.5 suppl.1 is missing |
+| `v.5 suppl.1, v.6, v.7 no.1` | `v.5 suppl.1, v.6-v.7 no.1` | A range that begins at a supplement takes in nothing more |
+
+A number or a volume that was never published doesn't keep two ranges apart. But a comma stays wherever
+a volume that's still coming out could gain an issue, as the next section says. From go/:
+
+```sh
+go run ./cmd/catalog samples/gazette.json summarize samples/shelf.json joined
+go run ./cmd/catalog samples/gazette-dated.json summarize samples/shelf.json joined with-dates
+```
+```text
+v.7-v.8 no.2, 9/10
+The library is missing all of volumes 1 to 6; and numbers 3 to 5, 7, 8, 11 and 12 of volume 8.
+v.7(1996)-v.8 no.2(1997:Feb.), 9/10(1997:Sep./Oct.)
+The library is missing all of volumes 1 to 6; and numbers 3 to 5, 7, 8, 11 and 12 of volume 8.
+```
+
 ## Volumes that are still coming out
 
 A statement means what it does under the history that's passed with it, so a bare volume takes in any
@@ -180,6 +210,10 @@ go run ./cmd/catalog samples/bulletin.json summarize samples/bulletin-shelf.json
 v.1, v.2 no.1-2
 The library has every issue that was published.
 ```
+
+A joined range may end at one of that volume's numbers, as `v.1-v.12 no.3` does, but never runs past the
+last of them. So `v.12 no.1-3, suppl.1` keeps its comma, since `v.12 no.1-suppl.1` would claim no.4 once
+that came out.
 
 The list doesn't change what's missing, or how a statement is read: `v.12` and `v.12-` still mean all
 that's out so far. So call `Summarize` again, with what's really on the shelf, for a statement that
@@ -234,16 +268,20 @@ Proved, for every history, statement and shelf list, unless memory runs out:
 - `LookUp` finds the volume's own issue with that number. If there's none, and the number isn't listed
   as unpublished there, it finds one that has the number and spans the volume, if any does. It says
   that the issue is held exactly when the statement's ranges cover it.
-- The ranges of a written statement cover exactly the issues supplied, and have a volume without
-  issue numbers exactly when every issue published in it is held, and it isn't listed as still coming
-  out. No two of them could be one run of such volumes, or one run inside a volume's numbers or
-  supplements.
-- A statement that's written with dates has the same ranges as the plain one, and comes with the same
-  sentence and missing issues. Each end of a range has the history's date for it, if there is one. The
-  plain one has no dates.
-- A written statement is still accepted, and expands to the same issues, under any valid history that
-  differs only in having later numbers or later supplements of the volumes that were listed. For one
-  with dates, each issue that had a date has to still have one that overlaps it.
+- The ranges of a written statement, joined or not, cover exactly the issues supplied. They have a volume
+  without issue numbers only when every issue published in it is held, and it isn't listed as still
+  coming out.
+- Unless they're joined, they have every such volume without issue numbers. No two of them could be one
+  run of such volumes, or one run inside a volume's numbers or supplements.
+- Each range of a joined statement begins as one of the plain ranges does, and ends as one does. None
+  could take in the next, unless it begins at a supplement, without covering a missing issue or the place
+  of a listed volume's later ones. Joining changes neither the sentence nor the missing issues.
+- A statement that's written with dates, joined or not, has the same ranges as the one without, and comes
+  with the same sentence and missing issues. Each end of a range has the history's date for it, if there
+  is one. The other has no dates.
+- A written statement, joined or not, is still accepted, and expands to the same issues, under any valid
+  history that differs only in having later numbers or later supplements of the volumes that were listed.
+  For one with dates, each issue that had a date has to still have one that overlaps it.
 - `Missing` has exactly the published issues that aren't on the shelf, once each and in shelf order.
 - The sentence is the wording, in src/wording.stet, of gaps that take in every missing issue. Every
   number and volume inside those gaps was published, and none is on the shelf. It says that the
@@ -266,8 +304,9 @@ Only tested:
   one's, and that a volume with its own period keeps its dates as it grows. tests/calendar.tests compares
   them with a plain model.
 - That a person would read the sentence's wording as those gaps, that the sentence is short, and
-  that a statement is in shelf order and leaves out the captions that it can. tests/model.tests
-  compares them with a plain model, on generated magazines.
+  that a statement is in shelf order and leaves out the captions that it can, except that a range which
+  crosses volumes gives its volume at both ends. tests/model.tests compares them with a plain model, on
+  generated magazines.
 - Which issue a lookup finds, if two from other volumes both span the volume and have the number.
 - The words of each error.
 - All of the Go code, including `MemoryLimit`. Its tests make calls at the same time, and run
