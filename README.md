@@ -219,7 +219,8 @@ The list doesn't change what's missing, or how a statement is read: `v.12` and `
 that's out so far. So call `Summarize` again, with what's really on the shelf, for a statement that
 was stored before its volume was listed. Do the same after any change to a history other than a
 listed volume's later numbers or supplements. A combined issue that replaces a number which the history
-already had, in that volume or the next, counts as such a change.
+already had, in that volume or the next, counts as such a change. For now, so does a new number or
+supplement that's lower than one the volume already had, such as no.4 after an extra no.13.
 
 A statement with dates outlasts that growth too, unless it moves the dates of issues that were already
 out. Raising `NumbersPerVolume` in a period of several volumes moves those of all but the first, and the
@@ -245,57 +246,70 @@ statement may then be refused. So give a volume that's still coming out a period
 
 ## What's proved, and what isn't
 
-Proved, for every history, statement and shelf list, unless memory runs out:
+The rules below are proved for every history, statement and shelf list, unless memory runs out. Two
+things go for all of them:
+- The proofs begin once a statement's text has been read as ranges and dates. Reading it is only tested.
+- A combined issue that spans two volumes counts as an issue of just the one that the history gives it.
+  So the other can be written as whole, or be called all missing, whether or not that issue is held.
+
+What was published:
 - The issues that count as published are exactly those that the history describes. A special issue is
   taken as it's given, even if it lies outside the periods.
-- Each number that an accepted history lists as unpublished is one that its periods give that volume,
-  and is never reported as missing there.
-- A history is refused exactly when it's malformed, contradicts itself, has a bad date or bad steps,
-  skips a number that its periods don't give that volume, or lists a volume with no issue as still
-  coming out. With any other, a statement is refused exactly when the reader refuses it, or a range runs
-  backwards, or an end of one wasn't published, or a date doesn't overlap the history's. A shelf list is
-  refused exactly when it has an issue that wasn't published.
-- Which of the four kinds of refusal you get always names a fault that's really there.
-- `Expand` gives exactly the published issues that a statement's ranges cover. Two accepted statements
-  with the same ranges give the same issues, whatever dates they or the history have.
+- A combined issue replaces its numbers in each volume that it spans. That's proved only for volumes that
+  are numbered one after the other. From v.2 to v.4, with no v.3, it doesn't hold yet (REVIEWS.md, bug 2).
+- A number that the history lists as unpublished is never reported as missing in that volume.
 - Each issue's date, and each volume's years, follow the rules under Dates. Two dates overlap exactly
   when they share a day.
-- `LookUpDate` gives exactly the published issues whose dates overlap the one asked for, once each and in
-  shelf order. It calls each held exactly when the statement's ranges cover it, and counts exactly the
-  undated issues. With a good history and statement, it's refused exactly when the date is impossible.
-- In a statement that's accepted, a range that begins at a supplement covers only supplements of that
-  volume.
-- `LookUp` finds the volume's own issue with that number. If there's none, and the number isn't listed
-  as unpublished there, it finds one that has the number and spans the volume, if any does. It says
-  that the issue is held exactly when the statement's ranges cover it.
-- The ranges of a written statement, joined or not, cover exactly the issues supplied. They have a volume
-  without issue numbers only when every issue published in it is held, and it isn't listed as still
+
+What's refused:
+- A history is refused exactly when it's malformed, contradicts itself, has a bad date or bad steps,
+  skips a number that its periods don't give that volume, or lists a volume with no issue as still
   coming out.
-- Unless they're joined, they have every such volume without issue numbers. No two of them could be one
-  run of such volumes, or one run inside a volume's numbers or supplements.
-- Each range of a joined statement begins as one of the plain ranges does, and ends as one does. None
-  could take in the next, unless it begins at a supplement, without covering a missing issue or the place
-  of a listed volume's later ones. Joining changes neither the sentence nor the missing issues.
-- A statement that's written with dates, joined or not, has the same ranges as the one without, and comes
-  with the same sentence and missing issues. Each end of a range has the history's date for it, if there
-  is one. The other has no dates.
-- A written statement, joined or not, is still accepted, and expands to the same issues, under any valid
-  history that differs only in having later numbers or later supplements of the volumes that were listed.
-  For one with dates, each issue that had a date has to still have one that overlaps it.
-- `Missing` has exactly the published issues that aren't on the shelf, once each and in shelf order.
-- The sentence is the wording, in src/wording.stet, of gaps that take in every missing issue. Every
-  number and volume inside those gaps was published, and none is on the shelf. It says that the
-  library has every issue exactly when it does.
+- With a good history, a statement is refused exactly when it can't be read, or a range runs backwards,
+  or an end of one wasn't published, or a date doesn't overlap the history's. A shelf list is refused
+  exactly when it has an issue that wasn't published.
+- With a good history and statement, `LookUpDate` is refused exactly when the date is impossible.
+- The kind of refusal, such as a bad history, always names a fault that's really there.
 - Every call ends, and none panics, except for the check below.
+
+Expanding and looking up:
+- `Expand` gives exactly the published issues that a statement's ranges cover. Dates, in the statement or
+  the history, can get a statement refused, but never change what its ranges cover.
+- A range that begins at a supplement covers only supplements of that volume.
+- `LookUp` finds the volume's own issue with that number. Failing that, it finds a combined issue that has
+  the number and spans the volume, unless the number is listed as unpublished there.
+- `LookUpDate` gives exactly the published issues whose dates overlap the one asked for, once each and in
+  shelf order, and counts exactly the undated issues.
+- Both lookups call an issue held exactly when the statement's ranges cover it.
+
+Summaries:
+- A written statement, joined or not, covers exactly the issues supplied. It shows a volume without issue
+  numbers only when every issue published in it is held, and it isn't listed as still coming out.
+- A plain statement is compact. It shows every such volume without numbers, and no two of its ranges
+  could be one run of those volumes, or one run of a volume's numbers or supplements.
+- A joined statement's ranges begin and end where plain ones do. It keeps a comma only for a missing
+  issue, after a range that begins at a supplement, or where a volume that's still coming out could gain
+  an issue.
+- With dates, the ranges are the same, and each end has the history's date for it, if there is one.
+  Dates are written only on request.
+- Neither joining nor dates change the sentence or the missing issues.
+- `Missing` has exactly the published issues that aren't on the shelf, once each and in shelf order.
+- The sentence's gaps take in every missing issue, and no number or volume that's held or was never
+  published. It follows the wording in src/wording.stet, and says that the library has every issue
+  exactly when it does.
+- A stored statement, joined or not, is still accepted and means the same issues as the volumes that were
+  listed as still coming out gain more. That's proved only for a number higher than all that its volume
+  had, and likewise for a supplement. A lower one can be claimed wrongly: `no.1-13`, written for no.1-3
+  and an extra no.13, takes in no.4 once that's out (REVIEWS.md, bug 1). For a statement with dates,
+  each issue that had a date has to still have one that overlaps it.
 
 Checked on every call: the text of a written statement reads back as those ranges and dates. If it
 didn't, the call would end with `ErrStopped`. So any statement that you get expands to exactly your
 shelf list, under the same history. That this check never fails is only tested.
 
 Only tested:
-- Which texts can be read, and as which ranges. The proofs take the reader's word for that, so it's
-  only tested that `v.5 suppl.1-2` is accepted. Its table of captions, such as `supp` for a supplement,
-  is proved, but the code that uses the table isn't.
+- Which texts can be read, and as which ranges, even that `v.5 suppl.1-2` is accepted. The table of
+  captions, such as `supp` for a supplement, is proved, but the code that uses the table isn't.
   tests/grammar.tests compares the reader with a plain grammar, in the spellings that NOTES.md lists.
 - Which dates can be read, and as what, and that adding them to a text leaves its ranges the same.
   tests/parentheses.tests compares them with a plain grammar.
