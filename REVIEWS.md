@@ -57,3 +57,60 @@ Each of these follows the rules as they're written, and could still mislead some
 8. **README.md's times are for a simple history.** A lookup in 200 years of a daily took 1 ms, but 38 ms
    with 800 periods and weekly doubles, skips and supplements, and 380 ms with a period and a double
    issue for each week.
+
+## 2027-01-07, a second review, of 9e62a12
+
+One more bug, again with a double issue that spans two volumes. The code is the same as above, so that
+review's two bugs are still open.
+
+**What I tried,** where the last review didn't, through Go callers that aren't committed, and the catalog:
+- Double issues at the end of a volume, with the periods around them written in several ways.
+- The sentence's words. I read them back as issues for 113,000 generated histories, and always got just
+  what was missing. The histories had periods that share a volume, v.0, no.0, combined supplements, spans
+  from a day to a month, and the largest integers. All four kinds of statement expanded to the shelf.
+- Every day of the years 1000 to 9999 against Go's calendar, 44 more odd statements, records with fields
+  left out, and README.md's sample commands, which print what it shows.
+- The library inside a Go process: 30,000 threads that end after one call, the profiler, child processes
+  and a recovered nil pointer. Nothing crashed or leaked. Each of 3,000 memory limits gave the right
+  answer or `ErrStopped`. 200 years of a daily took under 0.1 s as one volume, or with 36,500 gaps.
+
+### Bugs
+
+**1. A double issue's number is reported as missing, unless the periods have both of its numbers.**
+- Input: v.1-2 have 12 numbers each, running on from no.1. v.3 has just opened with a double issue,
+  `Combined(3, 24, 25)`, which is in `SpecialIssues`. That's its only issue, so it has no period yet, and
+  it's listed in `StillComingOut`. The shelf is complete: no.1-23, and v.3 no.24/25.
+- Right answer: `v.1-2, v.3 no.24/25`, with nothing missing, and a lookup of v.2 no.24 gives that issue,
+  held. go/holdings.go says to give such an issue once, "and it replaces its numbers in the other too",
+  and NOTES.md lets a special issue lie outside the periods. No single no.24 was ever published.
+- What it did: "The library is missing number 24 of volume 2", and "No, we don't have T, v.2 no.24",
+  while a lookup of v.3 no.24 says held. `v.1-3` expands to 25 issues, though only 24 came out.
+- It's the same once v.3 has a period that begins at no.26, its first single number. The other way round,
+  if v.2's period ends at no.23, v.3's begins at no.25 and the issue is `Combined(2, 24, 25)`, it's
+  "number 25 of volume 3" that's missing. With periods that end at no.24 and begin at no.25, all is right.
+- NOTES.md's rule speaks of "the periods' numbers", so it can be read as leaving these out. I count it
+  because such a history is accepted with no warning, and then breaks the spec's rule that a number which
+  was never published is never reported as missing. Unlike bug 2 above, no volume's number is skipped.
+  README.md says that the replacing is proved for such volumes, and doesn't name this gap.
+
+### For the owner to decide
+
+1. **A volume that comes out late is claimed, and can't be listed to prevent it.** If v.4 is out before
+   v.3, a full shelf is written `v.1-4`, which says that we hold v.3 once that's out. Listing v.3 as still
+   coming out is refused, since it has no issue yet. README.md only says to summarize again.
+2. **Two more slips with a double issue are accepted.** Given under both of its volumes, `no.24/25` counts
+   as two issues, and a complete shelf is "missing number 24/25 of volume 3". Where the numbering runs on,
+   12 to a volume, `Combined(1, 9, 100)` for 9/10 swallows v.2-8, and a lookup of v.5 no.50 says held.
+3. **A volume whose only number is in another volume's double issue counts as never published.** For an
+   annual that ends with `v.5 no.5/6`, the statement `v.1-6` is refused. So is listing a new v.3 as still
+   coming out, while its only number is in `v.2 no.24/25`.
+4. **A semicolon doesn't end a volume.** `v.3-7; 8 no.1-4; 11-12` is read with no.11-12 of v.8, and no
+   error, though its writer may have meant v.11-12.
+5. **The catalog takes a field that's left out as 0, or as empty.** A record with no `History` is summarized
+   as "The library has every issue that was published." A period with no `FirstVolume` makes up a v.0. A
+   special issue `{"Volume": 8, "Last": 10}` is no.0/10, so `v.8 no.10` then says that we hold no.3.
+6. **A first date with `Day: 1` turns the steps into days.** A monthly from 1 January 1997 by `{1}` has all
+   12 numbers in January, and a lookup of March finds nothing and counts nothing undated. That's as
+   documented, but a database's date column always has a day.
+7. **A caller that runs `go mod vendor` can't build,** since native/holdings.h isn't copied. The `replace`
+   that README.md gives works without it.
