@@ -1,6 +1,6 @@
 import ./date { Date }
 import ./samples {
-  combined, dated, day, month, names, number, period, skip, span, supplement, year,
+  combined, dated, day, month, names, number, period, running_on, skip, span, supplement, year,
 }
 
 fn listed(history: History) -> Text { names(history.issues()) }
@@ -22,10 +22,6 @@ test "special issues replace their numbers, and supplements come last" {
   }
 
   expect listed(history) == "v.1 no.0, v.1 no.1/2, v.1 no.3, v.1 no.4/5, v.1 suppl.1"
-}
-
-fn running_on(first_volume: Int, last_volume: Int, size: Int, start: Int) -> Period {
-  Period { ..period(first_volume, last_volume, size), continuous_from: start }
 }
 
 test "a combined issue replaces its numbers in each volume that it spans" {

@@ -16,6 +16,10 @@ pub fn period(first_volume: Int, last_volume: Int, numbers_per_volume: Int) -> P
   Period { first_volume, last_volume, numbers_per_volume }
 }
 
+pub fn running_on(first_volume: Int, last_volume: Int, size: Int, start: Int) -> Period {
+  Period { ..period(first_volume, last_volume, size), continuous_from: start }
+}
+
 pub fn skip(volume: Int, first: Int, last: Int) -> Numbers { Numbers { volume, first, last } }
 
 pub fn year(number: Int) -> Date { Date { year: number } }

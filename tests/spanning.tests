@@ -1,0 +1,58 @@
+// Combined issues that span volumes, in the histories that the owner gave as examples.
+
+import /holdings { Answer, Query, expand, look_up, summarize }
+import /src/history { History, Period }
+import /src/issue { Issue }
+import /src/problem { Problem }
+import /src/samples { combined, number, period, running_on }
+
+// v.1-2 have 12 numbers each, which run on from no.1.
+fn history_r(more_periods: [Period], special_issues: [Issue]) -> History {
+  History { periods: [running_on(1, 2, 12, 1)] + more_periods, special_issues }
+}
+
+// Returns the statement for a shelf that has to have nothing missing.
+fn complete(shelf: [Issue], history: History) -> Text {
+  summary = summarize(shelf, history)
+  expect summary.sentence == "The library has every issue that was published."
+  summary.statement
+}
+
+fn ask(statement: Str, history: History, volume: Int, wanted: Int) -> Answer {
+  look_up(statement, history, Query { volume, number: wanted })
+}
+
+test "a double issue that opens a volume with no period replaces the number before it" {
+  double = combined(3, 24, 25)
+  history = History { ..history_r([], [double]), still_coming_out: [3] }
+  statement = complete(expand("v.1-v.2 no.23, v.3", history), history)
+  expect statement == "v.1-2, v.3 no.24/25"
+  expect expand("v.1-3", history).size == 24
+  expect ask(statement, history, 2, 24) == :held(double)
+}
+
+test "so does one whose volume's period begins after it" {
+  double = combined(3, 24, 25)
+  history = history_r([running_on(3, 3, 11, 26)], [double])
+  expect expand("v.1-3", history).size == 35
+  expect ask("v.1-3", history, 2, 24) == :held(double)
+}
+
+test "a double issue that follows its volume's period replaces the next volume's first number" {
+  history = History {
+    periods: [running_on(1, 1, 12, 1), running_on(2, 2, 11, 13), running_on(3, 3, 12, 25)],
+    special_issues: [combined(2, 24, 25)],
+  }
+
+  expect complete(expand("v.1-2, v.3 no.26-36", history), history) == "v.1-3"
+  expect ask("v.1-3", history, 3, 25) == :held(combined(2, 24, 25))
+  expect expand("v.3 no.25", history) fails Problem { reason: :not_published, .. }
+}
+
+test "where the numbering starts again, nothing is replaced" {
+  expect expand("v.2", History { periods: [period(1, 2, 4)], special_issues: [combined(3, 4, 5)] })
+    == [1, 2, 3, 4].map(n => number(2, n))
+
+  periods: List<Period> = [each(period(1, 1, 1), running_on(1, 1, 1, 1)), running_on(2, 2, 2, 3)]
+  expect expand("v.1-2", History { periods, special_issues: [combined(2, 1, 2)] }).size == 4
+}
