@@ -56,3 +56,21 @@ test "where the numbering starts again, nothing is replaced" {
   periods: List<Period> = [each(period(1, 1, 1), running_on(1, 1, 1, 1)), running_on(2, 2, 2, 3)]
   expect expand("v.1-2", History { periods, special_issues: [combined(2, 1, 2)] }).size == 4
 }
+
+// v.3 was skipped, and v.4 runs on from no.25.
+fn without_v3(special_issues: [Issue]) -> History {
+  history_r([running_on(4, 4, 12, 25)], special_issues)
+}
+
+test "a double issue reaches past a volume that was skipped" {
+  history = without_v3([combined(2, 24, 25)])
+  expect complete(expand("v.1-2, v.4 no.26-36", history), history) == "v.1-4"
+  expect ask("v.1-4", history, 4, 25) == :held(combined(2, 24, 25))
+  expect ask("v.1-4", history, 3, 25) == :not_published
+}
+
+test "it does so from the later volume too" {
+  history = without_v3([combined(4, 24, 25)])
+  expect expand("v.1-4", history).size == 35
+  expect ask("v.1-4", history, 2, 24) == :held(combined(4, 24, 25))
+}
