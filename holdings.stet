@@ -395,6 +395,15 @@ export fn summarize(
     every issue in result.missing { not is_unpublished(history, issue) }
   }
 
+  // Nor is one that a combined issue replaces, unless the history gives it as a special issue too.
+  claim if succeeds {
+    every issue in result.missing {
+      history.special_issues.has(issue) or every special in history.special_issues {
+        not stands_in(history, special, issue.volume, issue.first)
+      }
+    }
+  }
+
   // The sentence words gaps that are all true, and that leave out nothing that's missing.
   claim if succeeds {
     any said: List<Range> {

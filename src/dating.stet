@@ -229,7 +229,7 @@ pub proof fn dates_publish_nothing(a: History, b: History) {
 
   prove every issue: Issue {
     every volume: Int {
-      crosses_end(issue, a.periods, volume) == crosses_end(issue, b.periods, volume)
+      spans(issue, a.periods, volume) == spans(issue, b.periods, volume)
     }
   }
 }

@@ -88,20 +88,80 @@ spec fn replaces(issue: Issue, periods: [Period], volume: Int, number: Int) -> B
   issue.series is :regular and spans(issue, periods, volume) and issue.first <= number <= issue.last
 }
 
-// Whether a volume is the issue's own, or the issue crosses the end of each one on the way there.
+// Whether a volume is the issue's own, or has a period and is reached from neighbor to neighbor.
 spec fn spans(issue: Issue, periods: [Period], volume: Int) -> Bool {
-  every ended in min(issue.volume, volume)..max(issue.volume, volume) {
-    crosses_end(issue, periods, ended)
+  can_span(issue, periods, volume)
+    and crosses_all(issue, periods, min(issue.volume, volume), max(issue.volume, volume))
+}
+
+spec fn can_span(issue: Issue, periods: [Period], volume: Int) -> Bool {
+  volume == issue.volume or has_period(periods, volume)
+}
+
+spec fn crosses_all(issue: Issue, periods: [Period], earliest: Int, latest: Int) -> Bool {
+  every earlier in earliest..latest {
+    every later in earlier + 1..=latest {
+      if can_span(issue, periods, earlier)
+          and can_span(issue, periods, later)
+          and has_none_between(periods, earlier, later) {
+        if later <= issue.volume {
+          reaches_back(issue, periods, earlier, later)
+        } else {
+          reaches_on(issue, periods, earlier, later)
+        }
+      }
+    }
   }
 }
 
-// Whether the issue carries both a volume's last number and the next volume's first, which is
-// higher. So it's never true where the numbering starts again.
-spec fn crosses_end(issue: Issue, periods: [Period], volume: Int) -> Bool {
-  any last in issue.first..issue.last {
-    ends_at(periods, volume, last)
-      and any first in last + 1..=issue.last { begins_at(periods, volume + 1, first) }
+// Whether the issue carries the earlier volume's last number and a higher one, and the numbering
+// runs on from there.
+spec fn reaches_back(issue: Issue, periods: [Period], earlier: Int, later: Int) -> Bool {
+  not may_be_fresh_start(issue, periods) and any last in issue.first..issue.last {
+    ends_at(periods, earlier, last)
+      and if has_period(periods, later) {
+        every period in periods {
+          not is_in(period, later) or last < opening_number(period, later)
+        }
+      } else {
+        is_continuous_at(periods, earlier, last)
+      }
   }
+}
+
+// Whether the issue carries the later volume's first number and a lower one, and the numbering
+// runs on to there.
+spec fn reaches_on(issue: Issue, periods: [Period], earlier: Int, later: Int) -> Bool {
+  any first in issue.first + 1..=issue.last {
+    begins_at(periods, later, first)
+      and if has_period(periods, earlier) {
+        every period in periods {
+          not is_in(period, earlier) or closing_number(period, earlier) < first
+        }
+      } else {
+        is_continuous_at(periods, later, first)
+      }
+  }
+}
+
+// Whether the issue carries no.1, and not the first number of its own volume's periods.
+spec fn may_be_fresh_start(issue: Issue, periods: [Period]) -> Bool {
+  issue.first <= 1 <= issue.last
+    and every number in issue.first..=issue.last { not begins_at(periods, issue.volume, number) }
+}
+
+spec fn is_continuous_at(periods: [Period], volume: Int, number: Int) -> Bool {
+  any period in periods {
+    period.continuous_from is not none and is_scheduled(period, volume, number)
+  }
+}
+
+spec fn has_period(periods: [Period], volume: Int) -> Bool {
+  any period in periods { is_in(period, volume) }
+}
+
+spec fn has_none_between(periods: [Period], earlier: Int, later: Int) -> Bool {
+  every volume in earlier + 1..later { not has_period(periods, volume) }
 }
 
 spec fn begins_at(periods: [Period], volume: Int, number: Int) -> Bool {
@@ -410,7 +470,6 @@ fn replaced_by(issue: Issue, periods: [Period]) -> List<Numbers> {
   var replaced: List<Numbers> = [own], earliest = issue.volume, latest = issue.volume
   loop {
     decreases earliest + (Int.max_value() - latest)
-    invariant every ended in earliest..latest { crosses_end(issue, periods, ended) }
     invariant every volume: Int {
       every number: Int {
         is_among(replaced, volume, number)
@@ -433,7 +492,6 @@ fn replaced_by(issue: Issue, periods: [Period]) -> List<Numbers> {
 // Whether the issue runs from the end of a volume into the next.
 fn runs_past(issue: Issue, periods: [Period], volume: Int) -> Bool {
   proved require volume < Int.max_value() and every period in periods { is_sound(period) }
-  claim result == crosses_end(issue, periods, volume)
 
   ending = extent_of(periods, volume) else return false
   opening = extent_of(periods, volume + 1) else return false

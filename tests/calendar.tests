@@ -7,8 +7,8 @@ import /src/history { DatedIssue, Period }
 import /src/issue { Issue }
 import /src/schedule { Schedule }
 import ./model {
-  Entry, Model, Runs, Slot, Volume, Volumes, joined_statement, lay_out, lay_out_runs,
-  plain_statement, statement_with,
+  Entry, Model, Run, Runs, Slot, Telling, Volume, Volumes, joined_statement, lay_out,
+  lay_out_loosely, lay_out_runs, plain_statement, statement_with,
 }
 
 fn month_length(year: Int, month: Int) -> Int {
@@ -235,6 +235,14 @@ test "an issue is dated by its numbers, wherever the volumes end" (
   timings: List<Timing?>,
 ) {
   compare(with_dates(lay_out_runs(runs), timings))
+}
+
+test "an issue is dated by its numbers, where volumes were skipped or periods are short" (
+  run: Run,
+  tellings: List<Telling>,
+  timings: List<Timing?>,
+) {
+  compare(with_dates(lay_out_loosely(run, tellings), timings))
 }
 
 test "a dated statement outlasts the growth of the latest volume" (

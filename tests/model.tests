@@ -109,6 +109,48 @@ pub fn lay_out_runs(runs: [Run]) -> Model {
   model
 }
 
+// How a history gives one volume of a run, which makes no difference to what came out.
+pub data Telling { follows_a_skipped_volume: Bool, omits_spanning_numbers: Bool }
+
+// Like `lay_out_runs`, but a volume may be skipped, and a volume's period may leave out the numbers
+// of its issues that span other volumes. If that's all of them, it has no period.
+pub fn lay_out_loosely(run: Run, tellings: [Telling]) -> Model {
+  tidy = lay_out_runs([run])
+  var model = Model { history: History { periods: [] }, entries: [] }, start = 1
+  var renumbered: List<Int> = [0]
+  for index, size in run.sizes {
+    telling = tellings.get(index)
+      else Telling { follows_a_skipped_volume: false, omits_spanning_numbers: true }
+    volume = renumbered[index] + if telling.follows_a_skipped_volume { 2 } else { 1 }
+    renumbered.push(volume)
+
+    var first = start, last = start + size - 1
+    for entry in tidy.entries {
+      if entry.issue.volume != index + 1 or not telling.omits_spanning_numbers { continue }
+
+      // An issue with no.1 would look like a fresh start without its volume's first number.
+      if 1 == entry.issue.first < start { break }
+      if entry.issue.first < start { first = entry.issue.last + 1 }
+      if entry.issue.last >= start + size { last = entry.issue.first - 1 }
+    }
+
+    if first <= last { add_period(edit model, volume, last - first + 1, first) }
+    start += size
+  }
+
+  model.history.special_issues =
+    tidy.history.special_issues.map(issue => Issue { ..issue, volume: renumbered[issue.volume] })
+  model.history.unpublished =
+    tidy.history.unpublished.map(skip => Numbers { ..skip, volume: renumbered[skip.volume] })
+  model.entries = tidy.entries.map(entry => Entry {
+    ..entry,
+    issue: Issue { ..entry.issue, volume: renumbered[entry.issue.volume] },
+    spanned: entry.spanned.map(volume => renumbered[volume]),
+  })
+
+  model
+}
+
 fn label(issue: Issue) -> Text {
   if issue.first < issue.last { "{issue.first}/{issue.last}" } else { "{issue.first}" }
 }
@@ -392,6 +434,15 @@ test "a lookup agrees with the model" (volumes: Volumes, is_continuous: Bool) {
 
 test "an issue is found under each volume that it spans, and no other" (runs: Runs) {
   compare_lookups(lay_out_runs(runs), runs.sum(run => run.sizes.size))
+}
+
+test "skipped volumes and short periods change neither what's missing nor what's found" (
+  run: Run,
+  tellings: List<Telling>,
+) {
+  model = lay_out_loosely(run, tellings)
+  compare(model)
+  compare_lookups(model, 2 * run.sizes.size)
 }
 
 test "a range is all that's shelved between its ends, or is refused" (
