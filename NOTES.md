@@ -28,6 +28,8 @@
     exactly when the statement covers it.
 12. A joined statement expands to exactly the shelf, with or without dates.
 13. Joining changes neither the sentence nor the missing issues.
+14. A number that a combined issue replaces, in any volume that it spans, is never reported as a missing
+    issue of its own.
 
 ## Other rules that a user would notice
 
@@ -63,9 +65,11 @@
   no.0 does.
 - A history is refused if it lists as unpublished a number that the periods don't give that volume,
   and the error names the volume and the run. One run may take in several periods of its volume.
-- Where the periods' numbers run on from one volume to the next, a combined issue that carries the
-  last of one and the first of the next replaces its numbers in both. It belongs to the volume that
-  the history gives it, so with `v.2 no.24/25`, a statement or a shelf list can't name `v.3 no.25`.
+- A combined issue that spans volumes belongs to the one that the history gives it, so with
+  `v.2 no.24/25`, a statement or a shelf list can't name `v.3 no.25`. It replaces only the periods'
+  numbers, so a `v.3 no.25` that's given as a special issue still counts, and can be missing.
+- It spans no other volume that has no period. Beyond its first neighbor, whether the numbering runs on
+  goes by the two neighbors' periods, even if its own volume has none.
 - A lookup finds such an issue by any of its numbers, under any volume that it spans, unless that
   volume has its own issue with the number, or lists it as unpublished. If two such issues have the
   number, it finds the one in the earlier volume.

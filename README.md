@@ -71,7 +71,7 @@ func main() {
 
 Where the numbering runs on, a combined issue may span the end of a volume. If v.2 ends at no.24 and
 the history has `v.2 no.24/25`, a lookup of v.3 no.25 gives that issue. Statements and shelf lists
-have to name it under v.2.
+have to name it under v.2. [Issues that span volumes](#issues-that-span-volumes) has the rule.
 
 An error wraps `ErrBadHistory`, `ErrBadStatement`, `ErrNotPublished`, `ErrBadDate` or `ErrStopped`, and
 says what's wrong. Goroutines may call at the same time. A lookup takes about 0.1 ms for 200 years of a
@@ -93,6 +93,26 @@ written if there was no no.6. The sentence's ranges never do. NOTES.md has the f
 
 A range that begins at a supplement has to end at a supplement of the same volume, so `v.5 suppl.1-`
 and `v.5 suppl.1-v.7 suppl.1` are refused with `ErrBadStatement`.
+
+## Issues that span volumes
+
+A combined issue is given once, under the volume that it's shelved with. It replaces its numbers there,
+and in each other volume that it spans:
+- A volume's neighbors are the nearest volumes before and after it that have a period.
+- Where the numbering runs on, the issue spans the earlier neighbor if it carries that one's last number
+  and a higher one. It spans the later if it carries that one's first number and a lower one. It may
+  reach further neighbors likewise.
+- The numbering runs on if the later volume's periods begin above the earlier one's end. If the issue's
+  volume has no period, it runs on if the neighbor's period with that number is continuous.
+- No.1 may be a fresh start, so an issue that carries it reaches back only if it also carries the first
+  number of its own volume's periods.
+
+A history can't always say whether the numbering ran on, so this rule can be wrong either way. If a
+continuous v.2 ends at no.4, and v.3 started again but has only `v.3 no.4/5` and no period, then v.2's
+real no.4 is taken to be replaced. If v.1's period isn't marked continuous, and v.2 has only
+`v.2 no.12/13`, then v.1 no.12 is reported as missing. So is v.1 no.1, if it only came out in
+`v.2 no.1/2` and v.2's period begins at no.3. To settle any of these, give the issue's volume a period
+that begins at its true first number, even one that's in the combined issue.
 
 ## Dates
 
@@ -255,8 +275,8 @@ things go for all of them:
 What was published:
 - The issues that count as published are exactly those that the history describes. A special issue is
   taken as it's given, even if it lies outside the periods.
-- A combined issue replaces its numbers in each volume that it spans. That's proved only for volumes that
-  are numbered one after the other. From v.2 to v.4, with no v.3, it doesn't hold yet (REVIEWS.md, bug 2).
+- A combined issue replaces its numbers in each volume that it spans, by the rule above. Such a number is
+  never reported as a missing issue of its own, unless the history gives it as another special issue.
 - A number that the history lists as unpublished is never reported as missing in that volume.
 - Each issue's date, and each volume's years, follow the rules under Dates. Two dates overlap exactly
   when they share a day.

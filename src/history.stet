@@ -88,14 +88,15 @@ spec fn replaces(issue: Issue, periods: [Period], volume: Int, number: Int) -> B
   issue.series is :regular and spans(issue, periods, volume) and issue.first <= number <= issue.last
 }
 
-// Whether a volume is the issue's own, or has a period and is reached from neighbor to neighbor.
+// Whether a volume is the issue's own, or the issue reaches it from neighbor to neighbor.
 spec fn spans(issue: Issue, periods: [Period], volume: Int) -> Bool {
   can_span(issue, periods, volume)
     and crosses_all(issue, periods, min(issue.volume, volume), max(issue.volume, volume))
 }
 
+// Only a combined issue spans a volume other than its own, and only one that has a period.
 spec fn can_span(issue: Issue, periods: [Period], volume: Int) -> Bool {
-  volume == issue.volume or has_period(periods, volume)
+  volume == issue.volume or (issue.first < issue.last and has_period(periods, volume))
 }
 
 spec fn crosses_all(issue: Issue, periods: [Period], earliest: Int, latest: Int) -> Bool {
@@ -469,19 +470,25 @@ fn replaced_by(issue: Issue, periods: [Period]) -> List<Numbers> {
   own = Numbers { volume: issue.volume, first: issue.first, last: issue.last }
   var replaced: List<Numbers> = [own], earliest = issue.volume, latest = issue.volume
   loop {
-    decreases earliest + (Int.max_value() - latest)
+    decreases (earliest - Int.min_value()) + (Int.max_value() - latest)
+    invariant earliest <= issue.volume <= latest
+    invariant spans(issue, periods, earliest) and spans(issue, periods, latest)
     invariant every volume: Int {
       every number: Int {
         is_among(replaced, volume, number)
-          == (earliest <= volume <= latest and issue.first <= number <= issue.last)
+          == (earliest <= volume <= latest
+            and can_span(issue, periods, volume)
+            and issue.first <= number <= issue.last)
       }
     }
 
-    if earliest > 0 and runs_past(issue, periods, earliest - 1) {
-      earliest -= 1
+    if neighbor_before(periods, earliest) is some(earlier)
+        and runs_back(issue, periods, earlier, earliest) {
+      earliest = earlier
       replaced.push(Numbers { ..own, volume: earliest })
-    } else if latest < Int.max_value() and runs_past(issue, periods, latest) {
-      latest += 1
+    } else if neighbor_after(periods, latest) is some(later)
+        and runs_on(issue, periods, latest, later) {
+      latest = later
       replaced.push(Numbers { ..own, volume: latest })
     } else {
       return replaced
@@ -489,13 +496,80 @@ fn replaced_by(issue: Issue, periods: [Period]) -> List<Numbers> {
   }
 }
 
-// Whether the issue runs from the end of a volume into the next.
-fn runs_past(issue: Issue, periods: [Period], volume: Int) -> Bool {
-  proved require volume < Int.max_value() and every period in periods { is_sound(period) }
+// Returns the nearest volume before this one that has a period.
+fn neighbor_before(periods: [Period], volume: Int) -> Int? {
+  proved require every period in periods { is_sound(period) }
+  claim result is not some(found) or (found < volume and has_period(periods, found))
+  claim every other: Int {
+    if other < volume and has_period(periods, other) { result is some(found) and other <= found }
+  }
 
-  ending = extent_of(periods, volume) else return false
-  opening = extent_of(periods, volume + 1) else return false
-  issue.first <= ending.last < opening.first <= issue.last
+  var nearest: Int? = none
+  for period in periods {
+    if period.first_volume >= volume { continue }
+    candidate = min(period.last_volume, volume - 1)
+    nearest = max(candidate, nearest else candidate)
+  }
+
+  nearest
+}
+
+// Returns the nearest volume after this one that has a period.
+fn neighbor_after(periods: [Period], volume: Int) -> Int? {
+  proved require every period in periods { is_sound(period) }
+  claim result is not some(found) or (volume < found and has_period(periods, found))
+  claim every other: Int {
+    if volume < other and has_period(periods, other) { result is some(found) and found <= other }
+  }
+
+  var nearest: Int? = none
+  for period in periods {
+    if period.last_volume <= volume { continue }
+    candidate = max(period.first_volume, volume + 1)
+    nearest = min(candidate, nearest else candidate)
+  }
+
+  nearest
+}
+
+// Whether the issue runs from a volume that it spans into the neighbor before it.
+fn runs_back(issue: Issue, periods: [Period], earlier: Int, later: Int) -> Bool {
+  proved require every period in periods { is_sound(period) }
+  claim result == reaches_back(issue, periods, earlier, later)
+
+  ending = extent_of(periods, earlier) else return false
+  if not issue.first <= ending.last < issue.last { return false }
+
+  // No.1 may be a fresh start, after a volume that had only a no.1 of its own.
+  if issue.first <= 1 <= issue.last {
+    own = extent_of(periods, issue.volume) else return false
+    if not issue.first <= own.first <= issue.last { return false }
+  }
+
+  opening = extent_of(periods, later) else return gives_continuously(periods, earlier, ending.last)
+  ending.last < opening.first
+}
+
+// Whether the issue runs from a volume that it spans into the neighbor after it.
+fn runs_on(issue: Issue, periods: [Period], earlier: Int, later: Int) -> Bool {
+  proved require every period in periods { is_sound(period) }
+  claim result == reaches_on(issue, periods, earlier, later)
+
+  opening = extent_of(periods, later) else return false
+  if not issue.first < opening.first <= issue.last { return false }
+  ending = extent_of(periods, earlier) else return gives_continuously(periods, later, opening.first)
+  ending.last < opening.first
+}
+
+fn gives_continuously(periods: [Period], volume: Int, number: Int) -> Bool {
+  proved require every period in periods { is_sound(period) }
+  claim result == is_continuous_at(periods, volume, number)
+
+  periods.any(
+    period => period.continuous_from is not none
+      and period.first_volume <= volume <= period.last_volume
+      and period.numbers_in(volume).first <= number <= period.numbers_in(volume).last
+  )
 }
 
 // Returns the lowest and highest numbers that the periods give a volume, or none if it's in none.

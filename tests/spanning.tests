@@ -74,3 +74,39 @@ test "it does so from the later volume too" {
   expect expand("v.1-4", history).size == 35
   expect ask("v.1-4", history, 2, 24) == :held(combined(4, 24, 25))
 }
+
+// Returns the volumes under which a lookup finds the issue.
+fn spanned_by(issue: Issue, periods: List<Period>) -> List<Int> {
+  history = History { periods: each(periods, periods.reversed()), special_issues: [issue] }
+  [0, 1, 2, 3, 4, 5].filter(volume => ask("", history, volume, issue.first) == :missing(issue))
+}
+
+test spanned_by {
+  // It has to carry the neighbor's nearest number, and one beyond it.
+  combined(2, 3, 4), [running_on(1, 1, 4, 1)]                         => [2]
+  combined(2, 5, 6), [running_on(1, 1, 4, 1)]                         => [2]
+  combined(2, 5, 6), [running_on(3, 3, 4, 5)]                         => [2]
+  combined(2, 3, 4), [running_on(3, 3, 4, 5)]                         => [2]
+
+  // With no period of its own, it goes by the neighbor's period that has the number.
+  combined(2, 4, 5), [running_on(1, 1, 4, 1), running_on(4, 4, 4, 5)] => [1, 2, 4]
+  combined(2, 4, 5), [period(1, 1, 2), running_on(1, 1, 2, 3)]        => [1, 2]
+  combined(2, 4, 5), [period(1, 1, 4), running_on(1, 1, 1, 0)]        => [2]
+  combined(2, 0, 1), [running_on(3, 3, 4, 1)]                         => [2, 3]
+  combined(2, 0, 1), [period(3, 3, 4)]                                => [2]
+
+  // With one, it goes by where that begins or ends.
+  combined(2, 4, 5), [period(1, 1, 4), running_on(2, 2, 4, 6)]        => [1, 2]
+  combined(2, 4, 5), [running_on(1, 1, 4, 1), running_on(2, 2, 4, 4)] => [2]
+  combined(2, 4, 5), [period(2, 2, 5), running_on(3, 3, 4, 5)]        => [2]
+
+  // It goes on to further neighbors, but never past one that it doesn't span.
+  combined(5, 2, 4), [period(1, 1, 2), running_on(3, 3, 1, 3)]        => [1, 3, 5]
+  combined(0, 2, 4), [running_on(2, 2, 1, 3), running_on(4, 4, 2, 4)] => [0, 2, 4]
+  combined(3, 4, 5), [running_on(1, 1, 4, 1), running_on(2, 2, 4, 1)] => [2, 3]
+  combined(3, 4, 5), [running_on(1, 1, 4, 1), running_on(2, 2, 2, 1)] => [3]
+
+  // No.1 reaches back only along with its own volume's first number.
+  combined(2, 1, 2), [running_on(1, 1, 1, 1)]                         => [2]
+  combined(2, 1, 2), [period(1, 1, 1), running_on(2, 2, 3, 2)]        => [1, 2]
+}
