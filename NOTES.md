@@ -2,11 +2,7 @@
 
 ## Open questions about the spec
 
-1. Should joining stop at a volume that's still coming out? Ranges with nothing missing between them are
-   to be joined, but if v.2 is listed, `v.2 no.1-v.3 no.1` and `v.2 no.1-suppl.1` would both claim a
-   v.2 no.5 that came out later. That breaks rule 7, so for now such ranges keep their comma.
-2. Should a joined range inside one volume repeat its volume after another range of that volume? For now
-   it begins as its first range began, as in `v.5 no.1, 3-suppl.1`.
+None.
 
 ## Rules that must always hold
 
@@ -94,4 +90,5 @@
   refused, even if the change is only a volume's growth.
 - A joined range may end at a number of a volume that's still coming out, but never runs past its last
   one. So it doesn't run into that volume's supplements, even if the volume has no numbers yet.
+- A joined range inside one volume begins as its first range began, as in `v.5 no.1, 3-suppl.1`.
 - A lookup by date reports a bad history or statement ahead of an impossible date.

@@ -50,6 +50,11 @@ test "a joined statement has as many issues, and as many missing" {
   expect summarize(shelf, history_g(), each(false, true), is_joined: true).missing.size == 13
 }
 
+test "a range that crosses volumes gives its volume, even after another range of that volume" {
+  expect joined("v.2 no.1, 3-4, v.3 no.1-2", History { periods: [period(1, 3, 4)] })
+    == "v.2 no.1, v.2 no.3-v.3 no.2"
+}
+
 test "a number or a volume that was never published doesn't keep ranges apart" {
   history = History { periods: [period(1, 2, 4), period(4, 4, 4)], unpublished: [skip(2, 4, 4)] }
   expect joined("v.2 no.2-3, v.4 no.1-2", history, each(false, true)) == "v.2 no.2-v.4 no.2"
