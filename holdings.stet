@@ -8,7 +8,7 @@ import ./src/chronology {
 import ./src/date { Date, DateSpan }
 import ./src/grouping { has_full_ends, held_ranges, is_all_published, is_simple, missing_ranges }
 import ./src/history {
-  History, dates_publish_nothing, differ_only_in_dates, is_dated, is_due, is_skipped,
+  History, dates_publish_nothing, differ_only_in_dates, has_number, is_dated, is_due, is_skipped,
   is_unpublished, is_valid, stands_in, was_published,
 }
 import ./src/issue { Issue, Series, are_in_order, carries }
@@ -474,22 +474,34 @@ pub proof fn only_ranges_are_joined(shelf: [Issue], history: History, with_dates
   }
 }
 
-// Whether `later` has all the issues of `history`, and any others are later numbers or later
-// supplements of volumes that were still coming out.
+// Whether `later` has all the issues of `history`, and any others are foreseen.
 spec fn has_grown(history: History, later: History) -> Bool {
   (every issue: Issue {
     not was_published(history, issue) or was_published(later, issue)
   })
     and every issue: Issue {
       if was_published(later, issue) and not was_published(history, issue) {
-        history.still_coming_out.has(issue.volume) and every earlier: Issue {
-          if was_published(history, earlier)
-              and (earlier.volume, earlier.series) == (issue.volume, issue.series) {
-            earlier.last < issue.first
-          }
-        }
+        is_foreseen(history, issue)
       }
     }
+}
+
+// Whether a new issue is in a listed volume, and is a supplement, or follows all of that volume's
+// issues, or has a number above its lowest that its periods didn't give it.
+spec fn is_foreseen(history: History, issue: Issue) -> Bool {
+  history.still_coming_out.has(issue.volume)
+    and (issue.series is :supplement
+      or (every earlier: Issue {
+        if was_published(history, earlier)
+            and (earlier.volume, earlier.series) == (issue.volume, issue.series) {
+          earlier.last < issue.first
+        }
+      })
+      or any number in issue.first..=issue.last {
+        not is_due(history, issue.volume, number) and any lower: Int {
+          lower < number and has_number(history, issue.volume, :regular, lower)
+        }
+      })
 }
 
 // A stored statement is still accepted, and still means the same shelf, as those volumes grow.

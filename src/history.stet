@@ -3,7 +3,7 @@
 part dating
 
 import ./date { DateSpan }
-import ./issue { Issue, are_in_order }
+import ./issue { Issue, Series, are_in_order, carries }
 import ./problem { Problem }
 import ./schedule { Schedule, can_date, date_at }
 
@@ -59,6 +59,13 @@ pub spec fn stands_in(history: History, issue: Issue, volume: Int, number: Int) 
 // Whether the periods give a volume this number.
 pub spec fn is_due(history: History, volume: Int, number: Int) -> Bool {
   any period in history.periods { is_scheduled(period, volume, number) }
+}
+
+// Whether an issue of the volume carries this number, or its periods give it.
+pub spec fn has_number(history: History, volume: Int, series: Series, number: Int) -> Bool {
+  (series is :regular and is_due(history, volume, number)) or any issue: Issue {
+    was_published(history, issue) and carries(issue, volume, series, number)
+  }
 }
 
 pub spec fn is_skipped(history: History, volume: Int, number: Int) -> Bool {

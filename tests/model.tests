@@ -159,8 +159,59 @@ fn dashed(labels: [Text]) -> Text {
   if labels.size == 1 { labels[0] } else { "{labels[0]}-{labels[labels.size - 1]}" }
 }
 
+// Returns the numbers that the periods give a volume.
+fn scheduled(history: History, volume: Int) -> List<Int> {
+  var numbers = List<Int>()
+  for period in history.periods {
+    if not period.first_volume <= volume <= period.last_volume { continue }
+    passed = (volume - period.first_volume) * period.numbers_per_volume
+    first = period.continuous_from.map(start => start + passed) else 1
+    for offset in 0..period.numbers_per_volume { numbers.push(first + offset) }
+  }
+
+  numbers
+}
+
+// Whether a number or a supplement that may yet come out would be shelved just before this issue.
+fn follows_a_hole(model: Model, issue: Issue) -> Bool {
+  if not model.history.still_coming_out.has(issue.volume) { return false }
+
+  due: List<Int> = if issue.series is :regular {
+    scheduled(model.history, issue.volume)
+  } else {
+    []
+  }
+
+  previous = model.entries
+    .map(entry => entry.issue)
+    .last_where(
+      other => (other.volume, other.series) == (issue.volume, issue.series)
+        and other.last < issue.first
+    )
+
+  for number in (previous?.last else due.min() else issue.first) + 1..issue.first {
+    if not due.has(number) { return true }
+  }
+
+  false
+}
+
+fn held_runs(model: Model, in_series: [Entry]) -> List<List<Issue>> {
+  var runs = List<List<Issue>>()
+  for at, entry in in_series {
+    if not entry.is_held { continue }
+    if at == 0 or not in_series[at - 1].is_held or follows_a_hole(model, entry.issue) {
+      runs.push([])
+    }
+
+    runs[runs.size - 1].push(entry.issue)
+  }
+
+  runs
+}
+
 // Complete volumes are bare, unless they're still coming out, and there's a break only where
-// something published is missing.
+// something published is missing, or something may yet come out.
 pub fn plain_statement(model: Model) -> Text { statement_with(model, _ => "", _ => "") }
 
 // The two functions give what follows a bare volume, and what follows an issue.
@@ -178,9 +229,8 @@ pub fn statement_with(model: Model, years: fn(Int) -> Text, date: fn(Issue) -> T
 
     var lists = List<Text>()
     for in_series in in_volume.chunks_by(entry => entry.issue.series) {
-      runs = in_series.chunks_by(entry => entry.is_held).filter(run => run[0].is_held)
-      list =
-        runs.map(run => dashed(run.map(entry => label(entry.issue) + date(entry.issue)))).join(", ")
+      runs = held_runs(model, in_series)
+      list = runs.map(run => dashed(run.map(issue => label(issue) + date(issue)))).join(", ")
       caption = if in_series[0].issue.series is :regular { "no." } else { "suppl." }
       if not runs.is_empty() { lists.push("{caption}{list}") }
     }
@@ -200,14 +250,15 @@ fn is_bare(model: Model, volume: Int) -> Bool {
     and model.entries.all(entry => entry.is_held or entry.issue.volume != volume)
 }
 
-// Whether a later number or supplement of a listed volume could be shelved between two issues.
+// Whether a new number or supplement of a listed volume could be shelved between two issues.
 fn could_come_between(model: Model, a: Issue, b: Issue) -> Bool {
-  model.history.still_coming_out.any(
-    volume => Series.all.any(
-      series => (a.volume, Int(a.series)) <= (volume, Int(series))
-        and (volume, Int(series)) < (b.volume, Int(b.series))
+  follows_a_hole(model, b)
+    or model.history.still_coming_out.any(
+      volume => Series.all.any(
+        series => (a.volume, Int(a.series)) <= (volume, Int(series))
+          and (volume, Int(series)) < (b.volume, Int(b.series))
+      )
     )
-  )
 }
 
 // Goes along the shelf issue by issue, and not by the ranges of the plain statement.
@@ -345,7 +396,8 @@ test "a statement outlasts the growth of the volumes that were still coming out"
   check_growth(volumes, listed)
 }
 
-// Lists those of these volumes that have an issue, and then gives each a number and a supplement.
+// Lists those of these volumes that have an issue, and then gives each a later number, a later
+// supplement, and the supplements that it passed over.
 fn check_growth(volumes: [Volume], listed: [Int]) {
   var model = lay_out(volumes, false), grown = copy volumes
   for volume in listed {
@@ -353,17 +405,22 @@ fn check_growth(volumes: [Volume], listed: [Int]) {
     model.history.still_coming_out.push(volume)
 
     plan = grown[volume - 1]
+    filled_in = plan.supplements.map(slot => if slot is :skipped { Slot.missing } else { slot })
     grown[volume - 1] = Volume {
       regular: (plan.regular + [Slot.missing]).first_items(5),
-      supplements: (plan.supplements + [Slot.missing]).first_items(3),
+      supplements: (filled_in + [Slot.missing]).first_items(3),
     }
   }
 
+  compare_after_growth(model, lay_out(grown, false).history)
+}
+
+fn compare_after_growth(model: Model, later: History) {
   compare(model)
   held = model.entries.filter(entry => entry.is_held).map(entry => entry.issue)
   for is_joined in [false, true] {
     statement = summarize(held, model.history, with_dates: false, is_joined).statement
-    expect expand(statement, lay_out(grown, false).history) == held
+    expect expand(statement, later) == held
   }
 }
 
@@ -402,6 +459,58 @@ test "a joined statement outlasts the growth of any volumes of a small magazine"
       for c in plans.first_items(6) {
         check_growth([a, b, c], [2])
         check_growth([a, b, c], [1, 3])
+      }
+    }
+  }
+}
+
+// What a listed volume has at one number.
+type Standing = held | missing | held_extra | skipped | not_out
+
+// v.2 is listed, between two complete volumes, and then gains each number above its lowest.
+fn check_holes(standings: [Standing]) {
+  whole = Volume { regular: [:held], supplements: [] }
+  var model = lay_out([whole, Volume { regular: [], supplements: [:held] }, whole], false)
+  model.history.still_coming_out.push(2)
+
+  var late = List<Issue>()
+  for number, standing in standings {
+    issue = Issue { volume: 2, first: number, last: number }
+    if standing is :held | :missing | :skipped { add_period(edit model, 2, 1, number) }
+    match standing {
+      :held | :missing => {}
+      :held_extra => model.history.special_issues.push(issue)
+      :skipped => model.history.unpublished.push(Numbers { volume: 2, first: number, last: number })
+      :not_out => if standings[..number].any(lower => lower is not :not_out) { late.push(issue) }
+    }
+
+    if standing is :held | :missing | :held_extra {
+      model.entries.insert(model.entries.size - 2, Entry {
+        issue,
+        is_held: standing is not :missing,
+      })
+    }
+  }
+
+  special_issues = model.history.special_issues + late
+  compare_after_growth(model, History { ..model.history, special_issues })
+}
+
+test "a statement outlasts any number above the lowest that a listed volume didn't have" {
+  for a in Standing.all {
+    for b in Standing.all {
+      for c in Standing.all {
+        for d in Standing.all { check_holes([a, b, c, d]) }
+      }
+    }
+  }
+}
+
+test "a statement outlasts any supplement that a listed volume passed over" {
+  for a in Slot.all {
+    for b in Slot.all {
+      for c in Slot.all {
+        check_growth([Volume { regular: [:held], supplements: [a, b, c] }], [1])
       }
     }
   }
