@@ -2,7 +2,10 @@
 
 ## Open questions about the spec
 
-None.
+1. Can rule 7 leave out growth that changes what a combined issue spans? Spanning goes by the periods, so
+   if a listed v.2 has only `v.2 no.12/13`, after a v.1 of 12 that isn't marked continuous, then giving
+   v.2 a period from no.14 takes v.1 no.12 away. No statement could outlast that, so for now README.md
+   says to summarize again.
 
 ## Rules that must always hold
 
@@ -14,8 +17,9 @@ None.
    the statement covers it.
 6. What can't be read, or doesn't fit the history, is refused with the reason. Nothing is skipped.
 7. A statement written while a volume was listed as still coming out expands to the same issues after
-   that volume gains later numbers or later supplements. So does one with dates, so long as each issue
-   that had a date still has one that overlaps it. That goes for joined statements too.
+   that volume gains any supplement, or any number above its lowest that its periods didn't give it.
+   So does one with dates, so long as each issue that had a date still has one that overlaps it. That
+   goes for joined statements too.
 8. Every number that an accepted history lists as unpublished is one that its periods give that
    volume, and is never reported as missing there.
 9. A date never changes which issues an accepted statement covers.
@@ -90,5 +94,7 @@ None.
   refused, even if the change is only a volume's growth.
 - A joined range may end at a number of a volume that's still coming out, but never runs past its last
   one. So it doesn't run into that volume's supplements, even if the volume has no numbers yet.
+- A listed volume's lowest number counts those that its periods give it, even if they were skipped or
+  replaced. So if v.12's period is just a skipped no.1, no joined range runs into its extra no.13.
 - A joined range inside one volume begins as its first range began, as in `v.5 no.1, 3-suppl.1`.
 - A lookup by date reports a bad history or statement ahead of an impossible date.

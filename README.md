@@ -89,7 +89,8 @@ monthly, and 2 ms for a daily. If it's by date, or the statement has dates, that
 
 The last form is read, but never written, and the one before it is written only in a joined statement.
 A statement's range runs across numbers that were never published, so `no.5-7` is how no.5 and no.7 are
-written if there was no no.6. The sentence's ranges never do. NOTES.md has the finer points.
+written if there was no no.6, unless it may yet come out. The sentence's ranges never do. NOTES.md has
+the finer points.
 
 A range that begins at a supplement has to end at a supplement of the same volume, so `v.5 suppl.1-`
 and `v.5 suppl.1-v.7 suppl.1` are refused with `ErrBadStatement`.
@@ -231,16 +232,21 @@ v.1, v.2 no.1-2
 The library has every issue that was published.
 ```
 
+In a listed volume, no range runs across a number or a supplement that may yet come out. That's one which
+no issue of the volume carries, and its periods don't give it. So no.1-3 and an extra no.13 are written
+`v.12 no.1-3, 13`, and suppl.1 and suppl.3 are `suppl.1, 3`. A range still runs across skipped numbers.
+A number below the volume's lowest isn't foreseen, so a joined `v.11-v.12 no.3` would claim a late no.0.
+
 A joined range may end at one of that volume's numbers, as `v.1-v.12 no.3` does, but never runs past the
 last of them. So `v.12 no.1-3, suppl.1` keeps its comma, since `v.12 no.1-suppl.1` would claim no.4 once
 that came out.
 
 The list doesn't change what's missing, or how a statement is read: `v.12` and `v.12-` still mean all
 that's out so far. So call `Summarize` again, with what's really on the shelf, for a statement that
-was stored before its volume was listed. Do the same after any change to a history other than a
-listed volume's later numbers or supplements. A combined issue that replaces a number which the history
-already had, in that volume or the next, counts as such a change. For now, so does a new number or
-supplement that's lower than one the volume already had, such as no.4 after an extra no.13.
+was stored before its volume was listed. Do the same after any change to a history, unless a listed
+volume just gains supplements, or numbers above its lowest that its periods didn't give it. A combined
+issue that replaces a number which the history already had, in that volume or a neighbor, counts as such
+a change. So does a new or longer period that changes which numbers a combined issue replaces elsewhere.
 
 A statement with dates outlasts that growth too, unless it moves the dates of issues that were already
 out. Raising `NumbersPerVolume` in a period of several volumes moves those of all but the first, and the
@@ -304,9 +310,11 @@ Expanding and looking up:
 
 Summaries:
 - A written statement, joined or not, covers exactly the issues supplied. It shows a volume without issue
-  numbers only when every issue published in it is held, and it isn't listed as still coming out.
+  numbers only when every issue published in it is held, and it isn't listed as still coming out. None
+  of its ranges runs across a listed volume's supplement, or number above its lowest, that may yet come out.
 - A plain statement is compact. It shows every such volume without numbers, and no two of its ranges
-  could be one run of those volumes, or one run of a volume's numbers or supplements.
+  could be one run of those volumes, or one run of a volume's numbers or supplements, without taking in
+  something that's missing or may yet come out.
 - A joined statement's ranges begin and end where plain ones do. It keeps a comma only for a missing
   issue, after a range that begins at a supplement, or where a volume that's still coming out could gain
   an issue.
@@ -317,11 +325,10 @@ Summaries:
 - The sentence's gaps take in every missing issue, and no number or volume that's held or was never
   published. It follows the wording in src/wording.stet, and says that the library has every issue
   exactly when it does.
-- A stored statement, joined or not, is still accepted and means the same issues as the volumes that were
-  listed as still coming out gain more. That's proved only for a number higher than all that its volume
-  had, and likewise for a supplement. A lower one can be claimed wrongly: `no.1-13`, written for no.1-3
-  and an extra no.13, takes in no.4 once that's out (REVIEWS.md, bug 1). For a statement with dates,
-  each issue that had a date has to still have one that overlaps it.
+- A stored statement, joined or not, is still accepted and means the same issues after listed volumes
+  gain any supplements, or any numbers above their lowest that their periods didn't give them, so long as
+  no other issue comes or goes. For a statement with dates, each issue that had a date has to still have
+  one that overlaps it.
 
 Checked on every call: the text of a written statement reads back as those ranges and dates. If it
 didn't, the call would end with `ErrStopped`. So any statement that you get expands to exactly your

@@ -8,8 +8,8 @@ import ./src/chronology {
 import ./src/date { Date, DateSpan }
 import ./src/grouping { has_full_ends, held_ranges, is_all_published, is_simple, missing_ranges }
 import ./src/history {
-  History, dates_publish_nothing, differ_only_in_dates, has_number, is_dated, is_due, is_skipped,
-  is_unpublished, is_valid, stands_in, was_published,
+  History, are_after_holes, dates_publish_nothing, differ_only_in_dates, has_number, is_dated,
+  is_due, is_hole, is_skipped, is_unpublished, is_valid, stands_in, was_published,
 }
 import ./src/issue { Issue, Series, are_in_order, carries }
 import ./src/joining { has_ends_of, joined_ranges }
@@ -17,7 +17,7 @@ import ./src/magazine { Magazine }
 import ./src/problem { Problem, Reason }
 import ./src/range {
   DatedPlace, Place, Range, Statement, any_covers, begins_at_supplement, covers,
-  covers_its_bare_volumes, refers_to, shows_bare, takes_in_growth,
+  covers_its_bare_volumes, refers_to, runs_into_any, shows_bare, takes_in_growth,
 }
 import ./src/reader { read_statement }
 import ./src/sentence { describe_gaps, wording }
@@ -262,21 +262,26 @@ pub data Summary {
   missing: List<Issue>,
 }
 
+spec fn runs_across_hole(range: Range, history: History) -> Bool {
+  any late: Issue { is_hole(history, late) and covers(range, late) }
+}
+
 // Whether only a volume that lacks an issue, or is still coming out, has issue numbers. And no two
-// ranges could be written as one simple range, without taking in an issue that's missing or showing
-// such a volume bare.
-spec fn is_compact(ranges: [Range], missing: [Issue], still_coming_out: [Int]) -> Bool {
+// ranges could be written as one simple range, without taking in an issue that's missing or may yet
+// come out, or showing such a volume bare.
+spec fn is_compact(ranges: [Range], missing: [Issue], history: History) -> Bool {
   (every range in ranges {
     is_simple(range)
       and (range.from is not :issue(from)
-        or still_coming_out.has(from.volume)
+        or history.still_coming_out.has(from.volume)
         or any issue in missing { issue.volume == from.volume })
   })
     and every j in 0..ranges.size {
       every i in 0..j {
         joined = Range { from: ranges[i].from, to: ranges[j].to }
         not is_simple(joined)
-          or (any volume in still_coming_out { shows_bare(joined, volume) })
+          or (any volume in history.still_coming_out { shows_bare(joined, volume) })
+          or runs_across_hole(joined, history)
           or any issue in missing { covers(joined, issue) }
       }
     }
@@ -284,11 +289,12 @@ spec fn is_compact(ranges: [Range], missing: [Issue], still_coming_out: [Int]) -
 
 // Whether no range could take in the next, unless it begins at a supplement, without claiming an
 // issue that's missing or that may come out later.
-spec fn is_fully_joined(ranges: [Range], missing: [Issue], still_coming_out: [Int]) -> Bool {
+spec fn is_fully_joined(ranges: [Range], missing: [Issue], history: History) -> Bool {
   every i in 1..ranges.size {
     both = Range { from: ranges[i - 1].from, to: ranges[i].to }
     begins_at_supplement(both)
-      or takes_in_growth(both, still_coming_out)
+      or takes_in_growth(both, history.still_coming_out)
+      or runs_across_hole(both, history)
       or any issue in missing { covers(both, issue) }
   }
 }
@@ -353,23 +359,19 @@ export fn summarize(
     }
   }
 
-  // Nor does a range run past where that volume's later issues would be shelved.
+  // Nor does a range run past where that volume's later issues would be shelved, or across a hole.
   claim if succeeds {
     every range in read_statement(result.statement).ranges {
-      not takes_in_growth(range, history.still_coming_out)
+      not takes_in_growth(range, history.still_coming_out) and not runs_across_hole(range, history)
     }
   }
 
   claim if succeeds and not is_joined {
-    is_compact(read_statement(result.statement).ranges, result.missing, history.still_coming_out)
+    is_compact(read_statement(result.statement).ranges, result.missing, history)
   }
 
   claim if succeeds and is_joined {
-    is_fully_joined(
-      read_statement(result.statement).ranges,
-      result.missing,
-      history.still_coming_out,
-    )
+    is_fully_joined(read_statement(result.statement).ranges, result.missing, history)
   }
 
   // On request, each issue or bare volume that it names has its date, if the history gives it one.
@@ -431,10 +433,11 @@ export fn summarize(
     any issue in magazine.issues { covers(gap, issue) and missing.has(issue) }
   }
 
+  breaks = history.issues_after_holes(magazine.issues)
   ranges = if is_joined {
-    joined_ranges(magazine, is_held, history.still_coming_out)
+    joined_ranges(magazine, is_held, history.still_coming_out, breaks)
   } else {
-    held_ranges(magazine, is_held, history.still_coming_out)
+    held_ranges(magazine, is_held, history.still_coming_out, breaks)
   }
 
   prove every range in ranges { magazine.fits(range) }
@@ -442,8 +445,13 @@ export fn summarize(
   prove every at, issue in magazine.issues { any_covers(ranges, issue) == is_held[at] }
   prove every range in ranges { covers_its_bare_volumes(range) }
   prove every at, issue in magazine.issues { is_held[at] or missing.has(issue) }
-  prove if is_joined { is_fully_joined(ranges, missing, history.still_coming_out) }
-  prove if not is_joined { is_compact(ranges, missing, history.still_coming_out) }
+  prove every range in ranges { not runs_across_hole(range, history) } by {
+    hole_has_break(range, breaks, magazine, history)
+  }
+
+  proof breaks_have_holes(breaks, magazine, history)
+  prove if is_joined { is_fully_joined(ranges, missing, history) }
+  prove if not is_joined { is_compact(ranges, missing, history) }
   dates: List<DatedPlace> = if with_dates { dates_of_ends(ranges, magazine, history) } else { [] }
   Summary {
     statement: write_statement(Statement { ranges, dates }),
@@ -541,9 +549,83 @@ spec fn is_unchanged(range: Range, history: History, later: History) -> Bool {
 }
 
 proof fn range_outlasts_growth(range: Range, history: History, later: History) {
-  require has_grown(history, later), fits(history, range)
-  require not takes_in_growth(range, history.still_coming_out)
+  require is_valid(later), has_grown(history, later), fits(history, range)
+  require not takes_in_growth(range, history.still_coming_out), not runs_across_hole(range, history)
   claim is_unchanged(range, history, later)
+
+  prove every issue: Issue {
+    if was_published(later, issue) and not was_published(history, issue) {
+      not covers(range, issue)
+    }
+  } by {
+    gain_is_left_out(range, issue, history, later)
+  }
+}
+
+proof fn gain_is_left_out(range: Range, issue: Issue, history: History, later: History) {
+  require is_valid(later), has_grown(history, later), fits(history, range)
+  require not takes_in_growth(range, history.still_coming_out), not runs_across_hole(range, history)
+  require was_published(later, issue), not was_published(history, issue)
+  claim not covers(range, issue)
+
+  prove is_foreseen(history, issue)
+  prove issue.is_well_formed()
+  prove every other: Issue {
+    if was_published(history, other) {
+      other.is_well_formed() and (other.precedes(issue) or issue.precedes(other))
+    }
+  }
+
+  prove every number in issue.first..=issue.last {
+    if covers(range, issue) {
+      covers(range, Issue { ..issue, first: number, last: number })
+    }
+  }
+
+  prove every number in issue.first..=issue.last {
+    if covers(range, issue) {
+      not is_hole(history, Issue { ..issue, first: number, last: number })
+    }
+  }
+
+  prove if covers(range, issue) and issue.series is :supplement {
+    range.from is :issue(start)
+      and start.first < issue.first
+      and has_number(history, issue.volume, :supplement, start.first)
+  }
+
+  prove if covers(range, issue) { not is_hole(history, Issue { ..issue, last: issue.first }) }
+}
+
+// A range that ends beyond a hole runs into the issue that follows it.
+proof fn hole_has_break(range: Range, breaks: Set<Issue>, magazine: Magazine, history: History) {
+  require every issue: Issue { magazine.issues.has(issue) == was_published(history, issue) }
+  require are_after_holes(breaks, magazine.issues, history), has_full_ends(magazine.issues, range)
+  require not takes_in_growth(range, history.still_coming_out), not runs_into_any(range, breaks)
+  claim not runs_across_hole(range, history)
+
+  prove every late: Issue { not (is_hole(history, late) and covers(range, late)) } by {
+    if is_hole(history, late) and covers(range, late) {
+      prove range.to is some(:issue(end))
+        and (end.volume, end.series) == (late.volume, late.series)
+        and late.precedes(end)
+      prove every issue in magazine.issues { issue.precedes(late) or late.precedes(issue) }
+      if magazine.issues.find_where(issue => late.precedes(issue)) is some(at) {
+        prove breaks.has(magazine.issues[at])
+        prove covers(range, magazine.issues[at])
+      }
+    }
+  }
+}
+
+// A range that runs into such an issue takes in the hole before it.
+proof fn breaks_have_holes(breaks: Set<Issue>, magazine: Magazine, history: History) {
+  require are_after_holes(breaks, magazine.issues, history)
+  claim every range: Range {
+    if has_full_ends(magazine.issues, range) and runs_into_any(range, breaks) {
+      runs_across_hole(range, history)
+    }
+  }
 }
 
 // What `missing_ranges` claims of a gap makes it true of the shelf and the history.

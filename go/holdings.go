@@ -24,7 +24,8 @@ type History struct {
 	// crosses the end of a volume is listed in two parts.
 	Unpublished []Numbers
 	// Volumes that may gain more issues. A statement always gives their numbers, so that it won't claim
-	// what comes out later. Each has to have a published issue.
+	// a supplement that comes out later, or a number above the volume's lowest. Each has to have a
+	// published issue.
 	StillComingOut []int
 	// The special issues that have dates of their own. Each has to be in SpecialIssues too. Any other
 	// runs from the earliest to the latest date of the numbers that it replaces.
@@ -229,7 +230,7 @@ func SummarizeWithDates(shelf []Issue, history History) (Summary, error) {
 
 // SummarizeJoined is like Summarize, but ranges with no missing issue between them are written as
 // one, such as "v.3 no.2-v.8 no.4". A range that begins at a supplement takes in nothing more, and
-// none runs past the last number of a volume that's still coming out.
+// none runs across a number or a supplement that a volume which is still coming out may yet gain.
 func SummarizeJoined(shelf []Issue, history History) (Summary, error) {
 	return summarize(shelf, history, false, true)
 }

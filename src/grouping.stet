@@ -2,15 +2,27 @@
 
 import ./issue { Issue, carries }
 import ./magazine { Magazine }
-import ./range { Place, Range, any_covers, covers, lasts_until, shows_bare, starts_by }
+import ./range {
+  Place, Range, any_covers, covers, lasts_until, runs_into_any, shows_bare, starts_by,
+}
 
 // What a range does when it comes to a number or a volume that was never published.
 type AtUnpublished = run_across | stop
 
 // Returns the ranges of a statement. They run across what was never published, since a break there
-// would look like a gap. The volumes in `never_bare` keep their numbers even if they're complete.
-pub fn held_ranges(magazine: Magazine, is_held: [Bool], never_bare: [Int]) -> List<Range> {
+// would look like a gap. The volumes in `never_bare` keep their numbers even if they're complete,
+// and a range may begin at one of their issues in `breaks`, but never runs into it.
+pub fn held_ranges(
+  magazine: Magazine,
+  is_held: [Bool],
+  never_bare: [Int],
+  breaks: Set<Issue>,
+) -> List<Range> {
   proved require is_held.size == magazine.issues.size
+  proved require every issue in breaks {
+    magazine.issues.has(issue) and never_bare.has(issue.volume)
+  }
+
   proved require every volume in never_bare {
     any issue in magazine.issues { issue.volume == volume }
   }
@@ -23,10 +35,11 @@ pub fn held_ranges(magazine: Magazine, is_held: [Bool], never_bare: [Int]) -> Li
   }
 
   claim every range in result { shows_none_bare(range, never_bare) }
-  claim are_kept_apart(magazine.issues, is_held, never_bare, result)
+  claim every range in result { not runs_into_any(range, breaks) }
+  claim are_kept_apart(magazine.issues, is_held, never_bare, breaks, result)
   claim are_in_shelf_order(magazine.issues, result)
 
-  group(magazine, is_held, never_bare, :run_across)
+  group(magazine, is_held, never_bare, breaks, :run_across)
 }
 
 // Returns the gaps. They stop at what was never published, since "numbers 5 to 7" would report a
@@ -38,7 +51,7 @@ pub fn missing_ranges(magazine: Magazine, is_held: [Bool]) -> List<Range> {
   claim every range in result { has_full_ends(magazine.issues, range) }
   claim every range in result { is_all_published(magazine.issues, range) }
 
-  group(magazine, is_held.map(held => not held), [], :stop)
+  group(magazine, is_held.map(held => not held), [], Set(), :stop)
 }
 
 // Returns ranges that cover exactly the marked issues, in shelf order.
@@ -46,9 +59,14 @@ fn group(
   magazine: Magazine,
   marks: [Bool],
   never_bare: [Int],
+  breaks: Set<Issue>,
   at_unpublished: AtUnpublished,
 ) -> List<Range> {
   proved require marks.size == magazine.issues.size
+  proved require every issue in breaks {
+    magazine.issues.has(issue) and never_bare.has(issue.volume)
+  }
+
   proved require every volume in never_bare {
     any issue in magazine.issues { issue.volume == volume }
   }
@@ -62,8 +80,9 @@ fn group(
 
   claim every range in result { needs_its_numbers(magazine.issues, marks, never_bare, range) }
   claim every range in result { shows_none_bare(range, never_bare) }
+  claim every range in result { not runs_into_any(range, breaks) }
   claim if at_unpublished is :run_across {
-    are_kept_apart(magazine.issues, marks, never_bare, result)
+    are_kept_apart(magazine.issues, marks, never_bare, breaks, result)
   }
 
   claim are_in_shelf_order(magazine.issues, result)
@@ -76,6 +95,7 @@ fn group(
     invariant every at, issue in issues { any_covers(ranges, issue) == (at < first and marks[at]) }
     invariant every range in ranges { needs_its_numbers(issues, marks, never_bare, range) }
     invariant every range in ranges { shows_none_bare(range, never_bare) }
+    invariant every range in ranges { not runs_into_any(range, breaks) }
     invariant are_in_shelf_order(issues, ranges)
     invariant if 0 < first < issues.size {
       numbered.has(issues[first].volume) or issues[first - 1].volume < issues[first].volume
@@ -87,8 +107,9 @@ fn group(
     }
 
     invariant if at_unpublished is :run_across {
-      are_kept_apart(issues, marks, never_bare, ranges)
-        and every range in ranges { is_closed(range, issues, marks, never_bare, numbered, first) }
+      are_kept_apart(issues, marks, never_bare, breaks, ranges) and every range in ranges {
+        is_closed(range, issues, marks, never_bare, breaks, numbered, first)
+      }
     }
 
     if not marks[first] {
@@ -100,9 +121,11 @@ fn group(
     var last = first
     while last + 1 < issues.size
         and marks[last + 1]
+        and not breaks.has(issues[last + 1])
         and joins(issues[last], issues[last + 1], numbered, at_unpublished) {
       invariant first <= last < issues.size
       invariant every at in first..=last { marks[at] }
+      invariant every at in first + 1..=last { not breaks.has(issues[at]) }
       invariant if is_whole {
         every at in first..=last { not numbered.has(issues[at].volume) }
       } else {
@@ -118,7 +141,7 @@ fn group(
 
     run = range_of(issues[first], issues[last], is_whole)
     prove if at_unpublished is :run_across {
-      is_closed(run, issues, marks, never_bare, numbered, last + 1)
+      is_closed(run, issues, marks, never_bare, breaks, numbered, last + 1)
     }
 
     prove every at, issue in issues { covers(run, issue) == (first <= at <= last) }
@@ -194,11 +217,12 @@ pub spec fn are_kept_apart(
   issues: [Issue],
   marks: [Bool],
   never_bare: [Int],
+  breaks: Set<Issue>,
   ranges: [Range],
 ) -> Bool {
   every j in 0..ranges.size {
     every i in 0..j {
-      cannot_join(issues, marks, never_bare, ranges[i].from, ranges[j].to)
+      cannot_join(issues, marks, never_bare, breaks, ranges[i].from, ranges[j].to)
     }
   }
 }
@@ -209,12 +233,13 @@ spec fn is_closed(
   issues: [Issue],
   marks: [Bool],
   never_bare: [Int],
+  breaks: Set<Issue>,
   numbered: Set<Int>,
   start: Int,
 ) -> Bool {
   every at, issue in issues {
     end: Place = if numbered.has(issue.volume) { :issue(issue) } else { :volume(issue.volume) }
-    at < start or cannot_join(issues, marks, never_bare, range.from, end)
+    at < start or cannot_join(issues, marks, never_bare, breaks, range.from, end)
   }
 }
 
@@ -222,11 +247,13 @@ spec fn cannot_join(
   issues: [Issue],
   marks: [Bool],
   never_bare: [Int],
+  breaks: Set<Issue>,
   from: Place,
   to: Place?,
 ) -> Bool {
   not is_simple(Range { from, to })
     or not shows_none_bare(Range { from, to }, never_bare)
+    or runs_into_any(Range { from, to }, breaks)
     or any at, issue in issues { covers(Range { from, to }, issue) and marks.get(at) == false }
 }
 

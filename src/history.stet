@@ -1,6 +1,6 @@
 // A magazine's numbering history, and the issues that it stands for.
 
-part dating
+part dating, growth
 
 import ./date { DateSpan }
 import ./issue { Issue, Series, are_in_order, carries }
@@ -346,6 +346,7 @@ fn History.check_skips_are_due(self) fails Problem {
 // Returns the numbers that the periods give these volumes.
 fn History.due_in(self, volumes: [Int]) -> List<Numbers> {
   proved require volumes.is_sorted() and every period in @periods { is_sound(period) }
+  claim every run in result { run.first <= run.last }
   claim every volume in volumes {
     every number: Int {
       is_among(result, volume, number) == is_due(self, volume, number)
@@ -354,6 +355,7 @@ fn History.due_in(self, volumes: [Int]) -> List<Numbers> {
 
   var due = List<Numbers>()
   for at, period in @periods {
+    invariant every run in due { run.first <= run.last }
     invariant every volume in volumes {
       every number: Int {
         is_among(due, volume, number)
@@ -370,6 +372,7 @@ fn History.due_in(self, volumes: [Int]) -> List<Numbers> {
 // Returns the period's numbers in each of these volumes that it has.
 fn Period.numbers_in_each(self, volumes: [Int]) -> List<Numbers> {
   proved require is_sound(self) and volumes.is_sorted()
+  claim every run in result { run.first <= run.last }
   claim every volume in volumes {
     every number: Int {
       is_among(result, volume, number) == is_scheduled(self, volume, number)
@@ -384,12 +387,7 @@ fn Period.numbers_in_each(self, volumes: [Int]) -> List<Numbers> {
 // Whether each of these numbers is in one of the runs, which are sorted, and may overlap.
 fn Numbers.is_within(self, runs: [Numbers]) -> Bool {
   proved require @first <= @last
-  proved require every j in 0..runs.size {
-    every i in 0..j {
-      (runs[i].volume, runs[i].first) <= (runs[j].volume, runs[j].first)
-    }
-  }
-
+  proved require are_sorted_runs(runs)
   claim result == every number in @first..=@last { is_among(runs, @volume, number) }
 
   var next = @first
@@ -405,6 +403,14 @@ fn Numbers.is_within(self, runs: [Numbers]) -> Bool {
   }
 
   false
+}
+
+spec fn are_sorted_runs(runs: [Numbers]) -> Bool {
+  every j in 0..runs.size {
+    every i in 0..j {
+      (runs[i].volume, runs[i].first) <= (runs[j].volume, runs[j].first)
+    }
+  }
 }
 
 // Returns the regular numbers that didn't come out as a period's single issues.

@@ -112,6 +112,11 @@ spec fn runs_past(range: Range, volume: Int, series: Series) -> Bool {
   }
 }
 
+// Whether the range takes in one of these issues, other than by beginning at it.
+pub spec fn runs_into_any(range: Range, issues: Set<Issue>) -> Bool {
+  any issue in issues { covers(range, issue) and range.from != :issue(issue) }
+}
+
 pub spec fn begins_at_supplement(range: Range) -> Bool {
   range.from is :issue(from) and from.series is :supplement
 }
