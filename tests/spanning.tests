@@ -1,10 +1,10 @@
 // Combined issues that span volumes, in the histories that the owner gave as examples.
 
-import /holdings { Answer, Query, expand, look_up, summarize }
+import /holdings { Answer, Query, expand, look_up, look_up_date, summarize }
 import /src/history { History, Period }
 import /src/issue { Issue }
 import /src/problem { Problem }
-import /src/samples { combined, number, period, running_on }
+import /src/samples { combined, number, period, running_on, year }
 
 // v.1-2 have 12 numbers each, which run on from no.1.
 fn history_r(more_periods: [Period], special_issues: [Issue]) -> History {
@@ -109,4 +109,25 @@ test spanned_by {
   // No.1 reaches back only along with its own volume's first number.
   combined(2, 1, 2), [running_on(1, 1, 1, 1)]                         => [2]
   combined(2, 1, 2), [period(1, 1, 1), running_on(2, 2, 3, 2)]        => [1, 2]
+}
+
+test "a double issue that's given under both of its volumes is refused" {
+  periods: List<Period> = each([], [running_on(3, 3, 12, 25)])
+  history = history_r(periods, [combined(2, 24, 25), combined(3, 24, 25)])
+  expect expand("v.1", history) fails Problem { reason: :bad_history, .. }
+  expect look_up("v.1", history, Query { volume: 1, number: 1 }) fails Problem {
+    reason: :bad_history,
+    ..,
+  }
+
+  expect look_up_date("v.1", history, year(1997)) fails Problem { reason: :bad_history, .. }
+  expect summarize([], history, each(false, true), each(false, true)) fails Problem {
+    reason: :bad_history,
+    message: "the history has both v.2 no.24/25 and v.3 no.24/25, which are one issue in two volumes",
+  }
+}
+
+test "where the numbering starts again, two volumes may each have the same double issue" {
+  special_issues: List<Issue> = [combined(2, 9, 10), combined(3, 9, 10)]
+  expect expand("v.2-3", History { periods: [period(1, 3, 12)], special_issues }).size == 22
 }
