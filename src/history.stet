@@ -212,6 +212,7 @@ pub spec fn is_unpublished(history: History, issue: Issue) -> Bool {
 // Whether a history is well formed, and doesn't contradict itself.
 pub spec fn is_valid(history: History) -> Bool {
   is_consistent(history)
+    and gives_each_issue_once(history)
     and has_sound_dates(history)
     and (every skipped in history.unpublished { are_all_due(history, skipped) })
     and every volume in history.still_coming_out {
@@ -232,6 +233,17 @@ spec fn is_consistent(history: History) -> Bool {
         times_scheduled(history.periods, issue) <= 1
       }
     }
+}
+
+// Whether no combined issue is given again, in another volume that it spans.
+spec fn gives_each_issue_once(history: History) -> Bool {
+  every issue in history.special_issues {
+    every other in history.special_issues {
+      if issue.series is :regular and other == Issue { ..issue, volume: other.volume } {
+        other == issue or not spans(issue, history.periods, other.volume)
+      }
+    }
+  }
 }
 
 spec fn is_sound_skip(skipped: Numbers) -> Bool {

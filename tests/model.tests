@@ -554,6 +554,25 @@ test "skipped volumes and short periods change neither what's missing nor what's
   compare_lookups(model, 2 * run.sizes.size)
 }
 
+test "an issue can't be given again in any volume that it spans" (
+  run: Run,
+  tellings: List<Telling>,
+) {
+  model = lay_out_loosely(run, tellings)
+  for entry in model.entries {
+    for volume in entry.spanned.filter(volume => volume != entry.issue.volume) {
+      again = Issue { ..entry.issue, volume }
+      both =
+        [entry.issue, again].sorted_by(issue => issue.volume).map(issue => "{issue}").join(" and ")
+      special_issues = model.history.special_issues + [again]
+      expect expand("", History { ..model.history, special_issues }) fails Problem {
+        reason: :bad_history,
+        message: "the history has both {both}, which are one issue in two volumes",
+      }
+    }
+  }
+}
+
 test "a range is all that's shelved between its ends, or is refused" (
   volumes: Volumes,
   a: u8,
