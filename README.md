@@ -108,6 +108,9 @@ and in each other volume that it spans:
 - No.1 may be a fresh start, so an issue that carries it reaches back only if it also carries the first
   number of its own volume's periods.
 
+A history is refused if two combined issues have the same first and last numbers, and either spans the
+other's volume. The error names both.
+
 A history can't always say whether the numbering ran on, so this rule can be wrong either way. If a
 continuous v.2 ends at no.4, and v.3 started again but has only `v.3 no.4/5` and no period, then v.2's
 real no.4 is taken to be replaced. If v.1's period isn't marked continuous, and v.2 has only
@@ -289,8 +292,8 @@ What was published:
 
 What's refused:
 - A history is refused exactly when it's malformed, contradicts itself, has a bad date or bad steps,
-  skips a number that its periods don't give that volume, or lists a volume with no issue as still
-  coming out.
+  gives a combined issue again in a volume that it spans, skips a number that its periods don't give
+  that volume, or lists a volume with no issue as still coming out.
 - With a good history, a statement is refused exactly when it can't be read, or a range runs backwards,
   or an end of one wasn't published, or a date doesn't overlap the history's. A shelf list is refused
   exactly when it has an issue that wasn't published.

@@ -17,8 +17,8 @@ type History struct {
 	Periods []Period
 	// Combined issues, supplements and extras. Each replaces any numbers of a period that it carries.
 	// Where the numbering runs on, a combined issue may span the end of a volume. Give it once, in the
-	// volume that it's shelved with, and it replaces its numbers in the other too. README.md says when
-	// the numbering is taken to run on.
+	// volume that it's shelved with, and it replaces its numbers in the other too. Giving it in both
+	// makes a bad history. README.md says when the numbering is taken to run on.
 	SpecialIssues []Issue
 	// Numbers that were skipped. Each has to be one that the periods give that volume, so a run that
 	// crosses the end of a volume is listed in two parts.

@@ -293,7 +293,9 @@ pub fn History.issues(self) -> List<Issue> fails Problem {
   for period in @periods { period.check() }
   @check_skips_are_due()
   @check_dates()
-  issues = in_shelf_order(@special_issues + single_issues(@periods, @exceptions()))
+  replacements = @replacements()
+  issues = in_shelf_order(@special_issues + single_issues(@periods, @exceptions(replacements)))
+  @check_given_once(replacements)
   check_still_coming_out(@still_coming_out, issues)
   issues
 }
@@ -425,9 +427,38 @@ spec fn are_sorted_runs(runs: [Numbers]) -> Bool {
   }
 }
 
-// Returns the regular numbers that didn't come out as a period's single issues.
-fn History.exceptions(self) -> List<Numbers> {
+// Returns the numbers that each special issue replaces.
+fn History.replacements(self) -> List<List<Numbers>> {
   proved require every period in @periods { is_sound(period) }
+  claim are_replacements(result, self)
+
+  @special_issues.map(issue => if issue.series is :regular {
+    replaced_by(issue, @periods)
+  } else {
+    []
+  })
+}
+
+spec fn are_replacements(replacements: [List<Numbers>], history: History) -> Bool {
+  replacements.size == history.special_issues.size and every at, issue in history.special_issues {
+    are_replaced_by(replacements[at], issue, history.periods)
+  }
+}
+
+spec fn are_replaced_by(runs: [Numbers], issue: Issue, periods: [Period]) -> Bool {
+  (every run in runs {
+    issue.series is :regular and spans(issue, periods, run.volume)
+  })
+    and every volume: Int {
+      every number: Int {
+        is_among(runs, volume, number) == replaces(issue, periods, volume, number)
+      }
+    }
+}
+
+// Returns the regular numbers that didn't come out as a period's single issues.
+fn History.exceptions(self, replacements: [List<Numbers>]) -> List<Numbers> {
+  proved require are_replacements(replacements, self)
   claim every volume: Int {
     every number: Int {
       is_among(result, volume, number) == is_excepted(self, volume, number)
@@ -435,7 +466,7 @@ fn History.exceptions(self) -> List<Numbers> {
   }
 
   var exceptions = @unpublished
-  for at, issue in @special_issues {
+  for at, replaced in replacements {
     invariant every volume: Int {
       every number: Int {
         is_among(exceptions, volume, number)
@@ -444,10 +475,62 @@ fn History.exceptions(self) -> List<Numbers> {
       }
     }
 
-    if issue.series is :regular { exceptions.append(replaced_by(issue, @periods)) }
+    exceptions.extend(replaced)
   }
 
   exceptions
+}
+
+// One issue that's given under two volumes would count twice, and one of them would be missing.
+fn History.check_given_once(self, replacements: [List<Numbers>]) fails Problem {
+  proved require are_replacements(replacements, self)
+  proved require every issue in @special_issues { issue.is_well_formed() }
+  claim succeeds == gives_each_issue_once(self)
+  claim if fails { fails Problem { reason: :bad_history, .. } }
+
+  var elsewhere = Map<Issue, Issue>()
+  for at, issue in @special_issues {
+    invariant are_spanned_by(elsewhere, self)
+
+    for numbers in replacements[at] {
+      invariant are_spanned_by(elsewhere, self)
+
+      if numbers.volume != issue.volume {
+        elsewhere[Issue { ..issue, volume: numbers.volume }] = issue
+      }
+    }
+  }
+
+  prove every at, issue in @special_issues {
+    every run in replacements[at] {
+      run.volume == issue.volume or elsewhere.has(Issue { ..issue, volume: run.volume })
+    }
+  }
+
+  prove every at, issue in @special_issues {
+    every other in @special_issues {
+      if issue.series is :regular and spans(issue, @periods, other.volume) {
+        is_among(replacements[at], other.volume, issue.first)
+      }
+    }
+  }
+
+  for again in @special_issues {
+    issue = elsewhere.get(again) else continue
+    (earlier, later) = if issue.precedes(again) { (issue, again) } else { (again, issue) }
+    fail bad_history("has both {earlier} and {later}, which are one issue in two volumes")
+  }
+}
+
+// Whether each key is its combined issue, as it would be given in another volume that it spans.
+spec fn are_spanned_by(elsewhere: Map<Issue, Issue>, history: History) -> Bool {
+  every again, issue in elsewhere {
+    history.special_issues.has(issue)
+      and issue.series is :regular
+      and again != issue
+      and again == Issue { ..issue, volume: again.volume }
+      and spans(issue, history.periods, again.volume)
+  }
 }
 
 // Returns the special issue that came out in place of a volume's number. If several did, it's the
@@ -485,6 +568,7 @@ fn is_in_any(runs: [Numbers], volume: Int, number: Int) -> Bool {
 // Returns the issue's numbers, in each volume that it spans.
 fn replaced_by(issue: Issue, periods: [Period]) -> List<Numbers> {
   proved require every period in periods { is_sound(period) }
+  claim every run in result { spans(issue, periods, run.volume) }
   claim every volume: Int {
     every number: Int {
       is_among(result, volume, number)
@@ -497,6 +581,7 @@ fn replaced_by(issue: Issue, periods: [Period]) -> List<Numbers> {
   loop {
     decreases (earliest - Int.min_value()) + (Int.max_value() - latest)
     invariant earliest <= issue.volume <= latest
+    invariant every run in replaced { spans(issue, periods, run.volume) }
     invariant spans(issue, periods, earliest) and spans(issue, periods, latest)
     invariant every volume: Int {
       every number: Int {
