@@ -196,3 +196,59 @@ func TestNoFieldCanBeGivenTwice(t *testing.T) {
 		}
 	}
 }
+
+func write(t *testing.T, contents string) string {
+	t.Helper()
+	path := filepath.Join(t.TempDir(), "file.json")
+	if err := os.WriteFile(path, []byte(contents), 0o600); err != nil {
+		t.Fatal(err)
+	}
+	return path
+}
+
+func wantRefusal(t *testing.T, args []string, want string) {
+	t.Helper()
+	var out strings.Builder
+	if err := run(args, &out); err == nil || err.Error() != want || out.Len() != 0 {
+		t.Errorf("got %q, %v, want %s", out.String(), err, want)
+	}
+}
+
+func TestHalfFilledRecords(t *testing.T) {
+	const period = `{"LastVolume": 2, "NumbersPerVolume": 4}`
+	const special = `{"Volume": 8, "Last": 10}`
+	for _, test := range []struct{ record, field string }{
+		{`null`, "Statement"},
+		{`{"Statement": ""}`, "History"},
+		{`{"Statement": null, "History": {}}`, "Statement"},
+		{`{"Statement": "", "History": {"Periods": [` + period + `]}}`, "History.Periods[0].FirstVolume"},
+		{`{"Statement": "", "History": {"SpecialIssues": [` + special + `]}}`, "History.SpecialIssues[0].First"},
+		{`{"Statement": "", "History": {"Unpublished": [null]}}`, "History.Unpublished[0].Volume"},
+	} {
+		path := write(t, test.record)
+		want := fmt.Sprintf("%s: field %q is left out or null", path, test.field)
+		for _, command := range []string{"has 8 3", "dated 1997", "list", "summarize " + write(t, "[]")} {
+			wantRefusal(t, append([]string{path}, strings.Fields(command)...), want)
+		}
+	}
+}
+
+func TestHalfFilledShelves(t *testing.T) {
+	for shelf, want := range map[string]string{
+		`null`:                      "the whole file is null",
+		`[null]`:                    `field "[0].Volume" is left out or null`,
+		`[{"First": 1, "Last": 1}]`: `field "[0].Volume" is left out or null`,
+	} {
+		path := write(t, shelf)
+		wantRefusal(t, []string{gazette, "summarize", path}, path+": "+want)
+	}
+}
+
+func TestEmptyAndZeroAreNotLeftOut(t *testing.T) {
+	record := write(t, `{"Statement": "", "history": {
+		"Periods": [{"FirstVolume": 0, "LASTVOLUME": 0, "NumbersPerVolume": 4}]}}`)
+	got, err := catalog(record, "summarize "+write(t, "[]"))
+	if got != "\nThe library is missing all of volume 0.\n" || err != nil {
+		t.Errorf("got %q, %v", got, err)
+	}
+}
