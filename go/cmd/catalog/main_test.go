@@ -1,9 +1,11 @@
 package main
 
 import (
+	"encoding/json"
 	"errors"
 	"fmt"
 	"io"
+	"maps"
 	"os"
 	"path/filepath"
 	"regexp"
@@ -250,5 +252,67 @@ func TestEmptyAndZeroAreNotLeftOut(t *testing.T) {
 	got, err := catalog(record, "summarize "+write(t, "[]"))
 	if got != "\nThe library is missing all of volume 0.\n" || err != nil {
 		t.Errorf("got %q, %v", got, err)
+	}
+}
+
+// eachField calls visit with each field inside a JSON value, its path, and the object that has it.
+func eachField(value any, path string, visit func(object map[string]any, name, path string)) {
+	switch value := value.(type) {
+	case []any:
+		for i, item := range value {
+			eachField(item, fmt.Sprintf("%s[%d]", path, i), visit)
+		}
+	case map[string]any:
+		for name, field := range maps.Clone(value) {
+			inner := strings.TrimPrefix(path+"."+name, ".")
+			visit(value, name, inner)
+			eachField(field, inner, visit)
+		}
+	}
+}
+
+// Wherever it is in a file, a field is either needed, and named if it isn't there, or optional.
+func TestEachFieldLeftOutOrNull(t *testing.T) {
+	const shelf = "../../samples/shelf.json"
+	needed := regexp.MustCompile(
+		`^(Statement|History)$|\.(FirstVolume|LastVolume|NumbersPerVolume|Issue)$|(\]|\.Issue)\.(Volume|First|Last)$`)
+
+	for _, sample := range []string{gazette, datedGazette, "../../samples/bulletin.json", shelf} {
+		data, err := os.ReadFile(sample)
+		if err != nil {
+			t.Fatal(err)
+		}
+		var file any
+		if err := json.Unmarshal(data, &file); err != nil {
+			t.Fatal(err)
+		}
+
+		check := func(field string) {
+			changed, err := json.Marshal(file)
+			if err != nil {
+				t.Fatal(err)
+			}
+			path := write(t, string(changed))
+			args := []string{path, "list"}
+			if sample == shelf {
+				args = []string{gazette, "summarize", path}
+			}
+
+			if needed.MatchString(field) {
+				wantRefusal(t, args, fmt.Sprintf("%s: field %q is left out or null", path, field))
+			} else if err := run(args, io.Discard); err != nil && strings.HasPrefix(err.Error(), path) {
+				// The library may still refuse what's left, but the file itself is fine.
+				t.Errorf("%s without %s: got %v", sample, field, err)
+			}
+		}
+
+		eachField(file, "", func(object map[string]any, name, field string) {
+			kept := object[name]
+			object[name] = nil
+			check(field)
+			delete(object, name)
+			check(field)
+			object[name] = kept
+		})
 	}
 }
