@@ -98,3 +98,5 @@
   replaced. So if v.12's period is just a skipped no.1, no joined range runs into its extra no.13.
 - A joined range inside one volume begins as its first range began, as in `v.5 no.1, 3-suppl.1`.
 - A lookup by date reports a bad history or statement ahead of an impossible date.
+- The catalog refuses a `SpecialDates` entry with no `Issue`, and a period, an issue or a skip of `null`,
+  since those leave out the fields that it needs. It accepts `"History": {}`, which has no issues.

@@ -30,6 +30,12 @@ v.7, v.8 no.1-2, 9/10
 The library is missing all of volumes 1 to 6; and numbers 3 to 5, 7, 8, 11 and 12 of volume 8.
 ```
 
+The catalog refuses a shelf of `null`. It also refuses a file that leaves out one of these, or gives it as
+`null`, and names the file and the field. Other fields are optional.
+- A record's `Statement` or `History`
+- A period's `FirstVolume`, `LastVolume` or `NumbersPerVolume`
+- Any issue's or skip's `Volume`, `First` or `Last`
+
 ## Call it from Go
 
 Add `require holdings v0.0.0` and `replace holdings => PATH/go` to your go.mod, where PATH is this

@@ -39,7 +39,7 @@ func run(args []string, out io.Writer) error {
 		return errUsage
 	}
 	var magazine record
-	if err := load(args[0], &magazine); err != nil {
+	if err := load[recordFields](args[0], &magazine); err != nil {
 		return err
 	}
 
@@ -168,7 +168,7 @@ func (r record) summarize(shelfPath string, options []string, out io.Writer) err
 		return err
 	}
 	var shelf []holdings.Issue
-	if err := load(shelfPath, &shelf); err != nil {
+	if err := load[shelfFields](shelfPath, &shelf); err != nil {
 		return err
 	}
 	summary, err := summarize(shelf, r.History)
@@ -179,8 +179,9 @@ func (r record) summarize(shelfPath string, options []string, out io.Writer) err
 	return err
 }
 
-// load refuses unknown and repeated fields, since either would silently change the history.
-func load(path string, value any) error {
+// load refuses unknown and repeated fields, and a file that lacks one of Fields, since any of those
+// would silently change the history.
+func load[Fields any](path string, value any) error {
 	data, err := os.ReadFile(path)
 	if err != nil {
 		return err
@@ -194,6 +195,9 @@ func load(path string, value any) error {
 		return fmt.Errorf("%s: there's more after the JSON value", path)
 	}
 	if err := checkFieldsDiffer(json.NewDecoder(bytes.NewReader(data))); err != nil {
+		return fmt.Errorf("%s: %w", path, err)
+	}
+	if err := checkFieldsGiven[Fields](data); err != nil {
 		return fmt.Errorf("%s: %w", path, err)
 	}
 	return nil

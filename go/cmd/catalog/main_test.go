@@ -128,7 +128,7 @@ func TestBadRecords(t *testing.T) {
 		return err
 	}
 
-	if err := list(`{"Statement": "v.1"}`); !errors.Is(err, holdings.ErrNotPublished) {
+	if err := list(`{"Statement": "v.1", "History": {}}`); !errors.Is(err, holdings.ErrNotPublished) {
 		t.Errorf("got %v", err)
 	}
 	if err := list(`{"History": {"Skipped": []}}`); err == nil || !strings.Contains(err.Error(), "Skipped") {
