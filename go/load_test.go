@@ -78,6 +78,37 @@ func TestAPeriodASkipAndAListingForEachVolume(t *testing.T) {
 	checkRoundTrip(t, history, published, 1_000)
 }
 
+// So would going through a listed volume's periods at each number that may yet come out.
+func TestAListedVolumeWithAHoleAfterEachPeriod(t *testing.T) {
+	history := History{StillComingOut: []int{1}}
+	var published []Issue
+	for i := range 300_000 {
+		history.Periods = append(history.Periods,
+			Period{FirstVolume: 1, LastVolume: 1, NumbersPerVolume: 1, ContinuousFrom: 2*i + 1})
+		published = append(published, Number(1, 2*i+1))
+	}
+	checkRoundTrip(t, history, published, 1_000)
+}
+
+// Each volume ends with a double issue that spans the next, and every other volume was skipped.
+func TestAMillionNumbersWithSpanningIssues(t *testing.T) {
+	const volumes = 2_800
+	var history History
+	var published []Issue
+	for i := range volumes {
+		volume, first := 2*i+1, 360*i+1
+		history.Periods = append(history.Periods,
+			Period{FirstVolume: volume, LastVolume: volume, NumbersPerVolume: 359, ContinuousFrom: first})
+		double := Combined(volume, first+359, first+360)
+		history.SpecialIssues = append(history.SpecialIssues, double)
+		for number := first + min(i, 1); number < double.First; number++ {
+			published = append(published, Number(volume, number))
+		}
+		published = append(published, double)
+	}
+	checkRoundTrip(t, history, published, 1_000)
+}
+
 // checkDatedRoundTrip holds every other issue, and checks the dated statement of that shelf.
 func checkDatedRoundTrip(t *testing.T, history History, published []Issue, year int, inYear []Issue) {
 	var shelf []Issue

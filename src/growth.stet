@@ -38,7 +38,7 @@ pub fn History.issues_after_holes(self, issues: [Issue]) -> Set<Issue> {
   claim are_after_holes(result, issues, self)
 
   listed = Set.of(@still_coming_out)
-  due = @due_in(listed.keys().sorted()).sorted_by(run => (run.volume, run.first))
+  due = merged(@due_in(listed.keys().sorted()))
   var found = Set<Issue>()
   for at, issue in issues {
     invariant every one in found { issues.has(one) and @still_coming_out.has(one.volume) }
@@ -54,9 +54,8 @@ pub fn History.issues_after_holes(self, issues: [Issue]) -> Set<Issue> {
 
 fn History.has_hole_before(self, issues: [Issue], at: Int, due: [Numbers]) -> Bool {
   proved require 0 <= at < issues.size and @still_coming_out.has(issues[at].volume)
-  proved require are_in_order(issues) and are_sorted_runs(due)
+  proved require are_in_order(issues) and are_apart(due)
   proved require every issue: Issue { issues.has(issue) == was_published(self, issue) }
-  proved require every run in due { run.first <= run.last }
   proved require every number: Int {
     is_among(due, issues[at].volume, number) == is_due(self, issues[at].volume, number)
   }
@@ -90,7 +89,7 @@ fn History.has_hole_before(self, issues: [Issue], at: Int, due: [Numbers]) -> Bo
 }
 
 fn lowest_in(runs: [Numbers], volume: Int) -> Int? {
-  proved require are_sorted_runs(runs) and every run in runs { run.first <= run.last }
+  proved require are_apart(runs)
   claim result is not some(lowest) or is_among(runs, volume, lowest)
   claim every number: Int {
     if is_among(runs, volume, number) { result is some(lowest) and lowest <= number }

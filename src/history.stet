@@ -347,7 +347,7 @@ fn History.check_skips_are_due(self) fails Problem {
   claim if fails { fails Problem { reason: :bad_history, .. } }
 
   volumes = Set.of(@unpublished.map(skipped => skipped.volume)).keys().sorted()
-  due = @due_in(volumes).sorted_by(run => (run.volume, run.first))
+  due = merged(@due_in(volumes))
   for skipped in @unpublished {
     if not skipped.is_within(due) {
       fail bad_history(
@@ -398,33 +398,57 @@ fn Period.numbers_in_each(self, volumes: [Int]) -> List<Numbers> {
   volumes[start..end].map(volume => @numbers_in(volume))
 }
 
-// Whether each of these numbers is in one of the runs, which are sorted, and may overlap.
-fn Numbers.is_within(self, runs: [Numbers]) -> Bool {
-  proved require @first <= @last
-  proved require are_sorted_runs(runs)
-  claim result == every number in @first..=@last { is_among(runs, @volume, number) }
-
-  var next = @first
-  for at in runs.partition_point(run => run.volume < @volume)..runs.size {
-    invariant @first <= next <= @last
-    invariant every i in 0..at { runs[i].volume != @volume or runs[i].last < next }
-    invariant every number in @first..next { is_among(runs, @volume, number) }
-
-    run = runs[at]
-    if run.volume != @volume or run.first > next { break }
-    if run.last >= @last { return true }
-    next = max(next, run.last + 1)
-  }
-
-  false
-}
-
-spec fn are_sorted_runs(runs: [Numbers]) -> Bool {
-  every j in 0..runs.size {
-    every i in 0..j {
-      (runs[i].volume, runs[i].first) <= (runs[j].volume, runs[j].first)
+// Returns the same numbers in order, with runs that overlap or touch made into one.
+fn merged(runs: [Numbers]) -> List<Numbers> {
+  proved require every run in runs { run.first <= run.last }
+  claim are_apart(result)
+  claim every volume: Int {
+    every number: Int {
+      is_among(result, volume, number) == is_among(runs, volume, number)
     }
   }
+
+  sorted = runs.sorted_by(run => (run.volume, run.first))
+  var apart = List<Numbers>()
+  for at, run in sorted {
+    invariant are_apart(apart)
+    invariant apart.last() is not some(last)
+      or every next in sorted[at..] { (last.volume, last.first) <= (next.volume, next.first) }
+    invariant every volume: Int {
+      every number: Int {
+        is_among(apart, volume, number) == is_among(sorted[..at], volume, number)
+      }
+    }
+
+    if apart.last() is some(last)
+        and last.volume == run.volume
+        and (run.first <= last.last or run.first - 1 == last.last) {
+      apart[apart.size - 1].last = max(last.last, run.last)
+    } else {
+      apart.push(run)
+    }
+  }
+
+  apart
+}
+
+// Whether the runs are in order, with at least one number between any two of a volume.
+spec fn are_apart(runs: [Numbers]) -> Bool {
+  (every run in runs { run.first <= run.last }) and every j in 0..runs.size {
+    every i in 0..j {
+      (runs[i].volume, runs[i].last + 1) < (runs[j].volume, runs[j].first)
+    }
+  }
+}
+
+// Whether each of these numbers is in one of the runs.
+fn Numbers.is_within(self, runs: [Numbers]) -> Bool {
+  proved require @first <= @last and are_apart(runs)
+  claim result == every number in @first..=@last { is_among(runs, @volume, number) }
+
+  at = runs.partition_point(run => (run.volume, run.last) < (@volume, @first))
+  prove if runs.get(at) is some(run) { not is_among(runs, run.volume, run.last + 1) }
+  runs.get(at) is some(run) and run.volume == @volume and run.first <= @first and @last <= run.last
 }
 
 // Returns the numbers that each special issue replaces.
