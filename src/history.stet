@@ -293,9 +293,7 @@ pub fn History.issues(self) -> List<Issue> fails Problem {
   for period in @periods { period.check() }
   @check_skips_are_due()
   @check_dates()
-  replacements = @replacements()
-  issues = in_shelf_order(@special_issues + single_issues(@periods, @exceptions(replacements)))
-  @check_given_once(replacements)
+  issues = in_shelf_order(@special_issues + single_issues(@periods, @exceptions()))
   check_still_coming_out(@still_coming_out, issues)
   issues
 }
@@ -451,46 +449,22 @@ fn Numbers.is_within(self, runs: [Numbers]) -> Bool {
   runs.get(at) is some(run) and run.volume == @volume and run.first <= @first and @last <= run.last
 }
 
-// Returns the numbers that each special issue replaces.
-fn History.replacements(self) -> List<List<Numbers>> {
+// Returns the regular numbers that didn't come out as a period's single issues. It also checks that
+// no combined issue is given twice, since working out the volumes that each spans is slow.
+fn History.exceptions(self) -> List<Numbers> fails Problem {
   proved require every period in @periods { is_sound(period) }
-  claim are_replacements(result, self)
-
-  @special_issues.map(issue => if issue.series is :regular {
-    replaced_by(issue, @periods)
-  } else {
-    []
-  })
-}
-
-spec fn are_replacements(replacements: [List<Numbers>], history: History) -> Bool {
-  replacements.size == history.special_issues.size and every at, issue in history.special_issues {
-    are_replaced_by(replacements[at], issue, history.periods)
-  }
-}
-
-spec fn are_replaced_by(runs: [Numbers], issue: Issue, periods: [Period]) -> Bool {
-  (every run in runs {
-    issue.series is :regular and spans(issue, periods, run.volume)
-  })
-    and every volume: Int {
+  claim succeeds == gives_each_issue_once(self)
+  claim if fails { fails Problem { reason: :bad_history, .. } }
+  claim if succeeds {
+    every volume: Int {
       every number: Int {
-        is_among(runs, volume, number) == replaces(issue, periods, volume, number)
+        is_among(result, volume, number) == is_excepted(self, volume, number)
       }
     }
-}
-
-// Returns the regular numbers that didn't come out as a period's single issues.
-fn History.exceptions(self, replacements: [List<Numbers>]) -> List<Numbers> {
-  proved require are_replacements(replacements, self)
-  claim every volume: Int {
-    every number: Int {
-      is_among(result, volume, number) == is_excepted(self, volume, number)
-    }
   }
 
-  var exceptions = @unpublished
-  for at, replaced in replacements {
+  var exceptions = @unpublished, aliases = List<Alias>()
+  for at, issue in @special_issues {
     invariant every volume: Int {
       every number: Int {
         is_among(exceptions, volume, number)
@@ -499,61 +473,50 @@ fn History.exceptions(self, replacements: [List<Numbers>]) -> List<Numbers> {
       }
     }
 
-    exceptions.extend(replaced)
+    invariant every alias: Alias {
+      aliases.has(alias) == (@special_issues[..at].has(alias.issue) and is_alias(alias, @periods))
+    }
+
+    if issue.series is :supplement { continue }
+    replaced = replaced_by(issue, @periods)
+    aliases.append(replaced.filter_map(run => if run.volume == issue.volume {
+      none
+    } else {
+      Alias { issue, volume: run.volume }
+    }))
+
+    exceptions.append(replaced)
   }
 
+  check_aliases(aliases, @special_issues)
   exceptions
 }
 
-// One issue that's given under two volumes would count twice, and one of them would be missing.
-fn History.check_given_once(self, replacements: [List<Numbers>]) fails Problem {
-  proved require are_replacements(replacements, self)
-  proved require every issue in @special_issues { issue.is_well_formed() }
-  claim succeeds == gives_each_issue_once(self)
-  claim if fails { fails Problem { reason: :bad_history, .. } }
+// A combined issue, and a volume other than its own that it spans.
+data Alias { issue: Issue, volume: Int }
 
-  var elsewhere = Map<Issue, Issue>()
-  for at, issue in @special_issues {
-    invariant are_spanned_by(elsewhere, self)
-
-    for numbers in replacements[at] {
-      invariant are_spanned_by(elsewhere, self)
-
-      if numbers.volume != issue.volume {
-        elsewhere[Issue { ..issue, volume: numbers.volume }] = issue
-      }
-    }
-  }
-
-  prove every at, issue in @special_issues {
-    every run in replacements[at] {
-      run.volume == issue.volume or elsewhere.has(Issue { ..issue, volume: run.volume })
-    }
-  }
-
-  prove every at, issue in @special_issues {
-    every other in @special_issues {
-      if issue.series is :regular and spans(issue, @periods, other.volume) {
-        is_among(replacements[at], other.volume, issue.first)
-      }
-    }
-  }
-
-  for again in @special_issues {
-    issue = elsewhere.get(again) else continue
-    (earlier, later) = if issue.precedes(again) { (issue, again) } else { (again, issue) }
-    fail bad_history("has both {earlier} and {later}, which are one issue in two volumes")
-  }
+spec fn is_alias(alias: Alias, periods: [Period]) -> Bool {
+  alias.issue.series is :regular
+    and alias.volume != alias.issue.volume
+    and spans(alias.issue, periods, alias.volume)
 }
 
-// Whether each key is its combined issue, as it would be given in another volume that it spans.
-spec fn are_spanned_by(elsewhere: Map<Issue, Issue>, history: History) -> Bool {
-  every again, issue in elsewhere {
-    history.special_issues.has(issue)
-      and issue.series is :regular
-      and again != issue
-      and again == Issue { ..issue, volume: again.volume }
-      and spans(issue, history.periods, again.volume)
+// One issue that's given under two volumes would count twice, and one of them would be missing.
+fn check_aliases(aliases: [Alias], special_issues: [Issue]) fails Problem {
+  claim succeeds == every alias in aliases {
+    not special_issues.has(Issue { ..alias.issue, volume: alias.volume })
+  }
+
+  claim if fails { fails Problem { reason: :bad_history, .. } }
+
+  if aliases.is_empty() { return }
+  given = Set.of(special_issues)
+  for alias in aliases {
+    (issue, again) = (alias.issue, Issue { ..alias.issue, volume: alias.volume })
+    if given.has(again) {
+      (earlier, later) = if issue.precedes(again) { (issue, again) } else { (again, issue) }
+      fail bad_history("has both {earlier} and {later}, which are one issue in two volumes")
+    }
   }
 }
 
@@ -592,7 +555,10 @@ fn is_in_any(runs: [Numbers], volume: Int, number: Int) -> Bool {
 // Returns the issue's numbers, in each volume that it spans.
 fn replaced_by(issue: Issue, periods: [Period]) -> List<Numbers> {
   proved require every period in periods { is_sound(period) }
-  claim every run in result { spans(issue, periods, run.volume) }
+  claim every volume: Int {
+    spans(issue, periods, volume) == any run in result { run.volume == volume }
+  }
+
   claim every volume: Int {
     every number: Int {
       is_among(result, volume, number)
@@ -605,7 +571,11 @@ fn replaced_by(issue: Issue, periods: [Period]) -> List<Numbers> {
   loop {
     decreases (earliest - Int.min_value()) + (Int.max_value() - latest)
     invariant earliest <= issue.volume <= latest
-    invariant every run in replaced { spans(issue, periods, run.volume) }
+    invariant every volume: Int {
+      (any run in replaced { run.volume == volume })
+        == (earliest <= volume <= latest and can_span(issue, periods, volume))
+    }
+
     invariant spans(issue, periods, earliest) and spans(issue, periods, latest)
     invariant every volume: Int {
       every number: Int {
