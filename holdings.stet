@@ -581,20 +581,6 @@ proof fn gain_is_left_out(range: Range, issue: Issue, history: History, later: H
       covers(range, Issue { ..issue, first: number, last: number })
     }
   }
-
-  prove every number in issue.first..=issue.last {
-    if covers(range, issue) {
-      not is_hole(history, Issue { ..issue, first: number, last: number })
-    }
-  }
-
-  prove if covers(range, issue) and issue.series is :supplement {
-    range.from is :issue(start)
-      and start.first < issue.first
-      and has_number(history, issue.volume, :supplement, start.first)
-  }
-
-  prove if covers(range, issue) { not is_hole(history, Issue { ..issue, last: issue.first }) }
 }
 
 // A range that ends beyond a hole runs into the issue that follows it.

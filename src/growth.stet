@@ -81,10 +81,6 @@ fn History.has_hole_before(self, issues: [Issue], at: Int, due: [Numbers]) -> Bo
       == (issue.series is :supplement or not is_among(due, issue.volume, number))
   }
 
-  prove if issue.series is :supplement {
-    is_hole(self, Issue { ..issue, first: between.first, last: between.first })
-  }
-
   issue.series is :supplement or not between.is_within(due)
 }
 

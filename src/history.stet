@@ -367,7 +367,6 @@ fn History.due_in(self, volumes: [Int]) -> List<Numbers> {
 
   var due = List<Numbers>()
   for at, period in @periods {
-    invariant every run in due { run.first <= run.last }
     invariant every volume in volumes {
       every number: Int {
         is_among(due, volume, number)
@@ -409,7 +408,6 @@ fn merged(runs: [Numbers]) -> List<Numbers> {
   sorted = runs.sorted_by(run => (run.volume, run.first))
   var apart = List<Numbers>()
   for at, run in sorted {
-    invariant are_apart(apart)
     invariant apart.last() is not some(last)
       or every next in sorted[at..] { (last.volume, last.first) <= (next.volume, next.first) }
     invariant every volume: Int {
@@ -445,7 +443,6 @@ fn Numbers.is_within(self, runs: [Numbers]) -> Bool {
   claim result == every number in @first..=@last { is_among(runs, @volume, number) }
 
   at = runs.partition_point(run => (run.volume, run.last) < (@volume, @first))
-  prove if runs.get(at) is some(run) { not is_among(runs, run.volume, run.last + 1) }
   runs.get(at) is some(run) and run.volume == @volume and run.first <= @first and @last <= run.last
 }
 
