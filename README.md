@@ -320,7 +320,8 @@ Expanding and looking up:
 Summaries:
 - A written statement, joined or not, covers exactly the issues supplied. It shows a volume without issue
   numbers only when every issue published in it is held, and it isn't listed as still coming out. None
-  of its ranges runs across a listed volume's supplement, or number above its lowest, that may yet come out.
+  of its ranges runs across a supplement that may yet come out in a listed volume, or such a number above
+  that volume's lowest.
 - A plain statement is compact. It shows every such volume without numbers, and no two of its ranges
   could be one run of those volumes, or one run of a volume's numbers or supplements, without taking in
   something that's missing or may yet come out.

@@ -22,6 +22,7 @@ spec fn follows_hole(history: History, issue: Issue, previous: Issue?) -> Bool {
   }
 }
 
+// Whether `breaks` has exactly those of the issues that follow a hole.
 pub spec fn are_after_holes(breaks: Set<Issue>, issues: [Issue], history: History) -> Bool {
   (every issue in breaks {
     issues.has(issue) and history.still_coming_out.has(issue.volume)
@@ -52,6 +53,7 @@ pub fn History.issues_after_holes(self, issues: [Issue]) -> Set<Issue> {
   found
 }
 
+// `due` has the numbers that the periods give the issue's volume.
 fn History.has_hole_before(self, issues: [Issue], at: Int, due: [Numbers]) -> Bool {
   proved require 0 <= at < issues.size and @still_coming_out.has(issues[at].volume)
   proved require are_in_order(issues) and are_apart(due)
