@@ -1,35 +1,25 @@
 # Notes
 
-## Open questions about the spec
-
-1. Can rule 7 leave out growth that changes what a combined issue spans? Spanning goes by the periods, so
-   if a listed v.2 has only `v.2 no.12/13`, after a v.1 of 12 that isn't marked continuous, then giving
-   v.2 a period from no.14 takes v.1 no.12 away. No statement could outlast that, so for now README.md
-   says to summarize again.
-
 ## Rules that must always hold
 
-1. A statement that the library writes expands to exactly the issues that were on the shelf list.
+1. A statement that the library writes, joined or not, and with or without dates, expands to exactly the
+   issues that were on the shelf list.
 2. A volume is shown without issue numbers only when every issue published in it is held.
-3. A number that was never published is never reported as missing, not even inside a range.
-4. Every published issue that isn't held is reported as missing, and no issue that's held is.
-5. When a lookup finds an issue, under whichever volume, it says that the library has it exactly when
-   the statement covers it.
-6. What can't be read, or doesn't fit the history, is refused with the reason. Nothing is skipped.
-7. A statement written while a volume was listed as still coming out expands to the same issues after
-   that volume gains any supplement, or any number above its lowest that its periods didn't give it.
-   So does one with dates, so long as each issue that had a date still has one that overlaps it. That
-   goes for joined statements too.
-8. Every number that an accepted history lists as unpublished is one that its periods give that
-   volume, and is never reported as missing there.
-9. A date never changes which issues an accepted statement covers.
-10. A dated statement that the library writes is the plain one with dates added.
-11. A lookup by date gives exactly the published issues whose dates overlap it, and calls each held
-    exactly when the statement covers it.
-12. A joined statement expands to exactly the shelf, with or without dates.
-13. Joining changes neither the sentence nor the missing issues.
-14. A number that a combined issue replaces, in any volume that it spans, is never reported as a missing
-    issue of its own.
+3. A number that was never published is never reported as missing, not even inside a range. That goes for
+   one that the history lists as unpublished in its volume. And a number that a combined issue replaces,
+   in any volume that it spans, is never reported as a missing issue of its own.
+4. Every published issue that isn't held is reported as missing, and no issue that's held is. The sentence
+   and the missing issues are the same for every form of the statement.
+5. When a lookup finds an issue, by date or under whichever volume, it says that the library has it exactly
+   when the statement covers it. A lookup by date finds exactly the published issues whose dates overlap it.
+6. What can't be read, or doesn't fit the history, is refused with the reason. Nothing is ignored, so a
+   history that lists a number as unpublished is refused unless its periods give that volume the number.
+7. A statement written while a volume was listed as still coming out, joined or not, expands to the same
+   issues after that volume gains any supplement, or any number above its lowest that its periods didn't
+   give it. So does one with dates, so long as each issue that had a date still has one that overlaps it.
+   This leaves out growth that changes what a combined issue spans, which no statement could outlast.
+8. A date never changes which issues an accepted statement covers, and a dated statement that the library
+   writes is the undated one with dates added.
 
 ## Other rules that a user would notice
 
