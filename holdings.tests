@@ -1,7 +1,8 @@
-import ./src/history { Period }
 import ./src/samples {
-  combined, gazette, monthly, names, number, numbered_on, period, quarterly, skip, supplement,
+  combined, example_statement, gazette, monthly, names, number, numbered_on, period, quarterly,
+  running_on, skip, supplement,
 }
+import ./tests/helpers { ask, full_shelf }
 
 fn expanded(statement: Str) -> Text {
   issues = expand(statement, gazette()) catch problem { return "{problem.reason}: {problem}" }
@@ -69,11 +70,11 @@ test "a range that runs backwards is refused" {
     == "bad_statement: the statement's range from v.8 no.2 to v.8 no.1 runs backwards"
 }
 
-fn ask(volume: Int, series: Series, wanted: Int) -> Answer {
-  look_up("v.3-7, v.8 no.1-4, 9/10", gazette(), Query { volume, series, number: wanted })
+fn in_the_example(volume: Int, series: Series, wanted: Int) -> Answer {
+  ask(example_statement, gazette(), volume, wanted, series)
 }
 
-test ask {
+test in_the_example {
   3, :regular, 1    => :held(number(3, 1))
   2, :regular, 4    => :missing(number(2, 4))
   8, :regular, 5    => :missing(number(8, 5))
@@ -90,10 +91,7 @@ test ask {
 }
 
 test "nothing is answered from a statement that's partly wrong" {
-  expect look_up("v.1, v.99", gazette(), Query { volume: 1, number: 1 }) fails Problem {
-    reason: :not_published,
-    ..,
-  }
+  expect ask("v.1, v.99", gazette(), 1, 1) fails Problem { reason: :not_published, .. }
 }
 
 // Expands a statement, and writes it afresh.
@@ -129,7 +127,7 @@ test "a shelf list can be unsorted, and have duplicates" {
 
 test "the largest volume and number are written, and read back" {
   top = Int.max_value()
-  history = History { periods: [Period { ..period(top - 1, top, 2), continuous_from: top - 3 }] }
+  history = History { periods: [running_on(top - 1, top, 2, top - 3)] }
 
   shelf = [number(top - 1, top - 3), number(top - 1, top - 2), number(top, top)]
   summary = summarize(shelf, history)
@@ -187,14 +185,12 @@ test "what was never published isn't missing, even inside a range" {
 
 test "a double issue across the end of a volume leaves neither number missing" {
   double = combined(each(1, 2), 4, 5)
-  periods = [Period { ..period(1, 2, 4), continuous_from: 1 }]
+  periods = [running_on(1, 2, 4, 1)]
   shelf = [1, 2, 3].map(n => number(1, n)) + [double] + [6, 7, 8].map(n => number(2, n))
   summary = summarize(shelf, History { periods, special_issues: [double] })
   expect summary.sentence == "The library has every issue that was published."
   expect summary.statement == "v.1-2"
 }
-
-fn full_shelf(history: History) -> Summary { summarize(history.issues(), history) }
 
 test "a stored statement doesn't claim what a volume brings out later" {
   summary = full_shelf(History { ..monthly(3), still_coming_out: each([12], [12, 12]) })
@@ -202,11 +198,9 @@ test "a stored statement doesn't claim what a volume brings out later" {
   expect summary.sentence == "The library has every issue that was published."
 
   later = History { ..monthly(4), special_issues: [supplement(12, 1)] }
-  expect look_up(summary.statement, later, Query { volume: 12, number: 3 }) == :held(number(12, 3))
-  expect look_up(summary.statement, later, Query { volume: 12, number: 4 })
-    == :missing(number(12, 4))
-  expect look_up(summary.statement, later, Query { volume: 12, series: :supplement, number: 1 })
-    == :missing(supplement(12, 1))
+  expect ask(summary.statement, later, 12, 3) == :held(number(12, 3))
+  expect ask(summary.statement, later, 12, 4) == :missing(number(12, 4))
+  expect ask(summary.statement, later, 12, 1, :supplement) == :missing(supplement(12, 1))
 
   expect full_shelf(monthly(3)).statement == "v.1-12"
 }
@@ -231,10 +225,7 @@ test "every call is refused if a volume that's still coming out has no issue" {
   history = History { ..monthly(3), still_coming_out: [13] }
   expect expand("v.1", history) fails Problem { reason: :bad_history, .. }
   expect summarize([], history) fails Problem { reason: :bad_history, .. }
-  expect look_up("v.1", history, Query { volume: 1, number: 1 }) fails Problem {
-    reason: :bad_history,
-    ..,
-  }
+  expect ask("v.1", history, 1, 1) fails Problem { reason: :bad_history, .. }
 }
 
 fn with_double() -> History {
@@ -248,9 +239,8 @@ test "a double issue is found by either number, under either volume" {
 }
 
 test "a double issue isn't found under another volume, or as a supplement" {
-  expect look_up("v.1-3", with_double(), Query { volume: each(1, 4), number: 25 }) == :not_published
-  expect look_up("v.1-3", with_double(), Query { volume: 3, series: :supplement, number: 25 })
-    == :not_published
+  expect ask("v.1-3", with_double(), each(1, 4), 25) == :not_published
+  expect ask("v.1-3", with_double(), 3, 25, :supplement) == :not_published
 }
 
 test "a statement or a shelf list has to name a double issue under its own volume" {
@@ -263,22 +253,22 @@ test "a statement or a shelf list has to name a double issue under its own volum
 
 test "what the history says of the volume that's asked for comes first" {
   skipping = History { ..with_double(), unpublished: [skip(3, 25, 25)] }
-  expect look_up("v.1-3", skipping, Query { volume: 3, number: 25 }) == :not_published
-  expect look_up("v.1-3", skipping, Query { volume: 2, number: 25 }) == :held(combined(2, 24, 25))
-  expect look_up("v.1-3", skipping, Query { volume: 3, number: 24 }) == :held(combined(2, 24, 25))
+  expect ask("v.1-3", skipping, 3, 25) == :not_published
+  expect ask("v.1-3", skipping, 2, 25) == :held(combined(2, 24, 25))
+  expect ask("v.1-3", skipping, 3, 24) == :held(combined(2, 24, 25))
 
   reusing = History { ..numbered_on(), special_issues: [combined(2, 24, 25), number(3, 25)] }
-  expect look_up("v.1-2", reusing, Query { volume: 3, number: 25 }) == :missing(number(3, 25))
+  expect ask("v.1-2", reusing, 3, 25) == :missing(number(3, 25))
 }
 
 test "of two issues that span a volume with one number, the first on the shelf is found" {
   doubles: List<Issue> = [combined(1, 1, 2), combined(3, 2, 3)]
   history = History {
-    periods: [Period { ..period(1, 3, 1), continuous_from: 1 }],
+    periods: [running_on(1, 3, 1, 1)],
     special_issues: each(doubles, doubles.reversed()),
   }
 
-  expect look_up("v.3", history, Query { volume: 2, number: 2 }) == :missing(combined(1, 1, 2))
+  expect ask("v.3", history, 2, 2) == :missing(combined(1, 1, 2))
 }
 
 test "a history can't skip a number that its periods don't give that volume" {

@@ -11,7 +11,7 @@ test "the frequency can change, and periods can come in any order" {
 }
 
 test "numbering can run on from one volume to the next" {
-  history = History { periods: [Period { ..period(3, 4, 2), continuous_from: 25 }] }
+  history = History { periods: [running_on(3, 4, 2, 25)] }
   expect listed(history) == "v.3 no.25, v.3 no.26, v.4 no.27, v.4 no.28"
 }
 
@@ -101,9 +101,9 @@ test "a malformed history is refused" {
     == "has a period v.-1-2 that is negative or backwards"
   expect complaint([period(1, 2, 0)], [], [])
     == "has a period v.1-2 that needs at least one number per volume"
-  expect complaint([Period { ..period(1, 2, 4), continuous_from: -1 }], [], [])
+  expect complaint([running_on(1, 2, 4, -1)], [], [])
     == "has a period v.1-2 that begins at a negative number"
-  expect complaint([Period { ..period(1, 2, 4), continuous_from: Int.max_value() - 6 }], [], [])
+  expect complaint([running_on(1, 2, 4, Int.max_value() - 6)], [], [])
     == "has a period v.1-2 that has numbers that are too large"
   expect complaint([period(0, Int.max_value(), 1)], [], [])
     == "has a period v.0-9223372036854775807 that is too long"
@@ -121,7 +121,7 @@ test "a negative volume or number is refused, wherever it is" {
 
 test "volumes and numbers can begin at 0" {
   history = History {
-    periods: [Period { ..period(0, 1, 2), continuous_from: 0 }],
+    periods: [running_on(0, 1, 2, 0)],
     special_issues: [supplement(0, 0)],
     unpublished: [skip(0, 0, 0)],
   }
@@ -130,7 +130,7 @@ test "volumes and numbers can begin at 0" {
 }
 
 test "two periods can share a volume, if they share no number that came out" {
-  periods = [period(1, 1, 2), Period { ..period(1, 1, 2), continuous_from: 2 }]
+  periods = [period(1, 1, 2), running_on(1, 1, 2, 2)]
   expect listed(History { periods, unpublished: [skip(1, 2, 2)] }) == "v.1 no.1, v.1 no.3"
   expect complaint(periods, [], []) == "has both v.1 no.2 and v.1 no.2, which share a number"
 }

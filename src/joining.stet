@@ -2,7 +2,6 @@
 
 import ./grouping {
   are_in_shelf_order, are_kept_apart, ends_before, has_full_ends, held_ranges, is_simple,
-  shows_none_bare,
 }
 import ./issue { Issue }
 import ./magazine { Magazine }

@@ -59,6 +59,27 @@ pub fn quarterly() -> History {
 }
 
 // Three volumes of 12, whose numbers run on from no.1 to no.36.
-pub fn numbered_on() -> History {
-  History { periods: [Period { ..period(1, 3, 12), continuous_from: 1 }] }
+pub fn numbered_on() -> History { History { periods: [running_on(1, 3, 12, 1)] } }
+
+// A quarterly from 1990 that went monthly in 1997.
+pub fn went_monthly() -> History {
+  History {
+    periods: [
+      dated(period(1, 7, 4), month(1990, 1), [3]),
+      dated(period(8, 8, 12), month(1997, 1), [1]),
+    ],
+    special_issues: [combined(8, 9, 10), supplement(5, 1)],
+    unpublished: [skip(8, 6, 6)],
+  }
 }
+
+// Ten issues to each school year.
+pub fn school_magazine() -> History {
+  History {
+    periods: [dated(period(1, 2, 10), month(2000, 9), [1, 1, 1, 2, 1, 1, 1, 1, 1, 2])],
+    still_coming_out: [2],
+  }
+}
+
+// The statement that SPEC.md gives.
+pub const example_statement = "v.3-7, v.8 no.1-4, 9/10"

@@ -1,47 +1,29 @@
 // Dates in the histories that the owner gave as examples.
 
-import /holdings { Query, expand, look_up, look_up_date, summarize }
+import /holdings { expand, look_up_date, summarize }
 import /src/date { Date }
 import /src/history { DatedIssue, History, Period }
 import /src/issue { Issue }
 import /src/problem { Problem }
-import /src/samples { combined, dated, day, month, names, number, period, skip, supplement, year }
+import /src/samples {
+  combined, dated, day, example_statement, month, names, number, period, running_on,
+  school_magazine, supplement, went_monthly, year,
+}
+import ./helpers { ask }
 
-const statement_s = "v.3-7, v.8 no.1-4, 9/10"
-
-// A quarterly from 1990 that went monthly in 1997.
-pub fn history_g() -> History {
-  History {
-    periods: [
-      dated(period(1, 7, 4), month(1990, 1), [3]),
-      dated(period(8, 8, 12), month(1997, 1), [1]),
-    ],
-    special_issues: [combined(8, 9, 10), supplement(5, 1)],
-    unpublished: [skip(8, 6, 6)],
-  }
+fn without_dates() -> History {
+  History { ..went_monthly(), periods: [period(1, 7, 4), period(8, 8, 12)] }
 }
 
-fn undated_g() -> History {
-  History { ..history_g(), periods: [period(1, 7, 4), period(8, 8, 12)] }
-}
-
-fn g_with_dated_supplement() -> History {
+fn with_dated_supplement() -> History {
   given = DatedIssue { issue: supplement(5, 1), date: month(1995, 2).span() }
-  History { ..history_g(), special_dates: [given] }
-}
-
-// Ten issues to each school year.
-fn history_t() -> History {
-  History {
-    periods: [dated(period(1, 2, 10), month(2000, 9), [1, 1, 1, 2, 1, 1, 1, 1, 1, 2])],
-    still_coming_out: [2],
-  }
+  History { ..went_monthly(), special_dates: [given] }
 }
 
 // A weekly, with a double issue across the end of its first volume.
-fn history_w() -> History {
+fn weekly() -> History {
   History {
-    periods: [dated(Period { ..period(1, 2, 52), continuous_from: 1 }, day(1997, 1, 6), [7])],
+    periods: [dated(running_on(1, 2, 52, 1), day(1997, 1, 6), [7])],
     special_issues: [combined(1, 52, 53)],
   }
 }
@@ -52,25 +34,23 @@ test "a statement with dates expands as it does without them" {
     "v.3-7(1992-1996), v.8 no.1-4(1997:Jan.-Apr.), 9/10",
   )
 
-  history = each(history_g(), undated_g())
-  expect expand(statement, history) == expand(statement_s, history)
+  history = each(went_monthly(), without_dates())
+  expect expand(statement, history) == expand(example_statement, history)
   expect expand(statement, history).size == 26
   expect expand("v.3(1992)-", history) == expand("v.3-", history)
 }
 
 test "a date only has to overlap the history's, if that has one" {
-  expect names(expand("v.3 no.1(1992:Feb.)", history_g())) == "v.3 no.1"
-  expect names(expand("v.5 suppl.1(1950)", history_g())) == "v.5 suppl.1"
-  expect names(expand("v.8 no.9(1997:Oct.31/1999)", history_g())) == "v.8 no.9/10"
-  expect expand(each("v.1(2000)", "v.1(2001)"), history_t()) == history_t().issues()[..10]
+  expect names(expand("v.3 no.1(1992:Feb.)", went_monthly())) == "v.3 no.1"
+  expect names(expand("v.5 suppl.1(1950)", went_monthly())) == "v.5 suppl.1"
+  expect names(expand("v.8 no.9(1997:Oct.31/1999)", went_monthly())) == "v.8 no.9/10"
+  expect expand(each("v.1(2000)", "v.1(2001)"), school_magazine())
+    == school_magazine().issues()[..10]
 }
 
 fn expect_refusal(statement: Str, history: History, message: Text) {
   expect expand(statement, history) fails Problem { reason: :not_published, message }
-  expect look_up(statement, history, Query { volume: 1, number: 1 }) fails Problem {
-    reason: :not_published,
-    message,
-  }
+  expect ask(statement, history, 1, 1) fails Problem { reason: :not_published, message }
 
   expect look_up_date(statement, history, year(1990)) fails Problem {
     reason: :not_published,
@@ -88,12 +68,12 @@ test "a date that isn't the history's is refused, with both dates" {
     ("v.5 suppl.1(1950)", "v.5 suppl.1(1950)", "1995:Feb."),
   ] {
     message = "the statement has {named}, but the history dates that {date}"
-    expect_refusal(statement, g_with_dated_supplement(), message)
+    expect_refusal(statement, with_dated_supplement(), message)
   }
 
   expect expand(
     each("v.3(1993)", "v.8 no.3(1997:Apr.)", "v.3-7(1992-1995)"),
-    history_g(),
+    went_monthly(),
   ) fails Problem { reason: :not_published, .. }
 }
 
@@ -108,7 +88,7 @@ test "what isn't a date for that place makes a bad statement, under any history"
     "v.3 no.2(1992:Spring)",
   )
 
-  expect expand(statement, each(history_g(), undated_g())) fails Problem {
+  expect expand(statement, each(went_monthly(), without_dates())) fails Problem {
     reason: :bad_statement,
     ..,
   }
@@ -119,25 +99,25 @@ fn written(shelf: [Issue], history: History) -> Text {
 }
 
 test "a statement has dates on request, and only then" {
-  shelf = expand(statement_s, history_g())
-  expect written(shelf, history_g())
+  shelf = expand(example_statement, went_monthly())
+  expect written(shelf, went_monthly())
     == "v.3(1992)-7(1996), v.8 no.1(1997:Jan.)-4(1997:Apr.), 9/10(1997:Sep./Oct.)"
-  expect summarize(shelf, history_g()).statement == statement_s
-  expect written(shelf, undated_g()) == statement_s
-  expect written([], history_g()) == ""
+  expect summarize(shelf, went_monthly()).statement == example_statement
+  expect written(shelf, without_dates()) == example_statement
+  expect written([], went_monthly()) == ""
 }
 
 test "an undated issue is written with no date, and a supplement's isn't its volume's" {
-  expect written([number(5, 2), supplement(5, 1), number(8, 5), number(8, 7)], history_g())
+  expect written([number(5, 2), supplement(5, 1), number(8, 5), number(8, 7)], went_monthly())
     == "v.5 no.2(1994:Apr./Jun.), suppl.1, v.8 no.5(1997:May)-7(1997:Jul.)"
-  expect written(expand("v.5", history_g()), g_with_dated_supplement()) == "v.5(1994)"
+  expect written(expand("v.5", went_monthly()), with_dated_supplement()) == "v.5(1994)"
 }
 
 test "a date that runs into the next year is written with both" {
-  expect written(history_t().issues(), history_t())
+  expect written(school_magazine().issues(), school_magazine())
     == "v.1(2000/2001), v.2 no.1(2001:Sep.)-10(2002:Jul./Aug.)"
-  expect written([combined(1, 52, 53)], history_w()) == "v.1 no.52/53(1997:Dec.29/1998:Jan.5)"
-  expect written(history_w().issues(), history_w()) == "v.1(1997/1998)-2(1998)"
+  expect written([combined(1, 52, 53)], weekly()) == "v.1 no.52/53(1997:Dec.29/1998:Jan.5)"
+  expect written(weekly().issues(), weekly()) == "v.1(1997/1998)-2(1998)"
 }
 
 test "a dated statement outlasts a volume's growth into another year" {
@@ -154,7 +134,7 @@ test "a dated statement outlasts a volume's growth into another year" {
 }
 
 test "a dated statement is refused once growth moves the date of an issue that it names" {
-  history = History { ..history_t(), still_coming_out: [1, 2] }
+  history = History { ..school_magazine(), still_coming_out: [1, 2] }
   later = History { ..history, periods: [Period { ..history.periods[0], numbers_per_volume: 11 }] }
   expect expand(written([number(2, 1)], history), later) fails Problem {
     reason: :not_published,
@@ -169,12 +149,12 @@ fn asked(statement: Str, history: History, date: Date) -> List<Text> {
 }
 
 test "a lookup by date gives what came out then, and counts what has no date" {
-  expect asked(statement_s, history_g(), month(1997, 3))
+  expect asked(example_statement, went_monthly(), month(1997, 3))
     == ["v.8 no.3(1997:Mar.) held", "1 undated"]
-  expect asked(statement_s, history_g(), day(1997, 10, 15))
+  expect asked(example_statement, went_monthly(), day(1997, 10, 15))
     == ["v.8 no.9/10(1997:Sep./Oct.) held", "1 undated"]
-  expect asked(statement_s, history_g(), month(1997, 6)) == ["1 undated"]
-  expect asked(statement_s, history_g(), year(1991)) == [
+  expect asked(example_statement, went_monthly(), month(1997, 6)) == ["1 undated"]
+  expect asked(example_statement, went_monthly(), year(1991)) == [
     "v.2 no.1(1991:Jan./Mar.) missing",
     "v.2 no.2(1991:Apr./Jun.) missing",
     "v.2 no.3(1991:Jul./Sep.) missing",
@@ -182,22 +162,25 @@ test "a lookup by date gives what came out then, and counts what has no date" {
     "1 undated",
   ]
 
-  expect asked(statement_s, undated_g(), month(1997, 3)) == ["39 undated"]
+  expect asked(example_statement, without_dates(), month(1997, 3)) == ["39 undated"]
 }
 
 test "what came out at one time is given in shelf order" {
-  expect asked(statement_s, g_with_dated_supplement(), month(1995, 2))
+  expect asked(example_statement, with_dated_supplement(), month(1995, 2))
     == ["v.5 suppl.1(1995:Feb.) held", "v.6 no.1(1995:Jan./Mar.) held", "0 undated"]
 }
 
 test "an issue that runs into the next year is found in it" {
-  expect asked(written(history_t().issues(), history_t()), history_t(), month(2001, 1))
-    == ["v.1 no.4(2000:Dec./2001:Jan.) held", "0 undated"]
+  expect asked(
+    written(school_magazine().issues(), school_magazine()),
+    school_magazine(),
+    month(2001, 1),
+  ) == ["v.1 no.4(2000:Dec./2001:Jan.) held", "0 undated"]
 }
 
 test "a weekly is found on its day, and not in the rest of its week" {
   statement = "v.1 no.10(1997:Mar.10)"
-  expect asked(statement, history_w(), month(1997, 3)) == [
+  expect asked(statement, weekly(), month(1997, 3)) == [
     "v.1 no.9(1997:Mar.3) missing",
     "v.1 no.10(1997:Mar.10) held",
     "v.1 no.11(1997:Mar.17) missing",
@@ -206,8 +189,8 @@ test "a weekly is found on its day, and not in the rest of its week" {
     "0 undated",
   ]
 
-  expect asked(statement, history_w(), day(1997, 3, 11)) == ["0 undated"]
-  expect asked(statement, history_w(), day(1998, 1, 5))
+  expect asked(statement, weekly(), day(1997, 3, 11)) == ["0 undated"]
+  expect asked(statement, weekly(), day(1998, 1, 5))
     == ["v.1 no.52/53(1997:Dec.29/1998:Jan.5) missing", "0 undated"]
 }
 

@@ -1,8 +1,9 @@
 // Volumes that are still coming out, and may gain a number or a supplement between two others.
 
-import /holdings { Query, expand, look_up, summarize }
+import /holdings { expand, summarize }
 import /src/history { History }
 import /src/samples { number, period, skip, supplement }
+import ./helpers { ask, full_shelf }
 
 // v.12 has this many numbers in its period, an extra no.13, and suppl.1 and suppl.3.
 fn with_extras(so_far: Int) -> History {
@@ -13,27 +14,22 @@ fn with_extras(so_far: Int) -> History {
   }
 }
 
-fn full_shelf(history: History, is_joined: Bool = false) -> Text {
-  summarize(history.issues(), history, with_dates: false, is_joined).statement
-}
-
 test "a range doesn't run across a number or a supplement that may yet come out" {
-  expect full_shelf(with_extras(3)) == "v.11, v.12 no.1-3, 13, suppl.1, 3"
-  expect full_shelf(with_extras(3), is_joined: true) == "v.11-v.12 no.3, 13, suppl.1, 3"
+  expect full_shelf(with_extras(3)).statement == "v.11, v.12 no.1-3, 13, suppl.1, 3"
+  expect full_shelf(with_extras(3), is_joined: true).statement == "v.11-v.12 no.3, 13, suppl.1, 3"
 }
 
 test "so a stored statement doesn't claim either when it does" {
-  statement = full_shelf(with_extras(3), each(false, true))
+  statement = full_shelf(with_extras(3), each(false, true)).statement
   var later = with_extras(4)
   later.special_issues.push(supplement(12, 2))
-  expect look_up(statement, later, Query { volume: 12, number: 4 }) == :missing(number(12, 4))
-  expect look_up(statement, later, Query { volume: 12, series: :supplement, number: 2 })
-    == :missing(supplement(12, 2))
+  expect ask(statement, later, 12, 4) == :missing(number(12, 4))
+  expect ask(statement, later, 12, 2, :supplement) == :missing(supplement(12, 2))
   expect expand(statement, later) == with_extras(3).issues()
 }
 
 test "a range still runs across a skipped number" {
-  expect full_shelf(History { ..with_extras(4), unpublished: [skip(12, 2, 2)] })
+  expect full_shelf(History { ..with_extras(4), unpublished: [skip(12, 2, 2)] }).statement
     == "v.11, v.12 no.1-4, 13, suppl.1, 3"
 }
 

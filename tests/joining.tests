@@ -1,10 +1,11 @@
 // Joined statements, in the histories that the owner gave as examples.
 
 import /holdings { Summary, expand, summarize }
-import /src/history { History, Period }
+import /src/history { History }
 import /src/problem { Problem }
-import /src/samples { combined, monthly, number, period, quarterly, skip, supplement }
-import ./dates { history_g }
+import /src/samples {
+  combined, monthly, number, period, quarterly, running_on, skip, supplement, went_monthly,
+}
 
 // Joins the shelf that has this plain statement, and checks that only the statement changes.
 fn joined(statement: Str, history: History, with_dates: Bool = false) -> Text {
@@ -18,9 +19,9 @@ fn joined(statement: Str, history: History, with_dates: Bool = false) -> Text {
   summary.statement
 }
 
-fn joined_in_g(statement: Str) -> Text { joined(statement, history_g()) }
+fn joined_without_dates(statement: Str) -> Text { joined(statement, went_monthly()) }
 
-test joined_in_g {
+test joined_without_dates {
   "v.3 no.2-4, v.4-7, v.8 no.1-4" => "v.3 no.2-v.8 no.4"
   "v.3-7, v.8 no.1-4, 9/10"       => "v.3-v.8 no.4, 9/10"
   "v.2 no.1, 3-4, v.3-4"          => "v.2 no.1, v.2 no.3-v.4"
@@ -35,9 +36,9 @@ test joined_in_g {
   ""                              => ""
 }
 
-fn dated_in_g(statement: Str) -> Text { joined(statement, history_g(), with_dates: true) }
+fn joined_with_dates(statement: Str) -> Text { joined(statement, went_monthly(), with_dates: true) }
 
-test dated_in_g {
+test joined_with_dates {
   "v.3 no.2-4, v.4-7, v.8 no.1-4" => "v.3 no.2(1992:Apr./Jun.)-v.8 no.4(1997:Apr.)"
   "v.3-7, v.8 no.1-4, 9/10"       => "v.3(1992)-v.8 no.4(1997:Apr.), 9/10(1997:Sep./Oct.)"
   "v.5 no.3-4, suppl.1"           => "v.5 no.3(1994:Jul./Sep.)-suppl.1"
@@ -45,9 +46,9 @@ test dated_in_g {
 }
 
 test "a joined statement has as many issues, and as many missing" {
-  expect expand("v.3 no.2-v.8 no.4", history_g()).size == 24
-  shelf = expand("v.3-7, v.8 no.1-4, 9/10", history_g())
-  expect summarize(shelf, history_g(), each(false, true), is_joined: true).missing.size == 13
+  expect expand("v.3 no.2-v.8 no.4", went_monthly()).size == 24
+  shelf = expand("v.3-7, v.8 no.1-4, 9/10", went_monthly())
+  expect summarize(shelf, went_monthly(), each(false, true), is_joined: true).missing.size == 13
 }
 
 test "a range that crosses volumes gives its volume, even after another range of that volume" {
@@ -61,17 +62,19 @@ test "a number or a volume that was never published doesn't keep ranges apart" {
 }
 
 test "a double issue across the end of a volume joins when it's held, and only then" {
-  history = History {
-    periods: [Period { ..period(1, 2, 12), continuous_from: 1 }],
-    special_issues: [combined(1, 12, 13)],
-  }
+  history = History { periods: [running_on(1, 2, 12, 1)], special_issues: [combined(1, 12, 13)] }
 
   expect joined("v.1 no.12/13, v.2 no.14-15", history) == "v.1 no.12/13-v.2 no.15"
   expect joined("v.1 no.11, v.2", history) == "v.1 no.11, v.2"
 }
 
 test "a shelf with what was never published is still refused" {
-  expect summarize([number(8, 6)], history_g(), each(false, true), is_joined: true) fails Problem {
+  expect summarize(
+    [number(8, 6)],
+    went_monthly(),
+    each(false, true),
+    is_joined: true,
+  ) fails Problem {
     reason: :not_published,
     message: "the shelf list has v.8 no.6, but the history doesn't",
   }

@@ -1,13 +1,14 @@
 // Combined issues that span volumes, in the histories that the owner gave as examples.
 
-import /holdings { Answer, Query, expand, look_up, look_up_date, summarize }
+import /holdings { expand, look_up_date, summarize }
 import /src/history { History, Period }
 import /src/issue { Issue }
 import /src/problem { Problem }
 import /src/samples { combined, number, period, running_on, year }
+import ./helpers { ask }
 
 // v.1-2 have 12 numbers each, which run on from no.1.
-fn history_r(more_periods: [Period], special_issues: [Issue]) -> History {
+fn two_volumes_and(more_periods: [Period], special_issues: [Issue]) -> History {
   History { periods: [running_on(1, 2, 12, 1)] + more_periods, special_issues }
 }
 
@@ -18,13 +19,9 @@ fn complete(shelf: [Issue], history: History) -> Text {
   summary.statement
 }
 
-fn ask(statement: Str, history: History, volume: Int, wanted: Int) -> Answer {
-  look_up(statement, history, Query { volume, number: wanted })
-}
-
 test "a double issue that opens a volume with no period replaces the number before it" {
   double = combined(3, 24, 25)
-  history = History { ..history_r([], [double]), still_coming_out: [3] }
+  history = History { ..two_volumes_and([], [double]), still_coming_out: [3] }
   statement = complete(expand("v.1-v.2 no.23, v.3", history), history)
   expect statement == "v.1-2, v.3 no.24/25"
   expect expand("v.1-3", history).size == 24
@@ -33,7 +30,7 @@ test "a double issue that opens a volume with no period replaces the number befo
 
 test "so does one whose volume's period begins after it" {
   double = combined(3, 24, 25)
-  history = history_r([running_on(3, 3, 11, 26)], [double])
+  history = two_volumes_and([running_on(3, 3, 11, 26)], [double])
   expect expand("v.1-3", history).size == 35
   expect ask("v.1-3", history, 2, 24) == :held(double)
 }
@@ -59,7 +56,7 @@ test "where the numbering starts again, nothing is replaced" {
 
 // v.3 was skipped, and v.4 runs on from no.25.
 fn without_v3(special_issues: [Issue]) -> History {
-  history_r([running_on(4, 4, 12, 25)], special_issues)
+  two_volumes_and([running_on(4, 4, 12, 25)], special_issues)
 }
 
 test "a double issue reaches past a volume that was skipped" {
@@ -113,12 +110,9 @@ test spanned_by {
 
 test "a double issue that's given under both of its volumes is refused" {
   periods: List<Period> = each([], [running_on(3, 3, 12, 25)])
-  history = history_r(periods, [combined(2, 24, 25), combined(3, 24, 25)])
+  history = two_volumes_and(periods, [combined(2, 24, 25), combined(3, 24, 25)])
   expect expand("v.1", history) fails Problem { reason: :bad_history, .. }
-  expect look_up("v.1", history, Query { volume: 1, number: 1 }) fails Problem {
-    reason: :bad_history,
-    ..,
-  }
+  expect ask("v.1", history, 1, 1) fails Problem { reason: :bad_history, .. }
 
   expect look_up_date("v.1", history, year(1997)) fails Problem { reason: :bad_history, .. }
   expect summarize([], history, each(false, true), each(false, true)) fails Problem {
