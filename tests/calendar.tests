@@ -6,10 +6,10 @@ import /src/date { Date, DateSpan }
 import /src/history { DatedIssue, Period }
 import /src/issue { Issue }
 import /src/schedule { Schedule }
-import ./model {
-  Entry, Model, Run, Runs, Slot, Telling, Volume, Volumes, joined_statement, lay_out,
-  lay_out_loosely, lay_out_runs, plain_statement, statement_with,
+import ./model/magazines {
+  Entry, Model, Run, Runs, Slot, Telling, Volume, Volumes, lay_out, lay_out_loosely, lay_out_runs,
 }
+import ./model/statements { joined_statement, plain_statement, statement_with }
 
 fn month_length(year: Int, month: Int) -> Int {
   is_leap = year % 400 == 0 or (year % 4 == 0 and year % 100 != 0)
@@ -188,10 +188,6 @@ fn Calendar.years(self, volume: Int) -> DateSpan? {
   DateSpan { first: Date { year: span.first.year }, last: Date { year: span.last.year } }
 }
 
-fn held_in(model: Model) -> List<Issue> {
-  model.entries.filter(entry => entry.is_held).map(entry => entry.issue)
-}
-
 fn compare_summaries(calendar: Calendar) {
   model = calendar.model
   statement = statement_with(
@@ -200,11 +196,10 @@ fn compare_summaries(calendar: Calendar) {
     issue => in_parentheses(calendar.dates.get(issue)),
   )
 
-  plain = summarize(held_in(model), model.history)
+  plain = summarize(model.held(), model.history)
   expect plain.statement == plain_statement(model)
-  expect summarize(held_in(model), model.history, with_dates: true)
-    == Summary { ..plain, statement }
-  expect expand(statement, model.history) == held_in(model)
+  expect summarize(model.held(), model.history, with_dates: true) == Summary { ..plain, statement }
+  expect expand(statement, model.history) == model.held()
 
   joined = joined_statement(
     model,
@@ -212,9 +207,9 @@ fn compare_summaries(calendar: Calendar) {
     issue => in_parentheses(calendar.dates.get(issue)),
   )
 
-  expect summarize(held_in(model), model.history, with_dates: true, is_joined: true)
+  expect summarize(model.held(), model.history, with_dates: true, is_joined: true)
     == Summary { ..plain, statement: joined }
-  expect expand(joined, model.history) == held_in(model)
+  expect expand(joined, model.history) == model.held()
 }
 
 fn compare(calendar: Calendar) {
@@ -262,8 +257,8 @@ test "a dated statement outlasts the growth of the latest volume" (
   history = with_dates(apart(model), [timing]).model.history
   later = with_dates(apart(lay_out(grown, false)), [timing]).model.history
   for is_joined in [false, true] {
-    statement = summarize(held_in(model), history, with_dates: true, is_joined).statement
-    expect expand(statement, later) == held_in(model)
+    statement = summarize(model.held(), history, with_dates: true, is_joined).statement
+    expect expand(statement, later) == model.held()
   }
 }
 
