@@ -1,10 +1,11 @@
 // Compares the library with the plain model in model/, on generated magazines.
 
 import /holdings { expand, summarize }
-import /src/history { History, Numbers }
+import /src/history { History, Numbers, Period }
 import /src/issue { Issue, Series }
 import /src/problem { Problem }
-import ./model/comparing { compare_lookups, compare_summaries }
+import ./model/calendar { Timing, add_dates }
+import ./model/comparing { compare_dates, compare_lookups, compare_summaries }
 import ./model/magazines {
   Entry, Model, Run, Runs, Slot, Slots, Telling, Volume, Volumes, add_period, lay_out,
   lay_out_loosely, lay_out_runs,
@@ -229,4 +230,62 @@ test "numbers that name no issue are refused" (volume: Volume) {
       }
     }
   }
+}
+
+test "lookups by date, and dated statements, agree with the model" (
+  volumes: Volumes,
+  is_continuous: Bool,
+  timings: List<Timing?>,
+) {
+  compare_dates(add_dates(lay_out(volumes, is_continuous), timings))
+}
+
+test "an issue is dated by its numbers, wherever the volumes end" (
+  runs: Runs,
+  timings: List<Timing?>,
+) {
+  compare_dates(add_dates(lay_out_runs(runs), timings))
+}
+
+test "an issue is dated by its numbers, where volumes were skipped or periods are short" (
+  run: Run,
+  tellings: List<Telling>,
+  timings: List<Timing?>,
+) {
+  compare_dates(add_dates(lay_out_loosely(run, tellings), timings))
+}
+
+test "a dated statement outlasts the growth of the latest volume" (
+  volumes: Volumes,
+  growth: Slot,
+  timing: Timing,
+) {
+  var model = lay_out(volumes, false), grown = volumes
+  latest = model.entries.last()?.issue.volume else return
+  model.history.still_coming_out.push(latest)
+  plan = grown[latest - 1]
+  grown[latest - 1] = Volume {
+    regular: (plan.regular + [growth]).first_items(5),
+    supplements: (plan.supplements + [growth]).first_items(3),
+  }
+
+  history = add_dates(with_a_period_each(model), [timing]).model.history
+  later = add_dates(with_a_period_each(lay_out(grown, false)), [timing]).model.history
+  for is_joined in [false, true] {
+    statement = summarize(model.held(), history, with_dates: true, is_joined).statement
+    expect expand(statement, later) == model.held()
+  }
+}
+
+// Gives each volume its own period, so that one can grow without moving the dates of another.
+fn with_a_period_each(take model: Model) -> Model {
+  var periods = List<Period>()
+  for period in model.history.periods {
+    for volume in period.first_volume..=period.last_volume {
+      periods.push(Period { ..period, first_volume: volume, last_volume: volume })
+    }
+  }
+
+  model.history.periods = periods
+  model
 }
