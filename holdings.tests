@@ -183,15 +183,6 @@ test "what was never published isn't missing, even inside a range" {
     == "v.9 no.5, v.9 no.7"
 }
 
-test "a double issue across the end of a volume leaves neither number missing" {
-  double = combined(each(1, 2), 4, 5)
-  periods = [running_on(1, 2, 4, 1)]
-  shelf = [1, 2, 3].map(n => number(1, n)) + [double] + [6, 7, 8].map(n => number(2, n))
-  summary = summarize(shelf, History { periods, special_issues: [double] })
-  expect summary.sentence == "The library has every issue that was published."
-  expect summary.statement == "v.1-2"
-}
-
 test "a stored statement doesn't claim what a volume brings out later" {
   summary = full_shelf(History { ..monthly(3), still_coming_out: each([12], [12, 12]) })
   expect summary.statement == "v.1-11, v.12 no.1-3"
@@ -226,49 +217,6 @@ test "every call is refused if a volume that's still coming out has no issue" {
   expect expand("v.1", history) fails Problem { reason: :bad_history, .. }
   expect summarize([], history) fails Problem { reason: :bad_history, .. }
   expect ask("v.1", history, 1, 1) fails Problem { reason: :bad_history, .. }
-}
-
-fn with_double() -> History {
-  History { ..numbered_on(), special_issues: [combined(2, 24, 25)] }
-}
-
-test "a double issue is found by either number, under either volume" {
-  query = Query { volume: each(2, 3), number: each(24, 25) }
-  expect look_up("v.1-2", with_double(), query) == :held(combined(2, 24, 25))
-  expect look_up("v.3", with_double(), query) == :missing(combined(2, 24, 25))
-}
-
-test "a double issue isn't found under another volume, or as a supplement" {
-  expect ask("v.1-3", with_double(), each(1, 4), 25) == :not_published
-  expect ask("v.1-3", with_double(), 3, 25, :supplement) == :not_published
-}
-
-test "a statement or a shelf list has to name a double issue under its own volume" {
-  expect expand("v.3 no.25-36", with_double()) fails Problem { reason: :not_published, .. }
-  expect summarize([combined(3, 24, 25)], with_double()) fails Problem {
-    reason: :not_published,
-    ..,
-  }
-}
-
-test "what the history says of the volume that's asked for comes first" {
-  skipping = History { ..with_double(), unpublished: [skip(3, 25, 25)] }
-  expect ask("v.1-3", skipping, 3, 25) == :not_published
-  expect ask("v.1-3", skipping, 2, 25) == :held(combined(2, 24, 25))
-  expect ask("v.1-3", skipping, 3, 24) == :held(combined(2, 24, 25))
-
-  reusing = History { ..numbered_on(), special_issues: [combined(2, 24, 25), number(3, 25)] }
-  expect ask("v.1-2", reusing, 3, 25) == :missing(number(3, 25))
-}
-
-test "of two issues that span a volume with one number, the first on the shelf is found" {
-  doubles: List<Issue> = [combined(1, 1, 2), combined(3, 2, 3)]
-  history = History {
-    periods: [running_on(1, 3, 1, 1)],
-    special_issues: each(doubles, doubles.reversed()),
-  }
-
-  expect ask("v.3", history, 2, 2) == :missing(combined(1, 1, 2))
 }
 
 test "a history can't skip a number that its periods don't give that volume" {

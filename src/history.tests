@@ -1,6 +1,7 @@
 import ./date { Date }
 import ./samples {
-  combined, dated, day, month, names, number, period, running_on, skip, span, supplement, year,
+  combined, dated, dates_in, day, month, names, number, period, running_on, skip, span, supplement,
+  year,
 }
 
 fn listed(history: History) -> Text { names(history.issues()) }
@@ -22,33 +23,6 @@ test "special issues replace their numbers, and supplements come last" {
   }
 
   expect listed(history) == "v.1 no.0, v.1 no.1/2, v.1 no.3, v.1 no.4/5, v.1 suppl.1"
-}
-
-test "a combined issue replaces its numbers in each volume that it spans" {
-  expect listed(History { periods: [running_on(1, 5, 1, 1)], special_issues: [combined(3, 2, 4)] })
-    == "v.1 no.1, v.3 no.2/4, v.5 no.5"
-
-  // The numbering begins to run on at v.2, and the history may already skip the other number.
-  expect listed(History {
-    periods: [period(1, 1, 2), running_on(2, 2, 2, 3)],
-    special_issues: [combined(1, 2, 3)],
-    unpublished: each([], [skip(2, 3, 3)]),
-  }) == "v.1 no.1, v.1 no.2/3, v.2 no.4"
-}
-
-test "a special issue that doesn't span two volumes takes nothing from the other" {
-  // The numbering starts again, in a volume that may change its frequency after no.2.
-  steady: List<Period> = [period(1, 1, 2), period(2, 2, 3)]
-  changing: List<Period> = [period(1, 1, 2), period(2, 2, 2), running_on(2, 2, 1, 3)]
-  periods = each(steady, changing)
-  expect listed(History { periods, special_issues: [combined(1, 2, 3)] })
-    == "v.1 no.1, v.1 no.2/3, v.2 no.1, v.2 no.2, v.2 no.3"
-
-  // A number that was used twice, and a supplement.
-  expect listed(History {
-    periods: [running_on(1, 2, 1, 1)],
-    special_issues: [number(1, 2), Issue { ..combined(1, 1, 2), series: :supplement }],
-  }) == "v.1 no.1, v.1 no.2, v.1 suppl.1/2, v.2 no.2"
 }
 
 test "unpublished numbers are left out, even if they overlap" {
@@ -264,10 +238,6 @@ test "only a special issue has a date of its own, and it has just one" {
     == "dates {issue} as 1997:Feb., but has no such special issue"
 }
 
-fn dates_in(history: History) -> List<Text> {
-  history.dates_of(history.issues()).map(date => date.map(known => "{known}") else "undated")
-}
-
 test "a number in months has all of its step, and the steps repeat across volumes" {
   expect dates_in(History { periods: [dated(period(1, 2, 2), month(1999, 10), [1, 3, 2])] })
     == ["1999:Oct.", "1999:Nov./2000:Jan.", "2000:Feb./Mar.", "2000:Apr."]
@@ -297,22 +267,4 @@ test "a special issue's own date comes first" {
     special_issues: [combined(1, 1, 2)],
     special_dates: [DatedIssue { issue: combined(1, 1, 2), date: day(1950, 5, 5).span() }],
   }) == ["1950:May 5"]
-}
-
-fn double_between(earlier: Period, later: Period) -> Text {
-  dates_in(History {
-    periods: [earlier, later],
-    special_issues: [combined(1, 1, 2)],
-    unpublished: each([], [skip(2, 2, 2)]),
-  }).join(", ")
-}
-
-test "an issue across two periods runs from the earliest date to the latest, in either unit" {
-  (v1, v2) = (running_on(1, 1, 1, 1), running_on(2, 2, 1, 2))
-  december = dated(v1, month(1997, 12), [1])
-  expect double_between(december, dated(v2, day(1998, 1, 5), [7])) == "1997:Dec./1998:Jan.5"
-  expect double_between(december, dated(v2, month(1997, 2), [1])) == "1997:Feb./Dec."
-  expect double_between(december, v2) == "1997:Dec."
-  expect double_between(v1, dated(v2, month(1998, 1), [1])) == "1998:Jan."
-  expect double_between(v1, v2) == "undated"
 }

@@ -83,3 +83,7 @@ pub fn school_magazine() -> History {
 
 // The statement that SPEC.md gives.
 pub const example_statement = "v.3-7, v.8 no.1-4, 9/10"
+
+pub fn dates_in(history: History) -> List<Text> {
+  history.dates_of(history.issues()).map(date => date.map(known => "{known}") else "undated")
+}

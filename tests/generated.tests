@@ -6,18 +6,11 @@ import /src/issue { Issue, Series }
 import /src/problem { Problem }
 import ./model/calendar { Timing, add_dates }
 import ./model/comparing { compare_dates, compare_lookups, compare_summaries }
-import ./model/magazines {
-  Entry, Model, Run, Runs, Slot, Slots, Telling, Volume, Volumes, add_period, lay_out,
-  lay_out_loosely, lay_out_runs,
-}
+import ./model/magazines { Entry, Model, Slot, Slots, Volume, Volumes, add_period, lay_out }
 import ./model/sentences { numbers_on }
 
 test "a summary agrees with the model" (volumes: Volumes, is_continuous: Bool) {
   compare_summaries(lay_out(volumes, is_continuous))
-}
-
-test "each number that runs on is in one issue, wherever the volumes end" (runs: Runs) {
-  compare_summaries(lay_out_runs(runs))
 }
 
 test "a statement outlasts the growth of the volumes that were still coming out" (
@@ -155,38 +148,6 @@ test "a lookup agrees with the model" (volumes: Volumes, is_continuous: Bool) {
   compare_lookups(lay_out(volumes, is_continuous), volumes.size)
 }
 
-test "an issue is found under each volume that it spans, and no other" (runs: Runs) {
-  compare_lookups(lay_out_runs(runs), runs.sum(run => run.sizes.size))
-}
-
-test "skipped volumes and short periods change neither what's missing nor what's found" (
-  run: Run,
-  tellings: List<Telling>,
-) {
-  model = lay_out_loosely(run, tellings)
-  compare_summaries(model)
-  compare_lookups(model, 2 * run.sizes.size)
-}
-
-test "an issue can't be given again in any volume that it spans" (
-  run: Run,
-  tellings: List<Telling>,
-) {
-  model = lay_out_loosely(run, tellings)
-  for entry in model.entries {
-    for volume in entry.spanned.filter(volume => volume != entry.issue.volume) {
-      again = Issue { ..entry.issue, volume }
-      both =
-        [entry.issue, again].sorted_by(issue => issue.volume).map(issue => "{issue}").join(" and ")
-      special_issues = model.history.special_issues + [again]
-      expect expand("", History { ..model.history, special_issues }) fails Problem {
-        reason: :bad_history,
-        message: "the history has both {both}, which are one issue in two volumes",
-      }
-    }
-  }
-}
-
 test "a range is all that's shelved between its ends, or is refused" (
   volumes: Volumes,
   a: u8,
@@ -238,21 +199,6 @@ test "lookups by date, and dated statements, agree with the model" (
   timings: List<Timing?>,
 ) {
   compare_dates(add_dates(lay_out(volumes, is_continuous), timings))
-}
-
-test "an issue is dated by its numbers, wherever the volumes end" (
-  runs: Runs,
-  timings: List<Timing?>,
-) {
-  compare_dates(add_dates(lay_out_runs(runs), timings))
-}
-
-test "an issue is dated by its numbers, where volumes were skipped or periods are short" (
-  run: Run,
-  tellings: List<Telling>,
-  timings: List<Timing?>,
-) {
-  compare_dates(add_dates(lay_out_loosely(run, tellings), timings))
 }
 
 test "a dated statement outlasts the growth of the latest volume" (

@@ -1,6 +1,6 @@
 // Shorthand for the library's calls, which the tests share.
 
-import /holdings { Answer, Query, Summary, look_up, summarize }
+import /holdings { Answer, Query, Summary, expand, look_up, summarize }
 import /src/history { History }
 import /src/issue { Series }
 
@@ -17,4 +17,16 @@ pub fn ask(
 // Summarizes a shelf that has every issue.
 pub fn full_shelf(history: History, is_joined: Bool = false) -> Summary {
   summarize(history.issues(), history, with_dates: false, is_joined)
+}
+
+// Joins the shelf that has this plain statement, and checks that only the statement changes.
+pub fn joined(statement: Str, history: History, with_dates: Bool = false) -> Text {
+  shelf = expand(statement, history)
+  plain = summarize(shelf, history)
+  expect plain.statement == statement
+
+  summary = summarize(shelf, history, with_dates, is_joined: true)
+  expect Summary { ..summary, statement } == plain
+  expect expand(summary.statement, history) == shelf
+  summary.statement
 }

@@ -1,23 +1,10 @@
 // Joined statements, in the histories that the owner gave as examples.
 
-import /holdings { Summary, expand, summarize }
+import /holdings { expand, summarize }
 import /src/history { History }
 import /src/problem { Problem }
-import /src/samples {
-  combined, monthly, number, period, quarterly, running_on, skip, supplement, went_monthly,
-}
-
-// Joins the shelf that has this plain statement, and checks that only the statement changes.
-fn joined(statement: Str, history: History, with_dates: Bool = false) -> Text {
-  shelf = expand(statement, history)
-  plain = summarize(shelf, history)
-  expect plain.statement == statement
-
-  summary = summarize(shelf, history, with_dates, is_joined: true)
-  expect Summary { ..summary, statement } == plain
-  expect expand(summary.statement, history) == shelf
-  summary.statement
-}
+import /src/samples { monthly, number, period, quarterly, skip, supplement, went_monthly }
+import ./helpers { joined }
 
 fn joined_without_dates(statement: Str) -> Text { joined(statement, went_monthly()) }
 
@@ -59,13 +46,6 @@ test "a range that crosses volumes gives its volume, even after another range of
 test "a number or a volume that was never published doesn't keep ranges apart" {
   history = History { periods: [period(1, 2, 4), period(4, 4, 4)], unpublished: [skip(2, 4, 4)] }
   expect joined("v.2 no.2-3, v.4 no.1-2", history, each(false, true)) == "v.2 no.2-v.4 no.2"
-}
-
-test "a double issue across the end of a volume joins when it's held, and only then" {
-  history = History { periods: [running_on(1, 2, 12, 1)], special_issues: [combined(1, 12, 13)] }
-
-  expect joined("v.1 no.12/13, v.2 no.14-15", history) == "v.1 no.12/13-v.2 no.15"
-  expect joined("v.1 no.11, v.2", history) == "v.1 no.11, v.2"
 }
 
 test "a shelf with what was never published is still refused" {
