@@ -1,8 +1,8 @@
 import ./src/samples {
-  combined, example_statement, gazette, monthly, names, number, numbered_on, period, quarterly,
-  running_on, skip, supplement,
+  combined, example_statement, gazette, names, number, numbered_on, period, quarterly, running_on,
+  skip, supplement,
 }
-import ./tests/helpers { ask, full_shelf }
+import ./tests/helpers { ask }
 
 fn expanded(statement: Str) -> Text {
   issues = expand(statement, gazette()) catch problem { return "{problem.reason}: {problem}" }
@@ -181,42 +181,6 @@ test "what was never published isn't missing, even inside a range" {
   expect lacking("v.1-v.9 no.2, v.9 no.10-") == "numbers 3 to 5 and 7 to 9 of volume 9."
   expect names(summarize(expand("v.1-v.9 no.4, v.9 no.8-", gazette()), gazette()).missing)
     == "v.9 no.5, v.9 no.7"
-}
-
-test "a stored statement doesn't claim what a volume brings out later" {
-  summary = full_shelf(History { ..monthly(3), still_coming_out: each([12], [12, 12]) })
-  expect summary.statement == "v.1-11, v.12 no.1-3"
-  expect summary.sentence == "The library has every issue that was published."
-
-  later = History { ..monthly(4), special_issues: [supplement(12, 1)] }
-  expect ask(summary.statement, later, 12, 3) == :held(number(12, 3))
-  expect ask(summary.statement, later, 12, 4) == :missing(number(12, 4))
-  expect ask(summary.statement, later, 12, 1, :supplement) == :missing(supplement(12, 1))
-
-  expect full_shelf(monthly(3)).statement == "v.1-12"
-}
-
-test "any volume can be still coming out, and is never inside a run of whole volumes" {
-  expect full_shelf(History { ..quarterly(), still_coming_out: [5] }).statement
-    == "v.1-4, v.5 no.1-4, suppl.1-2, v.6-7"
-  expect full_shelf(History { periods: [period(0, 4, 2)], still_coming_out: [4, 0, 3] }).statement
-    == "v.0 no.1-2, v.1-2, v.3 no.1-2, v.4 no.1-2"
-}
-
-test "a volume that's still coming out is read, and reported missing, like any other" {
-  history = History { ..monthly(3), still_coming_out: [12] }
-  expect names(expand(each("v.12", "v.12-"), history)) == "v.12 no.1, v.12 no.2, v.12 no.3"
-
-  summary = summarize(expand("v.1-11", history), history)
-  expect summary.statement == "v.1-11"
-  expect summary.sentence == "The library is missing all of volume 12."
-}
-
-test "every call is refused if a volume that's still coming out has no issue" {
-  history = History { ..monthly(3), still_coming_out: [13] }
-  expect expand("v.1", history) fails Problem { reason: :bad_history, .. }
-  expect summarize([], history) fails Problem { reason: :bad_history, .. }
-  expect ask("v.1", history, 1, 1) fails Problem { reason: :bad_history, .. }
 }
 
 test "a history can't skip a number that its periods don't give that volume" {

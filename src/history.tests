@@ -118,23 +118,6 @@ test "a history that contradicts itself is refused" {
     == "has v.1 no.2/3, but also lists a number of it as unpublished"
 }
 
-test "a volume that's still coming out has to have an issue, of any kind" {
-  // v.1 has its number, v.2's was skipped, v.3 is in no period, and v.4 has just a supplement.
-  history = History {
-    periods: [period(1, 2, 1)],
-    special_issues: [supplement(4, 1)],
-    unpublished: [skip(2, 1, 1)],
-  }
-
-  expect listed(History { ..history, still_coming_out: [4, 1, 4] }) == "v.1 no.1, v.4 suppl.1"
-
-  volume = each(-1, 0, 2, 3, 5)
-  expect History { ..history, still_coming_out: [1, volume] }.issues() fails Problem {
-    reason: :bad_history,
-    message: "the history lists v.{volume} as still coming out, but has no issue of it",
-  }
-}
-
 type Small = Int where 0 <= it <= 3
 
 // The periods may share volumes, overlap, leave holes, and come in any order. Every number of

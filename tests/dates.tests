@@ -1,15 +1,14 @@
-// Dates in the histories that the owner gave as examples.
+// Dates in statements, and lookups by date.
 
 import /holdings { expand, look_up_date, summarize }
 import /src/date { Date }
-import /src/history { DatedIssue, History, Period }
-import /src/issue { Issue }
+import /src/history { DatedIssue, History }
 import /src/problem { Problem }
 import /src/samples {
   combined, dated, day, example_statement, month, names, number, period, running_on,
   school_magazine, supplement, went_monthly, year,
 }
-import ./helpers { ask }
+import ./helpers { ask, dated_statement }
 
 fn without_dates() -> History {
   History { ..went_monthly(), periods: [period(1, 7, 4), period(8, 8, 12)] }
@@ -94,52 +93,28 @@ test "what isn't a date for that place makes a bad statement, under any history"
   }
 }
 
-fn written(shelf: [Issue], history: History) -> Text {
-  summarize(shelf, history, with_dates: true).statement
-}
-
 test "a statement has dates on request, and only then" {
   shelf = expand(example_statement, went_monthly())
-  expect written(shelf, went_monthly())
+  expect dated_statement(shelf, went_monthly())
     == "v.3(1992)-7(1996), v.8 no.1(1997:Jan.)-4(1997:Apr.), 9/10(1997:Sep./Oct.)"
   expect summarize(shelf, went_monthly()).statement == example_statement
-  expect written(shelf, without_dates()) == example_statement
-  expect written([], went_monthly()) == ""
+  expect dated_statement(shelf, without_dates()) == example_statement
+  expect dated_statement([], went_monthly()) == ""
 }
 
 test "an undated issue is written with no date, and a supplement's isn't its volume's" {
-  expect written([number(5, 2), supplement(5, 1), number(8, 5), number(8, 7)], went_monthly())
-    == "v.5 no.2(1994:Apr./Jun.), suppl.1, v.8 no.5(1997:May)-7(1997:Jul.)"
-  expect written(expand("v.5", went_monthly()), with_dated_supplement()) == "v.5(1994)"
+  expect dated_statement(
+    [number(5, 2), supplement(5, 1), number(8, 5), number(8, 7)],
+    went_monthly(),
+  ) == "v.5 no.2(1994:Apr./Jun.), suppl.1, v.8 no.5(1997:May)-7(1997:Jul.)"
+  expect dated_statement(expand("v.5", went_monthly()), with_dated_supplement()) == "v.5(1994)"
 }
 
 test "a date that runs into the next year is written with both" {
-  expect written(school_magazine().issues(), school_magazine())
+  expect dated_statement(school_magazine().issues(), school_magazine())
     == "v.1(2000/2001), v.2 no.1(2001:Sep.)-10(2002:Jul./Aug.)"
-  expect written([combined(1, 52, 53)], weekly()) == "v.1 no.52/53(1997:Dec.29/1998:Jan.5)"
-  expect written(weekly().issues(), weekly()) == "v.1(1997/1998)-2(1998)"
-}
-
-test "a dated statement outlasts a volume's growth into another year" {
-  history = History {
-    periods: [dated(period(1, 1, 2), month(1999, 11), [1])],
-    still_coming_out: [1],
-  }
-
-  statement = written(history.issues(), history)
-  expect statement == "v.1 no.1(1999:Nov.)-2(1999:Dec.)"
-
-  later = History { periods: [dated(period(1, 1, 5), month(1999, 11), [1])] }
-  expect expand(statement, later) == history.issues()
-}
-
-test "a dated statement is refused once growth moves the date of an issue that it names" {
-  history = History { ..school_magazine(), still_coming_out: [1, 2] }
-  later = History { ..history, periods: [Period { ..history.periods[0], numbers_per_volume: 11 }] }
-  expect expand(written([number(2, 1)], history), later) fails Problem {
-    reason: :not_published,
-    message: "the statement has v.2 no.1(2001:Sep.), but the history dates that 2001:Oct.",
-  }
+  expect dated_statement([combined(1, 52, 53)], weekly()) == "v.1 no.52/53(1997:Dec.29/1998:Jan.5)"
+  expect dated_statement(weekly().issues(), weekly()) == "v.1(1997/1998)-2(1998)"
 }
 
 fn asked(statement: Str, history: History, date: Date) -> List<Text> {
@@ -172,7 +147,7 @@ test "what came out at one time is given in shelf order" {
 
 test "an issue that runs into the next year is found in it" {
   expect asked(
-    written(school_magazine().issues(), school_magazine()),
+    dated_statement(school_magazine().issues(), school_magazine()),
     school_magazine(),
     month(2001, 1),
   ) == ["v.1 no.4(2000:Dec./2001:Jan.) held", "0 undated"]

@@ -2,7 +2,7 @@
 
 import /holdings { Answer, Query, Summary, expand, look_up, summarize }
 import /src/history { History }
-import /src/issue { Series }
+import /src/issue { Issue, Series }
 
 pub fn ask(
   statement: Str,
@@ -29,4 +29,8 @@ pub fn joined(statement: Str, history: History, with_dates: Bool = false) -> Tex
   expect Summary { ..summary, statement } == plain
   expect expand(summary.statement, history) == shelf
   summary.statement
+}
+
+pub fn dated_statement(shelf: [Issue], history: History) -> Text {
+  summarize(shelf, history, with_dates: true).statement
 }

@@ -1,9 +1,9 @@
-// Joined statements, in the histories that the owner gave as examples.
+// Joined statements. Those of listed volumes are in growth.tests.
 
 import /holdings { expand, summarize }
 import /src/history { History }
 import /src/problem { Problem }
-import /src/samples { monthly, number, period, quarterly, skip, supplement, went_monthly }
+import /src/samples { number, period, skip, went_monthly }
 import ./helpers { joined }
 
 fn joined_without_dates(statement: Str) -> Text { joined(statement, went_monthly()) }
@@ -58,27 +58,4 @@ test "a shelf with what was never published is still refused" {
     reason: :not_published,
     message: "the shelf list has v.8 no.6, but the history doesn't",
   }
-}
-
-test "a joined range may end among the numbers of a volume that's still coming out" {
-  statement = joined("v.1-11, v.12 no.1-3", History { ..monthly(3), still_coming_out: [12] })
-  expect statement == "v.1-v.12 no.3"
-  expect expand(statement, monthly(4)) == monthly(3).issues()
-}
-
-test "a joined range doesn't run past them, where it would claim what comes out later" {
-  history = History { ..quarterly(), still_coming_out: [3, 5] }
-  expect joined("v.1-2, v.3 no.1-4, v.4, v.5 no.1-4, suppl.1-2, v.6-7", history)
-    == "v.1-v.3 no.4, v.4-v.5 no.4, suppl.1-2, v.6-7"
-}
-
-test "nor does it run into the supplements of one that has no numbers yet" {
-  history = History {
-    periods: [period(1, 1, 4)],
-    special_issues: [supplement(2, 1), supplement(2, 2)],
-  }
-
-  expect joined("v.1, v.2 suppl.1", history) == "v.1-v.2 suppl.1"
-  expect joined("v.1, v.2 suppl.1", History { ..history, still_coming_out: [2] })
-    == "v.1, v.2 suppl.1"
 }
