@@ -1,19 +1,17 @@
 import ./date { Date }
 import ./samples {
-  combined, dated, dates_in, day, month, names, number, period, running_on, skip, span, supplement,
-  year,
+  combined, dated, dates_in, day, issues_in, month, number, period, running_on, skip, span,
+  supplement, year,
 }
 
-fn listed(history: History) -> Text { names(history.issues()) }
-
 test "the frequency can change, and periods can come in any order" {
-  expect listed(History { periods: [period(4, 4, 3), period(1, 2, 1)] })
+  expect issues_in(History { periods: [period(4, 4, 3), period(1, 2, 1)] })
     == "v.1 no.1, v.2 no.1, v.4 no.1, v.4 no.2, v.4 no.3"
 }
 
 test "numbering can run on from one volume to the next" {
   history = History { periods: [running_on(3, 4, 2, 25)] }
-  expect listed(history) == "v.3 no.25, v.3 no.26, v.4 no.27, v.4 no.28"
+  expect issues_in(history) == "v.3 no.25, v.3 no.26, v.4 no.27, v.4 no.28"
 }
 
 test "special issues replace their numbers, and supplements come last" {
@@ -22,7 +20,7 @@ test "special issues replace their numbers, and supplements come last" {
     special_issues: [supplement(1, 1), combined(1, 4, 5), combined(1, 1, 2), number(1, 0)],
   }
 
-  expect listed(history) == "v.1 no.0, v.1 no.1/2, v.1 no.3, v.1 no.4/5, v.1 suppl.1"
+  expect issues_in(history) == "v.1 no.0, v.1 no.1/2, v.1 no.3, v.1 no.4/5, v.1 suppl.1"
 }
 
 test "unpublished numbers are left out, even if they overlap" {
@@ -32,7 +30,7 @@ test "unpublished numbers are left out, even if they overlap" {
     unpublished: [skip(2, 2, 4), skip(1, 2, 3), skip(1, 3, 3)],
   }
 
-  expect listed(history) == "v.1 no.1, v.1 no.4, v.1 suppl.2, v.2 no.1"
+  expect issues_in(history) == "v.1 no.1, v.1 no.4, v.1 suppl.2, v.2 no.1"
 }
 
 test "unpublished numbers can't run past the volume, or be in one that has no period" {
@@ -43,13 +41,13 @@ test "unpublished numbers can't run past the volume, or be in one that has no pe
 
 test "the largest number can be skipped" {
   top = Int.max_value()
-  expect listed(History {
+  expect issues_in(History {
     periods: [running_on(1, 1, 2, top - 1)],
     unpublished: [skip(1, top, top)],
   }) == "v.1 no.{top - 1}"
 }
 
-test "an empty history has no issues" { expect listed(History { periods: [] }) == "" }
+test "an empty history has no issues" { expect issues_in(History { periods: [] }) == "" }
 
 test "the last volume can be the largest number" {
   top = Int.max_value()
@@ -100,12 +98,12 @@ test "volumes and numbers can begin at 0" {
     unpublished: [skip(0, 0, 0)],
   }
 
-  expect listed(history) == "v.0 no.1, v.0 suppl.0, v.1 no.2, v.1 no.3"
+  expect issues_in(history) == "v.0 no.1, v.0 suppl.0, v.1 no.2, v.1 no.3"
 }
 
 test "two periods can share a volume, if they share no number that came out" {
   periods = [period(1, 1, 2), running_on(1, 1, 2, 2)]
-  expect listed(History { periods, unpublished: [skip(1, 2, 2)] }) == "v.1 no.1, v.1 no.3"
+  expect issues_in(History { periods, unpublished: [skip(1, 2, 2)] }) == "v.1 no.1, v.1 no.3"
   expect complaint(periods, [], []) == "has both v.1 no.2 and v.1 no.2, which share a number"
 }
 

@@ -37,6 +37,12 @@ pub fn dated(undated: Period, first: Date, steps: [Int]) -> Period {
 
 pub fn names(issues: [Issue]) -> Text { issues.map(issue => "{issue}").join(", ") }
 
+pub fn issues_in(history: History) -> Text { names(history.issues()) }
+
+pub fn dates_in(history: History) -> List<Text> {
+  history.dates_of(history.issues()).map(date => date.map(known => "{known}") else "undated")
+}
+
 // A quarterly that went monthly in v.8. It had no v.10, and is three issues into v.12.
 pub fn gazette() -> History {
   History {
@@ -83,7 +89,3 @@ pub fn school_magazine() -> History {
 
 // The statement that SPEC.md gives.
 pub const example_statement = "v.3-7, v.8 no.1-4, 9/10"
-
-pub fn dates_in(history: History) -> List<Text> {
-  history.dates_of(history.issues()).map(date => date.map(known => "{known}") else "undated")
-}

@@ -5,7 +5,8 @@ import /src/history { History, Numbers, Period }
 import /src/issue { Issue }
 import /src/problem { Problem }
 import /src/samples {
-  dated, month, monthly, names, number, period, quarterly, school_magazine, skip, supplement,
+  dated, issues_in, month, monthly, names, number, period, quarterly, school_magazine, skip,
+  supplement,
 }
 import ./helpers { ask, dated_statement, full_shelf, joined }
 import ./model/calendar { Timing, add_dates }
@@ -49,8 +50,7 @@ test "a volume that's still coming out has to have an issue, of any kind" {
     unpublished: [skip(2, 1, 1)],
   }
 
-  expect names(History { ..history, still_coming_out: [4, 1, 4] }.issues())
-    == "v.1 no.1, v.4 suppl.1"
+  expect issues_in(History { ..history, still_coming_out: [4, 1, 4] }) == "v.1 no.1, v.4 suppl.1"
 
   volume = each(-1, 0, 2, 3, 5)
   expect History { ..history, still_coming_out: [1, volume] }.issues() fails Problem {

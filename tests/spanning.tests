@@ -5,7 +5,8 @@ import /src/history { History, Period }
 import /src/issue { Issue }
 import /src/problem { Problem }
 import /src/samples {
-  combined, dated, dates_in, day, month, names, number, numbered_on, period, running_on, skip, year,
+  combined, dated, dates_in, day, issues_in, month, number, numbered_on, period, running_on, skip,
+  year,
 }
 import ./helpers { ask, joined }
 import ./model/calendar { Timing, add_dates }
@@ -25,18 +26,17 @@ fn complete(shelf: [Issue], history: History) -> Text {
 }
 
 test "a combined issue replaces its numbers in each volume that it spans" {
-  expect names(
-    History { periods: [running_on(1, 5, 1, 1)], special_issues: [combined(3, 2, 4)] }.issues()
-  ) == "v.1 no.1, v.3 no.2/4, v.5 no.5"
+  expect issues_in(History {
+    periods: [running_on(1, 5, 1, 1)],
+    special_issues: [combined(3, 2, 4)],
+  }) == "v.1 no.1, v.3 no.2/4, v.5 no.5"
 
   // The numbering begins to run on at v.2, and the history may already skip the other number.
-  expect names(
-    History {
-      periods: [period(1, 1, 2), running_on(2, 2, 2, 3)],
-      special_issues: [combined(1, 2, 3)],
-      unpublished: each([], [skip(2, 3, 3)]),
-    }.issues()
-  ) == "v.1 no.1, v.1 no.2/3, v.2 no.4"
+  expect issues_in(History {
+    periods: [period(1, 1, 2), running_on(2, 2, 2, 3)],
+    special_issues: [combined(1, 2, 3)],
+    unpublished: each([], [skip(2, 3, 3)]),
+  }) == "v.1 no.1, v.1 no.2/3, v.2 no.4"
 }
 
 test "a special issue that doesn't span two volumes takes nothing from the other" {
@@ -44,16 +44,14 @@ test "a special issue that doesn't span two volumes takes nothing from the other
   steady: List<Period> = [period(1, 1, 2), period(2, 2, 3)]
   changing: List<Period> = [period(1, 1, 2), period(2, 2, 2), running_on(2, 2, 1, 3)]
   periods = each(steady, changing)
-  expect names(History { periods, special_issues: [combined(1, 2, 3)] }.issues())
+  expect issues_in(History { periods, special_issues: [combined(1, 2, 3)] })
     == "v.1 no.1, v.1 no.2/3, v.2 no.1, v.2 no.2, v.2 no.3"
 
   // A number that was used twice, and a supplement.
-  expect names(
-    History {
-      periods: [running_on(1, 2, 1, 1)],
-      special_issues: [number(1, 2), Issue { ..combined(1, 1, 2), series: :supplement }],
-    }.issues()
-  ) == "v.1 no.1, v.1 no.2, v.1 suppl.1/2, v.2 no.2"
+  expect issues_in(History {
+    periods: [running_on(1, 2, 1, 1)],
+    special_issues: [number(1, 2), Issue { ..combined(1, 1, 2), series: :supplement }],
+  }) == "v.1 no.1, v.1 no.2, v.1 suppl.1/2, v.2 no.2"
 }
 
 test "a double issue across the end of a volume leaves neither number missing" {
