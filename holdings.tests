@@ -32,6 +32,26 @@ test expanded {
   "v.2 no.2-3, v.1 no.4, v.2 no.1-2" => "v.1 no.4, v.2 no.1, v.2 no.2, v.2 no.3"
 }
 
+fn eight_volumes() -> History {
+  History { periods: [period(1, 7, 4), period(8, 8, 12)], special_issues: [supplement(5, 1)] }
+}
+
+test "a range from a bare volume to a supplement takes in all that's between" {
+  expect expand("v.3-5 suppl.1", eight_volumes()) == expand("v.3-5", eight_volumes())
+  expect expand("v.3-5 suppl.1", eight_volumes()).size == 13
+}
+
+test "a semicolon doesn't end a volume" {
+  issues = expand("v.3-7; 8 no.1-4; 11-12", eight_volumes())
+  expect issues.size == 27
+  expect names(issues.last_items(2)) == "v.8 no.11, v.8 no.12"
+}
+
+test "a comma separates, even where it could mark thousands" {
+  expect names(expand("v.1 no.1,001-1,005", History { periods: [period(1, 1, 2_000)] }))
+    == "v.1 no.1, v.1 no.5"
+}
+
 test "a statement that doesn't fit the history is refused" {
   for place in ["v.10", "v.13", "v.7 no.5", "v.9 no.6"] {
     expect expanded(each(place, "v.1-{place}", "{place}-"))

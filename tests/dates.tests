@@ -169,6 +169,22 @@ test "a weekly is found on its day, and not in the rest of its week" {
     == ["v.1 no.52/53(1997:Dec.29/1998:Jan.5) missing", "0 undated"]
 }
 
+test "an issue with only one of its numbers dated counts as fully dated" {
+  history = History {
+    periods: [dated(period(1, 1, 3), month(1997, 1), [1])],
+    special_issues: [combined(1, 3, 4)],
+  }
+
+  expect asked("v.1", history, month(1997, 3)) == ["v.1 no.3/4(1997:Mar.) held", "0 undated"]
+  expect asked("v.1", history, month(1997, 4)) == ["0 undated"]
+}
+
+test "a first date with a day makes the steps days, even if it's the first of a month" {
+  history = History { periods: [dated(period(1, 1, 12), day(1997, 1, 1), [1])] }
+  expect look_up_date("v.1", history, month(1997, 1)).found.size == 12
+  expect asked("v.1", history, month(1997, 3)) == ["0 undated"]
+}
+
 test "an impossible date is an error of its own, after those of the history and the statement" {
   history = History { periods: [dated(period(1, 1, 2), day(2000, 2, 22), [7])] }
   expect asked("", history, day(2000, 2, 29)) == ["v.1 no.2(2000:Feb.29) missing", "0 undated"]

@@ -5,8 +5,8 @@ import /src/history { History, Numbers, Period }
 import /src/issue { Issue }
 import /src/problem { Problem }
 import /src/samples {
-  dated, issues_in, month, monthly, names, number, period, quarterly, school_magazine, skip,
-  supplement,
+  combined, dated, issues_in, month, monthly, names, number, period, quarterly, running_on,
+  school_magazine, skip, supplement,
 }
 import ./helpers { ask, dated_statement, full_shelf, joined }
 import ./model/calendar { Timing, add_dates }
@@ -97,6 +97,35 @@ test "a range still runs across a skipped number" {
 test "in a volume that isn't listed, it runs across any number that wasn't published" {
   history = History { ..with_extras(3), still_coming_out: [] }
   expect summarize([1, 2, 3, 13].map(n => number(12, n)), history).statement == "v.12 no.1-13"
+}
+
+test "no statement outlasts growth that changes what a combined issue spans" {
+  double = combined(2, 12, 13)
+  history = History { periods: [period(1, 1, 12)], special_issues: [double], still_coming_out: [2] }
+  statement = full_shelf(history).statement
+  expect statement == "v.1, v.2 no.12/13"
+  expect expand(statement, history).size == 13
+
+  later = History { ..history, periods: history.periods + [running_on(2, 2, 2, 14)] }
+  expect expand(statement, later).size == 12
+  expect ask(statement, later, 1, 12) == :held(double)
+}
+
+test "a joined range claims a late supplement of a volume that isn't listed" {
+  history = History { periods: [period(1, 4, 4)] }
+  plain = "v.3 no.2-4, v.4 no.1"
+  statement = joined(plain, history)
+  expect statement == "v.3 no.2-v.4 no.1"
+
+  later = History { ..history, special_issues: [supplement(3, 1)] }
+  expect ask(plain, later, 3, 1, :supplement) == :missing(supplement(3, 1))
+  expect ask(statement, later, 3, 1, :supplement) == :held(supplement(3, 1))
+}
+
+test "a run of whole volumes claims one that comes out after its neighbors" {
+  statement = full_shelf(History { periods: [period(1, 2, 4), period(4, 4, 4)] }).statement
+  expect statement == "v.1-4"
+  expect ask(statement, History { periods: [period(1, 4, 4)] }, 3, 1) == :held(number(3, 1))
 }
 
 test "a joined range may end among the numbers of a volume that's still coming out" {

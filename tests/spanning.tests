@@ -175,6 +175,24 @@ test "a statement or a shelf list has to name a double issue under its own volum
   }
 }
 
+test "a volume is all missing even if the other volume's double issue is held" {
+  expect summarize(expand("v.1-2", with_double()), with_double()).sentence
+    == "The library is missing all of volume 3."
+  expect ask("v.1-2", with_double(), 3, 25) == :held(combined(2, 24, 25))
+}
+
+test "a volume whose only number is in another's double issue counts as never published" {
+  history = History { periods: [running_on(1, 6, 1, 1)], special_issues: [combined(5, 5, 6)] }
+  expect expand("v.1-6", history) fails Problem { reason: :not_published, .. }
+  expect ask("v.1-5", history, 6, 6) == :held(combined(5, 5, 6))
+}
+
+test "a double issue under the wrong volume is taken as it's given" {
+  history = two_volumes_and([], [combined(1, 15, 16)])
+  expect summarize(expand("v.1, v.2 no.13-14, 17-24", history), history).sentence
+    == "The library is missing numbers 15 and 16 of volume 2."
+}
+
 test "what the history says of the volume that's asked for comes first" {
   skipping = History { ..with_double(), unpublished: [skip(3, 25, 25)] }
   expect ask("v.1-3", skipping, 3, 25) == :not_published
@@ -232,6 +250,24 @@ test "a double issue that's given under both of its volumes is refused" {
   expect summarize([], history, each(false, true), each(false, true)) fails Problem {
     reason: :bad_history,
     message: "the history has both v.2 no.24/25 and v.3 no.24/25, which are one issue in two volumes",
+  }
+}
+
+test "an issue that's given twice is reported after a bad skip, and before a bad listed volume" {
+  history = History {
+    ..numbered_on(),
+    special_issues: [combined(2, 24, 25), combined(3, 24, 25)],
+    still_coming_out: [9],
+  }
+
+  expect expand("", history) fails Problem {
+    reason: :bad_history,
+    message: "the history has both v.2 no.24/25 and v.3 no.24/25, which are one issue in two volumes",
+  }
+
+  expect expand("", History { ..history, unpublished: [skip(1, 13, 13)] }) fails Problem {
+    reason: :bad_history,
+    message: "the history skips v.1 no.13-13, but its periods don't give that volume all of those numbers",
   }
 }
 

@@ -255,6 +255,26 @@ func TestEmptyAndZeroAreNotLeftOut(t *testing.T) {
 	}
 }
 
+func TestAnEmptyHistoryHasNoIssues(t *testing.T) {
+	record := write(t, `{"Title": "T", "Statement": "", "History": {}}`)
+	for command, want := range map[string]string{
+		"has 1 1":                     "T hasn't published that issue.\n",
+		"summarize " + write(t, "[]"): "\nThe library has every issue that was published.\n",
+	} {
+		if got, err := catalog(record, command); got != want || err != nil {
+			t.Errorf("%s: got %q, %v, want %q", command, got, err, want)
+		}
+	}
+}
+
+func TestANullThatIsStillComingOutIsVolumeZero(t *testing.T) {
+	record := write(t, `{"Statement": "", "History": {
+		"Periods": [{"FirstVolume": 1, "LastVolume": 2, "NumbersPerVolume": 4}],
+		"StillComingOut": [null]}}`)
+	wantRefusal(t, []string{record, "has", "1", "1"},
+		"bad history: the history lists v.0 as still coming out, but has no issue of it")
+}
+
 // eachField calls visit with each field inside a JSON value, its path, and the object that has it.
 func eachField(value any, path string, visit func(object map[string]any, name, path string)) {
 	switch value := value.(type) {
