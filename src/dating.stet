@@ -63,13 +63,13 @@ spec fn gives(period: Period, one: DatedNumber) -> Bool {
 }
 
 fn History.check_dates(self) fails Problem {
-  proved require every period in @periods { is_sound(period) }
+  proved require every period in @periods { period.is_well_formed() }
   claim succeeds == has_sound_dates(self)
   claim if fails { fails Problem { reason: :bad_history, .. } }
 
   for period in @periods {
     if period.dates is some(schedule) and schedule.fault(period.count()) is some(fault) {
-      fail period.problem(fault)
+      fail bad_period(period, fault)
     }
   }
 
@@ -91,13 +91,6 @@ fn History.check_dates(self) fails Problem {
 
 fn DatedIssue.problem(self, fault: Str) -> Problem {
   bad_history("dates {@issue} as {@date}, {fault}")
-}
-
-// Returns how many numbers the period has, in all its volumes.
-fn Period.count(self) -> i128 {
-  proved require is_sound(self)
-
-  i128(@last_volume - @first_volume + 1) * i128(@numbers_per_volume)
 }
 
 fn History.own_dates(self) -> Map<Issue, DateSpan> {
@@ -124,13 +117,13 @@ pub fn History.dates_of(self, issues: [Issue]) -> List<DateSpan?> {
 
 // Returns all the numbers of the periods that have dates, sorted by volume and number.
 fn History.dated_numbers(self) -> List<DatedNumber> {
-  proved require every period in @periods { is_sound(period) and is_soundly_dated(period) }
+  proved require every period in @periods { period.is_well_formed() and is_soundly_dated(period) }
   claim are_sorted(result)
   claim every one: DatedNumber {
     result.has(one) == any period in @periods { gives(period, one) }
   }
 
-  var numbers = @periods.flat_map(period => period.dated_numbers())
+  var numbers = @periods.flat_map(period => dated_numbers_of(period))
   numbers.sort_by(one => (one.volume, one.number))
   numbers
 }
@@ -143,22 +136,22 @@ spec fn are_sorted(numbers: [DatedNumber]) -> Bool {
   }
 }
 
-fn Period.dated_numbers(self) -> List<DatedNumber> {
-  proved require is_sound(self) and is_soundly_dated(self)
-  claim every one: DatedNumber { result.has(one) == gives(self, one) }
+fn dated_numbers_of(period: Period) -> List<DatedNumber> {
+  proved require period.is_well_formed() and is_soundly_dated(period)
+  claim every one: DatedNumber { result.has(one) == gives(period, one) }
 
-  schedule = @dates else return []
-  dates = schedule.dates(Int(@count()))
+  schedule = period.dates else return []
+  dates = schedule.dates(Int(period.count()))
   List.filled_by(dates.size, position => {
-    volume = @first_volume + position / @numbers_per_volume
-    number = @numbers_in(volume).first + position % @numbers_per_volume
+    volume = period.first_volume + position / period.numbers_per_volume
+    number = period.numbers_in(volume).first + position % period.numbers_per_volume
     DatedNumber { volume, number, date: dates[position] }
   })
 }
 
 // Returns the date of an issue that has none of its own.
 fn History.date_from_numbers(self, issue: Issue, numbers: [DatedNumber]) -> DateSpan? {
-  proved require are_sorted(numbers) and every period in @periods { is_sound(period) }
+  proved require are_sorted(numbers) and every period in @periods { period.is_well_formed() }
   proved require every one: DatedNumber {
     numbers.has(one) == any period in @periods { gives(period, one) }
   }

@@ -85,14 +85,3 @@ fn History.has_hole_before(self, issues: [Issue], at: Int, due: [Numbers]) -> Bo
 
   issue.series is :supplement or not between.is_within(due)
 }
-
-fn lowest_in(runs: [Numbers], volume: Int) -> Int? {
-  proved require are_apart(runs)
-  claim result is not some(lowest) or is_among(runs, volume, lowest)
-  claim every number: Int {
-    if is_among(runs, volume, number) { result is some(lowest) and lowest <= number }
-  }
-
-  first = try runs.get(runs.partition_point(run => run.volume < volume))
-  if first.volume == volume { first.first } else { none }
-}

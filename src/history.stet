@@ -4,27 +4,10 @@ part dating, growth
 
 import ./date { DateSpan }
 import ./issue { Issue, Series, are_in_order, carries }
+import ./numbers { Numbers, are_apart, is_among, is_in_any, lowest_in, merged }
+import ./periods { Period, closing_number, is_in, is_scheduled, opening_number }
 import ./problem { Problem }
-import ./schedule { Schedule, can_date, date_at }
-
-// A run of volumes that came out at one frequency.
-pub data Period {
-  first_volume: Int,
-  last_volume: Int,
-  numbers_per_volume: Int,
-  // If the numbering runs on from one volume to the next, this is the period's first number.
-  // Otherwise each volume begins at no.1.
-  continuous_from: Int? = none,
-  // The steps run on from one volume to the next, and a number that was skipped still takes one.
-  dates: Schedule? = none,
-}
-
-// The regular numbers of one volume from `first` to `last`.
-pub data Numbers { volume: Int, first: Int, last: Int }
-
-pub Numbers is Shown {
-  fn text(self) -> Text { "v.{@volume} no.{@first}-{@last}" }
-}
+import ./schedule { can_date, date_at }
 
 pub data DatedIssue { issue: Issue, date: DateSpan }
 
@@ -74,16 +57,6 @@ pub spec fn is_skipped(history: History, volume: Int, number: Int) -> Bool {
 
 spec fn is_single_number(issue: Issue) -> Bool {
   issue.series is :regular and issue.first == issue.last
-}
-
-spec fn is_scheduled(period: Period, volume: Int, number: Int) -> Bool {
-  period.first_volume <= volume <= period.last_volume
-    and 0 <= number - opening_number(period, volume) < period.numbers_per_volume
-}
-
-spec fn opening_number(period: Period, volume: Int) -> Int {
-  start = period.continuous_from else return 1
-  start + (volume - period.first_volume) * period.numbers_per_volume
 }
 
 spec fn is_excepted(history: History, volume: Int, number: Int) -> Bool {
@@ -190,18 +163,6 @@ spec fn ends_at(periods: [Period], volume: Int, number: Int) -> Bool {
     }
 }
 
-spec fn is_in(period: Period, volume: Int) -> Bool {
-  period.first_volume <= volume <= period.last_volume
-}
-
-spec fn closing_number(period: Period, volume: Int) -> Int {
-  opening_number(period, volume) + period.numbers_per_volume - 1
-}
-
-spec fn is_among(runs: [Numbers], volume: Int, number: Int) -> Bool {
-  any run in runs { run.volume == volume and run.first <= number <= run.last }
-}
-
 // Whether the history lists any of the issue's numbers as unpublished.
 pub spec fn is_unpublished(history: History, issue: Issue) -> Bool {
   issue.series is :regular and any skipped in history.unpublished {
@@ -222,8 +183,8 @@ pub spec fn is_valid(history: History) -> Bool {
 
 // Two periods may share a volume, but can't both bring out one number.
 spec fn is_consistent(history: History) -> Bool {
-  (every period in history.periods { is_sound(period) })
-    and (every skipped in history.unpublished { is_sound_skip(skipped) })
+  (every period in history.periods { period.is_well_formed() })
+    and (every skipped in history.unpublished { skipped.is_well_formed() })
     and (every issue in history.special_issues {
       issue.is_well_formed() and not is_unpublished(history, issue)
     })
@@ -244,10 +205,6 @@ spec fn gives_each_issue_once(history: History) -> Bool {
       }
     }
   }
-}
-
-spec fn is_sound_skip(skipped: Numbers) -> Bool {
-  0 <= skipped.volume and 0 <= skipped.first <= skipped.last
 }
 
 spec fn are_all_due(history: History, run: Numbers) -> Bool {
@@ -290,7 +247,7 @@ pub fn History.issues(self) -> List<Issue> fails Problem {
   }
 
   @check_exceptions()
-  for period in @periods { period.check() }
+  for period in @periods { check_period(period) }
   @check_skips_are_due()
   @check_dates()
   issues = in_shelf_order(@special_issues + single_issues(@periods, @exceptions()))
@@ -317,7 +274,7 @@ fn check_still_coming_out(volumes: [Int], issues: [Issue]) fails Problem {
 
 fn History.check_exceptions(self) fails Problem {
   claim succeeds
-    == ((every skipped in @unpublished { is_sound_skip(skipped) })
+    == ((every skipped in @unpublished { skipped.is_well_formed() })
       and every issue in @special_issues { not is_unpublished(self, issue) })
   claim if fails { fails Problem { reason: :bad_history, .. } }
 
@@ -339,8 +296,8 @@ fn History.check_exceptions(self) fails Problem {
 
 // A skip under the wrong volume would leave the real number to be reported as missing.
 fn History.check_skips_are_due(self) fails Problem {
-  proved require every period in @periods { is_sound(period) }
-  proved require every skipped in @unpublished { is_sound_skip(skipped) }
+  proved require every period in @periods { period.is_well_formed() }
+  proved require every skipped in @unpublished { skipped.is_well_formed() }
   claim succeeds == every skipped in @unpublished { are_all_due(self, skipped) }
   claim if fails { fails Problem { reason: :bad_history, .. } }
 
@@ -357,7 +314,7 @@ fn History.check_skips_are_due(self) fails Problem {
 
 // Returns the numbers that the periods give these volumes.
 fn History.due_in(self, volumes: [Int]) -> List<Numbers> {
-  proved require volumes.is_sorted() and every period in @periods { is_sound(period) }
+  proved require volumes.is_sorted() and every period in @periods { period.is_well_formed() }
   claim every run in result { run.first <= run.last }
   claim every volume in volumes {
     every number: Int {
@@ -380,76 +337,10 @@ fn History.due_in(self, volumes: [Int]) -> List<Numbers> {
   due
 }
 
-// Returns the period's numbers in each of these volumes that it has.
-fn Period.numbers_in_each(self, volumes: [Int]) -> List<Numbers> {
-  proved require is_sound(self) and volumes.is_sorted()
-  claim every run in result { run.first <= run.last }
-  claim every volume in volumes {
-    every number: Int {
-      is_among(result, volume, number) == is_scheduled(self, volume, number)
-    }
-  }
-
-  start = volumes.partition_point(volume => volume < @first_volume)
-  end = volumes.partition_point(volume => volume <= @last_volume)
-  volumes[start..end].map(volume => @numbers_in(volume))
-}
-
-// Returns the same numbers in order, with runs that overlap or touch made into one.
-fn merged(runs: [Numbers]) -> List<Numbers> {
-  proved require every run in runs { run.first <= run.last }
-  claim are_apart(result)
-  claim every volume: Int {
-    every number: Int {
-      is_among(result, volume, number) == is_among(runs, volume, number)
-    }
-  }
-
-  sorted = runs.sorted_by(run => (run.volume, run.first))
-  var apart = List<Numbers>()
-  for at, run in sorted {
-    invariant apart.last() is not some(last)
-      or every next in sorted[at..] { (last.volume, last.first) <= (next.volume, next.first) }
-    invariant every volume: Int {
-      every number: Int {
-        is_among(apart, volume, number) == is_among(sorted[..at], volume, number)
-      }
-    }
-
-    if apart.last() is some(last)
-        and last.volume == run.volume
-        and (run.first <= last.last or run.first - 1 == last.last) {
-      apart[apart.size - 1].last = max(last.last, run.last)
-    } else {
-      apart.push(run)
-    }
-  }
-
-  apart
-}
-
-// Whether the runs are in order, with at least one number between any two of a volume.
-spec fn are_apart(runs: [Numbers]) -> Bool {
-  (every run in runs { run.first <= run.last }) and every j in 0..runs.size {
-    every i in 0..j {
-      (runs[i].volume, runs[i].last + 1) < (runs[j].volume, runs[j].first)
-    }
-  }
-}
-
-// Whether each of these numbers is in one of the runs.
-fn Numbers.is_within(self, runs: [Numbers]) -> Bool {
-  proved require @first <= @last and are_apart(runs)
-  claim result == every number in @first..=@last { is_among(runs, @volume, number) }
-
-  at = runs.partition_point(run => (run.volume, run.last) < (@volume, @first))
-  runs.get(at) is some(run) and run.volume == @volume and run.first <= @first and @last <= run.last
-}
-
 // Returns the regular numbers that didn't come out as a period's single issues. It also checks that
 // no combined issue is given twice, since working out the volumes that each spans is slow.
 fn History.exceptions(self) -> List<Numbers> fails Problem {
-  proved require every period in @periods { is_sound(period) }
+  proved require every period in @periods { period.is_well_formed() }
   claim succeeds == gives_each_issue_once(self)
   claim if fails { fails Problem { reason: :bad_history, .. } }
   claim if succeeds {
@@ -534,7 +425,7 @@ pub fn History.stand_in(self, volume: Int, number: Int) -> Issue? {
 }
 
 fn takes_number(issue: Issue, periods: [Period], volume: Int, number: Int) -> Bool {
-  proved require every period in periods { is_sound(period) }
+  proved require every period in periods { period.is_well_formed() }
   claim result == replaces(issue, periods, volume, number)
 
   // Working out the volumes is slow, so it's only done for an issue that has the number.
@@ -543,15 +434,9 @@ fn takes_number(issue: Issue, periods: [Period], volume: Int, number: Int) -> Bo
     and is_in_any(replaced_by(issue, periods), volume, number)
 }
 
-fn is_in_any(runs: [Numbers], volume: Int, number: Int) -> Bool {
-  claim result == is_among(runs, volume, number)
-
-  runs.any(run => run.volume == volume and run.first <= number <= run.last)
-}
-
 // Returns the issue's numbers, in each volume that it spans.
 fn replaced_by(issue: Issue, periods: [Period]) -> List<Numbers> {
-  proved require every period in periods { is_sound(period) }
+  proved require every period in periods { period.is_well_formed() }
   claim every volume: Int {
     spans(issue, periods, volume) == any run in result { run.volume == volume }
   }
@@ -599,7 +484,7 @@ fn replaced_by(issue: Issue, periods: [Period]) -> List<Numbers> {
 
 // Returns the nearest volume before this one that has a period.
 fn neighbor_before(periods: [Period], volume: Int) -> Int? {
-  proved require every period in periods { is_sound(period) }
+  proved require every period in periods { period.is_well_formed() }
   claim result is not some(found) or (found < volume and has_period(periods, found))
   claim every other: Int {
     if other < volume and has_period(periods, other) { result is some(found) and other <= found }
@@ -617,7 +502,7 @@ fn neighbor_before(periods: [Period], volume: Int) -> Int? {
 
 // Returns the nearest volume after this one that has a period.
 fn neighbor_after(periods: [Period], volume: Int) -> Int? {
-  proved require every period in periods { is_sound(period) }
+  proved require every period in periods { period.is_well_formed() }
   claim result is not some(found) or (volume < found and has_period(periods, found))
   claim every other: Int {
     if volume < other and has_period(periods, other) { result is some(found) and found <= other }
@@ -635,7 +520,7 @@ fn neighbor_after(periods: [Period], volume: Int) -> Int? {
 
 // Whether the issue runs from a volume that it spans into the neighbor before it.
 fn runs_back(issue: Issue, periods: [Period], earlier: Int, later: Int) -> Bool {
-  proved require every period in periods { is_sound(period) }
+  proved require every period in periods { period.is_well_formed() }
   claim result == reaches_back(issue, periods, earlier, later)
 
   ending = extent_of(periods, earlier) else return false
@@ -653,7 +538,7 @@ fn runs_back(issue: Issue, periods: [Period], earlier: Int, later: Int) -> Bool 
 
 // Whether the issue runs from a volume that it spans into the neighbor after it.
 fn runs_on(issue: Issue, periods: [Period], earlier: Int, later: Int) -> Bool {
-  proved require every period in periods { is_sound(period) }
+  proved require every period in periods { period.is_well_formed() }
   claim result == reaches_on(issue, periods, earlier, later)
 
   opening = extent_of(periods, later) else return false
@@ -663,7 +548,7 @@ fn runs_on(issue: Issue, periods: [Period], earlier: Int, later: Int) -> Bool {
 }
 
 fn gives_continuously(periods: [Period], volume: Int, number: Int) -> Bool {
-  proved require every period in periods { is_sound(period) }
+  proved require every period in periods { period.is_well_formed() }
   claim result == is_continuous_at(periods, volume, number)
 
   periods.any(
@@ -675,7 +560,7 @@ fn gives_continuously(periods: [Period], volume: Int, number: Int) -> Bool {
 
 // Returns the lowest and highest numbers that the periods give a volume, or none if it's in none.
 fn extent_of(periods: [Period], volume: Int) -> Numbers? {
-  proved require every period in periods { is_sound(period) }
+  proved require every period in periods { period.is_well_formed() }
   claim (result is none) == every period in periods { not is_in(period, volume) }
   claim if result is some(found) {
     begins_at(periods, volume, found.first) and ends_at(periods, volume, found.last)
@@ -703,7 +588,7 @@ fn extent_of(periods: [Period], volume: Int) -> Numbers? {
 
 // Returns an issue for each number of the periods that isn't an exception.
 fn single_issues(periods: [Period], exceptions: [Numbers]) -> List<Issue> {
-  proved require every period in periods { is_sound(period) }
+  proved require every period in periods { period.is_well_formed() }
   claim every issue: Issue {
     if is_single_number(issue) and not is_among(exceptions, issue.volume, issue.first) {
       result.count_of(issue) == times_scheduled(periods, issue)
@@ -751,83 +636,71 @@ fn single_issues(periods: [Period], exceptions: [Numbers]) -> List<Issue> {
       }
 
       volume = period.first_volume + offset
-      issues.append(period.numbers_in(volume).except(exceptions_by_volume.get(volume) else []))
+      in_volume = exceptions_by_volume.get(volume) else []
+      issues.append(single_issues_in(period.numbers_in(volume), in_volume))
     }
   }
 
   issues
 }
 
-spec fn is_sound(period: Period) -> Bool {
-  0 <= period.first_volume <= period.last_volume
-    and period.numbers_per_volume >= 1
-    and period.last_volume - period.first_volume < Int.max_value()
-    and opening_number(period, period.first_volume) >= 0
-    and opening_number(period, period.last_volume) + period.numbers_per_volume - 1
-      <= Int.max_value()
-}
-
-fn Period.check(self) fails Problem {
-  claim succeeds == is_sound(self)
+fn check_period(period: Period) fails Problem {
+  claim succeeds == period.is_well_formed()
   claim if fails { fails Problem { reason: :bad_history, .. } }
 
-  if not 0 <= @first_volume <= @last_volume { fail @problem("is negative or backwards") }
-  if @numbers_per_volume < 1 { fail @problem("needs at least one number per volume") }
-  volumes = (@last_volume - @first_volume).checked_add(1) else fail @problem("is too long")
-  if @continuous_from is some(start) {
-    if start < 0 { fail @problem("begins at a negative number") }
-    if i128(start) + i128(volumes) * i128(@numbers_per_volume) - 1 > i128(Int.max_value()) {
-      fail @problem("has numbers that are too large")
+  if not 0 <= period.first_volume <= period.last_volume {
+    fail bad_period(period, "is negative or backwards")
+  }
+
+  if period.numbers_per_volume < 1 {
+    fail bad_period(period, "needs at least one number per volume")
+  }
+
+  volumes = (period.last_volume - period.first_volume).checked_add(1)
+    else fail bad_period(period, "is too long")
+  if period.continuous_from is some(start) {
+    if start < 0 { fail bad_period(period, "begins at a negative number") }
+    if i128(start) + i128(volumes) * i128(period.numbers_per_volume) - 1 > i128(Int.max_value()) {
+      fail bad_period(period, "has numbers that are too large")
     }
   }
 }
 
-fn Period.problem(self, fault: Str) -> Problem {
-  bad_history("has a period v.{@first_volume}-{@last_volume} that {fault}")
-}
-
-fn Period.numbers_in(self, volume: Int) -> Numbers {
-  proved require is_sound(self) and @first_volume <= volume <= @last_volume
-  claim result.volume == volume and result.first == opening_number(self, volume)
-  claim 0 <= result.first and result.last == result.first + @numbers_per_volume - 1
-
-  first = match @continuous_from {
-    some(start) => start + (volume - @first_volume) * @numbers_per_volume
-    none => 1
-  }
-
-  Numbers { volume, first, last: first + (@numbers_per_volume - 1) }
+fn bad_period(period: Period, fault: Str) -> Problem {
+  bad_history("has a period v.{period.first_volume}-{period.last_volume} that {fault}")
 }
 
 // Returns an issue for each of these numbers that isn't an exception.
-fn Numbers.except(self, exceptions: [Numbers]) -> List<Issue> {
-  proved require 0 <= @first <= @last and @last - @first < Int.max_value()
-  proved require every exception in exceptions { exception.volume == @volume }
+fn single_issues_in(run: Numbers, exceptions: [Numbers]) -> List<Issue> {
+  proved require 0 <= run.first <= run.last and run.last - run.first < Int.max_value()
+  proved require every exception in exceptions { exception.volume == run.volume }
   claim every issue: Issue { result.count_of(issue) <= 1 }
   claim every issue: Issue {
     result.has(issue)
       == (is_single_number(issue)
-        and issue.volume == @volume
-        and @first <= issue.first <= @last
-        and not is_among(exceptions, @volume, issue.first))
+        and issue.volume == run.volume
+        and run.first <= issue.first <= run.last
+        and not is_among(exceptions, run.volume, issue.first))
   }
 
-  var is_left_out = List.filled(@last - @first + 1, false)
+  var is_left_out = List.filled(run.last - run.first + 1, false)
   for at, exception in exceptions {
     invariant every offset, is_out in is_left_out {
-      is_out == is_among(exceptions[..at], @volume, @first + offset)
+      is_out == is_among(exceptions[..at], run.volume, run.first + offset)
     }
 
-    first = max(exception.first, @first)
-    last = min(exception.last, @last)
-    if first <= last { is_left_out[first - @first..last - @first + 1].fill(true) }
+    first = max(exception.first, run.first)
+    last = min(exception.last, run.last)
+    if first <= last {
+      is_left_out[first - run.first..last - run.first + 1].fill(true)
+    }
   }
 
   var issues = List<Issue>()
   for offset, is_out in is_left_out {
-    number = @first + offset
+    number = run.first + offset
     if not is_out {
-      issues.push(Issue { volume: @volume, first: number, last: number })
+      issues.push(Issue { volume: run.volume, first: number, last: number })
     }
   }
 

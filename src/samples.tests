@@ -1,8 +1,10 @@
 // What the tests share.
 
 import ./date { Date, DateSpan }
-import ./history { History, Numbers, Period }
+import ./history { History }
 import ./issue { Issue }
+import ./numbers { Numbers }
+import ./periods { Period }
 import ./schedule { Schedule }
 
 pub fn number(volume: Int, first: Int) -> Issue { Issue { volume, first, last: first } }

@@ -1,8 +1,10 @@
 // Volumes that are listed as still coming out, in examples and then in generated magazines.
 
 import /holdings { expand, summarize }
-import /src/history { History, Numbers, Period }
+import /src/history { History }
 import /src/issue { Issue }
+import /src/numbers { Numbers }
+import /src/periods { Period }
 import /src/problem { Problem }
 import /src/samples {
   combined, dated, issues_in, month, monthly, names, number, period, quarterly, running_on,

@@ -1,8 +1,10 @@
 // Lays a generated magazine out number by number, and gives it a history. Like the rest of this
 // folder's model, it calls none of the library's helpers.
 
-import /src/history { History, Numbers, Period }
+import /src/history { History }
 import /src/issue { Issue, Series }
+import /src/numbers { Numbers }
+import /src/periods { Period }
 
 pub table Slot   | numbers: Int | is_held: Bool {
   held           | 1            | true
