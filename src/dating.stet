@@ -220,35 +220,7 @@ pub proof fn dates_publish_nothing(a: History, b: History) {
   require differ_only_in_dates(a, b)
   claim every issue: Issue { was_published(a, issue) == was_published(b, issue) }
 
-  prove every volume: Int {
-    has_period(a.periods, volume) == has_period(b.periods, volume)
-  }
-
-  prove every volume: Int {
-    every number: Int {
-      begins_at(a.periods, volume, number) == begins_at(b.periods, volume, number)
-        and ends_at(a.periods, volume, number) == ends_at(b.periods, volume, number)
-        and is_continuous_at(a.periods, volume, number)
-          == is_continuous_at(b.periods, volume, number)
-    }
-  }
-
-  prove every issue: Issue {
-    every earlier: Int {
-      every later: Int {
-        reaches_back(issue, a.periods, earlier, later)
-            == reaches_back(issue, b.periods, earlier, later)
-          and reaches_on(issue, a.periods, earlier, later)
-            == reaches_on(issue, b.periods, earlier, later)
-      }
-    }
-  }
-
-  prove every issue: Issue {
-    every volume: Int {
-      spans(issue, a.periods, volume) == spans(issue, b.periods, volume)
-    }
-  }
+  dates_never_change_spanning(a.periods, b.periods)
 }
 
 // No issue has two dates.
