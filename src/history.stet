@@ -8,7 +8,10 @@ import ./numbers { Numbers, are_apart, is_among, is_in_any, lowest_in, merged }
 import ./periods { Period, is_scheduled, opening_number }
 import ./problem { Problem }
 import ./schedule { can_date, date_at }
-import ./spanning { dates_never_change_spanning, replaced_by, replaces, spans, takes_number }
+import ./spanning {
+  Alias, aliases_of, are_aliases_of, dates_never_change_spanning, replaced_by, replaces, spans,
+  takes_number,
+}
 
 pub data DatedIssue { issue: Issue, date: DateSpan }
 
@@ -148,11 +151,15 @@ pub fn History.issues(self) -> List<Issue> fails Problem {
     }
   }
 
-  @check_exceptions()
+  @check_skips()
   for period in @periods { check_period(period) }
   @check_skips_are_due()
   @check_dates()
-  issues = in_shelf_order(@special_issues + single_issues(@periods, @exceptions()))
+
+  // Working out the volumes that each issue spans is slow, so it's done once for both of its uses.
+  aliases = aliases_of(@special_issues, @periods)
+  @check_issues_are_given_once(aliases)
+  issues = in_shelf_order(@special_issues + single_issues(@periods, @exceptions(aliases)))
   check_still_coming_out(@still_coming_out, issues)
   issues
 }
@@ -174,7 +181,7 @@ fn check_still_coming_out(volumes: [Int], issues: [Issue]) fails Problem {
   }
 }
 
-fn History.check_exceptions(self) fails Problem {
+fn History.check_skips(self) fails Problem {
   claim succeeds
     == ((every skipped in @unpublished { skipped.is_well_formed() })
       and every issue in @special_issues { not is_unpublished(self, issue) })
@@ -239,68 +246,14 @@ fn History.due_in(self, volumes: [Int]) -> List<Numbers> {
   due
 }
 
-// Returns the regular numbers that didn't come out as a period's single issues. It also checks that
-// no combined issue is given twice, since working out the volumes that each spans is slow.
-fn History.exceptions(self) -> List<Numbers> fails Problem {
-  proved require every period in @periods { period.is_well_formed() }
-  claim succeeds == gives_each_issue_once(self)
-  claim if fails { fails Problem { reason: :bad_history, .. } }
-  claim if succeeds {
-    every volume: Int {
-      every number: Int {
-        is_among(result, volume, number) == is_excepted(self, volume, number)
-      }
-    }
-  }
-
-  var exceptions = @unpublished, aliases = List<Alias>()
-  for at, issue in @special_issues {
-    invariant every volume: Int {
-      every number: Int {
-        is_among(exceptions, volume, number)
-          == (is_among(@unpublished, volume, number)
-            or any earlier in @special_issues[..at] { replaces(earlier, @periods, volume, number) })
-      }
-    }
-
-    invariant every alias: Alias {
-      aliases.has(alias) == (@special_issues[..at].has(alias.issue) and is_alias(alias, @periods))
-    }
-
-    if issue.series is :supplement { continue }
-    replaced = replaced_by(issue, @periods)
-    aliases.append(replaced.filter_map(run => if run.volume == issue.volume {
-      none
-    } else {
-      Alias { issue, volume: run.volume }
-    }))
-
-    exceptions.append(replaced)
-  }
-
-  check_aliases(aliases, @special_issues)
-  exceptions
-}
-
-// A combined issue, and a volume other than its own that it spans.
-data Alias { issue: Issue, volume: Int }
-
-spec fn is_alias(alias: Alias, periods: [Period]) -> Bool {
-  alias.issue.series is :regular
-    and alias.volume != alias.issue.volume
-    and spans(alias.issue, periods, alias.volume)
-}
-
 // One issue that's given under two volumes would count twice, and one of them would be missing.
-fn check_aliases(aliases: [Alias], special_issues: [Issue]) fails Problem {
-  claim succeeds == every alias in aliases {
-    not special_issues.has(Issue { ..alias.issue, volume: alias.volume })
-  }
-
+fn History.check_issues_are_given_once(self, aliases: [Alias]) fails Problem {
+  proved require are_aliases_of(aliases, @special_issues, @periods)
+  claim succeeds == gives_each_issue_once(self)
   claim if fails { fails Problem { reason: :bad_history, .. } }
 
   if aliases.is_empty() { return }
-  given = Set.of(special_issues)
+  given = Set.of(@special_issues)
   for alias in aliases {
     (issue, again) = (alias.issue, Issue { ..alias.issue, volume: alias.volume })
     if given.has(again) {
@@ -308,6 +261,30 @@ fn check_aliases(aliases: [Alias], special_issues: [Issue]) fails Problem {
       fail bad_history("has both {earlier} and {later}, which are one issue in two volumes")
     }
   }
+}
+
+// Returns the regular numbers that didn't come out as a period's single issues.
+fn History.exceptions(self, take aliases: List<Alias>) -> List<Numbers> {
+  proved require are_aliases_of(aliases, @special_issues, @periods)
+  claim every volume: Int {
+    every number: Int {
+      is_among(result, volume, number) == is_excepted(self, volume, number)
+    }
+  }
+
+  var exceptions = @unpublished
+  exceptions.append(@special_issues.filter_map(issue => if issue.series is :regular {
+    numbers_under(issue.volume, issue)
+  } else {
+    none
+  }))
+
+  exceptions.append(aliases.map(alias => numbers_under(alias.volume, alias.issue)))
+  exceptions
+}
+
+fn numbers_under(volume: Int, issue: Issue) -> Numbers {
+  Numbers { volume, first: issue.first, last: issue.last }
 }
 
 // Returns the special issue that came out in place of a volume's number. If several did, it's the

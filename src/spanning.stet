@@ -115,6 +115,38 @@ pub fn takes_number(issue: Issue, periods: [Period], volume: Int, number: Int) -
     and is_in_any(replaced_by(issue, periods), volume, number)
 }
 
+// A combined issue, and a volume other than its own that it spans.
+pub data Alias { issue: Issue, volume: Int }
+
+pub spec fn are_aliases_of(aliases: [Alias], issues: [Issue], periods: [Period]) -> Bool {
+  every alias: Alias {
+    aliases.has(alias)
+      == (issues.has(alias.issue)
+        and alias.issue.series is :regular
+        and alias.volume != alias.issue.volume
+        and spans(alias.issue, periods, alias.volume))
+  }
+}
+
+pub fn aliases_of(issues: [Issue], periods: [Period]) -> List<Alias> {
+  proved require every period in periods { period.is_well_formed() }
+  claim are_aliases_of(result, issues, periods)
+
+  var aliases = List<Alias>()
+  for at, issue in issues {
+    invariant are_aliases_of(aliases, issues[..at], periods)
+
+    if issue.series is :supplement { continue }
+    aliases.append(replaced_by(issue, periods).filter_map(run => if run.volume == issue.volume {
+      none
+    } else {
+      Alias { issue, volume: run.volume }
+    }))
+  }
+
+  aliases
+}
+
 // Returns the issue's numbers, in each volume that it spans.
 pub fn replaced_by(issue: Issue, periods: [Period]) -> List<Numbers> {
   proved require every period in periods { period.is_well_formed() }
