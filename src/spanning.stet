@@ -325,4 +325,16 @@ pub proof fn dates_never_change_spanning(a: [Period], b: [Period]) {
       }
     }
   }
+
+  prove every issue: Issue {
+    every volume: Int { spans(issue, a, volume) == spans(issue, b, volume) }
+  } by {
+    prove every earlier: Int {
+      every later: Int {
+        has_none_between(a, earlier, later) == has_none_between(b, earlier, later)
+      }
+    }
+
+    prove every other: Int { can_span(issue, a, other) == can_span(issue, b, other) }
+  }
 }
