@@ -62,12 +62,9 @@ spec fn is_true_reason(reason: Reason, statement: Str, history: History) -> Bool
 }
 
 // Returns a mark for each issue, which is true if the statement covers it.
-fn mark_statement(statement: Str, magazine: Magazine, history: History) -> List<Bool>
-    fails Problem {
-  proved require is_valid(history)
-  proved require every issue: Issue { magazine.issues.has(issue) == was_published(history, issue) }
-  claim succeeds == is_sound(statement, history)
-  claim if fails problem { is_true_reason(problem.reason, statement, history) }
+fn mark_statement(statement: Str, magazine: Magazine) -> List<Bool> fails Problem {
+  claim succeeds == is_sound(statement, magazine.history)
+  claim if fails problem { is_true_reason(problem.reason, statement, magazine.history) }
   claim if succeeds { result.size == magazine.issues.size }
   claim if succeeds {
     every at, issue in magazine.issues {
@@ -77,7 +74,7 @@ fn mark_statement(statement: Str, magazine: Magazine, history: History) -> List<
 
   stated = read_statement(statement)
   marks = magazine.mark_ranges(stated.ranges)
-  check_dates(stated.dates, magazine, history)
+  check_dates(stated.dates, magazine)
   marks
 }
 
@@ -96,7 +93,7 @@ export fn expand(statement: Str, history: History) -> List<Issue> fails Problem 
   }
 
   magazine = Magazine(history)
-  magazine.select(mark_statement(statement, magazine, history), true)
+  magazine.select(mark_statement(statement, magazine), true)
 }
 
 // Adding, changing or removing dates, in a statement or its history, can only get it refused.
@@ -152,26 +149,24 @@ export fn look_up(statement: Str, history: History, query: Query) -> Answer fail
   }
 
   magazine = Magazine(history)
-  is_held = mark_statement(statement, magazine, history)
-  at = find_meant(query, magazine, history) else return :not_published
+  is_held = mark_statement(statement, magazine)
+  at = find_meant(query, magazine) else return :not_published
   if is_held[at] { :held(magazine.issues[at]) } else { :missing(magazine.issues[at]) }
 }
 
 // Returns the position of the issue that a query means, or none if it was never published.
-fn find_meant(query: Query, magazine: Magazine, history: History) -> Size? {
-  proved require is_valid(history)
-  proved require every issue: Issue { magazine.issues.has(issue) == was_published(history, issue) }
+fn find_meant(query: Query, magazine: Magazine) -> Size? {
   claim if result is some(at) {
-    at < magazine.issues.size and is_meant(query, magazine.issues[at], history)
+    at < magazine.issues.size and is_meant(query, magazine.issues[at], magazine.history)
   }
 
   claim if result is none {
-    every issue: Issue { not is_meant(query, issue, history) }
+    every issue: Issue { not is_meant(query, issue, magazine.history) }
   }
 
   if magazine.find_number(query.volume, query.series, query.number) is some(at) { return at }
   if query.series is :supplement { return none }
-  issue = try history.stand_in(query.volume, query.number)
+  issue = try magazine.history.stand_in(query.volume, query.number)
   magazine.find_number(issue.volume, :regular, query.number)
 }
 
@@ -224,7 +219,7 @@ export fn look_up_date(statement: Str, history: History, date: Date) -> DateAnsw
   }
 
   magazine = Magazine(history)
-  is_held = mark_statement(statement, magazine, history)
+  is_held = mark_statement(statement, magazine)
   if not date.is_real() {
     fail Problem { reason: :bad_date, message: "the lookup asks for an impossible date, {date}" }
   }
@@ -425,7 +420,7 @@ export fn summarize(
   is_held = magazine.mark_shelf(shelf)
   gaps = missing_ranges(magazine, is_held)
   prove every gap in gaps { is_true_gap(gap, shelf, history) } by {
-    gap_is_true(gap, magazine, shelf, history)
+    gap_is_true(gap, magazine, shelf)
   }
 
   missing = magazine.select(is_held, false)
@@ -446,13 +441,13 @@ export fn summarize(
   prove every range in ranges { covers_its_bare_volumes(range) }
   prove every at, issue in magazine.issues { is_held[at] or missing.has(issue) }
   prove every range in ranges { not runs_across_hole(range, history) } by {
-    hole_has_break(range, breaks, magazine, history)
+    hole_has_break(range, breaks, magazine)
   }
 
-  proof breaks_have_holes(breaks, magazine, history)
+  proof breaks_have_holes(breaks, magazine)
   prove if is_joined { is_fully_joined(ranges, missing, history) }
   prove if not is_joined { is_compact(ranges, missing, history) }
-  dates: List<DatedPlace> = if with_dates { dates_of_ends(ranges, magazine, history) } else { [] }
+  dates: List<DatedPlace> = if with_dates { dates_of_ends(ranges, magazine) } else { [] }
   Summary {
     statement: write_statement(Statement { ranges, dates }),
     sentence: describe_gaps(gaps),
@@ -584,14 +579,17 @@ proof fn gain_is_left_out(range: Range, issue: Issue, history: History, later: H
 }
 
 // A range that ends beyond a hole runs into the issue that follows it.
-proof fn hole_has_break(range: Range, breaks: Set<Issue>, magazine: Magazine, history: History) {
-  require every issue: Issue { magazine.issues.has(issue) == was_published(history, issue) }
-  require are_after_holes(breaks, magazine.issues, history), has_full_ends(magazine.issues, range)
-  require not takes_in_growth(range, history.still_coming_out), not runs_into_any(range, breaks)
-  claim not runs_across_hole(range, history)
+proof fn hole_has_break(range: Range, breaks: Set<Issue>, magazine: Magazine) {
+  require are_after_holes(breaks, magazine.issues, magazine.history),
+    has_full_ends(magazine.issues, range)
+  require not takes_in_growth(range, magazine.history.still_coming_out),
+    not runs_into_any(range, breaks)
+  claim not runs_across_hole(range, magazine.history)
 
-  prove every late: Issue { not (is_hole(history, late) and covers(range, late)) } by {
-    if is_hole(history, late) and covers(range, late) {
+  prove every late: Issue {
+    not (is_hole(magazine.history, late) and covers(range, late))
+  } by {
+    if is_hole(magazine.history, late) and covers(range, late) {
       prove range.to is some(:issue(end))
         and (end.volume, end.series) == (late.volume, late.series)
         and late.precedes(end)
@@ -605,20 +603,19 @@ proof fn hole_has_break(range: Range, breaks: Set<Issue>, magazine: Magazine, hi
 }
 
 // A range that runs into such an issue takes in the hole before it.
-proof fn breaks_have_holes(breaks: Set<Issue>, magazine: Magazine, history: History) {
-  require are_after_holes(breaks, magazine.issues, history)
+proof fn breaks_have_holes(breaks: Set<Issue>, magazine: Magazine) {
+  require are_after_holes(breaks, magazine.issues, magazine.history)
   claim every range: Range {
     if has_full_ends(magazine.issues, range) and runs_into_any(range, breaks) {
-      runs_across_hole(range, history)
+      runs_across_hole(range, magazine.history)
     }
   }
 }
 
 // What `missing_ranges` claims of a gap makes it true of the shelf and the history.
-proof fn gap_is_true(gap: Range, magazine: Magazine, shelf: [Issue], history: History) {
-  require every issue: Issue { magazine.issues.has(issue) == was_published(history, issue) }
+proof fn gap_is_true(gap: Range, magazine: Magazine, shelf: [Issue]) {
   require every issue in shelf { magazine.issues.has(issue) and not covers(gap, issue) }
   require is_simple(gap), magazine.fits(gap), is_all_published(magazine.issues, gap)
   require has_full_ends(magazine.issues, gap)
-  claim is_true_gap(gap, shelf, history)
+  claim is_true_gap(gap, shelf, magazine.history)
 }

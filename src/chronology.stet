@@ -49,13 +49,11 @@ pub spec fn agrees(history: History, dated: DatedPlace) -> Bool {
 }
 
 // Either the number or the date of such a place is wrong, and we can't tell which.
-pub fn check_dates(dates: [DatedPlace], magazine: Magazine, history: History) fails Problem {
-  proved require is_valid(history)
-  proved require every issue: Issue { magazine.issues.has(issue) == was_published(history, issue) }
-  claim succeeds == every dated in dates { agrees(history, dated) }
+pub fn check_dates(dates: [DatedPlace], magazine: Magazine) fails Problem {
+  claim succeeds == every dated in dates { agrees(magazine.history, dated) }
   claim if fails { fails Problem { reason: :not_published, .. } }
 
-  true_dates = dates_of_places(dates.map(dated => dated.place), magazine, history)
+  true_dates = dates_of_places(dates.map(dated => dated.place), magazine)
   for at, dated in dates {
     if true_dates[at] is some(date) and not date.overlaps(dated.date) {
       message = "the statement has {dated}, but the history dates that {date}"
@@ -74,15 +72,13 @@ pub spec fn are_dates_of_ends(dates: [DatedPlace], ranges: [Range], history: His
 }
 
 // Returns the dates that are written with these ranges.
-pub fn dates_of_ends(ranges: [Range], magazine: Magazine, history: History) -> List<DatedPlace> {
-  proved require is_valid(history)
-  proved require every issue: Issue { magazine.issues.has(issue) == was_published(history, issue) }
-  claim are_dates_of_ends(result, ranges, history)
-  claim every dated in result { agrees(history, dated) }
+pub fn dates_of_ends(ranges: [Range], magazine: Magazine) -> List<DatedPlace> {
+  claim are_dates_of_ends(result, ranges, magazine.history)
+  claim every dated in result { agrees(magazine.history, dated) }
 
   places = ranges.flat_map(range => range.ends())
   var dates = List<DatedPlace>()
-  found = dates_of_places(places, magazine, history)
+  found = dates_of_places(places, magazine)
   prove every place: Place {
     places.has(place) == any range in ranges { is_end(range, place) }
   }
@@ -90,8 +86,8 @@ pub fn dates_of_ends(ranges: [Range], magazine: Magazine, history: History) -> L
   for at, date in found {
     invariant every dated in dates {
       places.has(dated.place)
-        and is_date_of(history, dated.place, dated.date)
-        and agrees(history, dated)
+        and is_date_of(magazine.history, dated.place, dated.date)
+        and agrees(magazine.history, dated)
     }
 
     invariant every i in 0..at {
@@ -105,12 +101,12 @@ pub fn dates_of_ends(ranges: [Range], magazine: Magazine, history: History) -> L
 }
 
 // Returns the date of each place, or none for one that's undated.
-fn dates_of_places(places: [Place], magazine: Magazine, history: History) -> List<DateSpan?> {
-  proved require is_valid(history)
-  proved require every issue: Issue { magazine.issues.has(issue) == was_published(history, issue) }
+fn dates_of_places(places: [Place], magazine: Magazine) -> List<DateSpan?> {
   claim result.size == places.size
   claim every at, place in places {
-    every date: DateSpan { (result[at] == date) == is_date_of(history, place, date) }
+    every date: DateSpan {
+      (result[at] == date) == is_date_of(magazine.history, place, date)
+    }
   }
 
   claim every date in result { date is not some(known) or known.overlaps(known) }
@@ -118,9 +114,9 @@ fn dates_of_places(places: [Place], magazine: Magazine, history: History) -> Lis
   // A statement with no dates doesn't have to wait for all of the magazine's to be worked out.
   if places.is_empty() { return [] }
 
-  dates = history.dates_of(magazine.issues)
+  dates = magazine.history.dates_of(magazine.issues)
   years = years_by_volume(magazine.issues, dates)
-  proof years_are_right(years, magazine.issues, dates, history)
+  proof years_are_right(years, magazine, dates)
   places.map(place => match place {
     :volume(volume) => years.get(volume)
     :issue(named) => date_of_issue(named, magazine, dates)
@@ -186,33 +182,30 @@ spec fn counted(issues: [Issue], dates: [DateSpan?], at: Int, volume: Int) -> Da
   if issue.volume == volume and issue.series is :regular { try dates.get(at) } else { none }
 }
 
-proof fn years_are_right(
-  years: Map<Int, DateSpan>,
-  issues: [Issue],
-  dates: [DateSpan?],
-  history: History,
-) {
-  require dates.size == issues.size
-  require every issue: Issue { issues.has(issue) == was_published(history, issue) }
-  require every at, issue in issues {
-    every date: DateSpan { (dates[at] == date) == is_dated(history, issue, date) }
+proof fn years_are_right(years: Map<Int, DateSpan>, magazine: Magazine, dates: [DateSpan?]) {
+  require dates.size == magazine.issues.size
+  require every at, issue in magazine.issues {
+    every date: DateSpan {
+      (dates[at] == date) == is_dated(magazine.history, issue, date)
+    }
   }
 
-  require have_ends_among(years, issues, dates), take_in(years, issues, dates, issues.size)
+  require have_ends_among(years, magazine.issues, dates),
+    take_in(years, magazine.issues, dates, magazine.issues.size)
   claim every volume: Int {
     every date: DateSpan {
-      (years.get(volume) == date) == are_years_of(history, volume, date)
+      (years.get(volume) == date) == are_years_of(magazine.history, volume, date)
     }
   }
 
   prove every volume: Int {
     every date: DateSpan {
-      is_in_volume(history, volume, date)
-        == any at in 0..issues.size { counted(issues, dates, at, volume) == date }
+      is_in_volume(magazine.history, volume, date)
+        == any at in 0..magazine.issues.size { counted(magazine.issues, dates, at, volume) == date }
     }
   }
 
-  prove every volume, span in years { are_years_of(history, volume, span) }
+  prove every volume, span in years { are_years_of(magazine.history, volume, span) }
 }
 
 // Whether each issue that had a date is still there, with one that overlaps it.

@@ -9,7 +9,7 @@ fn sample() -> History {
 }
 
 fn date_in(history: History, place: Place) -> Text {
-  dates_of_places([place], Magazine(history), history)[0].map(date => "{date}") else "undated"
+  dates_of_places([place], Magazine(history))[0].map(date => "{date}") else "undated"
 }
 
 test "a volume's years run from its earliest issue to its latest" {

@@ -5,20 +5,21 @@ import ./issue { Issue, Series, are_in_order, carries }
 import ./problem { Problem, Reason }
 import ./range { Place, Range, any_covers, covers, lasts_until, refers_to, starts_by }
 
-pub type Magazine { pub readonly issues: List<Issue> }
-  claim are_in_order(@issues)
+// A valid history, along with its issues in shelf order.
+pub type Magazine { pub readonly history: read History, pub readonly issues: List<Issue> }
+  claim is_valid(@history) and are_in_order(@issues)
+  claim every issue: Issue { @issues.has(issue) == was_published(@history, issue) }
 
 // The positions in `issues` from `start` up to, but not including, `end`.
 data Span { start: Size, end: Size }
 
 pub fn Magazine.new(history: History) -> Magazine fails Problem {
   claim succeeds == is_valid(history)
-  claim if succeeds { result.issues == history.issues() }
   claim if succeeds {
-    every issue: Issue { result.issues.has(issue) == was_published(history, issue) }
+    identical(result.history, history) and result.issues == history.issues()
   }
 
-  Magazine { issues: history.issues() }
+  Magazine { history, issues: history.issues() }
 }
 
 // Whether both ends of a range were published, and are in order.
