@@ -2,87 +2,36 @@
 
 must only panic explicitly
 
+import ./src/acceptance { fits, is_accepted, is_published, is_true_reason, mark_statement }
 import ./src/chronology {
-  agrees, are_dates_of_ends, check_dates, date_outlasts_growth, dates_of_ends, keeps_dates,
+  agrees, are_dates_of_ends, date_outlasts_growth, dates_of_ends, keeps_dates,
 }
-import ./src/date { Date, DateSpan }
+import ./src/date { Date }
 import ./src/grouping { has_full_ends, held_ranges, is_all_published, is_simple, missing_ranges }
 import ./src/history {
   History, are_after_holes, dates_publish_nothing, differ_only_in_dates, has_number, is_dated,
   is_due, is_hole, is_skipped, is_unpublished, is_valid, stands_in, was_published,
 }
-import ./src/issue { Issue, Series, are_in_order, carries }
+import ./src/issue { Issue, are_in_order, carries }
 import ./src/joining { has_ends_of, joined_ranges }
+import ./src/lookup {
+  Answer, DateAnswer, Found, Query, find_dated, find_meant, is_meant, is_undated,
+}
 import ./src/magazine { Magazine }
 import ./src/problem { Problem, Reason }
 import ./src/range {
-  DatedPlace, Place, Range, Statement, any_covers, begins_at_supplement, covers,
-  covers_its_bare_volumes, refers_to, runs_into_any, shows_bare, takes_in_growth,
+  DatedPlace, Range, Statement, any_covers, begins_at_supplement, covers, covers_its_bare_volumes,
+  runs_into_any, shows_bare, takes_in_growth,
 }
 import ./src/reader { read_statement }
 import ./src/sentence { describe_gaps, wording }
 import ./src/writer { write_statement }
 
-// Whether the history is valid, and the statement can be read, and all of its ranges and dates fit.
-spec fn is_sound(statement: Str, history: History) -> Bool {
-  is_valid(history)
-    and read_statement(statement) returns stated
-    and (every range in stated.ranges { fits(history, range) })
-    and every dated in stated.dates { agrees(history, dated) }
-}
-
-// Whether both ends of a range were published, and are in order.
-spec fn fits(history: History, range: Range) -> Bool {
-  has_ends(history, range) and not is_backwards(history, range)
-}
-
-spec fn has_ends(history: History, range: Range) -> Bool {
-  is_published(history, range.from) and (range.to is not some(to) or is_published(history, to))
-}
-
-spec fn is_backwards(history: History, range: Range) -> Bool {
-  has_ends(history, range)
-    and every issue: Issue { not (was_published(history, issue) and covers(range, issue)) }
-}
-
-spec fn is_published(history: History, place: Place) -> Bool {
-  any issue: Issue { was_published(history, issue) and refers_to(place, issue) }
-}
-
-// Whether the reason for a refusal names a fault that's really there. The history's come first.
-spec fn is_true_reason(reason: Reason, statement: Str, history: History) -> Bool {
-  if not is_valid(history) { return reason is :bad_history }
-  stated = read_statement(statement) catch _ { return reason is :bad_statement }
-  match reason {
-    :bad_history | :bad_date => false
-    :bad_statement => any range in stated.ranges { is_backwards(history, range) }
-    :not_published => (any range in stated.ranges { not has_ends(history, range) })
-      or any dated in stated.dates { not agrees(history, dated) }
-  }
-}
-
-// Returns a mark for each issue, which is true if the statement covers it.
-fn mark_statement(statement: Str, magazine: Magazine) -> List<Bool> fails Problem {
-  claim succeeds == is_sound(statement, magazine.history)
-  claim if fails problem { is_true_reason(problem.reason, statement, magazine.history) }
-  claim if succeeds { result.size == magazine.issues.size }
-  claim if succeeds {
-    every at, issue in magazine.issues {
-      result[at] == any_covers(read_statement(statement).ranges, issue)
-    }
-  }
-
-  stated = read_statement(statement)
-  marks = magazine.mark_ranges(stated.ranges)
-  check_dates(stated.dates, magazine)
-  marks
-}
-
 // Returns the issues that a statement stands for, once each and in shelf order.
 export fn expand(statement: Str, history: History) -> List<Issue> fails Problem {
   claim never panics
   claim terminates
-  claim succeeds == is_sound(statement, history)
+  claim succeeds == is_accepted(statement, history)
   claim if fails problem { is_true_reason(problem.reason, statement, history) }
   claim if succeeds { are_in_order(result) }
   claim if succeeds {
@@ -107,31 +56,12 @@ pub proof fn dates_never_change_coverage(a: Str, a_history: History, b: Str, b_h
   dates_publish_nothing(a_history, b_history)
 }
 
-// The issue that a cardholder asks for.
-pub data Query { volume: Int, series: Series = :regular, number: Int }
-
-// The issue in an answer is the one that carries the number, and may be a combined one.
-pub type Answer = held(Issue) | missing(Issue) | not_published
-
-// Whether the volume that's asked for has this as its own issue with that number.
-spec fn is_own(query: Query, issue: Issue, history: History) -> Bool {
-  was_published(history, issue) and carries(issue, query.volume, query.series, query.number)
-}
-
-// Whether the query means this issue. It only means another volume's if its own has none.
-spec fn is_meant(query: Query, issue: Issue, history: History) -> Bool {
-  is_own(query, issue, history)
-    or (query.series is :regular
-      and stands_in(history, issue, query.volume, query.number)
-      and every own: Issue { not is_own(query, own, history) })
-}
-
-// Says whether the library has one issue. The whole statement has to be sound, and not just the
+// Says whether the library has one issue. The whole statement has to be accepted, and not just the
 // part about that issue.
 export fn look_up(statement: Str, history: History, query: Query) -> Answer fails Problem {
   claim never panics
   claim terminates
-  claim succeeds == is_sound(statement, history)
+  claim succeeds == is_accepted(statement, history)
   claim if fails problem { is_true_reason(problem.reason, statement, history) }
   claim if succeeds and result is :held(issue) | :missing(issue) {
     was_published(history, issue)
@@ -154,42 +84,13 @@ export fn look_up(statement: Str, history: History, query: Query) -> Answer fail
   if is_held[at] { :held(magazine.issues[at]) } else { :missing(magazine.issues[at]) }
 }
 
-// Returns the position of the issue that a query means, or none if it was never published.
-fn find_meant(query: Query, magazine: Magazine) -> Size? {
-  claim if result is some(at) {
-    at < magazine.issues.size and is_meant(query, magazine.issues[at], magazine.history)
-  }
-
-  claim if result is none {
-    every issue: Issue { not is_meant(query, issue, magazine.history) }
-  }
-
-  if magazine.find_number(query.volume, query.series, query.number) is some(at) { return at }
-  if query.series is :supplement { return none }
-  issue = try magazine.history.stand_in(query.volume, query.number)
-  magazine.find_number(issue.volume, :regular, query.number)
-}
-
-// An issue that came out at the time that a cardholder asks about.
-pub data Found { issue: Issue, date: DateSpan, is_held: Bool }
-
-pub data DateAnswer {
-  found: List<Found>,
-  // How many of the history's issues have no date. Any of them may have come out then too.
-  undated: Int,
-}
-
-spec fn is_undated(history: History, issue: Issue) -> Bool {
-  every date: DateSpan { not is_dated(history, issue, date) }
-}
-
 // Says which issues came out in a year, in a month or on a day, and whether the library has each.
 export fn look_up_date(statement: Str, history: History, date: Date) -> DateAnswer fails Problem {
   claim never panics
   claim terminates
-  claim succeeds == (is_sound(statement, history) and date.is_real())
+  claim succeeds == (is_accepted(statement, history) and date.is_real())
   claim if fails problem {
-    if is_sound(statement, history) {
+    if is_accepted(statement, history) {
       problem.reason is :bad_date
     } else {
       is_true_reason(problem.reason, statement, history)
@@ -224,28 +125,7 @@ export fn look_up_date(statement: Str, history: History, date: Date) -> DateAnsw
     fail Problem { reason: :bad_date, message: "the lookup asks for an impossible date, {date}" }
   }
 
-  dates = history.dates_of(magazine.issues)
-  var found = List<Found>()
-  for at, issue in magazine.issues {
-    invariant every one in found {
-      one.date.overlaps(date.span()) and any i in 0..at {
-        magazine.issues[i] == one.issue and dates[i] == one.date and is_held[i] == one.is_held
-      }
-    }
-
-    invariant every i in 0..at {
-      if dates[i] is some(known) and known.overlaps(date.span()) {
-        found.has(Found { issue: magazine.issues[i], date: known, is_held: is_held[i] })
-      }
-    }
-
-    if dates[at] is some(known) and known.overlaps(date.span()) {
-      found.push(Found { issue, date: known, is_held: is_held[at] })
-    }
-  }
-
-  prove every at, issue in magazine.issues { (dates[at] is none) == is_undated(history, issue) }
-  DateAnswer { found, undated: dates.count(known => known is none) }
+  find_dated(date, magazine, is_held)
 }
 
 pub data Summary {
@@ -331,7 +211,7 @@ export fn summarize(
   }
 
   // The statement expands to exactly the issues supplied.
-  claim if succeeds { is_sound(result.statement, history) }
+  claim if succeeds { is_accepted(result.statement, history) }
   claim if succeeds {
     every issue: Issue {
       expand(result.statement, history).has(issue) == shelf.has(issue)
@@ -518,7 +398,7 @@ pub proof fn statement_outlasts_growth(
   require is_valid(later) and has_grown(history, later)
   require not with_dates or keeps_dates(history, later)
   claim if summarize(shelf, history, with_dates, is_joined) returns summary {
-    is_sound(summary.statement, later) and every issue: Issue {
+    is_accepted(summary.statement, later) and every issue: Issue {
       expand(summary.statement, later).has(issue) == shelf.has(issue)
     }
   }

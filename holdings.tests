@@ -1,3 +1,4 @@
+import ./src/issue { Series }
 import ./src/samples {
   combined, example_statement, gazette, names, number, numbered_on, period, quarterly, running_on,
   skip, supplement,

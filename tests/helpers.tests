@@ -1,8 +1,9 @@
 // Shorthand for the library's calls, which the tests share.
 
-import /holdings { Answer, Query, Summary, expand, look_up, summarize }
+import /holdings { Summary, expand, look_up, summarize }
 import /src/history { History }
 import /src/issue { Issue, Series }
+import /src/lookup { Answer, Query }
 
 pub fn ask(
   statement: Str,

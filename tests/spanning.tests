@@ -1,8 +1,9 @@
 // Combined issues that span volumes, in examples and then in generated magazines.
 
-import /holdings { Query, expand, look_up, look_up_date, summarize }
+import /holdings { expand, look_up, look_up_date, summarize }
 import /src/history { History }
 import /src/issue { Issue }
+import /src/lookup { Query }
 import /src/periods { Period }
 import /src/problem { Problem }
 import /src/samples {

@@ -1,7 +1,7 @@
 // Reads the sentence about what's missing as a person would.
 
-import /holdings { Query }
 import /src/issue { Issue, Series }
+import /src/lookup { Query }
 
 fn int(text: Str) -> Int { text.to_int() else panic("{text} isn't a number") }
 
