@@ -7,10 +7,14 @@ import ./src/chronology {
   agrees, are_dates_of_ends, date_outlasts_growth, dates_of_ends, keeps_dates,
 }
 import ./src/date { Date }
-import ./src/grouping { has_full_ends, held_ranges, is_all_published, is_simple, missing_ranges }
+import ./src/grouping { held_ranges, is_all_published, missing_ranges }
+import ./src/growth {
+  Growth, claims_growth, growth_is_claimed_alike, has_grown, is_unchanged, range_outlasts_growth,
+  runs_across_hole,
+}
 import ./src/history {
-  History, are_after_holes, dates_publish_nothing, differ_only_in_dates, has_number, is_dated,
-  is_due, is_hole, is_skipped, is_unpublished, is_valid, stands_in, was_published,
+  History, dates_publish_nothing, differ_only_in_dates, is_dated, is_due, is_skipped,
+  is_unpublished, is_valid, stands_in, was_published,
 }
 import ./src/issue { Issue, are_in_order, carries }
 import ./src/joining { has_ends_of, joined_ranges }
@@ -21,7 +25,7 @@ import ./src/magazine { Magazine }
 import ./src/problem { Problem, Reason }
 import ./src/range {
   DatedPlace, Range, Statement, any_covers, begins_at_supplement, covers, covers_its_bare_volumes,
-  runs_into_any, shows_bare, takes_in_growth,
+  has_full_ends, is_simple, shows_bare,
 }
 import ./src/reader { read_statement }
 import ./src/sentence { describe_gaps, wording }
@@ -137,10 +141,6 @@ pub data Summary {
   missing: List<Issue>,
 }
 
-spec fn runs_across_hole(range: Range, history: History) -> Bool {
-  any late: Issue { is_hole(history, late) and covers(range, late) }
-}
-
 // Whether only a volume that lacks an issue, or is still coming out, has issue numbers. And no two
 // ranges could be written as one simple range, without taking in an issue that's missing or may yet
 // come out, or showing such a volume bare.
@@ -168,8 +168,7 @@ spec fn is_fully_joined(ranges: [Range], missing: [Issue], history: History) -> 
   every i in 1..ranges.size {
     both = Range { from: ranges[i - 1].from, to: ranges[i].to }
     begins_at_supplement(both)
-      or takes_in_growth(both, history.still_coming_out)
-      or runs_across_hole(both, history)
+      or claims_growth(both, history)
       or any issue in missing { covers(both, issue) }
   }
 }
@@ -236,9 +235,7 @@ export fn summarize(
 
   // Nor does a range run past where that volume's later issues would be shelved, or across a hole.
   claim if succeeds {
-    every range in read_statement(result.statement).ranges {
-      not takes_in_growth(range, history.still_coming_out) and not runs_across_hole(range, history)
-    }
+    every range in read_statement(result.statement).ranges { not claims_growth(range, history) }
   }
 
   claim if succeeds and not is_joined {
@@ -308,11 +305,11 @@ export fn summarize(
     any issue in magazine.issues { covers(gap, issue) and missing.has(issue) }
   }
 
-  breaks = history.issues_after_holes(magazine.issues)
+  growth = Growth(magazine)
   ranges = if is_joined {
-    joined_ranges(magazine, is_held, history.still_coming_out, breaks)
+    joined_ranges(magazine, is_held, growth)
   } else {
-    held_ranges(magazine, is_held, history.still_coming_out, breaks)
+    held_ranges(magazine, is_held, growth)
   }
 
   prove every range in ranges { magazine.fits(range) }
@@ -320,11 +317,8 @@ export fn summarize(
   prove every at, issue in magazine.issues { any_covers(ranges, issue) == is_held[at] }
   prove every range in ranges { covers_its_bare_volumes(range) }
   prove every at, issue in magazine.issues { is_held[at] or missing.has(issue) }
-  prove every range in ranges { not runs_across_hole(range, history) } by {
-    hole_has_break(range, breaks, magazine)
-  }
-
-  proof breaks_have_holes(breaks, magazine)
+  proof growth_is_claimed_alike(growth, magazine)
+  prove every range in ranges { not claims_growth(range, history) }
   prove if is_joined { is_fully_joined(ranges, missing, history) }
   prove if not is_joined { is_compact(ranges, missing, history) }
   dates: List<DatedPlace> = if with_dates { dates_of_ends(ranges, magazine) } else { [] }
@@ -357,36 +351,6 @@ pub proof fn only_ranges_are_joined(shelf: [Issue], history: History, with_dates
   }
 }
 
-// Whether `later` has all the issues of `history`, and any others are foreseen.
-spec fn has_grown(history: History, later: History) -> Bool {
-  (every issue: Issue {
-    not was_published(history, issue) or was_published(later, issue)
-  })
-    and every issue: Issue {
-      if was_published(later, issue) and not was_published(history, issue) {
-        is_foreseen(history, issue)
-      }
-    }
-}
-
-// Whether a new issue is in a listed volume, and is a supplement, or follows all of that volume's
-// issues, or has a number above its lowest that its periods didn't give it.
-spec fn is_foreseen(history: History, issue: Issue) -> Bool {
-  history.still_coming_out.has(issue.volume)
-    and (issue.series is :supplement
-      or (every earlier: Issue {
-        if was_published(history, earlier)
-            and (earlier.volume, earlier.series) == (issue.volume, issue.series) {
-          earlier.last < issue.first
-        }
-      })
-      or any number in issue.first..=issue.last {
-        not is_due(history, issue.volume, number) and any lower: Int {
-          lower < number and has_number(history, issue.volume, :regular, lower)
-        }
-      })
-}
-
 // A stored statement is still accepted, and still means the same shelf, as those volumes grow.
 pub proof fn statement_outlasts_growth(
   shelf: [Issue],
@@ -412,82 +376,6 @@ pub proof fn statement_outlasts_growth(
       prove every dated in stated.dates { agrees(later, dated) } by {
         date_outlasts_growth(dated, history, later)
       }
-    }
-  }
-}
-
-// Whether a range still fits, and takes in no issue that's new.
-spec fn is_unchanged(range: Range, history: History, later: History) -> Bool {
-  fits(later, range) and every issue: Issue {
-    if was_published(later, issue) and covers(range, issue) { was_published(history, issue) }
-  }
-}
-
-proof fn range_outlasts_growth(range: Range, history: History, later: History) {
-  require is_valid(later), has_grown(history, later), fits(history, range)
-  require not takes_in_growth(range, history.still_coming_out), not runs_across_hole(range, history)
-  claim is_unchanged(range, history, later)
-
-  prove every issue: Issue {
-    if was_published(later, issue) and not was_published(history, issue) {
-      not covers(range, issue)
-    }
-  } by {
-    gain_is_left_out(range, issue, history, later)
-  }
-}
-
-proof fn gain_is_left_out(range: Range, issue: Issue, history: History, later: History) {
-  require is_valid(later), has_grown(history, later), fits(history, range)
-  require not takes_in_growth(range, history.still_coming_out), not runs_across_hole(range, history)
-  require was_published(later, issue), not was_published(history, issue)
-  claim not covers(range, issue)
-
-  prove is_foreseen(history, issue)
-  prove issue.is_well_formed()
-  prove every other: Issue {
-    if was_published(history, other) {
-      other.is_well_formed() and (other.precedes(issue) or issue.precedes(other))
-    }
-  }
-
-  prove every number in issue.first..=issue.last {
-    if covers(range, issue) {
-      covers(range, Issue { ..issue, first: number, last: number })
-    }
-  }
-}
-
-// A range that ends beyond a hole runs into the issue that follows it.
-proof fn hole_has_break(range: Range, breaks: Set<Issue>, magazine: Magazine) {
-  require are_after_holes(breaks, magazine.issues, magazine.history),
-    has_full_ends(magazine.issues, range)
-  require not takes_in_growth(range, magazine.history.still_coming_out),
-    not runs_into_any(range, breaks)
-  claim not runs_across_hole(range, magazine.history)
-
-  prove every late: Issue {
-    not (is_hole(magazine.history, late) and covers(range, late))
-  } by {
-    if is_hole(magazine.history, late) and covers(range, late) {
-      prove range.to is some(:issue(end))
-        and (end.volume, end.series) == (late.volume, late.series)
-        and late.precedes(end)
-      prove every issue in magazine.issues { issue.precedes(late) or late.precedes(issue) }
-      if magazine.issues.find_where(issue => late.precedes(issue)) is some(at) {
-        prove breaks.has(magazine.issues[at])
-        prove covers(range, magazine.issues[at])
-      }
-    }
-  }
-}
-
-// A range that runs into such an issue takes in the hole before it.
-proof fn breaks_have_holes(breaks: Set<Issue>, magazine: Magazine) {
-  require are_after_holes(breaks, magazine.issues, magazine.history)
-  claim every range: Range {
-    if has_full_ends(magazine.issues, range) and runs_into_any(range, breaks) {
-      runs_across_hole(range, magazine.history)
     }
   }
 }

@@ -1,49 +1,35 @@
 // Groups some of a magazine's issues into as few ranges as the rules allow.
 
+import ./growth { Growth }
 import ./issue { Issue, carries }
 import ./magazine { Magazine }
 import ./range {
-  Place, Range, any_covers, covers, lasts_until, runs_into_any, shows_bare, starts_by,
+  Place, Range, any_covers, covers, has_full_ends, is_simple, lasts_until, starts_by,
 }
 
-// What a range does when it comes to a number or a volume that was never published.
-type AtUnpublished = run_across | stop
+// A statement's ranges run across what was never published, since a comma there would look like a
+// gap, and keep out of the places where the magazine may grow. Gaps stop at what was never
+// published, since "numbers 5 to 7" would report a skipped number 6 as missing.
+type Purpose = statement(read Growth) | gaps
 
-// Returns the ranges of a statement. They run across what was never published, since a break there
-// would look like a gap. The volumes in `never_bare` keep their numbers even if they're complete,
-// and a range may begin at one of their issues in `breaks`, but never runs into it.
-pub fn held_ranges(
-  magazine: Magazine,
-  is_held: [Bool],
-  never_bare: [Int],
-  breaks: Set<Issue>,
-) -> List<Range> {
-  proved require is_held.size == magazine.issues.size
-  proved require every issue in breaks {
-    magazine.issues.has(issue) and never_bare.has(issue.volume)
-  }
-
-  proved require every volume in never_bare {
-    any issue in magazine.issues { issue.volume == volume }
-  }
-
+// Returns the ranges of a plain statement.
+pub fn held_ranges(magazine: Magazine, is_held: [Bool], growth: Growth) -> List<Range> {
+  proved require is_held.size == magazine.issues.size and growth.is_of(magazine)
   claim every at, issue in magazine.issues { any_covers(result, issue) == is_held[at] }
   claim every range in result { is_simple(range) and magazine.fits(range) }
   claim every range in result { has_full_ends(magazine.issues, range) }
   claim every range in result {
-    needs_its_numbers(magazine.issues, is_held, never_bare, range)
+    needs_its_numbers(magazine.issues, is_held, :statement(growth), range)
   }
 
-  claim every range in result { shows_none_bare(range, never_bare) }
-  claim every range in result { not runs_into_any(range, breaks) }
-  claim are_kept_apart(magazine.issues, is_held, never_bare, breaks, result)
+  claim every range in result { not growth.is_claimed_by(range) }
+  claim are_kept_apart(magazine.issues, is_held, growth, result)
   claim are_in_shelf_order(magazine.issues, result)
 
-  group(magazine, is_held, never_bare, breaks, :run_across)
+  group(magazine, is_held, :statement(growth))
 }
 
-// Returns the gaps. They stop at what was never published, since "numbers 5 to 7" would report a
-// skipped number 6 as missing.
+// Returns the gaps that the sentence reports.
 pub fn missing_ranges(magazine: Magazine, is_held: [Bool]) -> List<Range> {
   proved require is_held.size == magazine.issues.size
   claim every at, issue in magazine.issues { any_covers(result, issue) == not is_held[at] }
@@ -51,51 +37,39 @@ pub fn missing_ranges(magazine: Magazine, is_held: [Bool]) -> List<Range> {
   claim every range in result { has_full_ends(magazine.issues, range) }
   claim every range in result { is_all_published(magazine.issues, range) }
 
-  group(magazine, is_held.map(held => not held), [], Set(), :stop)
+  group(magazine, is_held.map(held => not held), :gaps)
 }
 
 // Returns ranges that cover exactly the marked issues, in shelf order.
-fn group(
-  magazine: Magazine,
-  marks: [Bool],
-  never_bare: [Int],
-  breaks: Set<Issue>,
-  at_unpublished: AtUnpublished,
-) -> List<Range> {
+fn group(magazine: Magazine, marks: [Bool], purpose: Purpose) -> List<Range> {
   proved require marks.size == magazine.issues.size
-  proved require every issue in breaks {
-    magazine.issues.has(issue) and never_bare.has(issue.volume)
-  }
-
-  proved require every volume in never_bare {
-    any issue in magazine.issues { issue.volume == volume }
-  }
-
+  proved require purpose is not :statement(growth) or growth.is_of(magazine)
   claim every at, issue in magazine.issues { any_covers(result, issue) == marks[at] }
   claim every range in result { is_simple(range) and magazine.fits(range) }
   claim every range in result { has_full_ends(magazine.issues, range) }
-  claim if at_unpublished is :stop {
+  claim if purpose is :gaps {
     every range in result { is_all_published(magazine.issues, range) }
   }
 
-  claim every range in result { needs_its_numbers(magazine.issues, marks, never_bare, range) }
-  claim every range in result { shows_none_bare(range, never_bare) }
-  claim every range in result { not runs_into_any(range, breaks) }
-  claim if at_unpublished is :run_across {
-    are_kept_apart(magazine.issues, marks, never_bare, breaks, result)
+  claim every range in result { needs_its_numbers(magazine.issues, marks, purpose, range) }
+  claim if purpose is :statement(growth) {
+    are_kept_apart(magazine.issues, marks, growth, result)
+      and every range in result { not growth.is_claimed_by(range) }
   }
 
   claim are_in_shelf_order(magazine.issues, result)
 
   issues = magazine.issues
-  numbered = numbered_volumes(issues, marks, never_bare)
+  numbered = numbered_volumes(issues, marks, purpose)
   var ranges = List<Range>(), first = 0
   while first < issues.size {
     decreases issues.size - first
     invariant every at, issue in issues { any_covers(ranges, issue) == (at < first and marks[at]) }
-    invariant every range in ranges { needs_its_numbers(issues, marks, never_bare, range) }
-    invariant every range in ranges { shows_none_bare(range, never_bare) }
-    invariant every range in ranges { not runs_into_any(range, breaks) }
+    invariant every range in ranges { needs_its_numbers(issues, marks, purpose, range) }
+    invariant if purpose is :statement(growth) {
+      every range in ranges { not growth.is_claimed_by(range) }
+    }
+
     invariant are_in_shelf_order(issues, ranges)
     invariant if 0 < first < issues.size {
       numbered.has(issues[first].volume) or issues[first - 1].volume < issues[first].volume
@@ -106,10 +80,9 @@ fn group(
         and every at, issue in issues { at < first or not lasts_until(end, issue) }
     }
 
-    invariant if at_unpublished is :run_across {
-      are_kept_apart(issues, marks, never_bare, breaks, ranges) and every range in ranges {
-        is_closed(range, issues, marks, never_bare, breaks, numbered, first)
-      }
+    invariant if purpose is :statement(growth) {
+      are_kept_apart(issues, marks, growth, ranges)
+        and every range in ranges { is_closed(range, issues, marks, growth, numbered, first) }
     }
 
     if not marks[first] {
@@ -121,18 +94,20 @@ fn group(
     var last = first
     while last + 1 < issues.size
         and marks[last + 1]
-        and not breaks.has(issues[last + 1])
-        and joins(issues[last], issues[last + 1], numbered, at_unpublished) {
+        and goes_on(issues[last], issues[last + 1], numbered, purpose) {
       invariant first <= last < issues.size
       invariant every at in first..=last { marks[at] }
-      invariant every at in first + 1..=last { not breaks.has(issues[at]) }
+      invariant if purpose is :statement(growth) {
+        every at in first + 1..=last { not growth.has_hole_before(issues[at]) }
+      }
+
       invariant if is_whole {
         every at in first..=last { not numbered.has(issues[at].volume) }
       } else {
         are_alike(issues[first], issues[last])
       }
 
-      invariant if at_unpublished is :stop {
+      invariant if purpose is :gaps {
         is_all_published(issues, range_of(issues[first], issues[last], is_whole))
       }
 
@@ -140,8 +115,8 @@ fn group(
     }
 
     run = range_of(issues[first], issues[last], is_whole)
-    prove if at_unpublished is :run_across {
-      is_closed(run, issues, marks, never_bare, breaks, numbered, last + 1)
+    prove if purpose is :statement(growth) {
+      is_closed(run, issues, marks, growth, numbered, last + 1)
     }
 
     prove every at, issue in issues { covers(run, issue) == (first <= at <= last) }
@@ -156,15 +131,6 @@ fn group(
   ranges
 }
 
-// Whether a range is whole volumes, or stays inside one series of one volume.
-pub spec fn is_simple(range: Range) -> Bool {
-  match range.from {
-    :volume(_) => range.to is some(:volume(_))
-    :issue(from) =>
-      range.to is some(:issue(to)) and (from.volume, from.series) == (to.volume, to.series)
-  }
-}
-
 // Whether each range ends before any later one begins.
 pub spec fn are_in_shelf_order(issues: [Issue], ranges: [Range]) -> Bool {
   every j in 0..ranges.size {
@@ -175,12 +141,6 @@ pub spec fn are_in_shelf_order(issues: [Issue], ranges: [Range]) -> Bool {
 pub spec fn ends_before(issues: [Issue], range: Range, start: Place) -> Bool {
   range.to is some(end)
     and every issue in issues { not (lasts_until(end, issue) and starts_by(start, issue)) }
-}
-
-// Whether a combined issue at either end is given in full, and not by one of its numbers.
-pub spec fn has_full_ends(issues: [Issue], range: Range) -> Bool {
-  (range.from is not :issue(from) or issues.has(from))
-    and (range.to is not some(:issue(to)) or issues.has(to))
 }
 
 // Whether every volume, or every number, from one end of a simple range to the other was published.
@@ -196,33 +156,27 @@ pub spec fn is_all_published(issues: [Issue], range: Range) -> Bool {
   }
 }
 
-pub spec fn shows_none_bare(range: Range, volumes: [Int]) -> Bool {
-  every volume in volumes { not shows_bare(range, volume) }
+// Whether a range is whole volumes, or else is in one that's listed or has an unmarked issue.
+spec fn needs_its_numbers(issues: [Issue], marks: [Bool], purpose: Purpose, range: Range) -> Bool {
+  range.from is not :issue(from)
+    or is_listed(purpose, from.volume)
+    or any at, issue in issues { issue.volume == from.volume and marks.get(at) == false }
 }
 
-// Whether a range is whole volumes, or else is in one that's never bare or has an unmarked issue.
-pub spec fn needs_its_numbers(
-  issues: [Issue],
-  marks: [Bool],
-  never_bare: [Int],
-  range: Range,
-) -> Bool {
-  range.from is not :issue(from)
-    or never_bare.has(from.volume)
-    or any at, issue in issues { issue.volume == from.volume and marks.get(at) == false }
+spec fn is_listed(purpose: Purpose, volume: Int) -> Bool {
+  purpose is :statement(growth) and growth.listed.has(volume)
 }
 
 // Whether no two of the ranges could be written as one simple range.
 pub spec fn are_kept_apart(
   issues: [Issue],
   marks: [Bool],
-  never_bare: [Int],
-  breaks: Set<Issue>,
+  growth: Growth,
   ranges: [Range],
 ) -> Bool {
   every j in 0..ranges.size {
     every i in 0..j {
-      cannot_join(issues, marks, never_bare, breaks, ranges[i].from, ranges[j].to)
+      cannot_be_one_range(issues, marks, growth, ranges[i].from, ranges[j].to)
     }
   }
 }
@@ -232,41 +186,40 @@ spec fn is_closed(
   range: Range,
   issues: [Issue],
   marks: [Bool],
-  never_bare: [Int],
-  breaks: Set<Issue>,
+  growth: Growth,
   numbered: Set<Int>,
   start: Int,
 ) -> Bool {
   every at, issue in issues {
     end: Place = if numbered.has(issue.volume) { :issue(issue) } else { :volume(issue.volume) }
-    at < start or cannot_join(issues, marks, never_bare, breaks, range.from, end)
+    at < start or cannot_be_one_range(issues, marks, growth, range.from, end)
   }
 }
 
-spec fn cannot_join(
+spec fn cannot_be_one_range(
   issues: [Issue],
   marks: [Bool],
-  never_bare: [Int],
-  breaks: Set<Issue>,
+  growth: Growth,
   from: Place,
   to: Place?,
 ) -> Bool {
   not is_simple(Range { from, to })
-    or not shows_none_bare(Range { from, to }, never_bare)
-    or runs_into_any(Range { from, to }, breaks)
+    or growth.is_claimed_by(Range { from, to })
     or any at, issue in issues { covers(Range { from, to }, issue) and marks.get(at) == false }
 }
 
-// Returns the volumes that have an unmarked issue, along with those that are never bare.
-fn numbered_volumes(issues: [Issue], marks: [Bool], never_bare: [Int]) -> Set<Int> {
+// Returns the volumes that are given with their numbers, which are those that have an unmarked
+// issue, and in a statement, those that are listed.
+fn numbered_volumes(issues: [Issue], marks: [Bool], purpose: Purpose) -> Set<Int> {
   proved require marks.size == issues.size
   claim every at, issue in issues { marks[at] or result.has(issue.volume) }
-  claim every volume in never_bare { result.has(volume) }
+  claim every volume: Int { not is_listed(purpose, volume) or result.has(volume) }
   claim every volume in result {
-    never_bare.has(volume) or any at, issue in issues { issue.volume == volume and not marks[at] }
+    is_listed(purpose, volume)
+      or any at, issue in issues { issue.volume == volume and not marks[at] }
   }
 
-  var volumes = Set.of(never_bare)
+  var volumes = if purpose is :statement(growth) { growth.listed } else { Set<Int>() }
   for at, issue in issues {
     if not marks[at] { volumes.add(issue.volume) }
   }
@@ -275,14 +228,17 @@ fn numbered_volumes(issues: [Issue], marks: [Bool], never_bare: [Int]) -> Set<In
 }
 
 // Whether a range that has reached `issue` may go on to the marked issue that's shelved next.
-fn joins(issue: Issue, next: Issue, numbered: Set<Int>, at_unpublished: AtUnpublished) -> Bool {
+fn goes_on(issue: Issue, next: Issue, numbered: Set<Int>, purpose: Purpose) -> Bool {
   proved require issue.is_well_formed() and next.is_well_formed()
 
-  may_skip = at_unpublished is :run_across
-  if numbered.has(issue.volume) {
-    are_alike(issue, next) and (may_skip or issue.runs_into(next))
-  } else {
-    not numbered.has(next.volume) and (may_skip or next.volume - issue.volume <= 1)
+  if not numbered.has(issue.volume) {
+    return not numbered.has(next.volume)
+      and (purpose is :statement(_) or next.volume - issue.volume <= 1)
+  }
+
+  are_alike(issue, next) and match purpose {
+    :statement(growth) => not growth.has_hole_before(next)
+    :gaps => issue.runs_into(next)
   }
 }
 

@@ -1,10 +1,10 @@
 // A magazine's numbering history, and the issues that it stands for.
 
-part refusals, listing, dating, growth
+part refusals, listing, dating
 
 import ./date { DateSpan }
 import ./issue { Issue, Series, are_in_order, carries }
-import ./numbers { Numbers, are_apart, is_among, is_in_any, lowest_in, merged }
+import ./numbers { Numbers, is_among, is_in_any, merged }
 import ./periods { Period, is_scheduled, opening_number }
 import ./problem { Problem }
 import ./schedule { can_date, date_at }
@@ -112,7 +112,7 @@ pub fn History.issues(self) -> List<Issue> fails Problem {
 }
 
 // Returns the numbers that the periods give these volumes.
-fn History.due_in(self, volumes: [Int]) -> List<Numbers> {
+pub fn History.due_in(self, volumes: [Int]) -> List<Numbers> {
   proved require volumes.is_sorted() and every period in @periods { period.is_well_formed() }
   claim every run in result { run.first <= run.last }
   claim every volume in volumes {

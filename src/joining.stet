@@ -1,47 +1,28 @@
 // Joins the ranges of a statement that have no gap between them.
 
-import ./grouping {
-  are_in_shelf_order, are_kept_apart, ends_before, has_full_ends, held_ranges, is_simple,
-}
+import ./grouping { are_in_shelf_order, are_kept_apart, ends_before, held_ranges }
+import ./growth { Growth }
 import ./issue { Issue }
 import ./magazine { Magazine }
 import ./range {
-  Range, any_covers, begins_at_supplement, covers, covers_its_bare_volumes, lasts_until,
-  runs_into_any, starts_by, takes_in_growth,
+  Range, any_covers, begins_at_supplement, covers, covers_its_bare_volumes, has_full_ends,
+  is_simple, lasts_until, starts_by,
 }
 
 // Returns the ranges of a joined statement. Each takes in those after it, for as long as it may.
-// None runs into an issue in `breaks`.
-pub fn joined_ranges(
-  magazine: Magazine,
-  is_held: [Bool],
-  still_coming_out: [Int],
-  breaks: Set<Issue>,
-) -> List<Range> {
-  proved require is_held.size == magazine.issues.size
-  proved require every issue in breaks {
-    magazine.issues.has(issue) and still_coming_out.has(issue.volume)
-  }
-
-  proved require every volume in still_coming_out {
-    any issue in magazine.issues { issue.volume == volume }
-  }
-
+pub fn joined_ranges(magazine: Magazine, is_held: [Bool], growth: Growth) -> List<Range> {
+  proved require is_held.size == magazine.issues.size and growth.is_of(magazine)
   claim every at, issue in magazine.issues { any_covers(result, issue) == is_held[at] }
   claim every range in result { magazine.fits(range) and covers_its_bare_volumes(range) }
   claim every range in result { has_full_ends(magazine.issues, range) }
-  claim every range in result { not takes_in_growth(range, still_coming_out) }
-  claim every range in result { not runs_into_any(range, breaks) }
-  claim every range in result {
-    has_ends_of(range, held_ranges(magazine, is_held, still_coming_out, breaks))
-  }
+  claim every range in result { not growth.is_claimed_by(range) }
+  claim every range in result { has_ends_of(range, held_ranges(magazine, is_held, growth)) }
 
   claim every i in 1..result.size {
-    must_stay_apart(result[i - 1], result[i], magazine.issues, is_held, still_coming_out, breaks)
+    must_stay_apart(result[i - 1], result[i], magazine.issues, is_held, growth)
   }
 
-  ranges = held_ranges(magazine, is_held, still_coming_out, breaks)
-  growing = Set.of(still_coming_out)
+  ranges = held_ranges(magazine, is_held, growth)
   var joined = List<Range>()
   for at, next in ranges {
     invariant every issue in magazine.issues {
@@ -50,8 +31,7 @@ pub fn joined_ranges(
 
     invariant every range in joined { magazine.fits(range) and has_ends_of(range, ranges) }
     invariant every range in joined { covers_its_bare_volumes(range) }
-    invariant every range in joined { not takes_in_growth(range, still_coming_out) }
-    invariant every range in joined { not runs_into_any(range, breaks) }
+    invariant every range in joined { not growth.is_claimed_by(range) }
     invariant if at == 0 {
       joined.is_empty()
     } else {
@@ -59,17 +39,17 @@ pub fn joined_ranges(
     }
 
     invariant every i in 1..joined.size {
-      must_stay_apart(joined[i - 1], joined[i], magazine.issues, is_held, still_coming_out, breaks)
+      must_stay_apart(joined[i - 1], joined[i], magazine.issues, is_held, growth)
     }
 
-    if joined.last() is some(range) and takes_in(range, next, magazine, growing, breaks) {
+    if joined.last() is some(range) and can_join(range, next, magazine, growth) {
       joined[joined.size - 1].to = next.to
     } else {
       prove if joined.last() is some(range) {
-        must_stay_apart(range, next, magazine.issues, is_held, still_coming_out, breaks)
+        must_stay_apart(range, next, magazine.issues, is_held, growth)
       } by {
         if joined.last() is some(range) {
-          comma_is_needed(range, ranges, at, magazine, is_held, still_coming_out, breaks)
+          comma_is_needed(range, ranges, at, magazine, is_held, growth)
         }
       }
 
@@ -80,24 +60,11 @@ pub fn joined_ranges(
   joined
 }
 
-fn takes_in(
-  range: Range,
-  next: Range,
-  magazine: Magazine,
-  growing: Set<Int>,
-  breaks: Set<Issue>,
-) -> Bool {
+// Whether a range and the next may be written as one, with no comma between them.
+fn can_join(range: Range, next: Range, magazine: Magazine, growth: Growth) -> Bool {
   // The reader refuses a range that begins at a supplement and goes on past that volume's.
   if range.from is :issue(start) and start.series is :supplement { return false }
-
-  // A growing volume's later issues would be shelved between the two, and then be claimed.
-  if range.to is some(:issue(end)) and growing.has(end.volume) { return false }
-  if next.from is :issue(start) and start.series is :supplement and growing.has(start.volume) {
-    return false
-  }
-
-  if next.from is :issue(start) and breaks.has(start) { return false }
-
+  if growth.may_come_between(range, next) { return false }
   range.to is some(end) and magazine.are_adjacent(end, next.from)
 }
 
@@ -112,13 +79,11 @@ spec fn must_stay_apart(
   next: Range,
   issues: [Issue],
   is_held: [Bool],
-  still_coming_out: [Int],
-  breaks: Set<Issue>,
+  growth: Growth,
 ) -> Bool {
   both = Range { from: range.from, to: next.to }
   begins_at_supplement(both)
-    or takes_in_growth(both, still_coming_out)
-    or runs_into_any(both, breaks)
+    or growth.is_claimed_by(both)
     or any at, issue in issues { covers(both, issue) and is_held.get(at) == false }
 }
 
@@ -130,31 +95,26 @@ proof fn comma_is_needed(
   at: Int,
   magazine: Magazine,
   is_held: [Bool],
-  still_coming_out: [Int],
-  breaks: Set<Issue>,
+  growth: Growth,
 ) {
   require 0 < at < ranges.size, range.to == ranges[at - 1].to, magazine.fits(range)
-  require is_held.size == magazine.issues.size
+  require is_held.size == magazine.issues.size, growth.is_of(magazine)
   require every i, issue in magazine.issues { any_covers(ranges, issue) == is_held[i] }
   require every one in ranges { is_simple(one) and magazine.fits(one) }
-  require every issue in breaks {
-    magazine.issues.has(issue) and still_coming_out.has(issue.volume)
-  }
-
-  require every one in ranges { not runs_into_any(one, breaks) }
+  require every one in ranges { not growth.is_claimed_by(one) }
   require are_in_shelf_order(magazine.issues, ranges)
-  require are_kept_apart(magazine.issues, is_held, still_coming_out, breaks, ranges)
-  claim takes_in(range, ranges[at], magazine, Set.of(still_coming_out), breaks)
-    or must_stay_apart(range, ranges[at], magazine.issues, is_held, still_coming_out, breaks)
+  require are_kept_apart(magazine.issues, is_held, growth, ranges)
+  claim can_join(range, ranges[at], magazine, growth)
+    or must_stay_apart(range, ranges[at], magazine.issues, is_held, growth)
 
   prove ends_before(magazine.issues, ranges[at - 1], ranges[at].from)
 
-  prove if ranges[at].from is :issue(start) and breaks.has(start) {
-    runs_into_any(Range { from: range.from, to: ranges[at].to }, breaks)
+  prove if ranges[at].from is :issue(start) and growth.has_hole_before(start) {
+    growth.is_claimed_by(Range { from: range.from, to: ranges[at].to })
   }
 
-  prove if runs_into_any(Range { from: ranges[at - 1].from, to: ranges[at].to }, breaks) {
-    runs_into_any(Range { from: range.from, to: ranges[at].to }, breaks)
+  prove if growth.is_claimed_by(Range { from: ranges[at - 1].from, to: ranges[at].to }) {
+    growth.is_claimed_by(Range { from: range.from, to: ranges[at].to })
   }
 
   if range.to is some(end) {

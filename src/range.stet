@@ -1,7 +1,7 @@
 // A range of issues, which is what a statement and a list of gaps are made of.
 
 import ./date { DateSpan }
-import ./issue { Issue, Series, carries }
+import ./issue { Issue, carries }
 
 // One end of a range, such as v.3 or v.8 no.9/10.
 pub type Place = volume(Int) | issue(Issue)
@@ -91,34 +91,23 @@ pub spec fn covers_its_bare_volumes(range: Range) -> Bool {
   every issue: Issue { not shows_bare(range, issue.volume) or covers(range, issue) }
 }
 
-// Whether the range would take in a later number or a later supplement of one of these volumes.
-pub spec fn takes_in_growth(range: Range, volumes: [Int]) -> Bool {
-  any volume in volumes {
-    runs_past(range, volume, :regular) or runs_past(range, volume, :supplement)
-  }
-}
-
-// Whether the range runs past the end of one series of a volume, however long that gets.
-spec fn runs_past(range: Range, volume: Int, series: Series) -> Bool {
-  begins_by = match range.from {
-    :volume(first) => first <= volume
-    :issue(first) => (first.volume, Int(first.series)) <= (volume, Int(series))
-  }
-
-  begins_by and match range.to {
-    none => true
-    some(:volume(last)) => volume <= last
-    some(:issue(last)) => (volume, Int(series)) < (last.volume, Int(last.series))
-  }
-}
-
-// Whether the range takes in one of these issues, other than by beginning at it.
-pub spec fn runs_into_any(range: Range, issues: Set<Issue>) -> Bool {
-  any issue in issues { covers(range, issue) and range.from != :issue(issue) }
-}
-
 pub spec fn begins_at_supplement(range: Range) -> Bool {
   range.from is :issue(from) and from.series is :supplement
+}
+
+// Whether a range is whole volumes, or stays inside one series of one volume.
+pub spec fn is_simple(range: Range) -> Bool {
+  match range.from {
+    :volume(_) => range.to is some(:volume(_))
+    :issue(from) =>
+      range.to is some(:issue(to)) and (from.volume, from.series) == (to.volume, to.series)
+  }
+}
+
+// Whether a combined issue at either end is given in full, and not by one of its numbers.
+pub spec fn has_full_ends(issues: [Issue], range: Range) -> Bool {
+  (range.from is not :issue(from) or issues.has(from))
+    and (range.to is not some(:issue(to)) or issues.has(to))
 }
 
 spec fn volume_of(place: Place) -> Int {

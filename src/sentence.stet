@@ -2,9 +2,8 @@
 
 part wording
 
-import ./grouping { is_simple }
 import ./issue { Series }
-import ./range { Place, Range }
+import ./range { Place, Range, is_simple }
 
 // A clause lists whole volumes, or the issues of one series in one volume.
 type Subject = volumes | issues(volume: Int, series: Series)
