@@ -1,34 +1,34 @@
 // Reads and writes a library's statements of which issues of a magazine it owns.
+//
+// This file has the four calls with their promises, and then the promises that compare several
+// calls. The terms that they use are defined in src/.
 
 must only panic explicitly
 
-import ./src/acceptance { fits, is_accepted, is_published, is_true_reason, mark_statement }
+import ./src/acceptance { is_accepted, is_true_reason, mark_statement }
 import ./src/chronology {
   agrees, are_dates_of_ends, date_outlasts_growth, dates_of_ends, keeps_dates,
 }
 import ./src/date { Date }
-import ./src/grouping { held_ranges, is_all_published, missing_ranges }
-import ./src/growth {
-  Growth, claims_growth, growth_is_claimed_alike, has_grown, is_unchanged, range_outlasts_growth,
-  runs_across_hole,
-}
+import ./src/grouping { missing_ranges }
+import ./src/growth { claims_growth, has_grown, is_unchanged, range_outlasts_growth }
 import ./src/history {
   History, dates_publish_nothing, differ_only_in_dates, is_dated, is_due, is_skipped,
   is_unpublished, is_valid, stands_in, was_published,
 }
-import ./src/issue { Issue, are_in_order, carries }
-import ./src/joining { has_ends_of, joined_ranges }
+import ./src/issue { Issue, are_in_order }
+import ./src/joining { has_ends_of }
 import ./src/lookup {
   Answer, DateAnswer, Found, Query, find_dated, find_meant, is_meant, is_undated,
 }
 import ./src/magazine { Magazine }
 import ./src/problem { Problem, Reason }
-import ./src/range {
-  DatedPlace, Range, Statement, any_covers, begins_at_supplement, covers, covers_its_bare_volumes,
-  has_full_ends, is_simple, shows_bare,
-}
+import ./src/range { DatedPlace, Range, Statement, any_covers, covers, shows_bare }
 import ./src/reader { read_statement }
 import ./src/sentence { describe_gaps, wording }
+import ./src/summary {
+  Summary, gap_is_true, is_compact, is_fully_joined, is_true_gap, statement_ranges,
+}
 import ./src/writer { write_statement }
 
 // Returns the issues that a statement stands for, once each and in shelf order.
@@ -47,17 +47,6 @@ export fn expand(statement: Str, history: History) -> List<Issue> fails Problem 
 
   magazine = Magazine(history)
   magazine.select(mark_statement(statement, magazine), true)
-}
-
-// Adding, changing or removing dates, in a statement or its history, can only get it refused.
-pub proof fn dates_never_change_coverage(a: Str, a_history: History, b: Str, b_history: History) {
-  require differ_only_in_dates(a_history, b_history)
-  claim if expand(a, a_history) returns a_issues and expand(b, b_history) returns b_issues {
-    read_statement(a).ranges != read_statement(b).ranges
-      or every issue: Issue { a_issues.has(issue) == b_issues.has(issue) }
-  }
-
-  dates_publish_nothing(a_history, b_history)
 }
 
 // Says whether the library has one issue. The whole statement has to be accepted, and not just the
@@ -130,66 +119,6 @@ export fn look_up_date(statement: Str, history: History, date: Date) -> DateAnsw
   }
 
   find_dated(date, magazine, is_held)
-}
-
-pub data Summary {
-  // The compact statement, which is empty if the shelf is.
-  statement: Text,
-  // One plain sentence about what's missing.
-  sentence: Text,
-  // The issues that were published and aren't on the shelf, in shelf order.
-  missing: List<Issue>,
-}
-
-// Whether only a volume that lacks an issue, or is still coming out, has issue numbers. And no two
-// ranges could be written as one simple range, without taking in an issue that's missing or may yet
-// come out, or showing such a volume bare.
-spec fn is_compact(ranges: [Range], missing: [Issue], history: History) -> Bool {
-  (every range in ranges {
-    is_simple(range)
-      and (range.from is not :issue(from)
-        or history.still_coming_out.has(from.volume)
-        or any issue in missing { issue.volume == from.volume })
-  })
-    and every j in 0..ranges.size {
-      every i in 0..j {
-        joined = Range { from: ranges[i].from, to: ranges[j].to }
-        not is_simple(joined)
-          or (any volume in history.still_coming_out { shows_bare(joined, volume) })
-          or runs_across_hole(joined, history)
-          or any issue in missing { covers(joined, issue) }
-      }
-    }
-}
-
-// Whether no range could take in the next, unless it begins at a supplement, without claiming an
-// issue that's missing or that may come out later.
-spec fn is_fully_joined(ranges: [Range], missing: [Issue], history: History) -> Bool {
-  every i in 1..ranges.size {
-    both = Range { from: ranges[i - 1].from, to: ranges[i].to }
-    begins_at_supplement(both)
-      or claims_growth(both, history)
-      or any issue in missing { covers(both, issue) }
-  }
-}
-
-// Whether all that a gap's words take in is missing. That's each volume or each number from one end
-// to the other, so each has to have been published, and none can be on the shelf.
-spec fn is_true_gap(gap: Range, shelf: [Issue], history: History) -> Bool {
-  match (gap.from, gap.to) {
-    (:volume(from), some(:volume(to))) => from <= to and every volume in from..=to {
-      is_published(history, :volume(volume)) and every issue in shelf { issue.volume != volume }
-    }
-    (:issue(from), some(:issue(to))) => from.volume == to.volume
-      and from.series == to.series
-      and from.first <= to.last
-      and every number in from.first..=to.last {
-        (any issue: Issue {
-          was_published(history, issue) and carries(issue, from.volume, from.series, number)
-        }) and every issue in shelf { not carries(issue, from.volume, from.series, number) }
-      }
-    else => false
-  }
 }
 
 // Describes a shelf list, which may be in any order, and may have several copies of an issue.
@@ -305,28 +234,24 @@ export fn summarize(
     any issue in magazine.issues { covers(gap, issue) and missing.has(issue) }
   }
 
-  growth = Growth(magazine)
-  ranges = if is_joined {
-    joined_ranges(magazine, is_held, growth)
-  } else {
-    held_ranges(magazine, is_held, growth)
-  }
-
-  prove every range in ranges { magazine.fits(range) }
-  prove every range in ranges { fits(history, range) }
-  prove every at, issue in magazine.issues { any_covers(ranges, issue) == is_held[at] }
-  prove every range in ranges { covers_its_bare_volumes(range) }
-  prove every at, issue in magazine.issues { is_held[at] or missing.has(issue) }
-  proof growth_is_claimed_alike(growth, magazine)
-  prove every range in ranges { not claims_growth(range, history) }
-  prove if is_joined { is_fully_joined(ranges, missing, history) }
-  prove if not is_joined { is_compact(ranges, missing, history) }
+  ranges = statement_ranges(magazine, is_held, is_joined)
   dates: List<DatedPlace> = if with_dates { dates_of_ends(ranges, magazine) } else { [] }
   Summary {
     statement: write_statement(Statement { ranges, dates }),
     sentence: describe_gaps(gaps),
     missing,
   }
+}
+
+// Adding, changing or removing dates, in a statement or its history, can only get it refused.
+pub proof fn dates_never_change_coverage(a: Str, a_history: History, b: Str, b_history: History) {
+  require differ_only_in_dates(a_history, b_history)
+  claim if expand(a, a_history) returns a_issues and expand(b, b_history) returns b_issues {
+    read_statement(a).ranges != read_statement(b).ranges
+      or every issue: Issue { a_issues.has(issue) == b_issues.has(issue) }
+  }
+
+  dates_publish_nothing(a_history, b_history)
 }
 
 // Asking for dates adds them to the statement, and changes nothing else.
@@ -378,12 +303,4 @@ pub proof fn statement_outlasts_growth(
       }
     }
   }
-}
-
-// What `missing_ranges` claims of a gap makes it true of the shelf and the history.
-proof fn gap_is_true(gap: Range, magazine: Magazine, shelf: [Issue]) {
-  require every issue in shelf { magazine.issues.has(issue) and not covers(gap, issue) }
-  require is_simple(gap), magazine.fits(gap), is_all_published(magazine.issues, gap)
-  require has_full_ends(magazine.issues, gap)
-  claim is_true_gap(gap, shelf, magazine.history)
 }

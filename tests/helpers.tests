@@ -1,9 +1,10 @@
 // Shorthand for the library's calls, which the tests share.
 
-import /holdings { Summary, expand, look_up, summarize }
+import /holdings { expand, look_up, summarize }
 import /src/history { History }
 import /src/issue { Issue, Series }
 import /src/lookup { Answer, Query }
+import /src/summary { Summary }
 
 pub fn ask(
   statement: Str,

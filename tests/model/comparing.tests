@@ -1,9 +1,10 @@
 // Expects the library to answer as the model does.
 
-import /holdings { Summary, expand, look_up, look_up_date, summarize }
+import /holdings { expand, look_up, look_up_date, summarize }
 import /src/date { Date, DateSpan }
 import /src/issue { Issue, Series }
 import /src/lookup { DateAnswer, Found, Query }
+import /src/summary { Summary }
 import ./calendar { Calendar, after, in_parentheses, share_a_day }
 import ./magazines { Entry, Model }
 import ./sentences { numbers_on, reported_missing }
