@@ -123,7 +123,7 @@ func TestADailyAgreesWithGosCalendar(t *testing.T) {
 	}
 }
 
-func TestAnUndatedHistoryIsStoredAsBefore(t *testing.T) {
+func TestAnUndatedHistoryIsStoredWithNoFieldsForDates(t *testing.T) {
 	const want = `{"Periods":[{"FirstVolume":1,"LastVolume":7,"NumbersPerVolume":4,"ContinuousFrom":0}],` +
 		`"SpecialIssues":null,"Unpublished":null,"StillComingOut":null}`
 	if got, err := json.Marshal(History{Periods: gazette.Periods[:1]}); err != nil || string(got) != want {

@@ -139,11 +139,11 @@ fn date_of_issue(named: Issue, magazine: Magazine, dates: [DateSpan?]) -> DateSp
 fn years_by_volume(issues: [Issue], dates: [DateSpan?]) -> Map<Int, DateSpan> {
   proved require dates.size == issues.size
   proved require every date in dates { date is not some(known) or known.is_well_formed() }
-  claim have_ends_among(result, issues, dates) and take_in(result, issues, dates, issues.size)
+  claim have_ends_among(result, issues, dates) and years_take_in(result, issues, dates, issues.size)
 
   var years = Map<Int, DateSpan>()
   for at, issue in issues {
-    invariant have_ends_among(years, issues, dates) and take_in(years, issues, dates, at)
+    invariant have_ends_among(years, issues, dates) and years_take_in(years, issues, dates, at)
 
     if issue.series is :regular and dates[at] is some(date) {
       years[issue.volume] = date.years().joined_to(years.get(issue.volume))
@@ -168,7 +168,12 @@ spec fn have_ends_among(years: Map<Int, DateSpan>, issues: [Issue], dates: [Date
 }
 
 // Whether the years take in the dates of the regular issues before position `end`.
-spec fn take_in(years: Map<Int, DateSpan>, issues: [Issue], dates: [DateSpan?], end: Int) -> Bool {
+spec fn years_take_in(
+  years: Map<Int, DateSpan>,
+  issues: [Issue],
+  dates: [DateSpan?],
+  end: Int,
+) -> Bool {
   every at, issue in issues {
     if at < end and counted(issues, dates, at, issue.volume) is some(date) {
       years.get(issue.volume) is some(span) and span.takes_in(date)
@@ -191,7 +196,7 @@ proof fn years_are_right(years: Map<Int, DateSpan>, magazine: Magazine, dates: [
   }
 
   require have_ends_among(years, magazine.issues, dates),
-    take_in(years, magazine.issues, dates, magazine.issues.size)
+    years_take_in(years, magazine.issues, dates, magazine.issues.size)
   claim every volume: Int {
     every date: DateSpan {
       (years.get(volume) == date) == are_years_of(magazine.history, volume, date)

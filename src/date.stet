@@ -68,6 +68,7 @@ spec fn has_day(span: DateSpan, day: time.Date) -> Bool {
     and (day.year, day.month, day.day) <= (last.year, last.month else 12, last.day else 31)
 }
 
+// Whether all of the other span is inside this one.
 pub spec fn DateSpan.takes_in(self, other: DateSpan) -> Bool {
   @first.start() <= other.first.start() and other.last.end() <= @last.end()
 }

@@ -7,13 +7,13 @@ pub spec fn is_dated(history: History, issue: Issue, date: DateSpan) -> Bool {
   if any given in history.special_dates { given.issue == issue } {
     history.special_dates.has(DatedIssue { issue, date })
   } else {
-    spans_its_numbers(history, issue, date)
+    is_dated_by_its_numbers(history, issue, date)
   }
 }
 
 // Whether the span runs from the earliest to the latest date of the numbers that the issue stands
 // for.
-spec fn spans_its_numbers(history: History, issue: Issue, date: DateSpan) -> Bool {
+spec fn is_dated_by_its_numbers(history: History, issue: Issue, date: DateSpan) -> Bool {
   (any one: DatedNumber {
     stands_for(history, issue, one) and one.date.first == date.first
   })
@@ -106,20 +106,22 @@ fn History.date_from_numbers(self, issue: Issue, numbers: [DatedNumber]) -> Date
   }
 
   claim result is not some(date) or date.is_well_formed()
-  claim every date: DateSpan { (result == date) == spans_its_numbers(self, issue, date) }
+  claim every date: DateSpan {
+    (result == date) == is_dated_by_its_numbers(self, issue, date)
+  }
 
   if issue.series is :supplement { return none }
 
   // Working out the volumes is slow, and a single number is only ever in its own.
   if issue.first == issue.last {
-    span_over([Numbers { volume: issue.volume, first: issue.first, last: issue.last }], numbers)
+    date_of_runs([Numbers { volume: issue.volume, first: issue.first, last: issue.last }], numbers)
   } else {
-    span_over(replaced_by(issue, @periods), numbers)
+    date_of_runs(replaced_by(issue, @periods), numbers)
   }
 }
 
 // Returns the span from the earliest to the latest date of the numbers that are in these runs.
-fn span_over(runs: [Numbers], numbers: [DatedNumber]) -> DateSpan? {
+fn date_of_runs(runs: [Numbers], numbers: [DatedNumber]) -> DateSpan? {
   proved require are_sorted(numbers)
   claim has_ends_among(result, runs, numbers) and takes_in_all(result, runs, numbers)
 

@@ -11,7 +11,7 @@ pub type Magazine { pub readonly history: read History, pub readonly issues: Lis
   claim every issue: Issue { @issues.has(issue) == was_published(@history, issue) }
 
 // The positions in `issues` from `start` up to, but not including, `end`.
-data Span { start: Size, end: Size }
+data Positions { start: Size, end: Size }
 
 pub fn Magazine.new(history: History) -> Magazine fails Problem {
   claim succeeds == is_valid(history)
@@ -76,8 +76,8 @@ pub fn Magazine.mark_ranges(self, ranges: [Range]) -> List<Bool> fails Problem {
 
   var marks = List.filled(@issues.size, false)
   for range in ranges {
-    span = @span_of(range)
-    marks[span.start..span.end].fill(true)
+    found = @positions_of(range)
+    marks[found.start..found.end].fill(true)
   }
 
   marks
@@ -108,8 +108,8 @@ pub fn Magazine.find_number(self, volume: Int, series: Series, number: Int) -> S
     every issue in @issues { not carries(issue, volume, series, number) }
   }
 
-  span = @find(:issue(Issue { volume, series, first: number, last: number }))
-  if span.start < span.end { span.start } else { none }
+  found = @find(:issue(Issue { volume, series, first: number, last: number }))
+  if found.start < found.end { found.start } else { none }
 }
 
 // Whether the first issue at `start` is shelved right after the last one at `end`.
@@ -119,7 +119,7 @@ pub fn Magazine.are_adjacent(self, end: Place, start: Place) -> Bool {
   @find(end).end == @find(start).start
 }
 
-fn Magazine.span_of(self, range: Range) -> Span fails Problem {
+fn Magazine.positions_of(self, range: Range) -> Positions fails Problem {
   claim succeeds == @fits(range)
   claim if fails problem { problem.reason == @reason_against(range) }
   claim if succeeds { result.start < result.end <= @issues.size }
@@ -128,46 +128,47 @@ fn Magazine.span_of(self, range: Range) -> Span fails Problem {
   }
 
   start = @find_published(range.from).start
-  to = range.to else return Span { start, end: @issues.size }
+  to = range.to else return Positions { start, end: @issues.size }
   end = @find_published(to).end
   if end <= start {
     message = "the statement's range from {range.from} to {to} runs backwards"
     fail Problem { reason: :bad_statement, message }
   }
 
-  Span { start, end }
+  Positions { start, end }
 }
 
 // A statement that names what was never published has a typo, or was written for another history.
 // Either way, the rest of it can't be trusted.
-fn Magazine.find_published(self, place: Place) -> Span fails Problem {
+fn Magazine.find_published(self, place: Place) -> Positions fails Problem {
   claim succeeds == @has(place)
   claim if fails { fails Problem { reason: :not_published, .. } }
   claim if succeeds { result == @find(place) and result.start < result.end }
 
-  span = @find(place)
-  if span.end <= span.start or (place is :issue(named) and not names(named, @issues[span.start])) {
+  found = @find(place)
+  if found.end <= found.start
+      or (place is :issue(named) and not names(named, @issues[found.start])) {
     fail @not_published("the statement", place)
   }
 
-  span
+  found
 }
 
 // A statement may name a combined issue in full, or by any one of its numbers.
 fn names(named: Issue, issue: Issue) -> Bool { named == issue or named.first == named.last }
 
 // Returns the issues that are in a volume, or that share a number with an issue.
-fn Magazine.find(self, place: Place) -> Span {
+fn Magazine.find(self, place: Place) -> Positions {
   claim result.start <= @issues.size and result.end <= @issues.size
   claim every at, issue in @issues { (result.start <= at) == starts_by(place, issue) }
   claim every at, issue in @issues { (at < result.end) == lasts_until(place, issue) }
 
   match place {
-    :volume(volume) => Span {
+    :volume(volume) => Positions {
       start: @issues.partition_point(issue => issue.volume < volume),
       end: @issues.partition_point(issue => issue.volume <= volume),
     }
-    :issue(named) => Span {
+    :issue(named) => Positions {
       start: @issues.partition_point(issue => issue.precedes(named)),
       end: @issues.partition_point(issue => not named.precedes(issue)),
     }
@@ -175,8 +176,8 @@ fn Magazine.find(self, place: Place) -> Span {
 }
 
 fn Magazine.not_published(self, source: Str, place: Place) -> Problem {
-  span = @find(place)
-  hint = if span.start < span.end { " (it has {@issues[span.start]})" } else { "" }
+  found = @find(place)
+  hint = if found.start < found.end { " (it has {@issues[found.start]})" } else { "" }
   message = "{source} has {place}, but the history doesn't{hint}"
   Problem { reason: :not_published, message }
 }

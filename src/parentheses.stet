@@ -32,9 +32,9 @@ fn read_parentheses(
 
   if not scanner.eat_token("(") { return }
 
-  var date = read_span(edit scanner, none)
+  var date = read_date_span(edit scanner, none)
   if undated_from is some(from) and eat_dash(edit scanner) {
-    later = read_span(edit scanner, date.last)
+    later = read_date_span(edit scanner, date.last)
     if not DateSpan { first: date.first, last: later.last }.is_well_formed() {
       fail bad_statement("dates from {date} to {later} run backwards")
     }
@@ -64,7 +64,7 @@ fn checked_date(place: Place, date: DateSpan) -> DatedPlace fails Problem {
 }
 
 // Reads "1997:Mar.10" or "1997:Mar.10/17".
-fn read_span(edit scanner: Scanner, previous: Date?) -> DateSpan fails Problem {
+fn read_date_span(edit scanner: Scanner, previous: Date?) -> DateSpan fails Problem {
   claim scanner.remaining() <= old scanner.remaining()
   claim if fails { fails Problem { reason: :bad_statement, .. } }
 
