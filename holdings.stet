@@ -276,7 +276,7 @@ pub proof fn only_ranges_are_joined(shelf: [Issue], history: History, with_dates
   }
 }
 
-// A stored statement is still accepted, and still means the same shelf, as those volumes grow.
+// A stored statement is still accepted, and still means the same shelf, as listed volumes grow.
 pub proof fn statement_outlasts_growth(
   shelf: [Issue],
   history: History,

@@ -236,6 +236,7 @@ proof fn gain_is_left_out(range: Range, issue: Issue, history: History, later: H
   claim not covers(range, issue)
 
   prove is_foreseen(history, issue)
+  prove not runs_past(range, issue.volume, issue.series)
   prove issue.is_well_formed()
   prove every other: Issue {
     if was_published(history, other) {
@@ -247,5 +248,9 @@ proof fn gain_is_left_out(range: Range, issue: Issue, history: History, later: H
     if covers(range, issue) {
       covers(range, Issue { ..issue, first: number, last: number })
     }
+  }
+
+  prove every number in issue.first..=issue.last {
+    not covers(range, issue) or not is_hole(history, Issue { ..issue, first: number, last: number })
   }
 }

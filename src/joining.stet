@@ -43,6 +43,7 @@ pub fn joined_ranges(magazine: Magazine, is_held: [Bool], growth: Growth) -> Lis
     }
 
     if joined.last() is some(range) and can_join(range, next, magazine, growth) {
+      proof join_claims_no_growth(range, next, magazine, growth)
       joined[joined.size - 1].to = next.to
     } else {
       prove if joined.last() is some(range) {
@@ -85,6 +86,19 @@ spec fn must_stay_apart(
   begins_at_supplement(both)
     or growth.is_claimed_by(both)
     or any at, issue in issues { covers(both, issue) and is_held.get(at) == false }
+}
+
+// Two ranges that keep out of where the magazine may grow still do so as one, if they can join.
+proof fn join_claims_no_growth(range: Range, next: Range, magazine: Magazine, growth: Growth) {
+  require growth.is_of(magazine), magazine.fits(range), magazine.fits(next), is_simple(next)
+  require has_full_ends(magazine.issues, range), has_full_ends(magazine.issues, next)
+  require not growth.is_claimed_by(range), not growth.is_claimed_by(next)
+  require can_join(range, next, magazine, growth)
+  claim not growth.is_claimed_by(Range { from: range.from, to: next.to })
+
+  prove every volume in growth.listed {
+    any issue in magazine.issues { issue.volume == volume }
+  }
 }
 
 // A range that ends where `ranges[at - 1]` does takes in the next one, unless it has a reason not
