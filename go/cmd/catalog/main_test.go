@@ -26,6 +26,24 @@ func catalog(path, command string) (string, error) {
 	return out.String(), err
 }
 
+// write saves the contents in a new file, and returns its path.
+func write(t *testing.T, contents string) string {
+	t.Helper()
+	path := filepath.Join(t.TempDir(), "file.json")
+	if err := os.WriteFile(path, []byte(contents), 0o600); err != nil {
+		t.Fatal(err)
+	}
+	return path
+}
+
+func wantRefusal(t *testing.T, args []string, want string) {
+	t.Helper()
+	var out strings.Builder
+	if err := run(args, &out); err == nil || err.Error() != want || out.Len() != 0 {
+		t.Errorf("got %q, %v, want %s", out.String(), err, want)
+	}
+}
+
 func TestCommands(t *testing.T) {
 	for command, want := range map[string]string{
 		"has 8 10":      "Yes, we have The Allotment Gazette, v.8 no.9/10.\n",
@@ -119,64 +137,35 @@ func TestUsage(t *testing.T) {
 }
 
 func TestBadRecords(t *testing.T) {
-	list := func(contents string) error {
-		path := filepath.Join(t.TempDir(), "record.json")
-		if err := os.WriteFile(path, []byte(contents), 0o600); err != nil {
-			t.Fatal(err)
-		}
-		_, err := catalog(path, "list")
-		return err
-	}
-
-	if err := list(`{"Statement": "v.1", "History": {}}`); !errors.Is(err, holdings.ErrNotPublished) {
+	_, err := catalog(write(t, `{"Statement": "v.1", "History": {}}`), "list")
+	if !errors.Is(err, holdings.ErrNotPublished) {
 		t.Errorf("got %v", err)
 	}
-	if err := list(`{"History": {"Skipped": []}}`); err == nil || !strings.Contains(err.Error(), "Skipped") {
+	_, err = catalog(write(t, `{"History": {"Skipped": []}}`), "list")
+	if err == nil || !strings.Contains(err.Error(), "Skipped") {
 		t.Errorf("got %v", err)
 	}
 }
 
 // If only the first list were read, the statement would leave out the issues in the second.
 func TestTwoShelfListsInOneFile(t *testing.T) {
-	path := filepath.Join(t.TempDir(), "shelf.json")
-	lists := `[{"Volume": 1, "First": 1, "Last": 1}] [{"Volume": 2, "First": 1, "Last": 1}]`
-	if err := os.WriteFile(path, []byte(lists), 0o600); err != nil {
-		t.Fatal(err)
-	}
-
-	var out strings.Builder
-	err := run([]string{gazette, "summarize", path}, &out)
-	if err == nil || err.Error() != path+": there's more after the JSON value" || out.Len() != 0 {
-		t.Errorf("got %q, %v", out.String(), err)
-	}
+	path := write(t, `[{"Volume": 1, "First": 1, "Last": 1}] [{"Volume": 2, "First": 1, "Last": 1}]`)
+	wantRefusal(t, []string{gazette, "summarize", path}, path+": there's more after the JSON value")
 }
 
 // If only the second list were read, no.2 would be reported as missing.
 func TestTwoListsOfUnpublishedNumbers(t *testing.T) {
-	path := filepath.Join(t.TempDir(), "record.json")
-	record := `{"Statement": "v.1 no.1", "History": {
+	path := write(t, `{"Statement": "v.1 no.1", "History": {
 		"Periods": [{"FirstVolume": 1, "LastVolume": 2, "NumbersPerVolume": 4}],
 		"Unpublished": [{"Volume": 1, "First": 2, "Last": 2}],
-		"Unpublished": [{"Volume": 2, "First": 3, "Last": 3}]}}`
-	if err := os.WriteFile(path, []byte(record), 0o600); err != nil {
-		t.Fatal(err)
-	}
-
-	got, err := catalog(path, "has 1 2")
-	if err == nil || err.Error() != path+`: field "Unpublished" is given twice` || got != "" {
-		t.Errorf("got %q, %v", got, err)
-	}
+		"Unpublished": [{"Volume": 2, "First": 3, "Last": 3}]}}`)
+	wantRefusal(t, []string{path, "has", "1", "2"}, path+`: field "Unpublished" is given twice`)
 }
 
 // Whichever field is repeated, and in whatever case, one of its values would be lost.
 func TestNoFieldCanBeGivenTwice(t *testing.T) {
 	const shelf = "../../samples/shelf.json"
-	path := filepath.Join(t.TempDir(), "changed.json")
-	for sample, args := range map[string][]string{
-		gazette:      {path, "summarize", shelf},
-		datedGazette: {path, "summarize", shelf},
-		shelf:        {gazette, "summarize", path},
-	} {
+	for _, sample := range []string{gazette, datedGazette, shelf} {
 		data, err := os.ReadFile(sample)
 		if err != nil {
 			t.Fatal(err)
@@ -186,33 +175,29 @@ func TestNoFieldCanBeGivenTwice(t *testing.T) {
 			name := text[field[2]:field[3]]
 			escaped := fmt.Sprintf(`\u%04x%s`, name[0], name[1:])
 			for _, spelling := range []string{name, strings.ToLower(name), strings.ToUpper(name), escaped} {
-				changed := text[:field[0]] + `"` + spelling + `": null, ` + text[field[0]:]
-				if err := os.WriteFile(path, []byte(changed), 0o600); err != nil {
-					t.Fatal(err)
+				path := write(t, text[:field[0]]+`"`+spelling+`": null, `+text[field[0]:])
+				args := []string{path, "summarize", shelf}
+				if sample == shelf {
+					args = []string{gazette, "summarize", path}
 				}
-				want := fmt.Sprintf("%s: field %q is given twice", path, name)
-				if err := run(args, io.Discard); err == nil || err.Error() != want {
-					t.Errorf("%s, %s at byte %d: got %v, want %s", sample, spelling, field[0], err, want)
-				}
+				wantRefusal(t, args, fmt.Sprintf("%s: field %q is given twice", path, name))
 			}
 		}
 	}
 }
 
-func write(t *testing.T, contents string) string {
-	t.Helper()
-	path := filepath.Join(t.TempDir(), "file.json")
-	if err := os.WriteFile(path, []byte(contents), 0o600); err != nil {
-		t.Fatal(err)
-	}
-	return path
-}
-
-func wantRefusal(t *testing.T, args []string, want string) {
-	t.Helper()
-	var out strings.Builder
-	if err := run(args, &out); err == nil || err.Error() != want || out.Len() != 0 {
-		t.Errorf("got %q, %v, want %s", out.String(), err, want)
+// Of the fields that are left out, it's the first in the Go type, wherever it would be in the file.
+func TestWhichOfSeveralFaultsIsReported(t *testing.T) {
+	const halfFilled = `{"SpecialDates": [null], "Unpublished": [{"Last": null}, {}]}`
+	for _, test := range []struct{ record, fault string }{
+		{`{"Title": "", "Title": "", "Owner": ""} 0`, `json: unknown field "Owner"`},
+		{`{"Title": "", "Title": ""} 0`, "there's more after the JSON value"},
+		{`{"History": ` + halfFilled + `, "history": {}}`, `field "history" is given twice`},
+		{`{"History": ` + halfFilled + `}`, `field "Statement" is left out or null`},
+		{`{"Statement": "", "History": ` + halfFilled + `}`, `field "History.Unpublished[0].Volume" is left out or null`},
+	} {
+		path := write(t, test.record)
+		wantRefusal(t, []string{path, "list"}, path+": "+test.fault)
 	}
 }
 
