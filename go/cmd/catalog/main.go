@@ -2,8 +2,6 @@
 package main
 
 import (
-	"bytes"
-	"encoding/json"
 	"errors"
 	"fmt"
 	"io"
@@ -38,8 +36,8 @@ func run(args []string, out io.Writer) error {
 	if len(args) < 2 {
 		return errUsage
 	}
-	var magazine record
-	if err := load[recordFields](args[0], &magazine); err != nil {
+	magazine, err := load[record](args[0])
+	if err != nil {
 		return err
 	}
 
@@ -167,8 +165,8 @@ func (r record) summarize(shelfPath string, options []string, out io.Writer) err
 	if err != nil {
 		return err
 	}
-	var shelf []holdings.Issue
-	if err := load[shelfFields](shelfPath, &shelf); err != nil {
+	shelf, err := load[[]holdings.Issue](shelfPath)
+	if err != nil {
 		return err
 	}
 	summary, err := summarize(shelf, r.History)
@@ -176,58 +174,5 @@ func (r record) summarize(shelfPath string, options []string, out io.Writer) err
 		return err
 	}
 	_, err = fmt.Fprintf(out, "%s\n%s\n", summary.Statement, summary.Sentence)
-	return err
-}
-
-// load refuses unknown and repeated fields, and a file that lacks one of Fields, since any of those
-// would silently change the history.
-func load[Fields any](path string, value any) error {
-	data, err := os.ReadFile(path)
-	if err != nil {
-		return err
-	}
-	decoder := json.NewDecoder(bytes.NewReader(data))
-	decoder.DisallowUnknownFields()
-	if err := decoder.Decode(value); err != nil {
-		return fmt.Errorf("%s: %w", path, err)
-	}
-	if _, err := decoder.Token(); err != io.EOF {
-		return fmt.Errorf("%s: there's more after the JSON value", path)
-	}
-	if err := checkFieldsDiffer(json.NewDecoder(bytes.NewReader(data))); err != nil {
-		return fmt.Errorf("%s: %w", path, err)
-	}
-	if err := checkFieldsGiven[Fields](data); err != nil {
-		return fmt.Errorf("%s: %w", path, err)
-	}
-	return nil
-}
-
-// checkFieldsDiffer reads one JSON value, and fails if an object in it has a field twice. Like
-// encoding/json, it ignores the case of a name.
-func checkFieldsDiffer(decoder *json.Decoder) error {
-	opening, err := decoder.Token()
-	if _, hasParts := opening.(json.Delim); !hasParts {
-		return err
-	}
-
-	var seen []string
-	for decoder.More() {
-		if opening == json.Delim('{') {
-			key, err := decoder.Token()
-			if err != nil {
-				return err
-			}
-			name := key.(string)
-			if slices.ContainsFunc(seen, func(other string) bool { return strings.EqualFold(name, other) }) {
-				return fmt.Errorf("field %q is given twice", name)
-			}
-			seen = append(seen, name)
-		}
-		if err := checkFieldsDiffer(decoder); err != nil {
-			return err
-		}
-	}
-	_, err = decoder.Token()
 	return err
 }
