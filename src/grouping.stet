@@ -94,7 +94,7 @@ fn group(magazine: Magazine, marks: [Bool], purpose: Purpose) -> List<Range> {
     var last = first
     while last + 1 < issues.size
         and marks[last + 1]
-        and goes_on(issues[last], issues[last + 1], numbered, purpose) {
+        and goes_on(issues[last], issues[last + 1], is_whole, numbered, purpose) {
       invariant first <= last < issues.size
       invariant every at in first..=last { marks[at] }
       invariant if purpose is :statement(growth) {
@@ -228,10 +228,16 @@ fn numbered_volumes(issues: [Issue], marks: [Bool], purpose: Purpose) -> Set<Int
 }
 
 // Whether a range that has reached `issue` may go on to the marked issue that's shelved next.
-fn goes_on(issue: Issue, next: Issue, numbered: Set<Int>, purpose: Purpose) -> Bool {
+fn goes_on(
+  issue: Issue,
+  next: Issue,
+  is_whole_volumes: Bool,
+  numbered: Set<Int>,
+  purpose: Purpose,
+) -> Bool {
   proved require issue.is_well_formed() and next.is_well_formed()
 
-  if not numbered.has(issue.volume) {
+  if is_whole_volumes {
     return not numbered.has(next.volume)
       and (purpose is :statement(_) or next.volume - issue.volume <= 1)
   }

@@ -12,11 +12,17 @@ fn History.exceptions(self, take aliases: List<Alias>) -> List<Numbers> {
   }
 
   var exceptions = @unpublished
-  exceptions.append(@special_issues.filter_map(issue => if issue.series is :regular {
-    numbers_under(issue.volume, issue)
-  } else {
-    none
-  }))
+  for at, issue in @special_issues {
+    invariant every volume: Int {
+      every number: Int {
+        is_among(exceptions, volume, number)
+          == (is_among(@unpublished, volume, number)
+            or any earlier in @special_issues[..at] { carries(earlier, volume, :regular, number) })
+      }
+    }
+
+    if issue.series is :regular { exceptions.push(numbers_under(issue.volume, issue)) }
+  }
 
   exceptions.append(aliases.map(alias => numbers_under(alias.volume, alias.issue)))
   exceptions
