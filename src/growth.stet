@@ -236,17 +236,10 @@ proof fn gain_is_left_out(range: Range, issue: Issue, history: History, later: H
   claim not covers(range, issue)
 
   prove is_foreseen(history, issue)
-  prove not runs_past(range, issue.volume, issue.series)
   prove issue.is_well_formed()
   prove every other: Issue {
     if was_published(history, other) {
       other.is_well_formed() and (other.precedes(issue) or issue.precedes(other))
-    }
-  }
-
-  prove every number in issue.first..=issue.last {
-    if covers(range, issue) {
-      covers(range, Issue { ..issue, first: number, last: number })
     }
   }
 

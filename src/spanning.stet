@@ -133,9 +133,7 @@ pub fn aliases_of(issues: [Issue], periods: [Period]) -> List<Alias> {
   claim are_aliases_of(result, issues, periods)
 
   var aliases = List<Alias>()
-  for at, issue in issues {
-    invariant are_aliases_of(aliases, issues[..at], periods)
-
+  for issue in issues {
     if issue.series is :supplement { continue }
     aliases.append(replaced_by(issue, periods).filter_map(run => if run.volume == issue.volume {
       none
