@@ -85,13 +85,14 @@ a statement's text has been read as ranges and dates.
 - The issues that count as published, and their dates, are exactly those that the history describes.
 - `Expand` gives exactly the published issues that a statement's ranges cover. A date can get a statement
   refused, but never changes what its ranges cover.
-- `LookUp` finds the volume's own issue with that number, or else a combined issue that replaces it.
-  `LookUpDate` finds exactly the issues whose dates overlap the one asked for, and counts the undated ones.
-  Both call an issue held exactly when the statement covers it.
+- `LookUp` finds the volume's own issue with that number, or else a combined issue that replaces it,
+  unless the volume skipped it. `LookUpDate` finds exactly the issues whose dates overlap the one asked for,
+  and counts the undated ones. Both call an issue held exactly when the statement covers it.
 - A written statement covers exactly the issues on the shelf list. It shows a volume without numbers only
   when all of that volume is held, and it isn't listed as still coming out.
 - A plain statement shows every such volume without numbers, and no two of its ranges could be one run of
-  volumes, numbers or supplements. A joined one keeps a comma only for the reasons given below.
+  volumes, numbers or supplements without taking in what's missing or may yet come out. A joined one keeps
+  a comma only for the reasons given below.
 - Dates are written only on request, and are the history's. They leave the ranges as they are, and neither
   they nor joining change the sentence or the missing issues.
 - The missing issues are exactly those that were published and aren't on the shelf. The sentence's gaps
@@ -111,7 +112,8 @@ exactly your shelf list, under the same history.
 - The tests show that this check never fails, and which texts are read as which ranges and dates. They
   compare the reader with a plain grammar.
 - They compare the counting of months and days, and the spelling of dates, with a plain calendar. That also
-  shows that a volume with its own period keeps its dates as it grows.
+  shows that a dated statement's other text is the undated one's, and that a volume with its own period
+  keeps its dates as it grows.
 - They read each sentence back as a person would, on generated magazines. There they also check that a
   statement is in shelf order, and leaves out the captions that it can.
 - They cover the words of the errors, that the sentence is short, and which issue a lookup finds if two
@@ -150,9 +152,12 @@ or where a listed volume could gain an issue.
 ### Dates
 
 A period may give its first number's month or day, and a list of steps in that unit, so `{3}` months is a
-quarterly and `{7}` days is a weekly. A special issue may have a date of its own. Otherwise it runs from the
-earliest to the latest date of the numbers that it replaces. A volume's years are those of its dated
-issues, leaving out supplements.
+quarterly and `{7}` days is a weekly. The list repeats to the period's end, and each number takes one step,
+even if it was skipped. In months, a number is dated all the months of its step.
+
+A special issue may have a date of its own. Otherwise it runs from the earliest to the latest date of the
+numbers that it replaces, and is undated if none has one. A volume's years are those of its dated issues,
+leaving out supplements. `SummarizeWithDates` follows each issue or bare volume with its date, if it has one.
 
 A date in a statement has to overlap the history's date for that issue or volume, if it has one. Unless a
 lookup by date counts no undated issues, finding none doesn't mean that nothing came out. From go/:
