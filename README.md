@@ -248,4 +248,4 @@ Time, memory and building:
   10,400.
 - Each call may use `MemoryLimit` bytes, which is 1 GiB unless you change it. So six calls at once may use
   six times that.
-- A caller that runs `go mod vendor` can't build, since that doesn't copy go/native.
+- A caller that runs `go mod vendor` can't build, since that doesn't copy go/native/holdings.h.
